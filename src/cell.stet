@@ -17,6 +17,7 @@ pub table Tag | links: u8 {
   product     | 2  // If either factor is a number, it's the left one.
   power       | 2
   call        | 1  // `left` is the argument, and `right` says which function.
+  forwarded   | 0  // Only in the old space, during a collection. `left` is the cell's new address.
 }
 
 // A word that the tag doesn't use is 0, so that equal cells have equal words.

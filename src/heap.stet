@@ -1,9 +1,10 @@
-// The heap that holds the expressions, and its shadow stack.
+// The two-space heap that holds the expressions, and its shadow stack.
 //
-// Other modules never see an address. They get a Handle, which is a slot of the shadow stack, so
-// they can't forget to register a cell that they hold.
+// Any allocation may move every cell, so other modules never see an address. They get a Handle,
+// which is a slot of the shadow stack, and so they can't forget to register a cell that they hold.
 import ./cell { Address, Cell, Tag }
 import ./cell_index { CellIndex }
+import ./collector
 
 // A handle is good until `release` or `keep_only` drops its slot.
 pub type Handle = distinct Int
@@ -13,9 +14,41 @@ pub type Limit = Int where 1 <= it <= 1 << 30
 
 pub data HeapFull { limit: Limit }
 
-pub type Heap { cells: List<Cell> = [], index: CellIndex, stack: List<Address> = [], limit: Limit }
+// After a collection, a space has room for this many times its live cells, within the limit.
+// So the index that each collection rebuilds is in proportion to the live cells too.
+const growth = 4
+const min_room = 1024
 
-pub fn Heap.new(limit: Limit) -> Heap { Heap { index: CellIndex(limit), limit } }
+pub data Statistics {
+  allocated: Int = 0,
+  collections: Int = 0,
+  copied: Int = 0,
+  most_live: Int = 0,  // The most cells that any collection kept.
+}
+
+pub type Heap {
+  cells: List<Cell> = [],  // The space that's in use.
+  spare: List<Cell> = [],  // The other space, which holds nothing between collections.
+  room: Size,              // The space is full when it has this many cells.
+  index: CellIndex,
+  stack: List<Address> = [],
+  limit: Limit,
+  collects_always: Bool,
+  pub readonly statistics: Statistics = Statistics {},
+}
+
+pub fn Heap.new(limit: Limit, collects_always: Bool = false) -> Heap {
+  room = room_for(0, limit)
+  Heap { room, index: CellIndex(room), limit, collects_always }
+}
+
+fn room_for(live: Size, limit: Limit) -> Size {
+  // A space is only left full if the live cells take all that the limit allows.
+  claim result <= limit and (result > live) == (live < limit)
+  claim result <= max(4 * live, 1024)
+
+  min(max(growth * live, min_room), limit)
+}
 
 // Allocating
 
@@ -38,14 +71,42 @@ pub fn Heap.binary(edit self, tag: Tag, left: Handle, right: Handle) -> Handle {
 }
 
 // Returns the equal cell if there already is one.
-fn Heap.allocate(edit self, cell: Cell) -> Handle {
+fn Heap.allocate(edit self, wanted: Cell) -> Handle {
+  var cell = wanted
+  if @collects_always { cell = @collect(cell) }
   if @index.find(@cells, cell) is some(address) { return @hold(address) }
-  if @cells.size == @limit { fail HeapFull { limit: @limit } }
+  if @cells.size == @room {
+    cell = @collect(cell)
+    if @cells.size == @room { fail HeapFull { limit: @limit } }
+  }
 
   address = u32(@cells.size)
   @cells.push(cell)
   @index.add(cell, address)
+  @statistics.allocated += 1
   @hold(address)
+}
+
+// Collecting
+
+// Moves the live cells to the other space. `pending` is the cell that's waiting to be allocated,
+// which is returned with its links brought up to date.
+fn Heap.collect(edit self, pending: Cell) -> Cell {
+  swap(edit @cells, edit @spare)
+  for edit root in @stack { root = collector.forward(edit @spare, edit @cells, root) }
+  relinked = pending.relinked(link => collector.forward(edit @spare, edit @cells, link))
+  collector.scan(edit @spare, edit @cells)
+  @spare.clear()
+
+  // The index hashes addresses, so it has to be built again.
+  @room = room_for(@cells.size, @limit)
+  @index.reset(@room)
+  for address, cell in @cells { @index.add(cell, u32(address)) }
+
+  @statistics.collections += 1
+  @statistics.copied += @cells.size
+  @statistics.most_live = max(@statistics.most_live, @cells.size)
+  relinked
 }
 
 // Reading

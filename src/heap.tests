@@ -1,3 +1,5 @@
+import random
+
 test "equal cells are one cell" {
   var heap = Heap(10)
   x = heap.leaf(:x)
@@ -38,4 +40,159 @@ test "a heap holds exactly as many live cells as its limit" {
   expect heap.leaf(:x) succeeds
   expect heap.leaf(:pi) fails HeapFull { .. }
   expect heap.snapshot(chain).size == limit
+}
+
+fn Heap.collect_now(edit self) { _ = @collect(Cell { tag: :x }) }
+
+// Allocates cells that nothing holds.
+fn Heap.litter(edit self, count: Int) {
+  mark = @mark()
+  for word in 0..count {
+    _ = @unary(:digit, @leaf(:positive), u32(word))
+    @release(mark)
+  }
+}
+
+test "a cell that 2^200 paths lead to is copied once" {
+  var heap = Heap(1000)
+  heap.litter(50)
+  mark = heap.mark()
+  var doubled = heap.leaf(:x)
+  for _ in 0..200 {
+    doubled = heap.keep_only(heap.binary(:sum, doubled, doubled), first: mark)
+  }
+
+  before = heap.snapshot(doubled)
+  heap.collect_now()
+  expect heap.snapshot(doubled) == before and heap.cells.size == 201
+}
+
+test "a digit that looks like an address isn't followed or changed" {
+  var heap = Heap(100)
+  heap.litter(5)
+  word = each(u32(3), u32.max_value())
+  digit = heap.unary(:digit, heap.leaf(:negative), word)
+  heap.collect_now()
+  expect heap.word(digit) == word and heap.cells.size == 2
+}
+
+test "a collection's work follows the live cells, whatever the limit and the debris" {
+  var heap = Heap(each(2000, 1 << 30))
+  var chain = heap.leaf(:x)
+  for _ in 1..100 { chain = heap.unary(:call, chain, 0) }
+  heap.litter(20_000)
+  expect heap.statistics.collections > 10
+  expect heap.statistics.copied == 101 * heap.statistics.collections
+  expect heap.room == 1024
+}
+
+test "a full heap can be used again once cells are released" {
+  var heap = Heap(2)
+  x = heap.leaf(:x)
+  pi = heap.leaf(:pi)
+  expect heap.binary(:sum, x, x) fails HeapFull { limit: 2 }
+  heap.release(pi)
+  expect heap.tag(heap.binary(:sum, x, x)) == :sum
+}
+
+// The model never moves or frees anything. Its expressions are numbered as they're first made.
+type Shape = x | pi | call(Int, u32) | sum(Int, Int)
+type Model { shapes: List<Shape> = [], held: List<Int> = [] }
+
+fn Model.hold(edit self, shape: Shape) {
+  @shapes.push_unique(shape)
+  @held.push(@shapes.find(shape) else panic("it was just added"))
+}
+
+fn Model.reach(self, id: Int, edit reached: List<Int>) {
+  if reached.has(id) { return }
+  match @shapes[id] {
+    :x | :pi => {}
+    :call(argument, _) => @reach(argument, edit reached)
+    :sum(left, right) => {
+      @reach(left, edit reached)
+      @reach(right, edit reached)
+    }
+  }
+
+  reached.push(id)
+}
+
+fn Model.live_count(self) -> Int {
+  var reached = List<Int>()
+  for id in @held { @reach(id, edit reached) }
+  reached.size
+}
+
+fn Model.snapshot(self, root: Int) -> List<Cell> {
+  var reached = List<Int>()
+  @reach(root, edit reached)
+  reached.map(id => match @shapes[id] {
+    :x => Cell { tag: :x }
+    :pi => Cell { tag: :pi }
+    :call(argument, word) => Cell { tag: :call, left: position(reached, argument), right: word }
+    :sum(a, b) => Cell { tag: :sum, left: position(reached, a), right: position(reached, b) }
+  })
+}
+
+fn position(ids: [Int], id: Int) -> u32 { u32(ids.find(id) else panic("it was reached")) }
+
+// Takes one random step in both, and returns false if the heap was full.
+fn step(edit heap: Heap, edit model: Model, edit rng: random.Rng) -> Bool {
+  a = rng.below(model.held.size)
+  b = rng.below(model.held.size)
+  word = u32(rng.below(3))
+  {
+    match rng.below(8) {
+      0 => {
+        model.hold(:pi)
+        _ = heap.leaf(:pi)
+      }
+      1 | 2 => {
+        model.hold(:call(model.held[a], word))
+        _ = heap.unary(:call, Handle(a), word)
+      }
+      3 => {
+        kept = model.held[max(a, b)]
+        model.held.truncate(min(a, b))
+        model.held.push(kept)
+        _ = heap.keep_only(Handle(max(a, b)), first: Handle(min(a, b)))
+      }
+      else => {
+        model.hold(:sum(model.held[a], model.held[b]))
+        _ = heap.binary(:sum, Handle(a), Handle(b))
+      }
+    }
+  } catch HeapFull(_) {
+    return false
+  }
+
+  true
+}
+
+type SmallLimit = Int where 1 <= it <= 40
+
+test "the heap agrees with a model that never collects" (
+  seed: u64,
+  limit: SmallLimit,
+  collects_always: Bool,
+) {
+  var heap = Heap(limit, collects_always), model = Model {}, rng = random.new(seed)
+  model.hold(:x)
+  _ = heap.leaf(:x)
+  for _ in 0..100 {
+    has_fit = step(edit heap, edit model, edit rng)
+    expect has_fit == (model.live_count() <= limit)
+    if not has_fit { model.held.pop() }
+
+    for a, id in model.held {
+      expect heap.snapshot(Handle(a)) == model.snapshot(id)
+      for b in 0..a {
+        expect heap.is_same(Handle(a), Handle(b)) == (id == model.held[b])
+      }
+    }
+  }
+
+  heap.collect_now()
+  expect heap.cells.size == model.live_count()
 }
