@@ -135,6 +135,11 @@ pub fn Heap.word(self, handle: Handle) -> u32 {
   @cell(handle).right
 }
 
+// Lets `reader` follow links from a cell by itself. Nothing can move until it returns.
+pub fn Heap.inspect<T>(self, handle: Handle, reader: fn([Cell], Cell) -> T) -> T {
+  reader(@cells, @cell(handle))
+}
+
 // No two cells are equal, so this compares whole expressions.
 pub fn Heap.is_same(self, a: Handle, b: Handle) -> Bool { @address(a) == @address(b) }
 
