@@ -20,6 +20,8 @@ pub table Tag | links: u8 {
   forwarded   | 0  // Only in the old space, during a collection. `left` is the cell's new address.
 }
 
+pub fn Tag.is_number(self) -> Bool { self is :zero | :one | :fraction }
+
 // A word that the tag doesn't use is 0, so that equal cells have equal words.
 pub data Cell { tag: Tag, left: u32 = 0, right: u32 = 0 }
 

@@ -116,6 +116,18 @@ fn Heap.cell(self, handle: Handle) -> Cell { @cells[@address(handle)] }
 
 pub fn Heap.tag(self, handle: Handle) -> Tag { @cell(handle).tag }
 
+pub fn Heap.left_tag(self, handle: Handle) -> Tag {
+  require @tag(handle).links >= 1
+
+  @cells[@cell(handle).left].tag
+}
+
+pub fn Heap.right_tag(self, handle: Handle) -> Tag {
+  require @tag(handle).links == 2
+
+  @cells[@cell(handle).right].tag
+}
+
 pub fn Heap.left(edit self, handle: Handle) -> Handle {
   require @tag(handle).links >= 1
 

@@ -5,9 +5,7 @@ import ./cell { Cell }
 import ./fraction { Fraction }
 import ./heap { Handle, Heap }
 
-pub fn is_number(heap: Heap, expression: Handle) -> Bool {
-  heap.tag(expression) is :zero | :one | :fraction
-}
+pub fn is_number(heap: Heap, expression: Handle) -> Bool { heap.tag(expression).is_number() }
 
 pub fn store(edit heap: Heap, value: Fraction) -> Handle {
   if value.is_zero() { return heap.leaf(:zero) }

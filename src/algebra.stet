@@ -1,0 +1,151 @@
+// Builds expressions in the heap, and lightly simplifies each as it's built.
+//
+// The rules only look at the top of their operands. A rule that rearranged a long sum or product
+// would make parts that nothing else shares, and high derivatives depend on that sharing. No rule
+// may compare addresses for order either, since a collection changes it.
+//
+// These functions leave their working handles on the shadow stack, for the caller to release.
+import ./formula { Function }
+import ./fraction { Fraction }
+import ./heap { Handle, Heap }
+import ./numbers { is_number }
+
+pub data DivisionByZero {}
+
+pub fn whole(edit heap: Heap, n: Int) -> Handle { numbers.store(edit heap, fraction.whole(n)) }
+
+pub fn add(edit heap: Heap, a: Handle, b: Handle) -> Handle {
+  if heap.tag(a) is :zero { return b }
+  if heap.tag(b) is :zero { return a }
+  if is_number(heap, a) and is_number(heap, b) {
+    return numbers.store(edit heap, numbers.load(heap, a).plus(numbers.load(heap, b)))
+  }
+
+  rest = without_coefficient(edit heap, a)
+  other_rest = without_coefficient(edit heap, b)
+  if not heap.is_same(rest, other_rest) { return heap.binary(:sum, a, b) }
+
+  total = coefficient(edit heap, a).plus(coefficient(edit heap, b))
+  scale(edit heap, total, rest)
+}
+
+pub fn subtract(edit heap: Heap, a: Handle, b: Handle) -> Handle {
+  add(edit heap, a, negate(edit heap, b))
+}
+
+pub fn negate(edit heap: Heap, a: Handle) -> Handle { scale(edit heap, fraction.whole(-1), a) }
+
+pub fn multiply(edit heap: Heap, a: Handle, b: Handle) -> Handle {
+  if is_number(heap, a) { return scale(edit heap, numbers.load(heap, a), b) }
+  if is_number(heap, b) { return scale(edit heap, numbers.load(heap, b), a) }
+
+  left = without_coefficient(edit heap, a)
+  right = without_coefficient(edit heap, b)
+  base = base_of(edit heap, left)
+  product = if heap.is_same(base, base_of(edit heap, right)) {
+    raise(edit heap, base, exponent_of(edit heap, left).plus(exponent_of(edit heap, right)))
+  } else {
+    heap.binary(:product, left, right)
+  }
+
+  scale(edit heap, coefficient(edit heap, a).times(coefficient(edit heap, b)), product)
+}
+
+pub fn divide(edit heap: Heap, a: Handle, b: Handle) -> Handle {
+  multiply(edit heap, a, raise(edit heap, b, fraction.whole(-1)))
+}
+
+// Multiplies by a number. A term has at most one coefficient, at its front.
+pub fn scale(edit heap: Heap, factor: Fraction, term: Handle) -> Handle {
+  if factor.is_one() { return term }
+
+  scaled = factor.times(coefficient(edit heap, term))
+  if scaled.is_zero() or is_number(heap, term) { return numbers.store(edit heap, scaled) }
+
+  rest = without_coefficient(edit heap, term)
+  if scaled.is_one() {
+    rest
+  } else {
+    heap.binary(:product, numbers.store(edit heap, scaled), rest)
+  }
+}
+
+pub fn power(edit heap: Heap, base: Handle, exponent: Handle) -> Handle {
+  if is_e(heap, base) { return call(edit heap, :exp, exponent) }
+  if is_number(heap, exponent) { return raise(edit heap, base, numbers.load(heap, exponent)) }
+  heap.binary(:power, base, exponent)
+}
+
+// Raises to a power that's a number.
+pub fn raise(edit heap: Heap, base: Handle, exponent: Fraction) -> Handle {
+  if exponent.is_zero() { return heap.leaf(:one) }
+  if exponent.is_one() { return base }
+  if heap.tag(base) is :zero {
+    if exponent.is_negative() { fail DivisionByZero {} }
+    return base
+  }
+
+  // Only a whole power can be moved inside: (x^2)^(1/2) isn't x, if x is negative.
+  if exponent.is_whole() and has_number_exponent(heap, base) {
+    return raise(edit heap, heap.left(base), exponent.times(exponent_of(edit heap, base)))
+  }
+
+  if is_number(heap, base) or has_coefficient(heap, base) {
+    if coefficient(edit heap, base).power(exponent) is some(factor) {
+      if is_number(heap, base) { return numbers.store(edit heap, factor) }
+      return scale(edit heap, factor, raise(edit heap, heap.right(base), exponent))
+    }
+  }
+
+  heap.binary(:power, base, numbers.store(edit heap, exponent))
+}
+
+pub fn call(edit heap: Heap, function: Function, argument: Handle) -> Handle {
+  match (function, heap.tag(argument)) {
+    (:sin | :tan | :asin | :atan | :sinh | :tanh, :zero) | (:ln, :one) => heap.leaf(:zero)
+    (:cos | :cosh | :exp, :zero) => heap.leaf(:one)
+    (:ln, :call) if function_of(heap, argument) is :exp => heap.left(argument)
+    else => heap.unary(:call, argument, u32(Int(function)))
+  }
+}
+
+pub fn function_of(heap: Heap, call: Handle) -> Function { Function.all[heap.word(call)] }
+
+// The constant e is kept as exp(1).
+fn is_e(heap: Heap, expression: Handle) -> Bool {
+  heap.tag(expression) is :call
+    and function_of(heap, expression) is :exp
+    and heap.left_tag(expression) is :one
+}
+
+// Taking a term apart, as coefficient * base^exponent
+
+fn has_coefficient(heap: Heap, term: Handle) -> Bool {
+  heap.tag(term) is :product and heap.left_tag(term).is_number()
+}
+
+// A number is its own coefficient.
+fn coefficient(edit heap: Heap, term: Handle) -> Fraction {
+  if is_number(heap, term) { return numbers.load(heap, term) }
+  if not has_coefficient(heap, term) { return fraction.whole(1) }
+  number = heap.left(term)
+  numbers.load(heap, number)
+}
+
+fn without_coefficient(edit heap: Heap, term: Handle) -> Handle {
+  if has_coefficient(heap, term) { heap.right(term) } else { term }
+}
+
+fn has_number_exponent(heap: Heap, factor: Handle) -> Bool {
+  heap.tag(factor) is :power and heap.right_tag(factor).is_number()
+}
+
+fn base_of(edit heap: Heap, factor: Handle) -> Handle {
+  if has_number_exponent(heap, factor) { heap.left(factor) } else { factor }
+}
+
+fn exponent_of(edit heap: Heap, factor: Handle) -> Fraction {
+  if not has_number_exponent(heap, factor) { return fraction.whole(1) }
+  number = heap.right(factor)
+  numbers.load(heap, number)
+}
