@@ -1,0 +1,160 @@
+// Reads a formula into the heap, by operator precedence. The operands wait on the shadow stack and
+// the operators in a list, so there's no limit on nesting.
+import big { Integer }
+import scan { Scanner }
+import ./algebra
+import ./formula { Function }
+import ./fraction { Fraction }
+import ./heap { Handle, Heap }
+import ./numbers
+
+const digits = ascii_set("0123456789")
+const letters = ascii_set_where(c => c.is_letter())
+
+table Operator | symbol: Str | precedence: Int {
+  add          | "+"         | 1
+  subtract     | "-"         | 1
+  multiply     | "*"         | 2
+  divide       | "/"         | 2
+  power        | "^"         | 4
+}
+
+// A minus sign comes between the two, so -x^2 is -(x^2), and 2^-x*3 is (2^-x)*3.
+const minus_precedence = 3
+
+// Something that's waiting for its last operand. The last three wait for a ")" too.
+type Pending = binary(Operator) | minus | group | call(Function) | sqrt
+
+type Parser { input: Scanner, operands: List<Handle> = [], pending: List<Pending> = [] }
+
+pub fn parse(edit heap: Heap, text: Str) -> Handle {
+  var parser = Parser { input: scan.new(text) }
+  loop {
+    parser.read_operand(edit heap)
+    while parser.input.skip_to_token() == ')' { parser.close_group(edit heap) }
+    if parser.input.is_at_end() { break }
+
+    operator = parser.read_operator()
+
+    // Only ^ groups to the right, and nothing binds tighter than it does.
+    if operator != :power { parser.reduce(edit heap, operator.precedence) }
+    parser.pending.push(:binary(operator))
+  }
+
+  parser.reduce(edit heap, 0)
+  if not parser.pending.is_empty() { fail parser.input.error("expected )") }
+  parser.pop_operand()
+}
+
+fn Parser.read_operator(edit self) -> Operator {
+  for operator in Operator.all {
+    if @input.eat(operator.symbol) { return operator }
+  }
+
+  fail @input.error("expected one of + - * / ^")
+}
+
+// Reads a number or a name, and any signs, functions and parentheses that come before it.
+fn Parser.read_operand(edit self, edit heap: Heap) {
+  mark = heap.mark()
+  loop {
+    if @input.eat_token("+") { continue }
+    if @input.eat_token("-") {
+      @pending.push(:minus)
+    } else if @input.eat_token("(") {
+      @pending.push(:group)
+    } else if @read_atom(edit heap) is some(atom) {
+      return @operands.push(heap.keep_only(atom, first: mark))
+    }
+  }
+}
+
+// Returns none after opening a function's call.
+fn Parser.read_atom(edit self, edit heap: Heap) -> Handle? {
+  start = @input.offset()
+  match @input.eat_while(letters) {
+    "" => return @read_number(edit heap)
+    "x" => return heap.leaf(:x)
+    "pi" => return heap.leaf(:pi)
+    "e" => return algebra.call(edit heap, :exp, heap.leaf(:one))
+    "sqrt" => @pending.push(:sqrt)
+    name =>
+      @pending.push(:call(Function.from_name(name) else fail @input.error_at(start, unknown(name))))
+  }
+
+  if not @input.eat_token("(") { fail @input.error("expected (") }
+  none
+}
+
+fn unknown(name: Str) -> Text {
+  functions = Function.all.map(function => function.name).join(" ")
+  "{name} isn't one of x pi e sqrt {functions}"
+}
+
+// Reads 12, 0.25, .5 or 1.5e-3, exactly.
+fn Parser.read_number(edit self, edit heap: Heap) -> Handle {
+  start = @input.offset()
+  before_point = @input.eat_while(digits)
+  after_point = if @input.eat(".") { @input.eat_while(digits) } else { "" }
+  significand = integer(before_point + after_point)
+    else fail @input.error_at(start, "expected a number, a name or (")
+  value = Fraction(significand, Integer.from_int(10).pow(after_point.size))
+  if not @input.eat("e") { return numbers.store(edit heap, value) }
+
+  is_negative = not @input.eat("+") and @input.eat("-")
+  size = integer(@input.eat_while(digits)) else fail @input.error("expected an exponent")
+  exponent = Fraction(if is_negative { size.neg() } else { size }, Integer.from_int(1))
+  algebra.scale(edit heap, value, algebra.raise(edit heap, algebra.whole(edit heap, 10), exponent))
+}
+
+fn integer(text: Str) -> Integer? { Integer.parse_decimal(text, max_digits: text.size) }
+
+// Applies the waiting operators that bind at least this tightly, back to the last "(".
+fn Parser.reduce(edit self, edit heap: Heap, min_precedence: Int) {
+  loop {
+    match @pending.last() {
+      some(:binary(operator)) if operator.precedence >= min_precedence => {
+        right = @pop_operand()
+        @replace_operand(edit heap, apply(edit heap, operator, @last_operand(), right))
+      }
+      some(:minus) if minus_precedence >= min_precedence => {
+        @replace_operand(edit heap, algebra.negate(edit heap, @last_operand()))
+      }
+      else => return
+    }
+
+    @pending.pop()
+  }
+}
+
+fn apply(edit heap: Heap, operator: Operator, left: Handle, right: Handle) -> Handle {
+  match operator {
+    :add => algebra.add(edit heap, left, right)
+    :subtract => algebra.subtract(edit heap, left, right)
+    :multiply => algebra.multiply(edit heap, left, right)
+    :divide => algebra.divide(edit heap, left, right)
+    :power => algebra.power(edit heap, left, right)
+  }
+}
+
+fn Parser.close_group(edit self, edit heap: Heap) {
+  @reduce(edit heap, 0)
+  opened = @pending.pop() else fail @input.error("this ) closes nothing")
+  @input.expect_token(")")
+  inside = @last_operand()
+  @replace_operand(edit heap, match opened {
+    :group => inside
+    :call(function) => algebra.call(edit heap, function, inside)
+    :sqrt => algebra.raise(edit heap, inside, fraction.half())
+    :binary(_) | :minus => panic("the operators were just applied")
+  })
+}
+
+fn Parser.last_operand(self) -> Handle { @operands.last() else panic("an operand was read") }
+fn Parser.pop_operand(edit self) -> Handle { @operands.pop() else panic("an operand was read") }
+
+// This also releases all that was used to work the new one out.
+fn Parser.replace_operand(edit self, edit heap: Heap, new: Handle) {
+  replaced = @pop_operand()
+  @operands.push(heap.keep_only(new, first: replaced))
+}
