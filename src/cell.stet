@@ -3,6 +3,8 @@
 // A cell's index in its space. It's only good until the next collection.
 pub type Address = u32
 
+pub const nowhere: Address = 0xffff_ffff
+
 // `links` says which words are addresses: neither, just `left`, or both `left` and `right`.
 pub table Tag | links: u8 {
   zero        | 0
@@ -22,8 +24,9 @@ pub table Tag | links: u8 {
 
 pub fn Tag.is_number(self) -> Bool { self is :zero | :one | :fraction }
 
-// A word that the tag doesn't use is 0, so that equal cells have equal words.
-pub data Cell { tag: Tag, left: u32 = 0, right: u32 = 0 }
+// `left` and `right` are 0 if the tag doesn't use them, so that equal cells have equal words.
+// `derivative` is no part of the expression. It's a weak link, which doesn't keep a cell alive.
+pub data Cell { tag: Tag, left: u32 = 0, right: u32 = 0, derivative: Address = nowhere }
 
 pub fn Cell.is_like(self, other: Cell) -> Bool {
   @left == other.left and @right == other.right and @tag == other.tag

@@ -2,7 +2,7 @@
 //
 // Any allocation may move every cell, so other modules never see an address. They get a Handle,
 // which is a slot of the shadow stack, and so they can't forget to register a cell that they hold.
-import ./cell { Address, Cell, Tag }
+import ./cell { Address, Cell, Tag, nowhere }
 import ./cell_index { CellIndex }
 import ./collector
 
@@ -21,6 +21,7 @@ const min_room = 1024
 
 pub data Statistics {
   allocated: Int = 0,
+  differentiated: Int = 0,
   collections: Int = 0,
   copied: Int = 0,
   most_live: Int = 0,  // The most cells that any collection kept.
@@ -32,6 +33,7 @@ pub type Heap {
   room: Size,              // The space is full when it has this many cells.
   index: CellIndex,
   stack: List<Address> = [],
+  pinned: List<Address> = [],  // More roots: the derivatives that this pass has worked out.
   limit: Limit,
   collects_always: Bool,
   pub readonly statistics: Statistics = Statistics {},
@@ -94,8 +96,10 @@ fn Heap.allocate(edit self, wanted: Cell) -> Handle {
 fn Heap.collect(edit self, pending: Cell) -> Cell {
   swap(edit @cells, edit @spare)
   for edit root in @stack { root = collector.forward(edit @spare, edit @cells, root) }
+  for edit root in @pinned { root = collector.forward(edit @spare, edit @cells, root) }
   relinked = pending.relinked(link => collector.forward(edit @spare, edit @cells, link))
   collector.scan(edit @spare, edit @cells)
+  collector.update_weak_links(@spare, edit @cells)
   @spare.clear()
 
   // The index hashes addresses, so it has to be built again.
@@ -158,18 +162,17 @@ pub fn Heap.is_same(self, a: Handle, b: Handle) -> Bool { @address(a) == @addres
 // Copies out the cells that `root` reaches, each one once and after those that it links to. The
 // links are positions in the result, so it doesn't depend on where the cells are in the heap.
 pub fn Heap.snapshot(self, root: Handle) -> List<Cell> {
-  unseen = u32.max_value()
-  var listed = List<Cell>(), positions = List.filled(@cells.size, unseen)
+  var listed = List<Cell>(), positions = List.filled(@cells.size, nowhere)
   var path: List<Address> = [@address(root)]
   while path.last() is some(address) {
     cell = @cells[address]
-    if cell.tag.links >= 1 and positions[cell.left] == unseen {
+    if cell.tag.links >= 1 and positions[cell.left] == nowhere {
       path.push(cell.left)
-    } else if cell.tag.links == 2 and positions[cell.right] == unseen {
+    } else if cell.tag.links == 2 and positions[cell.right] == nowhere {
       path.push(cell.right)
     } else {
       positions[address] = u32(listed.size)
-      listed.push(cell.relinked(link => positions[link]))
+      listed.push(Cell { ..cell.relinked(link => positions[link]), derivative: nowhere })
       path.pop()
     }
   }
@@ -177,12 +180,36 @@ pub fn Heap.snapshot(self, root: Handle) -> List<Cell> {
   listed
 }
 
+// Remembering derivatives
+
+pub fn Heap.has_derivative(self, handle: Handle) -> Bool { @cell(handle).derivative != nowhere }
+
+pub fn Heap.derivative(edit self, handle: Handle) -> Handle {
+  require @has_derivative(handle)
+
+  @hold(@cell(handle).derivative)
+}
+
+// This is remembered at least until `end_pass`, and then for as long as both cells are alive.
+pub fn Heap.set_derivative(edit self, handle: Handle, derivative: Handle) {
+  require not @has_derivative(handle)
+
+  @cells[@address(handle)].derivative = @address(derivative)
+  @pinned.push(@address(derivative))
+  @statistics.differentiated += 1
+}
+
+pub fn Heap.end_pass(edit self) { @pinned.clear() }
+
 // The shadow stack
 
 fn Heap.hold(edit self, address: Address) -> Handle {
   @stack.push(address)
   Handle(@stack.size - 1)
 }
+
+// Returns a second handle for the same cell, which can be released without the first.
+pub fn Heap.hold_again(edit self, handle: Handle) -> Handle { @hold(@address(handle)) }
 
 // Returns the slot that the next handle will get, to pass to `release` or `keep_only` later.
 pub fn Heap.mark(self) -> Handle { Handle(@stack.size) }

@@ -95,6 +95,27 @@ test "a full heap can be used again once cells are released" {
   expect heap.tag(heap.binary(:sum, x, x)) == :sum
 }
 
+test "a derivative is kept until its pass ends, and then only while something else holds it" {
+  var heap = Heap(100)
+  heap.litter(5)
+  x = heap.leaf(:x)
+  pi = heap.leaf(:pi)
+  heap.set_derivative(x, heap.leaf(:one))
+  mark = heap.mark()
+  heap.set_derivative(pi, heap.leaf(:zero))
+  heap.release(mark)
+  heap.collect_now()
+  zero = heap.derivative(pi)
+  expect heap.snapshot(zero) == [Cell { tag: :zero }]
+
+  heap.release(mark)
+  heap.end_pass()
+  heap.collect_now()
+  expect not heap.has_derivative(pi) and heap.cells.size == 3
+  one = heap.derivative(x)
+  expect heap.snapshot(one) == [Cell { tag: :one }]
+}
+
 // The model never moves or frees anything. Its expressions are numbered as they're first made.
 type Shape = x | pi | call(Int, u32) | sum(Int, Int)
 type Model { shapes: List<Shape> = [], held: List<Int> = [] }

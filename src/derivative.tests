@@ -1,0 +1,57 @@
+import ./formula
+import ./parser
+import ./printer
+
+fn derived(text: Str, order: Size) -> Text {
+  var heap = Heap(1000, collects_always: true)
+  result = repeatedly(edit heap, parser.parse(edit heap, text), order)
+  expect heap.mark() == Handle(1)  // Nothing else is kept alive.
+  printer.write(formula.read(heap, result), 1000)
+}
+
+test derived {
+  "x^3 - 2*x + pi", 0      => "x^3 - 2*x + pi"
+  "x^3 - 2*x + pi", 1      => "3*x^2 - 2"
+  "x^3 - 2*x + pi", 4      => "0"
+  "x*sin(x)", 1            => "sin(x) + x*cos(x)"
+  "cos(2*x)", 21           => "-2097152*sin(2*x)"
+  "tan(x)", 1              => "1 + tan(x)^2"
+  "asin(x)", 1             => "1/sqrt(1 - x^2)"
+  "acos(x)", 1             => "-1/sqrt(1 - x^2)"
+  "atan(x)", 1             => "1/(1 + x^2)"
+  "sinh(x) + 2*cosh(x)", 1 => "cosh(x) + 2*sinh(x)"
+  "tanh(x)", 1             => "1 - tanh(x)^2"
+  "e^(x^2)", 1             => "2*x*exp(x^2)"
+  "ln(x)", 26              => "-15511210043330985984000000/x^26"
+  "sqrt(x)", 2             => "-1/(4*x^(3/2))"
+  "x^pi", 1                => "pi*x^(pi - 1)"
+  "2^x", 1                 => "ln(2)*2^x"
+  "x^x", 1                 => "(ln(x) + 1)*x^x"
+  "ln(0) + 0^pi", 1        => "0"
+}
+
+test "a pass differentiates each distinct subexpression at most once" {
+  var heap = Heap(10_000, collects_always: each(false, true))
+  var latest = parser.parse(edit heap, "sin(x^2)/(1 + exp(sin(x^2)))")
+  for order in 0..5 {
+    distinct = formula.read(heap, latest).nodes.size
+    before = heap.statistics.differentiated
+    latest = repeatedly(edit heap, latest, 1)
+    count = heap.statistics.differentiated - before
+    expect if order == 0 { count == distinct } else { count < distinct }
+  }
+}
+
+test "a shared derivative isn't worked out twice, though simplifying drops it" {
+  // The derivative of x^2 is 2*x, and each use of it takes the 2 away from the x.
+  var heap = Heap(1000, collects_always: true)
+  root = parser.parse(edit heap, "sin(x^2) + cos(x^2) + exp(x^2)")
+  distinct = formula.read(heap, root).nodes.size
+  _ = repeatedly(edit heap, root, 1)
+  expect heap.statistics.differentiated == distinct
+}
+
+test "the twentieth derivative of a nested formula takes only thousands of cells" {
+  var heap = Heap(5000)
+  expect repeatedly(edit heap, parser.parse(edit heap, "sin(sin(sin(x)))"), 20) succeeds
+}
