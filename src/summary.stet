@@ -1,0 +1,42 @@
+// Shows a formula in full if it's short enough, and otherwise says how it begins and how big it is.
+import ./formula { Formula }
+import ./printer
+
+pub fn show(formula: Formula, max_length: Size) -> Text {
+  text = printer.write(formula, max_length)
+  if text.size <= max_length { return text }
+
+  parts = formula.nodes.size.with_noun("distinct part", "distinct parts")
+  "{text[..max_length]}...\n[cut short: {parts}, and about 10^{log_size(formula).round()} symbols in all]"
+}
+
+// The base 10 logarithm of the number of nodes that the formula would have if none were shared.
+// The number itself can be too large even for a float.
+fn log_size(formula: Formula) -> F64 {
+  var logs = List<F64>()
+  for node in formula.nodes {
+    logs.push(match node {
+      :number(_) | :x | :pi => 0.0
+      :call(_, argument) => log_of_sum(0.0, logs[argument])
+      :sum(a, b) | :product(a, b) | :power(a, b) => log_of_sum(0.0, log_of_sum(logs[a], logs[b]))
+    })
+  }
+
+  logs[formula.root] / F64(10).ln()
+}
+
+// Returns ln(e^a + e^b).
+fn log_of_sum(a: F64, b: F64) -> F64 { max(a, b) + (-(a - b).abs()).exp().log1p() }
+
+test "a formula is cut short only if it's longer than the limit" {
+  sum = Formula { nodes: [:x, :pi, :sum(0, 1)], root: 2 }
+  expect show(sum, 6) == "x + pi"
+  expect show(sum, 5) == "x + p...\n[cut short: 3 distinct parts, and about 10^0 symbols in all]"
+}
+
+test "a formula with 2^2001 symbols is measured" {
+  var doubled = Formula { nodes: [:x], root: 0 }
+  for _ in 0..2000 { doubled.root = doubled.add(:sum(doubled.root, doubled.root)) }
+  expect show(doubled, 5)
+    == "x + x...\n[cut short: 2,001 distinct parts, and about 10^602 symbols in all]"
+}
