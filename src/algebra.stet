@@ -36,8 +36,8 @@ pub fn subtract(edit heap: Heap, a: Handle, b: Handle) -> Handle {
 pub fn negate(edit heap: Heap, a: Handle) -> Handle { scale(edit heap, fraction.whole(-1), a) }
 
 pub fn multiply(edit heap: Heap, a: Handle, b: Handle) -> Handle {
-  if is_number(heap, a) { return scale(edit heap, numbers.load(heap, a), b) }
-  if is_number(heap, b) { return scale(edit heap, numbers.load(heap, b), a) }
+  if is_number(heap, a) { return multiply_by_number(edit heap, a, b) }
+  if is_number(heap, b) { return multiply_by_number(edit heap, b, a) }
 
   left = without_coefficient(edit heap, a)
   right = without_coefficient(edit heap, b)
@@ -48,7 +48,21 @@ pub fn multiply(edit heap: Heap, a: Handle, b: Handle) -> Handle {
     heap.binary(:product, left, right)
   }
 
-  scale(edit heap, coefficient(edit heap, a).times(coefficient(edit heap, b)), product)
+  var scaled = product
+  if has_coefficient(heap, a) { scaled = multiply_by_number(edit heap, heap.left(a), scaled) }
+  if has_coefficient(heap, b) { scaled = multiply_by_number(edit heap, heap.left(b), scaled) }
+  scaled
+}
+
+// Most of a pass's products come here, so it only reads the number's digits if it has to.
+fn multiply_by_number(edit heap: Heap, number: Handle, term: Handle) -> Handle {
+  if heap.tag(number) is :zero { return number }
+  if heap.tag(number) is :one { return term }
+  if is_number(heap, term) or has_coefficient(heap, term) {
+    return scale(edit heap, numbers.load(heap, number), term)
+  }
+
+  heap.binary(:product, number, term)
 }
 
 pub fn divide(edit heap: Heap, a: Handle, b: Handle) -> Handle {
