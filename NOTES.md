@@ -12,4 +12,4 @@
 4. A shared subexpression is differentiated at most once in a pass.
 5. I'm told that the heap is full only if the live cells fill it, and then I get no partial answer.
 6. A collection's work follows the cells that are alive, and not the debris or the heap's limit.
-7. I'm never given a rounded number as if it were exact.
+7. A value that rounding has spoiled is never shown as if it were right.

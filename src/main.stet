@@ -1,11 +1,12 @@
-// derive FORMULA [-n ORDER]
+// derive FORMULA [-n ORDER] [--at X]
 import cli
 import io
 import scan
 import system
 import ./algebra { DivisionByZero }
 import ./derivative
-import ./formula
+import ./evaluate { Estimate, NoValue, evaluate }
+import ./formula { Formula }
 import ./heap { Heap, HeapFull, Limit, Statistics }
 import ./parser
 import ./summary
@@ -14,6 +15,7 @@ import ./summary
 data Options {
   formula: cli.AnyText,
   order: Size = 1,          // how many times to differentiate
+  at: cli.AnyText?,         // print the value at this x, such as 0.5 or pi/4
   max_length: Size = 1000,  // summarise a result that has more characters than this
   heap: Limit = 4_000_000,  // the most cells that each of the two spaces may hold
   collect_always: Bool,     // collect at every allocation, to test the collector
@@ -21,14 +23,48 @@ data Options {
 }
 
 Options is cli.Cli {
-  formula as "FORMULA", order as "-n --order", heap as "--heap CELLS"
+  formula as "FORMULA", order as "-n --order", at as "--at X", heap as "--heap CELLS"
 }
 
+// Something that's wrong with --at, and not with the formula.
+data BadPoint { reason: Text }
+
 fn answer(edit heap: Heap, options: Options) -> Text {
+  point = options.at.map(text => read_point(edit heap, text.text()))
   parsed = parser.parse(edit heap, options.formula.text())
+
+  // ln(x) has no derivative at -1, though 1/x has a value there.
+  if point is some(x) and is_undefined(formula.read(heap, parsed), x) { fail NoValue.undefined }
+
   root = derivative.repeatedly(edit heap, parsed, options.order)
-  summary.show(formula.read(heap, root), options.max_length)
+  result = formula.read(heap, root)
+  if point is some(x) { "{evaluate(result, x)}" } else { summary.show(result, options.max_length) }
 }
+
+fn read_point(edit heap: Heap, text: Str) -> Estimate {
+  {
+    root = parser.parse(edit heap, text)
+    point = formula.read(heap, root)
+    heap.release(root)
+    evaluate(point, none)
+  } catch failure {
+    reason: Text = match failure {
+      HeapFull(e) => fail e
+      scan.ParseError(e) => describe(e)
+      DivisionByZero(_) => "division by zero"
+      NoValue(e) => e.message
+    }
+
+    fail BadPoint { reason }
+  }
+}
+
+fn is_undefined(formula: Formula, x: Estimate) -> Bool {
+  _ = evaluate(formula, x) catch e { return e is :undefined }
+  false
+}
+
+fn describe(e: scan.ParseError) -> Text { "character {e.offset + 1}: {e.message}" }
 
 fn print_statistics(statistics: Statistics) {
   io.print_error("""
@@ -48,7 +84,9 @@ fn run(edit heap: Heap, options: Options) -> u8 {
   text = answer(edit heap, options) catch failure {
     return match failure {
       DivisionByZero(_) => refuse(1, "division by zero")
-      scan.ParseError(e) => refuse(2, "at character {e.offset + 1}: {e.message}")
+      NoValue(e) => refuse(1, e.message)
+      scan.ParseError(e) => refuse(2, describe(e))
+      BadPoint(e) => refuse(2, "--at: {e.reason}")
       HeapFull(e) =>
         refuse(3, "the live cells don't fit in a heap of {e.limit}; try a larger --heap")
     }

@@ -19,10 +19,28 @@ test "a derivative is printed, or summarised" with scenarios {
   })
 }
 
+test "a derivative is evaluated at a point" with scenarios {
+  with_tool(() => {
+    expect run_command("sin(x) --at pi/3") == printed("0.5")
+    expect run_command("x^3 --at -1.5") == printed("6.75")
+    expect run_command("x+10^400 --at 0") == printed("1")
+    expect run_command("sin(x) --at pi/2") == printed("6.123233996e-17 +/- 1.1e-15")
+
+    undefined = refused(1, "the value is undefined, as far as floating point can tell")
+    expect run_command("ln(x) --at -1") == undefined
+    expect run_command("sqrt(x) --at 0") == undefined
+    expect run_command("exp(x) --at 1000")
+      == refused(1, "the value, or a step on the way to it, is too large for floating point")
+    expect run_command("x --at x") == refused(2, "--at: expected a value that doesn't depend on x")
+    expect run_command("x --at 1/0") == refused(2, "--at: division by zero")
+    expect run_command("x --at 1,5") == refused(2, "--at: character 2: expected one of + - * / ^")
+  })
+}
+
 test "each refusal has its message and exit code" with scenarios {
   with_tool(() => {
     expect run_command("1/(x-x)") == refused(1, "division by zero")
-    expect run_command("2x") == refused(2, "at character 2: expected one of + - * / ^")
+    expect run_command("2x") == refused(2, "character 2: expected one of + - * / ^")
     expect run_command("exp(sin(x)) -n 20 --heap 100")
       == refused(3, "the live cells don't fit in a heap of 100; try a larger --heap")
     for bad in ["", "x -n -1", "x --heap 0", "x --heap 1073741825"] {

@@ -1,0 +1,122 @@
+// Works out a formula's value in floating point, along with how far rounding may have moved it. A
+// high derivative is often a small difference of huge terms, with no correct digits left.
+import math
+import ./formula { Formula, Function }
+import ./fraction { Fraction }
+
+pub data Estimate { value: F64, error: F64 }
+
+pub table NoValue | message: Str {
+  undefined       | "the value is undefined, as far as floating point can tell"
+  too_large       | "the value, or a step on the way to it, is too large for floating point"
+  needs_x         | "expected a value that doesn't depend on x"
+}
+
+pub fn evaluate(formula: Formula, x: Estimate?) -> Estimate {
+  var values = List<Estimate>()
+  for node in formula.nodes {
+    estimate = match node {
+      :number(number) => of_fraction(number.value)
+      :x => x else fail NoValue.needs_x
+      :pi => rounded(math.pi, 0.0)
+      :sum(a, b) => add(values[a], values[b])
+      :product(a, b) => multiply(values[a], values[b])
+      :power(a, b) => power(values[a], values[b])
+      :call(function, a) => call(function, values[a])
+    }
+
+    if estimate.value.is_nan() { fail NoValue.undefined }
+    if not estimate.value.is_finite() { fail NoValue.too_large }
+    values.push(estimate)
+  }
+
+  values[formula.root]
+}
+
+// Adds one operation's own rounding to the error that it inherited. A result that may have
+// underflowed could have been any number too small for a float.
+fn rounded(value: F64, inherited: F64, may_underflow: Bool = false) -> Estimate {
+  if inherited.is_nan() { return Estimate { value, error: F64.infinity() } }
+
+  own = max(value.abs() * F64.epsilon(), if may_underflow { F64.smallest_normal() } else { 0.0 })
+  Estimate { value, error: inherited + own }
+}
+
+fn Estimate.may_be_nonzero(self) -> Bool { @value != 0.0 or @error != 0.0 }
+
+fn of_fraction(number: Fraction) -> Estimate {
+  value = number.numerator.divide_to_float(number.denominator) else fail NoValue.too_large
+  if number.is_whole() and value.abs() < F64(1 << 53) { return Estimate { value, error: 0.0 } }
+  rounded(value, 0.0, may_underflow: true)
+}
+
+fn add(a: Estimate, b: Estimate) -> Estimate { rounded(a.value + b.value, a.error + b.error) }
+
+fn multiply(a: Estimate, b: Estimate) -> Estimate {
+  inherited = a.value.abs() * b.error + b.value.abs() * a.error + a.error * b.error
+  rounded(a.value * b.value, inherited, may_underflow: a.may_be_nonzero() and b.may_be_nonzero())
+}
+
+fn power(base: Estimate, exponent: Estimate) -> Estimate {
+  if base.value == 0.0 and exponent.value < 0.0 { fail NoValue.undefined }
+
+  inherited = spread(base, u => u.pow(exponent.value)) + spread(exponent, v => base.value.pow(v))
+  rounded(base.value.pow(exponent.value), inherited, may_underflow: base.may_be_nonzero())
+}
+
+fn call(function: Function, argument: Estimate) -> Estimate {
+  if function is :ln and argument.value == 0.0 { fail NoValue.undefined }
+
+  inherited = spread(argument, u => apply(function, u))
+  rounded(apply(function, argument.value), inherited, may_underflow: argument.may_be_nonzero())
+}
+
+// How far f moves at the two ends of its argument's error, leaving out an end where it's undefined.
+fn spread(argument: Estimate, f: fn(F64) -> F64) -> F64 {
+  if argument.error == 0.0 or not argument.error.is_finite() { return argument.error }
+
+  middle = f(argument.value)
+  below = (f(argument.value - argument.error) - middle).abs()
+  above = (f(argument.value + argument.error) - middle).abs()
+  below.max_ignoring_nan(above)
+}
+
+fn apply(function: Function, u: F64) -> F64 {
+  match function {
+    :sin => u.sin_full_range()
+    :cos => u.cos_full_range()
+    :tan => u.tan()
+    :asin => u.asin()
+    :acos => u.acos()
+    :atan => u.atan()
+    :sinh => u.sinh()
+    :cosh => u.cosh()
+    :tanh => u.tanh()
+    :exp => u.exp()
+    :ln => u.ln()
+  }
+}
+
+// Ten significant digits, followed by the error if that could change them.
+pub Estimate is Shown {
+  fn text(self) -> Text {
+    value = significant(@value, 10)
+    if @error <= @value.abs() * 1e-11 { value } else { "{value} +/- {significant(@error, 2)}" }
+  }
+}
+
+fn significant(number: F64, count: Int) -> Text {
+  if number < 0.0 { return "-{significant(-number, count)}" }
+  if number == 0.0 { return "0" }
+  (digits, exponent) = number.decimal_digits() else return "infinity"
+
+  dropped = max("{digits}".size - count, 0)
+  unit = Int(10).pow(dropped)
+  kept = (digits + unit / 2) / unit
+  text = "{kept}"
+  magnitude = exponent + dropped + text.size - 1
+  if -5 < magnitude < 10 { return "{F64.from_decimal(kept, exponent + dropped)}" }
+
+  mantissa = "{text[..1]}.{text[1..]}"
+  "{mantissa.trim_end_chars("0").trim_suffix(".")}e{magnitude}"
+}
