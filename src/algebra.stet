@@ -116,7 +116,7 @@ pub fn raise(edit heap: Heap, base: Handle, exponent: Fraction) -> Handle {
 
 pub fn call(edit heap: Heap, function: Function, argument: Handle) -> Handle {
   match (function, heap.tag(argument)) {
-    (:sin | :tan | :asin | :atan | :sinh | :tanh, :zero) | (:ln, :one) => heap.leaf(:zero)
+    (:sin | :tan | :asin | :atan | :sinh | :tanh, :zero) | (:ln | :acos, :one) => heap.leaf(:zero)
     (:cos | :cosh | :exp, :zero) => heap.leaf(:one)
     (:ln, :call) if function_of(heap, argument) is :exp => heap.left(argument)
     else => heap.unary(:call, argument, u32(Int(function)))

@@ -82,6 +82,9 @@ fn apply_rule(edit heap: Heap, expression: Handle) -> Handle {
 fn power_rule(edit heap: Heap, power: Handle) -> Handle {
   (u, v) = operands(edit heap, power)
 
+  // 0^v is flat wherever it has a derivative, and the rule below would take ln(0).
+  if heap.tag(u.value) is :zero { return u.value }
+
   // With a constant exponent it's v * u' * u^(v - 1), which holds for a negative u too.
   if heap.tag(v.slope) is :zero {
     if heap.tag(u.slope) is :zero { return u.slope }

@@ -1,4 +1,7 @@
-import ./formula
+import ./evaluate { Estimate, evaluate }
+import ./formula { Formula }
+import ./model
+import ./heap { HeapFull }
 import ./parser
 import ./printer
 
@@ -27,6 +30,8 @@ test derived {
   "x^pi", 1                => "pi*x^(pi - 1)"
   "2^x", 1                 => "ln(2)*2^x"
   "x^x", 1                 => "(ln(x) + 1)*x^x"
+  "0^x", 1                 => "0"
+  "acos(1)^(1/x)", 1       => "0"
   "ln(0) + 0^pi", 1        => "0"
 }
 
@@ -54,4 +59,49 @@ test "a shared derivative isn't worked out twice, though simplifying drops it" {
 test "the twentieth derivative of a nested formula takes only thousands of cells" {
   var heap = Heap(5000)
   expect repeatedly(edit heap, parser.parse(edit heap, "sin(sin(sin(x)))"), 20) succeeds
+}
+
+type Order = Int where 0 <= it <= 3
+
+fn worked_out(text: Str, order: Size, take heap: Heap) -> Formula {
+  root = repeatedly(edit heap, parser.parse(edit heap, text), order)
+  formula.read(heap, root)
+}
+
+fn expect_model_value(seed: u64, order: Order, x: F64) {
+  tree = model.random_tree(seed)
+  jet = tree.jet(x, 5) else return
+  exact = worked_out(tree.written(), order, Heap(10_000))
+  reread = worked_out(printer.write(exact, Int.max_value()), 0, Heap(10_000))
+  for result in [exact, reread] {
+    found = evaluate(result, Estimate { value: x, error: 0.0 })
+    expect found.value.is_near(jet[order], 1e-6)
+  }
+}
+
+test "a derivative, and its printed form, have the model's value" (seed: u64, order: Order) {
+  for more in 0..10 {
+    for x in [0.37, -0.81, 1.9] { expect_model_value(seed +% u64(more), order, x) }
+  }
+}
+
+type SmallLimit = Int where 1 <= it <= 150
+
+test "a small heap gives the same answer, or is really full" (
+  seed: u64,
+  order: Order,
+  limit: SmallLimit,
+  collects_always: Bool,
+) {
+  text = model.random_tree(seed).written()
+  expected = worked_out(text, order, Heap(10_000)) catch algebra.DivisionByZero(_) { return }
+  expect worked_out(text, order, Heap(10_000, collects_always: true)) == expected
+
+  var heap = Heap(limit, collects_always)
+  root = repeatedly(edit heap, parser.parse(edit heap, text), order) catch HeapFull(_) {
+    expect heap.statistics.most_live == limit
+    return
+  }
+
+  expect formula.read(heap, root) == expected
 }

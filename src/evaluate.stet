@@ -7,7 +7,7 @@ import ./fraction { Fraction }
 pub data Estimate { value: F64, error: F64 }
 
 pub table NoValue | message: Str {
-  undefined       | "the value is undefined, as far as floating point can tell"
+  undefined       | "a step of the calculation is undefined, as far as floating point can tell"
   too_large       | "the value, or a step on the way to it, is too large for floating point"
   needs_x         | "expected a value that doesn't depend on x"
 }

@@ -26,7 +26,8 @@ test "a derivative is evaluated at a point" with scenarios {
     expect run_command("x+10^400 --at 0") == printed("1")
     expect run_command("sin(x) --at pi/2") == printed("6.123233996e-17 +/- 1.1e-15")
 
-    undefined = refused(1, "the value is undefined, as far as floating point can tell")
+    undefined =
+      refused(1, "a step of the calculation is undefined, as far as floating point can tell")
     expect run_command("ln(x) --at -1") == undefined
     expect run_command("sqrt(x) --at 0") == undefined
     expect run_command("exp(x) --at 1000")

@@ -1,0 +1,129 @@
+// A plain model of differentiation, and random formulas to try it on. It works on numbers and not
+// on symbols, and uses none of the program's code.
+import random
+
+pub type Tree = x | whole(Int) | half | call(Text, Tree) | binary(Text, Tree, Tree)
+
+const functions: List<Text> = [
+  "sin", "cos", "tan", "asin", "acos", "atan", "sinh", "cosh", "tanh", "exp", "ln", "sqrt", "-",
+]
+
+const operators: List<Text> = ["+", "-", "*", "*", "/", "^"]
+
+// Parts are often reused, since that's what sharing and the simplifier's rules need.
+pub fn random_tree(seed: u64) -> Tree {
+  var rng = random.new(seed)
+  var parts: List<Tree> = [:whole(rng.below(7) - 3), :half, :whole(2), :x, :x]
+  for _ in 0..1 + rng.below(7) {
+    recent = parts[parts.size - 1 - rng.below(2)]
+    other = parts[rng.below(parts.size)]
+    operator = operators[rng.below(operators.size)]
+    parts.push(match rng.below(4) {
+      0 => :call(functions[rng.below(functions.size)], recent)
+      1 => :binary(operator, other, recent)
+      else => :binary(operator, recent, other)
+    })
+  }
+
+  parts[parts.size - 1]
+}
+
+pub fn Tree.written(self) -> Text {
+  match self {
+    :x => "x"
+    :whole(n) => "({n})"
+    :half => "0.5"
+    :call(name, u) => "({name}({u.written()}))"
+    :binary(operator, u, v) => "({u.written()} {operator} {v.written()})"
+  }
+}
+
+// A function's value at a point, followed by its first few derivatives there.
+type Jet = List<F64>
+
+// Returns none if any step is undefined, or is so large that the model's own rounding would show.
+pub fn Tree.jet(self, x: F64, size: Int) -> Jet? {
+  jet: Jet = match self {
+    :x => List.filled_by(size, k => if k == 0 { x } else if k == 1 { 1.0 } else { 0.0 })
+    :whole(n) => constant(F64(n), size)
+    :half => constant(0.5, size)
+    :call(name, u) => apply(name, try u.jet(x, size))
+    :binary(operator, u, v) => combine(operator, try u.jet(x, size), try v.jet(x, size))
+  }
+
+  // This may be what rounding left of a 0, as in x^2/x - x, and dividing by it would be wrong.
+  if 0.0 < jet[0].abs() < 1e-12 { return none }
+  if jet.all(term => term.abs() < 1e4) { jet } else { none }
+}
+
+fn constant(value: F64, size: Int) -> Jet {
+  List.filled_by(size, k => if k == 0 { value } else { 0.0 })
+}
+
+fn combine(operator: Str, u: [F64], v: [F64]) -> Jet {
+  match operator {
+    "+" => plus(u, v)
+    "-" => plus(u, minus(v))
+    "*" => times(u, v)
+    "/" => divided(u, v)
+    else => if v[1..].all(term => term == 0.0) {
+      power(u, v[0])
+    } else {
+      apply("exp", times(v, apply("ln", u)))
+    }
+  }
+}
+
+fn plus(u: [F64], v: [F64]) -> Jet { List.filled_by(u.size, k => u[k] + v[k]) }
+fn minus(u: [F64]) -> Jet { u.map(term => -term) }
+
+// Leibniz's rule.
+fn times(u: [F64], v: [F64]) -> Jet {
+  List.filled_by(u.size, n => {
+    var total = 0.0, ways = 1.0
+    for k in 0..=n {
+      total += ways * u[k] * v[n - k]
+      ways = ways * F64(n - k) / F64(k + 1)
+    }
+
+    total
+  })
+}
+
+// Solves u = q * v a term at a time. Multiplying by 1/v would leave x/x just short of 1.
+fn divided(u: [F64], v: [F64]) -> Jet {
+  var q = constant(0.0, u.size)
+  for n in 0..u.size { q[n] = (u[n] - times(q, v)[n]) / v[0] }
+  q
+}
+
+// The chain rule, for f(u) with this value. `slope` returns f'(u), one term shorter.
+fn chain(value: F64, u: [F64], slope: fn([F64]) -> Jet) -> Jet {
+  var jet: Jet = [value]
+  if u.size > 1 { jet.append(times(slope(u[..u.size - 1]), u[1..])) }
+  jet
+}
+
+fn power(u: [F64], k: F64) -> Jet {
+  chain(u[0].pow(k), u, w => power(w, k - 1.0).map(term => k * term))
+}
+
+fn one_plus(u: [F64]) -> Jet { plus(constant(1.0, u.size), u) }
+
+fn apply(name: Str, u: [F64]) -> Jet {
+  match name {
+    "sin" => chain(u[0].sin(), u, w => apply("cos", w))
+    "cos" => chain(u[0].cos(), u, w => minus(apply("sin", w)))
+    "tan" => chain(u[0].tan(), u, w => power(apply("cos", w), -2.0))
+    "asin" => chain(u[0].asin(), u, w => power(one_plus(minus(times(w, w))), -0.5))
+    "acos" => chain(u[0].acos(), u, w => minus(power(one_plus(minus(times(w, w))), -0.5)))
+    "atan" => chain(u[0].atan(), u, w => power(one_plus(times(w, w)), -1.0))
+    "sinh" => chain(u[0].sinh(), u, w => apply("cosh", w))
+    "cosh" => chain(u[0].cosh(), u, w => apply("sinh", w))
+    "tanh" => chain(u[0].tanh(), u, w => power(apply("cosh", w), -2.0))
+    "exp" => chain(u[0].exp(), u, w => apply("exp", w))
+    "ln" => chain(u[0].ln(), u, w => power(w, -1.0))
+    "sqrt" => power(u, 0.5)
+    else => minus(u)
+  }
+}
