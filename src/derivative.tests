@@ -4,6 +4,7 @@ import ./model
 import ./heap { HeapFull }
 import ./parser
 import ./printer
+import ./tidy { tidy }
 
 fn derived(text: Str, order: Size) -> Text {
   var heap = Heap(1000, collects_always: true)
@@ -73,13 +74,14 @@ fn expect_model_value(seed: u64, order: Order, x: F64) {
   jet = tree.jet(x, 5) else return
   exact = worked_out(tree.written(), order, Heap(10_000))
   reread = worked_out(printer.write(exact, Int.max_value()), 0, Heap(10_000))
-  for result in [exact, reread] {
+  tidied = worked_out(printer.write(tidy(exact), Int.max_value()), 0, Heap(10_000))
+  for result in [exact, reread, tidied] {
     found = evaluate(result, Estimate { value: x, error: 0.0 })
     expect found.value.is_near(jet[order], 1e-6)
   }
 }
 
-test "a derivative, and its printed form, have the model's value" (seed: u64, order: Order) {
+test "a derivative, and its printed forms, have the model's value" (seed: u64, order: Order) {
   for more in 0..10 {
     for x in [0.37, -0.81, 1.9] { expect_model_value(seed +% u64(more), order, x) }
   }

@@ -10,6 +10,7 @@ import ./formula { Formula }
 import ./heap { Heap, HeapFull, Limit, Statistics }
 import ./parser
 import ./summary
+import ./tidy { tidy }
 
 // Differentiates a formula in x, such as "exp(sin(x))/x^2".
 data Options {
@@ -38,7 +39,11 @@ fn answer(edit heap: Heap, options: Options) -> Text {
 
   root = derivative.repeatedly(edit heap, parsed, options.order)
   result = formula.read(heap, root)
-  if point is some(x) { "{evaluate(result, x)}" } else { summary.show(result, options.max_length) }
+  if point is some(x) {
+    "{evaluate(result, x)}"
+  } else {
+    summary.show(tidy(result), options.max_length)
+  }
 }
 
 fn read_point(edit heap: Heap, text: Str) -> Estimate {

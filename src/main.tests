@@ -13,9 +13,10 @@ test "a derivative is printed, or summarised" with scenarios {
   with_tool(() => {
     expect run_command("x*sin(x)") == printed("sin(x) + x*cos(x)")
     expect run_command("-x^3 -n 2") == printed("-6*x")
+    expect run_command("x*exp(x) -n 20") == printed("20*exp(x) + x*exp(x)")
     expect run_command("x+x -n 0") == printed("2*x")
-    expect run_command("exp(sin(x)) -n 20 --max-length 0")
-      == printed("...\n[cut short: 595 distinct parts, and about 10^15 symbols in all]")
+    expect run_command("sin(sin(sin(x))) -n 20 --max-length 0")
+      == printed("...\n[cut short: 4,001 distinct parts, and about 10^16 symbols in all]")
   })
 }
 

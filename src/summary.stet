@@ -6,8 +6,27 @@ pub fn show(formula: Formula, max_length: Size) -> Text {
   text = printer.write(formula, max_length)
   if text.size <= max_length { return text }
 
-  parts = formula.nodes.size.with_noun("distinct part", "distinct parts")
+  parts = part_count(formula).with_noun("distinct part", "distinct parts")
   "{text[..max_length]}...\n[cut short: {parts}, and about 10^{log_size(formula).round()} symbols in all]"
+}
+
+// Tidying leaves nodes that the root doesn't reach.
+fn part_count(formula: Formula) -> Int {
+  var is_reached = List.filled(formula.nodes.size, false)
+  is_reached[formula.root] = true
+  for id, node in reverse formula.nodes {
+    if not is_reached[id] { continue }
+    match node {
+      :number(_) | :x | :pi => {}
+      :call(_, argument) => is_reached[argument] = true
+      :sum(a, b) | :product(a, b) | :power(a, b) => {
+        is_reached[a] = true
+        is_reached[b] = true
+      }
+    }
+  }
+
+  is_reached.count(reached => reached)
 }
 
 // The base 10 logarithm of the number of nodes that the formula would have if none were shared.
@@ -29,7 +48,7 @@ fn log_size(formula: Formula) -> F64 {
 fn log_of_sum(a: F64, b: F64) -> F64 { max(a, b) + (-(a - b).abs()).exp().log1p() }
 
 test "a formula is cut short only if it's longer than the limit" {
-  sum = Formula { nodes: [:x, :pi, :sum(0, 1)], root: 2 }
+  sum = Formula { nodes: [:x, :pi, :sum(0, 1), :call(:sin, 2)], root: 2 }
   expect show(sum, 6) == "x + pi"
   expect show(sum, 5) == "x + p...\n[cut short: 3 distinct parts, and about 10^0 symbols in all]"
 }

@@ -1,0 +1,26 @@
+import ./derivative
+import ./heap { Heap }
+import ./parser
+
+fn tidied(text: Str, order: Size) -> Text {
+  var heap = Heap(100_000)
+  root = derivative.repeatedly(edit heap, parser.parse(edit heap, text), order)
+  printer.write(tidy(formula.read(heap, root)), 1000)
+}
+
+test tidied {
+  "x^2*exp(x)", 20                 => "380*exp(x) + 40*x*exp(x) + x^2*exp(x)"
+  "sin(x)*exp(x)", 4               => "-4*sin(x)*exp(x)"
+  "exp(x^2)", 4                    => "12*exp(x^2) + 48*x^2*exp(x^2) + 16*x^4*exp(x^2)"
+  "tan(x)", 3                      => "2 + 8*tan(x)^2 + 6*tan(x)^4"
+  "(x + 1)^2 - (x^2 + 1) - 2*x", 0 => "0"
+  "x*sqrt(2)*sqrt(2)", 0           => "2*x"
+  "(x + 1)^8", 1                   => "8*(x + 1)^7"
+}
+
+test "a formula with too many terms is left as it is" {
+  var heap = Heap(100_000)
+  root = derivative.repeatedly(edit heap, parser.parse(edit heap, "sin(sin(sin(x)))"), 20)
+  large = formula.read(heap, root)
+  expect tidy(large) == large
+}
