@@ -60,8 +60,13 @@ fn multiply(a: Estimate, b: Estimate) -> Estimate {
 fn power(base: Estimate, exponent: Estimate) -> Estimate {
   if base.value == 0.0 and exponent.value < 0.0 { fail NoValue.undefined }
 
-  inherited = spread(base, u => u.pow(exponent.value)) + spread(exponent, v => base.value.pow(v))
-  rounded(base.value.pow(exponent.value), inherited, may_underflow: base.may_be_nonzero())
+  value = base.value.pow(exponent.value)
+  var inherited =
+    spread(base, u => u.pow(exponent.value)) + spread(exponent, v => base.value.pow(v))
+
+  // The exponent may have been odd before it was rounded, and then the sign is wrong.
+  if base.value < 0.0 and exponent.error >= 0.5 { inherited += 2.0 * value.abs() }
+  rounded(value, inherited, may_underflow: base.may_be_nonzero())
 }
 
 fn call(function: Function, argument: Estimate) -> Estimate {

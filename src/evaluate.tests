@@ -11,14 +11,15 @@ fn derivative_at(text: Str, order: Size, x: F64) -> Estimate {
 fn shown(text: Str, order: Size, x: F64) -> Text { "{derivative_at(text, order, x)}" }
 
 test shown {
-  "x^3", 1, -2.0         => "12"
-  "sin(x)", 2, 0.0       => "0"
-  "-pi", 0, 0.0          => "-3.141592654"
-  "x/3000", 1, 0.0       => "0.0003333333333"
-  "10^10 - 1/10", 0, 0.0 => "1e10"
-  "1.5e-7", 0, 0.0       => "1.5e-7"
-  "1/x", 20, 1.0         => "2.432902008e18"
-  "exp(-x)", 0, 800.0    => "0 +/- 2.2e-308"
+  "x^3", 1, -2.0           => "12"
+  "sin(x)", 2, 0.0         => "0"
+  "-pi", 0, 0.0            => "-3.141592654"
+  "x/3000", 1, 0.0         => "0.0003333333333"
+  "10^10 - 1/10", 0, 0.0   => "1e10"
+  "1.5e-7", 0, 0.0         => "1.5e-7"
+  "1/x", 20, 1.0           => "2.432902008e18"
+  "x^(10^30 + 1)", 0, -1.0 => "1 +/- 2"
+  "exp(-x)", 0, 800.0      => "0 +/- 2.2e-308"
 }
 
 test "high derivatives at 0 are the known Bell, tangent and Euler numbers" {
