@@ -1,0 +1,36 @@
+#!/bin/sh
+# Runs the built program, $PROGRAM, at the sizes that the spec speaks of. It runs in an empty folder.
+set -eu
+
+check() {
+  "$@" || { echo "failed: $*"; cat out err; exit 1; }
+}
+
+statistic() { sed -n "s/^$1: //p" err; }
+
+# The nth derivative of ln(1 + x)/(1 - x) at 0 is n! * (1 - 1/2 + 1/3 - ...), to n terms. Dividing
+# x by 200 divides that by 200^n, which keeps it within a float.
+for heap in 2000000 500000; do
+  timeout 60 "$PROGRAM" 'ln(1 + x/200)/(1 - x/200)' -n 400 --at 0 --heap $heap --stats > out 2> err
+  check [ "$(cat out)" = 1.715767566e-52 ]
+  check [ "$(statistic 'cells allocated')" -gt 30000000 ]
+  check [ "$(statistic 'cells copied')" -lt "$(statistic 'cells allocated')" ]
+done
+
+# Nearly three million cells are alive at the end of this one.
+timeout 60 "$PROGRAM" 'sin(sin(sin(x)))' -n 200 > out 2> err
+check grep -q 'cut short: 2,805,911 distinct parts' out
+
+# These don't fit.
+code=0
+timeout 60 "$PROGRAM" 'sin(sin(sin(x)))' -n 300 --stats > out 2> err || code=$?
+check [ $code = 3 ]
+check [ ! -s out ]
+check [ "$(statistic 'most cells kept')" = 4000000 ]
+
+# This is nested about as deeply as one argument can be.
+deep=$(awk 'BEGIN { n = 25000; for (i = 0; i < n; i++) printf "sin("; printf "x"; for (i = 0; i < n; i++) printf ")" }')
+timeout 60 "$PROGRAM" "$deep" -n 3 --at 0 > out 2> err
+check [ "$(cut -d ' ' -f 1 out)" = -25000 ]
+timeout 60 "$PROGRAM" "$deep" -n 0 --max-length 200000 > out 2> err
+check [ "$(cat out)" = "$deep" ]
