@@ -8,6 +8,7 @@ import ./printer
 const max_nodes = 10_000
 const max_terms = 128
 const max_multiplied_power = 8
+const max_length = 1_000_000
 
 type Factor { base: Id, exponent: Fraction }
 
@@ -29,10 +30,13 @@ pub fn tidy(take formula: Formula) -> Formula {
   original = formula.root
   formula.root = add_sum(edit formula, terms)
 
-  // This is safe to write in full, since it has few terms, and their bases come from the input.
-  length = printer.write(formula, Int.max_value()).size
+  // Few terms can still be enormous, since a factor's base may be a derivative's unexpanded part.
+  length = printer.write(formula, max_length).size
   gathered = replace(edit formula.root, original)
-  if printer.write(formula, length).size > length { formula.root = gathered }
+  if length <= max_length and printer.write(formula, length).size > length {
+    formula.root = gathered
+  }
+
   formula
 }
 
@@ -93,10 +97,9 @@ fn multiply_terms(a: Term, b: Term) -> Term {
   Term { coefficient: a.coefficient.times(b.coefficient), factors }
 }
 
-// Only a sum is multiplied by itself, since a lone factor would gain nothing.
 fn raise(base: [Term], exponent: Fraction) -> Terms? {
   count = try exponent.to_int()
-  if base.size < 2 or not 1 <= count <= max_multiplied_power { return none }
+  if not 1 <= count <= max_multiplied_power { return none }
 
   var product = copy base
   for _ in 1..count { product = try multiply(product, base) }

@@ -11,11 +11,19 @@ fn tidied(text: Str, order: Size) -> Text {
 test tidied {
   "x^2*exp(x)", 20                 => "380*exp(x) + 40*x*exp(x) + x^2*exp(x)"
   "sin(x)*exp(x)", 4               => "-4*sin(x)*exp(x)"
+  "(sin(x)*exp(x))^2", 8           => "2176*sin(x)^2*exp(x)^2 - 1920*exp(x)^2*cos(x)^2"
   "exp(x^2)", 4                    => "12*exp(x^2) + 48*x^2*exp(x^2) + 16*x^4*exp(x^2)"
   "tan(x)", 3                      => "2 + 8*tan(x)^2 + 6*tan(x)^4"
   "(x + 1)^2 - (x^2 + 1) - 2*x", 0 => "0"
   "x*sqrt(2)*sqrt(2)", 0           => "2*x"
   "(x + 1)^8", 1                   => "8*(x + 1)^7"
+}
+
+test "a power of an enormous part doesn't have to be written out" {
+  var huge = Formula { nodes: [:x], root: 0 }
+  for _ in 0..100 { huge.root = huge.add(:sum(huge.root, huge.root)) }
+  huge.root = huge.add(:power(huge.root, add_number(edit huge, fraction.half())))
+  expect tidy(huge).root == huge.root
 }
 
 test "a formula with too many terms is left as it is" {
