@@ -13,3 +13,18 @@
 5. I'm told that the heap is full only if the live cells fill it, and then I get no partial answer.
 6. A collection's work follows the cells that are alive, and not the debris or the heap's limit.
 7. A value that rounding has spoiled is never shown as if it were right.
+
+## Other rules
+- Simplifying may give a value where the formula had none: `x/x` is 1, `sqrt(x)^2` is `x`, and `0^0`
+  is 1. Dividing by something that simplifies to 0 is refused.
+- `--at` refuses a point where the simplified formula is undefined, such as `ln(x)` at -1.
+- `--at` also refuses if a step of the derivative is undefined or overflows, even where the true
+  derivative exists, as for `sqrt(x^4)` at 0.
+- A negative number has only whole powers, so `x^(1/3)` is undefined at -8.
+- `^` groups to the right, and binds tighter than a minus sign: `-2^2` is -4.
+- A power of a number is left as it's written if it may take more than 4,096 bits.
+- A result is multiplied out and its like terms are gathered only if that makes it shorter, and only
+  if it has at most 10,000 distinct parts and no step makes more than 128 terms.
+- The cells that a pass keeps alive are its input and every derivative that it has worked out so far.
+- `--heap` counts the cells of one space. The other space, the index and the copy of the result that's
+  printed or evaluated take memory besides.
