@@ -1,0 +1,96 @@
+// The plain version of src/evaluate.stet. It shares how an Estimate is shown.
+import math
+import /src/evaluate { Estimate, NoValue }
+import /src/formula { Function }
+import ./nodes { Formula }
+import /src/fraction { Fraction }
+
+pub fn value_at(formula: Formula, x: Estimate?) -> Estimate {
+  var values = List<Estimate>()
+  for node in formula.nodes {
+    estimate = match node {
+      :number(number) => of_fraction(number.value)
+      :x => x else fail NoValue.needs_x
+      :pi => rounded(math.pi, 0.0)
+      :sum(a, b) => add(values[a], values[b])
+      :product(a, b) => multiply(values[a], values[b])
+      :power(a, b) => power(values[a], values[b])
+      :call(function, a) => call(function, values[a])
+    }
+
+    if estimate.value.is_nan() { fail NoValue.undefined }
+    if not estimate.value.is_finite() { fail NoValue.too_large }
+    values.push(estimate)
+  }
+
+  values[formula.root]
+}
+
+// Adds one operation's own rounding to the error that it inherited. A result that may have
+// underflowed could have been any number too small for a float.
+fn rounded(value: F64, inherited: F64, may_underflow: Bool = false) -> Estimate {
+  if inherited.is_nan() { return Estimate { value, error: F64.infinity() } }
+
+  own = max(value.abs() * F64.epsilon(), if may_underflow { F64.smallest_normal() } else { 0.0 })
+  Estimate { value, error: inherited + own }
+}
+
+fn may_be_nonzero(a: Estimate) -> Bool { a.value != 0.0 or a.error != 0.0 }
+
+fn of_fraction(number: Fraction) -> Estimate {
+  value = number.numerator.divide_to_float(number.denominator) else fail NoValue.too_large
+  if number.is_whole() and value.abs() < F64(1 << 53) { return Estimate { value, error: 0.0 } }
+  rounded(value, 0.0, may_underflow: true)
+}
+
+fn add(a: Estimate, b: Estimate) -> Estimate { rounded(a.value + b.value, a.error + b.error) }
+
+fn multiply(a: Estimate, b: Estimate) -> Estimate {
+  inherited = a.value.abs() * b.error + b.value.abs() * a.error + a.error * b.error
+  rounded(a.value * b.value, inherited, may_underflow: may_be_nonzero(a) and may_be_nonzero(b))
+}
+
+fn power(base: Estimate, exponent: Estimate) -> Estimate {
+  if base.value == 0.0 and exponent.value < 0.0 { fail NoValue.undefined }
+
+  value = base.value.pow(exponent.value)
+  var inherited =
+    spread(base, u => u.pow(exponent.value)) + spread(exponent, v => base.value.pow(v))
+
+  // The exponent may have been odd before it was rounded, and then the sign is wrong.
+  if base.value < 0.0 and exponent.error >= 0.5 { inherited += 2.0 * value.abs() }
+  rounded(value, inherited, may_underflow: may_be_nonzero(base))
+}
+
+fn call(function: Function, argument: Estimate) -> Estimate {
+  if function is :ln and argument.value == 0.0 { fail NoValue.undefined }
+
+  inherited = spread(argument, u => apply(function, u))
+  rounded(apply(function, argument.value), inherited, may_underflow: may_be_nonzero(argument))
+}
+
+// How far f moves at the two ends of its argument's error, leaving out an end where it's undefined.
+fn spread(argument: Estimate, f: fn(F64) -> F64) -> F64 {
+  if argument.error == 0.0 or not argument.error.is_finite() { return argument.error }
+
+  middle = f(argument.value)
+  below = (f(argument.value - argument.error) - middle).abs()
+  above = (f(argument.value + argument.error) - middle).abs()
+  below.max_ignoring_nan(above)
+}
+
+fn apply(function: Function, u: F64) -> F64 {
+  match function {
+    :sin => u.sin_full_range()
+    :cos => u.cos_full_range()
+    :tan => u.tan()
+    :asin => u.asin()
+    :acos => u.acos()
+    :atan => u.atan()
+    :sinh => u.sinh()
+    :cosh => u.cosh()
+    :tanh => u.tanh()
+    :exp => u.exp()
+    :ln => u.ln()
+  }
+}

@@ -1,0 +1,65 @@
+// Compares the tuned program with the plain version in plain/, which has to agree to the last
+// node, character and bit.
+import ./derivative
+import ./evaluate { Estimate, evaluate }
+import ./formula
+import ./heap { Heap }
+import ./model
+import ./parser
+import ./plain/calculus
+import ./plain/nodes
+import ./plain/summary as plain_summary
+import ./plain/tidy as plain_tidy
+import ./plain/values
+import ./summary
+import ./tidy { tidy }
+import ./algebra { DivisionByZero }
+
+fn expect_same(text: Str, order: Size, max_length: Size, take heap: Heap) {
+  trace((text, order))
+  parsed = parser.parse(edit heap, text) catch DivisionByZero(_) { return }
+  expected = calculus.derivative(nodes.of(formula.read(heap, parsed)), order)
+  root = derivative.repeatedly(edit heap, parsed, order)
+  found = formula.read(heap, root)
+  expect nodes.of(found) == expected
+
+  x = Estimate { value: 0.5, error: 0.0 }
+  value = "{evaluate(found, x).exactly()}" catch e { e.message }
+  expect value == ("{values.value_at(expected, x).exactly()}" catch e { e.message })
+  expect summary.show(tidy(found), max_length)
+    == plain_summary.show(plain_tidy.tidy(expected), max_length)
+}
+
+fn Estimate.exactly(self) -> (u64, u64) { (@value.bits(), @error.bits()) }
+
+const real_formulas: List<Text> = [
+  "ln(1+x)/(1-x)",
+  "sqrt(1+x)*ln(x)",
+  "ln(1+x/200)/(1-x/200)",
+  "sin(sin(sin(x)))",
+  "x^x",
+  "tan(ln(1+x^2))",
+  "exp(sin(x))/(1+x^2)",
+  "atan(x)",
+  "exp(sin(x))",
+  "x/(exp(x)-1)",
+  "exp(-x^2/2)",
+  "asin(x/3)",
+  "x*(x + sin(x))",
+  "(2*x + 1)*(ln(x) + exp(x))",
+  "x^pi*2^x",
+  "(x/3 + 1e30)^5*(x - 1/7)^4",
+  "sqrt(2*x)*sqrt(2*x + 1)",
+  "sinh(x)*cosh(x) - tanh(x)",
+]
+
+test "real formulas" {
+  set_time_limit(120s)
+  expect_same(real_formulas[each(0..real_formulas.size)], each(0, 1, 5, 12), 1000, Heap(100_000))
+}
+
+type Order = Int where 0 <= it <= 7
+
+test "generated formulas" (seed: u64, order: Order, max_length: u8) {
+  expect_same(model.random_tree(seed).written(), order, max_length, Heap(100_000))
+}
