@@ -45,7 +45,8 @@ fn rounded(value: F64, inherited: F64, may_underflow: Bool = false) -> Estimate 
 fn Estimate.may_be_nonzero(self) -> Bool { @value != 0.0 or @error != 0.0 }
 
 fn of_fraction(number: Fraction) -> Estimate {
-  value = number.numerator.divide_to_float(number.denominator) else fail NoValue.too_large
+  value = number.numerator.to_integer().divide_to_float(number.denominator.to_integer())
+    else fail NoValue.too_large
   if number.is_whole() and value.abs() < F64(1 << 53) { return Estimate { value, error: 0.0 } }
   rounded(value, 0.0, may_underflow: true)
 }

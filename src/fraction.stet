@@ -1,80 +1,77 @@
 // Exact fractions of any size. The 21st derivative of 1/x already has a coefficient that doesn't
 // fit in 64 bits.
-import big { Integer }
+import ./whole as wholes { Whole }
 
 // Always in lowest terms, so `==` compares values.
-pub type Fraction { pub readonly numerator: Integer, pub readonly denominator: Integer }
-  claim @denominator.value() > 0
+pub type Fraction { pub readonly numerator: Whole, pub readonly denominator: Whole }
+  claim @denominator.exact() > 0
 
 pub Fraction is Equal
 
-pub fn Fraction.new(numerator: Integer, denominator: Integer) -> Fraction {
-  require denominator.sign() > 0
-  claim result.equals(numerator.value(), denominator.value())
+pub fn Fraction.new(numerator: Whole, denominator: Whole) -> Fraction {
+  require not denominator.is_zero() and not denominator.is_negative()
+  tested claim result.equals(numerator.exact(), denominator.exact())
 
-  if denominator.to_int() == 1 { return Fraction { numerator, denominator } }
-  common = numerator.magnitude.gcd(denominator.magnitude).to_integer()
-  Fraction {
-    numerator: divide_exactly(numerator, common),
-    denominator: divide_exactly(denominator, common),
-  }
-}
-
-fn divide_exactly(number: Integer, divisor: Integer) -> Integer {
-  claim result.value() * divisor.value() == number.value()
-
-  division = number.div_rem_truncated(divisor) else panic("a denominator's gcd isn't zero")
-  if not division.remainder.is_zero() { panic("a gcd divides both of its numbers") }
-  division.quotient
+  common = numerator.gcd(denominator)
+  Fraction { numerator: numerator.divided(common), denominator: denominator.divided(common) }
 }
 
 // Whether this fraction's value is top / bottom.
 spec fn Fraction.equals(self, top: Int, bottom: Int) -> Bool { @top() * bottom == top * @bottom() }
 
-spec fn Fraction.top(self) -> Int { @numerator.value() }
-spec fn Fraction.bottom(self) -> Int { @denominator.value() }
+spec fn Fraction.top(self) -> Int { @numerator.exact() }
+spec fn Fraction.bottom(self) -> Int { @denominator.exact() }
 
 pub fn whole(n: Int) -> Fraction {
-  claim result.equals(n, 1)
+  tested claim result.equals(n, 1)
 
-  Fraction { numerator: Integer.from_int(n), denominator: Integer.from_int(1) }
+  Fraction { numerator: wholes.of(n), denominator: :small(1) }
 }
 
-pub fn half() -> Fraction { Fraction(Integer.from_int(1), Integer.from_int(2)) }
+pub fn half() -> Fraction { Fraction { numerator: :small(1), denominator: :small(2) } }
 
 pub fn Fraction.is_zero(self) -> Bool { @numerator.is_zero() }
-pub fn Fraction.is_one(self) -> Bool { @to_int() == 1 }
-pub fn Fraction.is_negative(self) -> Bool { @numerator.negative }
-pub fn Fraction.is_whole(self) -> Bool { @denominator.to_int() == 1 }
+pub fn Fraction.is_one(self) -> Bool { @numerator.is_one() and @is_whole() }
+pub fn Fraction.is_negative(self) -> Bool { @numerator.is_negative() }
+pub fn Fraction.is_whole(self) -> Bool { @denominator.is_one() }
 
 pub fn Fraction.to_int(self) -> Int? {
   if @is_whole() { @numerator.to_int() } else { none }
 }
 
 pub fn Fraction.negated(self) -> Fraction {
-  claim result.equals(-@top(), @bottom())
+  tested claim result.equals(-@top(), @bottom())
 
-  Fraction { numerator: @numerator.neg(), denominator: @denominator }
+  Fraction { numerator: @numerator.negated(), denominator: @denominator }
 }
 
 pub fn Fraction.plus(self, other: Fraction) -> Fraction {
-  claim result.equals(@top() * other.bottom() + other.top() * @bottom(), @bottom() * other.bottom())
+  tested claim result.equals(
+    @top() * other.bottom() + other.top() * @bottom(),
+    @bottom() * other.bottom(),
+  )
 
-  numerator = @numerator.mul(other.denominator).add(other.numerator.mul(@denominator))
-  Fraction(numerator, @denominator.mul(other.denominator))
+  numerator = @numerator.times(other.denominator).plus(other.numerator.times(@denominator))
+  Fraction(numerator, @denominator.times(other.denominator))
 }
 
 pub fn Fraction.times(self, other: Fraction) -> Fraction {
-  claim result.equals(@top() * other.top(), @bottom() * other.bottom())
+  tested claim result.equals(@top() * other.top(), @bottom() * other.bottom())
 
-  Fraction(@numerator.mul(other.numerator), @denominator.mul(other.denominator))
+  // Canceling first is much quicker when one of the two is short.
+  first = @numerator.gcd(other.denominator)
+  second = other.numerator.gcd(@denominator)
+  Fraction {
+    numerator: @numerator.divided(first).times(other.numerator.divided(second)),
+    denominator: @denominator.divided(second).times(other.denominator.divided(first)),
+  }
 }
 
 pub fn Fraction.reciprocal(self) -> Fraction {
   require not @is_zero()
-  claim result.equals(@bottom(), @top())
+  tested claim result.equals(@bottom(), @top())
 
-  numerator = if @is_negative() { @denominator.neg() } else { @denominator }
+  numerator = if @is_negative() { @denominator.negated() } else { @denominator }
   Fraction { numerator, denominator: @numerator.abs() }
 }
 
@@ -87,8 +84,7 @@ pub fn Fraction.power(self, exponent: Fraction) -> Fraction? {
 
   if @is_one() { return self }
   count = try exponent.to_int()
-  max_count =
-    max_power_bits / max(@numerator.magnitude.bit_length(), @denominator.magnitude.bit_length())
+  max_count = max_power_bits / max(@numerator.bit_length(), @denominator.bit_length())
   if not -max_count <= count <= max_count { return none }
 
   base = if count < 0 { @reciprocal() } else { self }
@@ -97,6 +93,6 @@ pub fn Fraction.power(self, exponent: Fraction) -> Fraction? {
 
 pub Fraction is Shown {
   fn text(self) -> Text {
-    if @is_whole() { @numerator.decimal() } else { "{@numerator}/{@denominator}" }
+    if @is_whole() { "{@numerator}" } else { "{@numerator}/{@denominator}" }
   }
 }

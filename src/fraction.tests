@@ -1,11 +1,13 @@
-fn ratio(top: Int, bottom: Int) -> Fraction {
-  Fraction(Integer.from_int(top), Integer.from_int(bottom))
-}
+fn ratio(top: Int, bottom: Int) -> Fraction { Fraction(wholes.of(top), wholes.of(bottom)) }
 
 type Positive = u16 where it > 0
 
 test "equal values are equal fractions" (top: i16, bottom: Positive, factor: Positive) {
   expect ratio(Int(top) * factor, Int(bottom) * factor) == ratio(top, bottom)
+}
+
+test "a product is in lowest terms" (a: i16, b: Positive, c: i16, d: Positive) {
+  expect ratio(a, b).times(ratio(c, d)) == ratio(Int(a) * c, Int(b) * d)
 }
 
 test "arithmetic is exact, and in lowest terms" {

@@ -4,6 +4,7 @@ import big { Integer, Nat }
 import ./cell { Cell }
 import ./fraction { Fraction }
 import ./heap { Handle, Heap }
+import ./whole { Whole }
 
 pub fn is_number(heap: Heap, expression: Handle) -> Bool { heap.tag(expression).is_number() }
 
@@ -11,8 +12,8 @@ pub fn store(edit heap: Heap, value: Fraction) -> Handle {
   if value.is_zero() { return heap.leaf(:zero) }
   if value.is_one() { return heap.leaf(:one) }
 
-  numerator = store_integer(edit heap, value.numerator)
-  denominator = store_integer(edit heap, value.denominator)
+  numerator = store_integer(edit heap, value.numerator.to_integer())
+  denominator = store_integer(edit heap, value.denominator.to_integer())
   heap.keep_only(heap.binary(:fraction, numerator, denominator), first: numerator)
 }
 
@@ -38,7 +39,7 @@ pub fn decode(cells: [Cell], number: Cell) -> Fraction {
   }
 }
 
-fn decode_integer(cells: [Cell], lowest: u32) -> Integer {
+fn decode_integer(cells: [Cell], lowest: u32) -> Whole {
   var limbs = List<u64>(), cell = cells[lowest], count = 0
   while cell.tag is :digit {
     if count % 2 == 0 { limbs.push(cell.right) } else { limbs[count / 2] |= u64(cell.right) << 32 }
@@ -46,5 +47,5 @@ fn decode_integer(cells: [Cell], lowest: u32) -> Integer {
     cell = cells[cell.left]
   }
 
-  Integer.from_sign_and_magnitude(cell.tag is :negative, Nat { limbs })
+  whole.of_integer(Integer.from_sign_and_magnitude(cell.tag is :negative, Nat { limbs }))
 }

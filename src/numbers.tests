@@ -4,7 +4,8 @@ test "a number reads back as it was stored, while its digits move" (
   bottom: u64,
 ) {
   denominator = Nat.from_u64(bottom).to_integer().add_int(1)
-  value = Fraction(Integer.from_int(top).shl(shift), denominator)
+  value =
+    Fraction(whole.of_integer(Integer.from_int(top).shl(shift)), whole.of_integer(denominator))
   var heap = Heap(100, collects_always: true)
   stored = store(edit heap, value)
   expect heap.is_same(stored, store(edit heap, value))

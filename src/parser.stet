@@ -7,6 +7,7 @@ import ./formula { Function }
 import ./fraction { Fraction }
 import ./heap { Handle, Heap }
 import ./numbers
+import ./whole { Whole }
 
 const digits = ascii_set("0123456789")
 const letters = ascii_set_where(c => c.is_letter())
@@ -98,16 +99,18 @@ fn Parser.read_number(edit self, edit heap: Heap) -> Handle {
   after_point = if @input.eat(".") { @input.eat_while(digits) } else { "" }
   significand = integer(before_point + after_point)
     else fail @input.error_at(start, "expected a number, a name or (")
-  value = Fraction(significand, Integer.from_int(10).pow(after_point.size))
+  value = Fraction(significand, whole.of(10).pow(after_point.size))
   if not @input.eat("e") { return numbers.store(edit heap, value) }
 
   is_negative = not @input.eat("+") and @input.eat("-")
   size = integer(@input.eat_while(digits)) else fail @input.error("expected an exponent")
-  exponent = Fraction(if is_negative { size.neg() } else { size }, Integer.from_int(1))
+  exponent = Fraction(if is_negative { size.negated() } else { size }, :small(1))
   algebra.scale(edit heap, value, algebra.raise(edit heap, algebra.whole(edit heap, 10), exponent))
 }
 
-fn integer(text: Str) -> Integer? { Integer.parse_decimal(text, max_digits: text.size) }
+fn integer(text: Str) -> Whole? {
+  whole.of_integer(try Integer.parse_decimal(text, max_digits: text.size))
+}
 
 // Applies the waiting operators that bind at least this tightly, back to the last "(".
 fn Parser.reduce(edit self, edit heap: Heap, min_precedence: Int) {
