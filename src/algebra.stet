@@ -5,6 +5,7 @@
 // may compare addresses for order either, since a collection changes it.
 //
 // These functions leave their working handles on the shadow stack, for the caller to release.
+import ./cell { Cell }
 import ./formula { Function }
 import ./fraction { Fraction }
 import ./heap { Handle, Heap }
@@ -15,8 +16,8 @@ pub data DivisionByZero {}
 pub fn whole(edit heap: Heap, n: Int) -> Handle { numbers.store(edit heap, fraction.whole(n)) }
 
 pub fn add(edit heap: Heap, a: Handle, b: Handle) -> Handle {
-  if heap.tag(a) is :zero { return b }
-  if heap.tag(b) is :zero { return a }
+  if heap.cell(a) == cell.zero { return b }
+  if heap.cell(b) == cell.zero { return a }
   if is_number(heap, a) and is_number(heap, b) {
     return numbers.store(edit heap, numbers.load(heap, a).plus(numbers.load(heap, b)))
   }
@@ -56,13 +57,13 @@ pub fn multiply(edit heap: Heap, a: Handle, b: Handle) -> Handle {
 
 // Most of a pass's products come here, so it only reads the number's digits if it has to.
 fn multiply_by_number(edit heap: Heap, number: Handle, term: Handle) -> Handle {
-  if heap.tag(number) is :zero { return number }
-  if heap.tag(number) is :one { return term }
+  if heap.cell(number) == cell.zero { return number }
+  if heap.cell(number) == cell.one { return term }
   if is_number(heap, term) or has_coefficient(heap, term) {
     return scale(edit heap, numbers.load(heap, number), term)
   }
 
-  heap.binary(:product, number, term)
+  heap.binary(:scaled, number, term)
 }
 
 pub fn divide(edit heap: Heap, a: Handle, b: Handle) -> Handle {
@@ -77,11 +78,7 @@ pub fn scale(edit heap: Heap, factor: Fraction, term: Handle) -> Handle {
   if scaled.is_zero() or is_number(heap, term) { return numbers.store(edit heap, scaled) }
 
   rest = without_coefficient(edit heap, term)
-  if scaled.is_one() {
-    rest
-  } else {
-    heap.binary(:product, numbers.store(edit heap, scaled), rest)
-  }
+  if scaled.is_one() { rest } else { heap.binary(:scaled, numbers.store(edit heap, scaled), rest) }
 }
 
 pub fn power(edit heap: Heap, base: Handle, exponent: Handle) -> Handle {
@@ -92,9 +89,9 @@ pub fn power(edit heap: Heap, base: Handle, exponent: Handle) -> Handle {
 
 // Raises to a power that's a number.
 pub fn raise(edit heap: Heap, base: Handle, exponent: Fraction) -> Handle {
-  if exponent.is_zero() { return heap.leaf(:one) }
+  if exponent.is_zero() { return heap.leaf(cell.one) }
   if exponent.is_one() { return base }
-  if heap.tag(base) is :zero {
+  if heap.cell(base) == cell.zero {
     if exponent.is_negative() { fail DivisionByZero {} }
     return base
   }
@@ -115,28 +112,30 @@ pub fn raise(edit heap: Heap, base: Handle, exponent: Fraction) -> Handle {
 }
 
 pub fn call(edit heap: Heap, function: Function, argument: Handle) -> Handle {
-  match (function, heap.tag(argument)) {
-    (:sin | :tan | :asin | :atan | :sinh | :tanh, :zero) | (:ln | :acos, :one) => heap.leaf(:zero)
-    (:cos | :cosh | :exp, :zero) => heap.leaf(:one)
-    (:ln, :call) if function_of(heap, argument) is :exp => heap.left(argument)
-    else => heap.unary(:call, argument, u32(Int(function)))
+  if heap.cell(argument) == cell.zero {
+    if function is :sin | :tan | :asin | :atan | :sinh | :tanh { return argument }
+    if function is :cos | :cosh | :exp { return heap.leaf(cell.one) }
   }
+
+  if heap.cell(argument) == cell.one and function is :ln | :acos { return heap.leaf(cell.zero) }
+  if function is :ln and is_exp(heap, argument) { return heap.left(argument) }
+  heap.unary(:call, argument, u32(Int(function)))
 }
 
-pub fn function_of(heap: Heap, call: Handle) -> Function { Function.all[heap.word(call)] }
+pub fn function_of(heap: Heap, call: Handle) -> Function { Function.all[heap.cell(call).right()] }
+
+fn is_exp(heap: Heap, expression: Handle) -> Bool {
+  heap.cell(expression).is_a(:call) and function_of(heap, expression) is :exp
+}
 
 // The constant e is kept as exp(1).
 fn is_e(heap: Heap, expression: Handle) -> Bool {
-  heap.tag(expression) is :call
-    and function_of(heap, expression) is :exp
-    and heap.left_tag(expression) is :one
+  is_exp(heap, expression) and heap.left_cell(expression) == cell.one
 }
 
 // Taking a term apart, as coefficient * base^exponent
 
-fn has_coefficient(heap: Heap, term: Handle) -> Bool {
-  heap.tag(term) is :product and heap.left_tag(term).is_number()
-}
+fn has_coefficient(heap: Heap, term: Handle) -> Bool { heap.cell(term).is_a(:scaled) }
 
 // A number is its own coefficient.
 fn coefficient(edit heap: Heap, term: Handle) -> Fraction {
@@ -151,7 +150,7 @@ fn without_coefficient(edit heap: Heap, term: Handle) -> Handle {
 }
 
 fn has_number_exponent(heap: Heap, factor: Handle) -> Bool {
-  heap.tag(factor) is :power and heap.right_tag(factor).is_number()
+  heap.cell(factor).is_a(:power) and heap.right_cell(factor).is_number()
 }
 
 fn base_of(edit heap: Heap, factor: Handle) -> Handle {

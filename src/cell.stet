@@ -1,41 +1,92 @@
-// The layout of a heap cell, which is four 32-bit words.
+// The layout of a heap cell, which is one 64-bit word.
 
 // A cell's index in its space. It's only good until the next collection.
 pub type Address = u32
 
-pub const nowhere: Address = 0xffff_ffff
-
-// `links` says which words are addresses: neither, just `left`, or both `left` and `right`.
+// `links` says which fields are addresses: neither, just `left`, or both `left` and `right`.
 pub table Tag | links: u8 {
-  zero        | 0
-  one         | 0
+  small       | 0  // A number whose numerator and denominator fit in the two fields.
   fraction    | 2  // Any other number. The links are the digits of its numerator and denominator.
-  digit       | 1  // `right` is a digit in base 2^32, and `left` has the more significant ones.
-  positive    | 0  // A chain of digits ends with its sign.
-  negative    | 0
-  x           | 0
-  pi          | 0
   sum         | 2
-  product     | 2  // If either factor is a number, it's the left one.
+  scaled      | 2  // A number times a term that's neither a number nor scaled.
+  product     | 2  // Neither factor is a number, or is scaled.
   power       | 2
   call        | 1  // `left` is the argument, and `right` says which function.
+  x           | 0
+  pi          | 0
+  positive    | 0  // A chain of digits ends with its sign.
+  negative    | 0
   forwarded   | 0  // Only in the old space, during a collection. `left` is the cell's new address.
+  digit       | 1  // `right` is a digit in base 2^32, and `left` has the more significant ones.
 }
 
-pub fn Tag.is_number(self) -> Bool { self is :zero | :one | :fraction }
+// From the lowest bit, it has 30 bits of `left`, 30 of `right` and 4 of the tag. A digit needs 32
+// bits, so it borrows the tag's low two, which is why its tag is number 12 and the last. A field
+// that the tag doesn't use is 0, so that equal cells are equal words.
+pub data Cell { word: u64 }
 
-// `left` and `right` are 0 if the tag doesn't use them, so that equal cells have equal words.
-// `derivative` is no part of the expression. It's a weak link, which doesn't keep a cell alive.
-pub data Cell { tag: Tag, left: u32 = 0, right: u32 = 0, derivative: Address = nowhere }
+const field_mask: u64 = (1 << 30) - 1
 
-pub fn Cell.is_like(self, other: Cell) -> Bool {
-  @left == other.left and @right == other.right and @tag == other.tag
+pub inline fn Cell.new(tag: Tag, left: u32 = 0, right: u32 = 0) -> Cell {
+  require left <= field_mask, right <= field_mask or tag is :digit
+
+  Cell { word: (u64(Int(tag)) << 60) | (u64(right) << 30) | u64(left) }
 }
+
+pub inline fn Cell.left(self) -> u32 { u32(@word & field_mask) }
+pub inline fn Cell.right(self) -> u32 { u32((@word >> 30) & field_mask) }
+pub inline fn Cell.digit(self) -> u32 { u32.wrap(@word >> 30) }
+
+inline fn Cell.tag_number(self) -> Int { min(Int(@word >> 60), Int(Tag.digit)) }
+pub inline fn Cell.tag(self) -> Tag { Tag.all[@tag_number()] }
+
+// These are quicker than looking the tag up.
+pub inline fn Cell.is_a(self, tag: Tag) -> Bool {
+  if tag is :digit { Int(@word >> 60) >= Int(tag) } else { Int(@word >> 60) == Int(tag) }
+}
+
+pub inline fn Cell.is_number(self) -> Bool { Int(@word >> 60) <= Int(Tag.fraction) }
+
+pub inline fn Cell.has_two_links(self) -> Bool {
+  Int(Tag.fraction) <= Int(@word >> 60) <= Int(Tag.power)
+}
+
+pub inline fn Cell.has_one_link(self) -> Bool { @is_a(:call) or @is_a(:digit) }
 
 // Returns the cell with each of its links replaced.
 pub inline fn Cell.relinked(self, new_address: fn(Address) -> Address) -> Cell {
-  var cell = self
-  if @tag.links >= 1 { cell.left = new_address(@left) }
-  if @tag.links == 2 { cell.right = new_address(@right) }
-  cell
+  if @has_two_links() {
+    left = new_address(@left())
+    Cell { word: ((@word >> 60) << 60) | Cell(:small, left, new_address(@right())).word }
+  } else if @has_one_link() {
+    Cell { word: (@word & ~field_mask) | Cell(:small, new_address(@left())).word }
+  } else {
+    self
+  }
+}
+
+// Small numbers
+
+// Added to a numerator, so that the field is never negative.
+const bias = 1 << 29
+
+// Returns none if it doesn't fit. The fraction has to be in lowest terms.
+pub inline fn small(numerator: Int, denominator: Int) -> Cell? {
+  if not (-bias <= numerator < bias and 0 < denominator < 2 * bias) { return none }
+  Cell(:small, u32(numerator + bias), u32(denominator))
+}
+
+pub inline fn Cell.numerator(self) -> Int { Int(@left()) - bias }
+pub inline fn Cell.denominator(self) -> Int { @right() }
+
+pub const zero = Cell(:small, u32(bias), 1)
+pub const one = Cell(:small, u32(bias + 1), 1)
+
+test "a cell gives back its tag and its fields" (tag: Tag, left: u32, right: u32) {
+  cell = Cell(tag, left >> 2, if tag is :digit { right } else { right >> 2 })
+  expect cell.tag() == tag and Tag.all.all(other => cell.is_a(other) == (other == tag))
+  expect cell.left() == left >> 2
+  expect if tag is :digit { cell.digit() == right } else { cell.right() == right >> 2 }
+  expect cell.has_one_link() == (tag.links == 1) and cell.has_two_links() == (tag.links == 2)
+  expect cell.is_number() == (tag is :small | :fraction)
 }

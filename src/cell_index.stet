@@ -1,84 +1,132 @@
-// A hash table that finds a cell by its contents, so that the heap never holds two equal cells.
-// Without it, the cells of a derivative more than double with each pass. With it, their number
-// grows as a power of the order.
+// Finds a cell by its contents, so that the heap never holds two equal cells. Without it, the cells
+// of a derivative more than double with each pass. With it, their number grows as a power of the
+// order.
+//
+// A hash table would cost a cache miss for each allocation. But most cells link to one that was
+// just made, so a cell is looked for near its newest link:
+// 1. Right after that link, which needs no entry at all.
+// 2. At the distances that are noted in the link's slot of `near`, and in the next slot.
+// 3. Only if those are both taken, or if the cell has no links, in a hash table.
+import hint
 import ./cell { Address, Cell }
 
-// The table's size is a power of two. An empty slot is 0. Any other has an address plus 1 in the
-// bits under `mask`, and bits of the cell's hash in the rest, which saves reading most of the cells
-// that don't match.
-pub type CellIndex { slots: List<u32> = [], mask: u32 = 0 }
-
-pub fn CellIndex.new(room: Size) -> CellIndex {
-  var index = CellIndex {}
-  index.reset(room)
-  index
+pub type CellIndex {
+  near: List<i16> = [0],  // From each slot to a cell, or 0 if it's free. It has a slot to spare.
+  table: List<u32> = List.filled(256, u32(0)),  // Addresses plus 1. Its size is a power of two.
+  hashed: Size = 0,  // How many cells are in the table.
 }
 
-// Empties the table, and sizes it to be at most half full with `room` cells.
-pub fn CellIndex.reset(edit self, room: Size) {
-  require 1 <= room <= 1 << 30
+pub fn CellIndex.new() -> CellIndex { CellIndex {} }
 
-  size = 1 << Int(u64(2 * room - 1).bit_width())
-  @slots.clear()
-  @slots.grow_to(size, 0)
-  @mask = u32(size - 1)
+// In a slot of `near`, this sends the search on to the table.
+const too_far = i16.min_value()
+
+// Makes room for a space of `capacity` cells, of which `size` are in use.
+pub fn CellIndex.reserve(edit self, size: Size, capacity: Size) {
+  var near = List.filled(capacity + 1, i16(0))
+  near[..=size].copy_from(@near[..=size])
+  @near = near
 }
 
-// The slots where a cell may be, in the order that they're tried.
-//
-// The first few go by the cell's newest link. Most cells link to one that was just made, so those
-// slots are in the processor's cache, where a hashed one would cost a miss for each allocation. The
-// rest go by double hashing, so that many cells with the same link don't pile up in one place.
-type Probe { near: u32, code: u32, stride: u32 }
-
-const near_tries = 8
-
-fn Probe.new(cell: Cell) -> Probe {
-  words = ((u64(cell.left) << 32) | u64(cell.right)) ^ (u64(Int(cell.tag)) << 59)
-  mixed = words *% 0x9e37_79b9_7f4a_7c15
-  hash = (mixed ^ (mixed >> 32)) *% 0xd6e8_feb8_6659_fd93
-  newest = if cell.tag.links == 2 { max(cell.left, cell.right) } else { cell.left }
-
-  // An odd stride reaches every slot.
-  Probe { near: 2 * newest, code: u32(hash >> 32), stride: u32.wrap(hash) | 1 }
+// Forgets every cell. Each slot has to be freed with `free_slots` before it's used again.
+pub fn CellIndex.reset(edit self) {
+  @table = List.filled(256, u32(0))
+  @hashed = 0
+  @near[0] = 0
 }
 
-fn Probe.slot(self, tries: u32, mask: u32) -> u32 {
-  (if tries < near_tries { @near + tries } else { @code +% tries *% @stride }) & mask
-}
+// Frees the slots that a space gains when its room goes from `start` to `end`.
+pub fn CellIndex.free_slots(edit self, start: Size, end: Size) { @near[start + 1..=end].fill(0) }
 
-pub fn CellIndex.find(self, cells: [Cell], wanted: Cell) -> Address? {
-  probe = Probe(wanted)
-  var tries: u32 = 0
-  loop {
-    entry = @slots[probe.slot(tries, @mask)]
-    if entry == 0 { return none }
-    if (entry ^ probe.code) <= @mask {
-      address = (entry & @mask) - 1
-      if cells[address].is_like(wanted) { return address }
+// Returns the address of the cell in `cells` that equals `wanted`. If the index knows of none, it
+// notes that `wanted` is at `place`, and returns that.
+pub inline fn CellIndex.find_or_add(
+  edit self,
+  cells: [Cell],
+  wanted: Cell,
+  place: Address,
+) -> Address {
+  if newest_link(wanted) is some(newest) {
+    if newest + 1 < cells.size and cells[newest + 1] == wanted { return u32(newest + 1) }
+
+    for slot in newest..newest + 2 {
+      distance = @near[slot]
+      if distance == 0 {
+        if place == newest + 1 { return place }
+        if too_far < place - slot <= i16.max_value() {
+          @near[slot] = i16(place - slot)
+          return place
+        }
+
+        @near[slot] = too_far
+        break
+      }
+
+      if distance == too_far { break }
+      if cells[slot + distance] == wanted { return u32(slot + distance) }
     }
-
-    tries += 1
-  }
-}
-
-// The cell mustn't be in the table yet.
-pub fn CellIndex.add(edit self, cell: Cell, address: Address) {
-  require address <= @mask / 2
-
-  probe = Probe(cell)
-  var tries: u32 = 0
-  while @slots[probe.slot(tries, @mask)] != 0 { tries += 1 }
-  @slots[probe.slot(tries, @mask)] = (probe.code & ~@mask) | (address + 1)
-}
-
-test "every cell is found, though they all have the same link" {
-  cells = List.filled_by(4096, word => Cell { tag: :digit, right: u32(word) })
-  var index = CellIndex(cells.size)
-  for address, cell in cells {
-    expect index.find(cells, cell) is none
-    index.add(cell, u32(address))
   }
 
-  for address, cell in cells { expect index.find(cells, cell) == u32(address) }
+  @find_or_add_by_hash(cells, wanted, place)
+}
+
+fn CellIndex.find_or_add_by_hash(
+  edit self,
+  cells: [Cell],
+  wanted: Cell,
+  place: Address,
+) -> Address {
+  hint.no_inline()
+  if 2 * @hashed >= @table.size { @grow_table(cells) }
+
+  slot = @slot_in_table(cells, wanted)
+  if @table[slot] == 0 {
+    @table[slot] = place + 1
+    @hashed += 1
+  }
+
+  @table[slot] - 1
+}
+
+// Tries every place where the cell may be, and notes nothing.
+pub fn CellIndex.find(self, cells: [Cell], wanted: Cell) -> Address? {
+  if newest_link(wanted) is some(newest) {
+    for place in [newest + 1, newest + @near[newest], newest + 1 + @near[newest + 1]] {
+      if cells.get(place) == wanted { return u32(place) }
+    }
+  }
+
+  entry = @table[@slot_in_table(cells, wanted)]
+  if entry == 0 { none } else { entry - 1 }
+}
+
+inline fn newest_link(cell: Cell) -> Int? {
+  if cell.has_two_links() { return Int(max(cell.left(), cell.right())) }
+  if cell.has_one_link() { Int(cell.left()) } else { none }
+}
+
+// The slot that has this cell, or else the free one where it belongs.
+inline fn CellIndex.slot_in_table(self, cells: [Cell], wanted: Cell) -> Int {
+  mask = @table.size - 1
+  var slot = hash(wanted) & mask
+  while @table[slot] != 0 and cells[@table[slot] - 1] != wanted { slot = (slot + 1) & mask }
+  slot
+}
+
+fn CellIndex.grow_table(edit self, cells: [Cell]) {
+  var table = List.filled(4 * @table.size, u32(0))
+  mask = table.size - 1
+  for entry in @table {
+    if entry == 0 { continue }
+    var slot = hash(cells[entry - 1]) & mask
+    while table[slot] != 0 { slot = (slot + 1) & mask }
+    table[slot] = entry
+  }
+
+  @table = table
+}
+
+fn hash(cell: Cell) -> Int {
+  mixed = cell.word *% 0x9e37_79b9_7f4a_7c15
+  Int(((mixed ^ (mixed >> 32)) *% 0xd6e8_feb8_6659_fd93) >> 32)
 }

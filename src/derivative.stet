@@ -1,5 +1,6 @@
 // Differentiates expressions in the heap, with respect to x.
 import ./algebra { add, call, divide, multiply, negate, raise, subtract }
+import ./cell
 import ./fraction
 import ./heap { Handle, Heap }
 
@@ -34,8 +35,8 @@ fn pass(edit heap: Heap, root: Handle) -> Handle {
 }
 
 fn unfinished_operand(edit heap: Heap, expression: Handle) -> Handle? {
-  tag = heap.tag(expression)
-  if tag.links == 0 or tag.is_number() { return none }
+  tag = heap.cell(expression).tag()
+  if tag.links == 0 or tag is :fraction { return none }
 
   left = heap.left(expression)
   if not heap.has_derivative(left) { return left }
@@ -58,13 +59,14 @@ fn operands(edit heap: Heap, expression: Handle) -> (Operand, Operand) {
 }
 
 fn apply_rule(edit heap: Heap, expression: Handle) -> Handle {
-  match heap.tag(expression) {
-    :zero | :one | :fraction | :pi => heap.leaf(:zero)
-    :x => heap.leaf(:one)
+  match heap.cell(expression).tag() {
+    :small | :fraction | :pi => heap.leaf(cell.zero)
+    :x => heap.leaf(cell.one)
     :sum => {
       (u, v) = operands(edit heap, expression)
       add(edit heap, u.slope, v.slope)
     }
+    :scaled => multiply(edit heap, heap.left(expression), heap.derivative(heap.right(expression)))
     :product => {
       (u, v) = operands(edit heap, expression)
       add(edit heap, multiply(edit heap, u.slope, v.value), multiply(edit heap, u.value, v.slope))
@@ -72,7 +74,7 @@ fn apply_rule(edit heap: Heap, expression: Handle) -> Handle {
     :power => power_rule(edit heap, expression)
     :call => {
       u = operand(edit heap, heap.left(expression))
-      if heap.tag(u.slope) is :zero { return u.slope }
+      if heap.cell(u.slope) == cell.zero { return u.slope }
       multiply(edit heap, u.slope, outer_slope(edit heap, expression, u.value))
     }
     :digit | :positive | :negative | :forwarded => panic("the cell isn't an expression")
@@ -83,18 +85,18 @@ fn power_rule(edit heap: Heap, power: Handle) -> Handle {
   (u, v) = operands(edit heap, power)
 
   // 0^v is flat wherever it has a derivative, and the rule below would take ln(0).
-  if heap.tag(u.value) is :zero { return u.value }
+  if heap.cell(u.value) == cell.zero { return u.value }
 
   // With a constant exponent it's v * u' * u^(v - 1), which holds for a negative u too.
-  if heap.tag(v.slope) is :zero {
-    if heap.tag(u.slope) is :zero { return u.slope }
-    lowered = algebra.power(edit heap, u.value, subtract(edit heap, v.value, heap.leaf(:one)))
+  if heap.cell(v.slope) == cell.zero {
+    if heap.cell(u.slope) == cell.zero { return u.slope }
+    lowered = algebra.power(edit heap, u.value, subtract(edit heap, v.value, heap.leaf(cell.one)))
     return multiply(edit heap, multiply(edit heap, v.value, u.slope), lowered)
   }
 
   // Otherwise it's (v' * ln(u) + v * u' / u) * u^v.
   var rate = multiply(edit heap, v.slope, call(edit heap, :ln, u.value))
-  if heap.tag(u.slope) is not :zero {
+  if heap.cell(u.slope) != cell.zero {
     rate = add(edit heap, rate, divide(edit heap, multiply(edit heap, v.value, u.slope), u.value))
   }
 
@@ -119,11 +121,11 @@ fn outer_slope(edit heap: Heap, applied: Handle, u: Handle) -> Handle {
 }
 
 fn one_plus_square(edit heap: Heap, u: Handle) -> Handle {
-  add(edit heap, heap.leaf(:one), raise(edit heap, u, fraction.whole(2)))
+  add(edit heap, heap.leaf(cell.one), raise(edit heap, u, fraction.whole(2)))
 }
 
 fn one_minus_square(edit heap: Heap, u: Handle) -> Handle {
-  subtract(edit heap, heap.leaf(:one), raise(edit heap, u, fraction.whole(2)))
+  subtract(edit heap, heap.leaf(cell.one), raise(edit heap, u, fraction.whole(2)))
 }
 
 fn inverse_root(edit heap: Heap, u: Handle) -> Handle {

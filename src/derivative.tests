@@ -41,9 +41,9 @@ test "a pass differentiates each distinct subexpression at most once" {
   var latest = parser.parse(edit heap, "sin(x^2)/(1 + exp(sin(x^2)))")
   for order in 0..5 {
     distinct = formula.read(heap, latest).nodes.size
-    before = heap.statistics.differentiated
+    before = heap.statistics().differentiated
     latest = repeatedly(edit heap, latest, 1)
-    count = heap.statistics.differentiated - before
+    count = heap.statistics().differentiated - before
     expect if order == 0 { count == distinct } else { count < distinct }
   }
 }
@@ -54,7 +54,7 @@ test "a shared derivative isn't worked out twice, though simplifying drops it" {
   root = parser.parse(edit heap, "sin(x^2) + cos(x^2) + exp(x^2)")
   distinct = formula.read(heap, root).nodes.size
   _ = repeatedly(edit heap, root, 1)
-  expect heap.statistics.differentiated == distinct
+  expect heap.statistics().differentiated == distinct
 }
 
 test "the twentieth derivative of a nested formula takes only thousands of cells" {
@@ -101,7 +101,7 @@ test "a small heap gives the same answer, or is really full" (
 
   var heap = Heap(limit, collects_always)
   root = repeatedly(edit heap, parser.parse(edit heap, text), order) catch HeapFull(_) {
-    expect heap.statistics.most_live == limit
+    expect heap.statistics().most_live == limit
     return
   }
 

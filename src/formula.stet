@@ -33,15 +33,15 @@ pub fn read(heap: Heap, root: Handle) -> Formula {
   cells = heap.snapshot(root)
   var formula = Formula { nodes: [], root: 0 }, ids = List.filled(cells.size, u32(0))
   for at, cell in cells {
-    node: Node = match cell.tag {
-      :zero | :one | :fraction => :number(Box.of(numbers.decode(cells, cell)))
+    node: Node = match cell.tag() {
+      :small | :fraction => :number(Box.of(numbers.decode(cells, cell)))
       :digit | :positive | :negative => continue
       :x => :x
       :pi => :pi
-      :sum => :sum(ids[cell.left], ids[cell.right])
-      :product => :product(ids[cell.left], ids[cell.right])
-      :power => :power(ids[cell.left], ids[cell.right])
-      :call => :call(Function.all[cell.right], ids[cell.left])
+      :sum => :sum(ids[cell.left()], ids[cell.right()])
+      :scaled | :product => :product(ids[cell.left()], ids[cell.right()])
+      :power => :power(ids[cell.left()], ids[cell.right()])
+      :call => :call(Function.all[cell.right()], ids[cell.left()])
       :forwarded => panic("a forwarding word outlived its collection")
     }
 

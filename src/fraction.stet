@@ -16,6 +16,13 @@ pub fn Fraction.new(numerator: Whole, denominator: Whole) -> Fraction {
   Fraction { numerator: numerator.divided(common), denominator: denominator.divided(common) }
 }
 
+// For numbers that came from a Fraction, and so have no common factor to look for.
+pub inline fn in_lowest_terms(take numerator: Whole, take denominator: Whole) -> Fraction {
+  require not denominator.is_zero() and not denominator.is_negative()
+
+  Fraction { numerator, denominator }
+}
+
 // Whether this fraction's value is top / bottom.
 spec fn Fraction.equals(self, top: Int, bottom: Int) -> Bool { @top() * bottom == top * @bottom() }
 

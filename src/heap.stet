@@ -2,14 +2,15 @@
 //
 // Any allocation may move every cell, so other modules never see an address. They get a Handle,
 // which is a slot of the shadow stack, and so they can't forget to register a cell that they hold.
-import ./cell { Address, Cell, Tag, nowhere }
-import ./cell_index { CellIndex }
+import hint
+import ./cell { Address, Cell, Tag }
 import ./collector
+import ./space { Space }
 
 // A handle is good until `release` or `keep_only` drops its slot.
 pub type Handle = distinct Int
 
-// The most cells that a space may hold. The index needs twice as many slots, with 32-bit numbers.
+// The most cells that a space may hold. A link has 30 bits.
 pub type Limit = Int where 1 <= it <= 1 << 30
 
 pub data HeapFull { limit: Limit }
@@ -28,20 +29,31 @@ pub data Statistics {
 }
 
 pub type Heap {
-  cells: List<Cell> = [],  // The space that's in use.
-  spare: List<Cell> = [],  // The other space, which holds nothing between collections.
-  room: Size,              // The space is full when it has this many cells.
-  index: CellIndex,
+  space: Space = Space(),  // The space that's in use.
+  spare: Space = Space(),  // The other space, which holds nothing between collections.
   stack: List<Address> = [],
-  pinned: List<Address> = [],  // More roots: the derivatives that this pass has worked out.
+
+  // The derivatives that this pass has worked out are kept alive. Those that were allocated since
+  // the pass began and since the last collection are known by their addresses, and the rest are
+  // listed.
+  first_young: Size = 0,
+  pinned: List<Address> = [],
+
   limit: Limit,
   collects_always: Bool,
-  pub readonly statistics: Statistics = Statistics {},
+  counts: Statistics = Statistics {},  // `allocated` leaves out the cells that are in the space.
 }
 
 pub fn Heap.new(limit: Limit, collects_always: Bool = false) -> Heap {
+  var heap = Heap { limit, collects_always }
   room = room_for(0, limit)
-  Heap { room, index: CellIndex(room), limit, collects_always }
+  heap.space.reserve(room, room)
+  heap.space.widen(room)
+  heap
+}
+
+pub fn Heap.statistics(self) -> Statistics {
+  Statistics { ..@counts, allocated: @counts.allocated + @space.size }
 }
 
 fn room_for(live: Size, limit: Limit) -> Size {
@@ -54,39 +66,38 @@ fn room_for(live: Size, limit: Limit) -> Size {
 
 // Allocating
 
-pub fn Heap.leaf(edit self, tag: Tag) -> Handle {
-  require tag.links == 0
+pub fn Heap.leaf(edit self, cell: Cell) -> Handle {
+  require not cell.has_one_link() and not cell.has_two_links()
 
-  @allocate(Cell { tag })
+  @allocate(cell)
 }
 
 pub fn Heap.unary(edit self, tag: Tag, left: Handle, word: u32) -> Handle {
   require tag.links == 1
 
-  @allocate(Cell { tag, left: @address(left), right: word })
+  @allocate(Cell(tag, @address(left), word))
 }
 
-pub fn Heap.binary(edit self, tag: Tag, left: Handle, right: Handle) -> Handle {
-  require tag.links == 2
+pub inline fn Heap.binary(edit self, tag: Tag, left: Handle, right: Handle) -> Handle {
+  require tag is :fraction | :sum | :scaled | :product | :power
 
-  @allocate(Cell { tag, left: @address(left), right: @address(right) })
+  @allocate(Cell(tag, @address(left), @address(right)))
 }
 
 // Returns the equal cell if there already is one.
-fn Heap.allocate(edit self, wanted: Cell) -> Handle {
+inline fn Heap.allocate(edit self, wanted: Cell) -> Handle {
+  if @space.free_cells() <= 0 or @collects_always { return @collect_and_allocate(wanted) }
+  @hold(@space.find_or_add(wanted))
+}
+
+fn Heap.collect_and_allocate(edit self, wanted: Cell) -> Handle {
+  hint.no_inline()
   var cell = wanted
   if @collects_always { cell = @collect(cell) }
-  if @index.find(@cells, cell) is some(address) { return @hold(address) }
-  if @cells.size == @room {
-    cell = @collect(cell)
-    if @cells.size == @room { fail HeapFull { limit: @limit } }
-  }
-
-  address = u32(@cells.size)
-  @cells.push(cell)
-  @index.add(cell, address)
-  @statistics.allocated += 1
-  @hold(address)
+  if @space.find(cell) is some(address) { return @hold(address) }
+  if @space.free_cells() == 0 { cell = @collect(cell) }
+  if @space.free_cells() == 0 { fail HeapFull { limit: @limit } }
+  @hold(@space.find_or_add(cell))
 }
 
 // Collecting
@@ -94,66 +105,56 @@ fn Heap.allocate(edit self, wanted: Cell) -> Handle {
 // Moves the live cells to the other space. `pending` is the cell that's waiting to be allocated,
 // which is returned with its links brought up to date.
 fn Heap.collect(edit self, pending: Cell) -> Cell {
-  swap(edit @cells, edit @spare)
-  for edit root in @stack { root = collector.forward(edit @spare, edit @cells, root) }
-  for edit root in @pinned { root = collector.forward(edit @spare, edit @cells, root) }
-  relinked = pending.relinked(link => collector.forward(edit @spare, edit @cells, link))
-  collector.scan(edit @spare, edit @cells)
-  collector.update_weak_links(@spare, edit @cells)
-  @spare.clear()
+  before = @space.size
+  swap(edit @space, edit @spare)
+  @space.reserve(before, min(growth * before, @limit))
+  for edit root in @stack { root = collector.forward(edit @spare, edit @space, root) }
+  for edit root in @pinned { root = collector.forward(edit @spare, edit @space, root) }
+  relinked = pending.relinked(link => collector.forward(edit @spare, edit @space, link))
+  collector.scan(edit @spare, edit @space, @first_young, edit @pinned)
+  collector.update_weak_links(@spare, edit @space)
+  @spare.empty()
 
-  // The index hashes addresses, so it has to be built again.
-  @room = room_for(@cells.size, @limit)
-  @index.reset(@room)
-  for address, cell in @cells { @index.add(cell, u32(address)) }
+  live = @space.size
+  room = room_for(live, @limit)
+  @space.reserve(room, min(growth * room, @limit))
+  @space.reopen(room)
+  @first_young = live
 
-  @statistics.collections += 1
-  @statistics.copied += @cells.size
-  @statistics.most_live = max(@statistics.most_live, @cells.size)
+  @counts.allocated += before - live
+  @counts.collections += 1
+  @counts.copied += live
+  @counts.most_live = max(@counts.most_live, live)
   relinked
 }
 
 // Reading
 
-fn Heap.address(self, handle: Handle) -> Address { @stack[Int(handle)] }
-fn Heap.cell(self, handle: Handle) -> Cell { @cells[@address(handle)] }
+inline fn Heap.address(self, handle: Handle) -> Address { @stack[Int(handle)] }
 
-pub fn Heap.tag(self, handle: Handle) -> Tag { @cell(handle).tag }
+// The links in the result are addresses, so follow them with `left` and `right`.
+pub inline fn Heap.cell(self, handle: Handle) -> Cell { @space.cells[@address(handle)] }
 
-pub fn Heap.left_tag(self, handle: Handle) -> Tag {
-  require @tag(handle).links >= 1
+pub inline fn Heap.left_cell(self, handle: Handle) -> Cell { @space.cells[@left_link(handle)] }
+pub inline fn Heap.right_cell(self, handle: Handle) -> Cell { @space.cells[@right_link(handle)] }
+pub inline fn Heap.left(edit self, handle: Handle) -> Handle { @hold(@left_link(handle)) }
+pub inline fn Heap.right(edit self, handle: Handle) -> Handle { @hold(@right_link(handle)) }
 
-  @cells[@cell(handle).left].tag
+inline fn Heap.left_link(self, handle: Handle) -> Address {
+  require @cell(handle).has_two_links() or @cell(handle).has_one_link()
+
+  @cell(handle).left()
 }
 
-pub fn Heap.right_tag(self, handle: Handle) -> Tag {
-  require @tag(handle).links == 2
+inline fn Heap.right_link(self, handle: Handle) -> Address {
+  require @cell(handle).has_two_links()
 
-  @cells[@cell(handle).right].tag
-}
-
-pub fn Heap.left(edit self, handle: Handle) -> Handle {
-  require @tag(handle).links >= 1
-
-  @hold(@cell(handle).left)
-}
-
-pub fn Heap.right(edit self, handle: Handle) -> Handle {
-  require @tag(handle).links == 2
-
-  @hold(@cell(handle).right)
-}
-
-// The data in a cell that has one link.
-pub fn Heap.word(self, handle: Handle) -> u32 {
-  require @tag(handle).links == 1
-
-  @cell(handle).right
+  @cell(handle).right()
 }
 
 // Lets `reader` follow links from a cell by itself. Nothing can move until it returns.
 pub fn Heap.inspect<T>(self, handle: Handle, reader: fn([Cell], Cell) -> T) -> T {
-  reader(@cells, @cell(handle))
+  reader(@space.cells, @cell(handle))
 }
 
 // No two cells are equal, so this compares whole expressions.
@@ -162,17 +163,17 @@ pub fn Heap.is_same(self, a: Handle, b: Handle) -> Bool { @address(a) == @addres
 // Copies out the cells that `root` reaches, each one once and after those that it links to. The
 // links are positions in the result, so it doesn't depend on where the cells are in the heap.
 pub fn Heap.snapshot(self, root: Handle) -> List<Cell> {
-  var listed = List<Cell>(), positions = List.filled(@cells.size, nowhere)
+  var listed = List<Cell>(), positions = List.filled(@space.size, u32(0))  // These count from 1.
   var path: List<Address> = [@address(root)]
   while path.last() is some(address) {
-    cell = @cells[address]
-    if cell.tag.links >= 1 and positions[cell.left] == nowhere {
-      path.push(cell.left)
-    } else if cell.tag.links == 2 and positions[cell.right] == nowhere {
-      path.push(cell.right)
+    cell = @space.cells[address]
+    if (cell.has_two_links() or cell.has_one_link()) and positions[cell.left()] == 0 {
+      path.push(cell.left())
+    } else if cell.has_two_links() and positions[cell.right()] == 0 {
+      path.push(cell.right())
     } else {
+      listed.push(cell.relinked(link => positions[link] - 1))
       positions[address] = u32(listed.size)
-      listed.push(Cell { ..cell.relinked(link => positions[link]), derivative: nowhere })
       path.pop()
     }
   }
@@ -182,28 +183,32 @@ pub fn Heap.snapshot(self, root: Handle) -> List<Cell> {
 
 // Remembering derivatives
 
-pub fn Heap.has_derivative(self, handle: Handle) -> Bool { @cell(handle).derivative != nowhere }
+pub inline fn Heap.has_derivative(self, handle: Handle) -> Bool {
+  @space.derivative(@address(handle)) is not none
+}
 
-pub fn Heap.derivative(edit self, handle: Handle) -> Handle {
-  require @has_derivative(handle)
-
-  @hold(@cell(handle).derivative)
+pub inline fn Heap.derivative(edit self, handle: Handle) -> Handle {
+  @hold(@space.derivative(@address(handle)) else panic("its derivative was worked out"))
 }
 
 // This is remembered at least until `end_pass`, and then for as long as both cells are alive.
 pub fn Heap.set_derivative(edit self, handle: Handle, derivative: Handle) {
   require not @has_derivative(handle)
 
-  @cells[@address(handle)].derivative = @address(derivative)
-  @pinned.push(@address(derivative))
-  @statistics.differentiated += 1
+  address = @address(derivative)
+  @space.set_derivative(@address(handle), address)
+  if address < @first_young { @pinned.push(address) }
+  @counts.differentiated += 1
 }
 
-pub fn Heap.end_pass(edit self) { @pinned.clear() }
+pub fn Heap.end_pass(edit self) {
+  @pinned.clear()
+  @first_young = @space.size
+}
 
 // The shadow stack
 
-fn Heap.hold(edit self, address: Address) -> Handle {
+inline fn Heap.hold(edit self, address: Address) -> Handle {
   @stack.push(address)
   Handle(@stack.size - 1)
 }

@@ -2,53 +2,50 @@ import random
 
 test "equal cells are one cell" {
   var heap = Heap(10)
-  x = heap.leaf(:x)
-  pi = heap.leaf(:pi)
+  x = heap.leaf(Cell(:x))
+  pi = heap.leaf(Cell(:pi))
   sum = heap.binary(:sum, x, pi)
-  expect heap.is_same(sum, heap.binary(:sum, heap.leaf(:x), pi))
+  expect heap.is_same(sum, heap.binary(:sum, heap.leaf(Cell(:x)), pi))
   expect not heap.is_same(sum, heap.binary(:sum, pi, x))
   expect not heap.is_same(sum, heap.binary(:product, x, pi))
   expect heap.is_same(heap.left(sum), x) and heap.is_same(heap.right(sum), pi)
-  expect heap.cells.size == 5
+  expect heap.space.size == 5
 }
 
 test "a snapshot lists a shared cell once, and leaves out what isn't reached" {
   var heap = Heap(10)
-  _ = heap.leaf(:pi)
-  call = heap.unary(:call, heap.leaf(:x), 7)
-  expect heap.word(call) == 7
-  expect heap.snapshot(heap.binary(:sum, call, call)) == [
-    Cell { tag: :x },
-    Cell { tag: :call, left: 0, right: 7 },
-    Cell { tag: :sum, left: 1, right: 1 },
-  ]
+  _ = heap.leaf(Cell(:pi))
+  call = heap.unary(:call, heap.leaf(Cell(:x)), 7)
+  expect heap.cell(call).right() == 7
+  expect heap.snapshot(heap.binary(:sum, call, call))
+    == [Cell(:x), Cell(:call, 0, 7), Cell(:sum, 1, 1)]
 }
 
 test "keep_only drops the other handles" {
   var heap = Heap(10)
-  x = heap.leaf(:x)
+  x = heap.leaf(Cell(:x))
   mark = heap.mark()
-  kept = heap.keep_only(heap.binary(:sum, x, heap.leaf(:pi)), first: mark)
-  expect heap.stack.size == 2 and heap.tag(kept) == :sum and heap.tag(x) == :x
+  kept = heap.keep_only(heap.binary(:sum, x, heap.leaf(Cell(:pi))), first: mark)
+  expect heap.stack.size == 2 and heap.cell(kept).tag() == :sum and heap.cell(x).tag() == :x
 }
 
 test "a heap holds exactly as many live cells as its limit" {
   limit = each(1, 2, 3, 64, 65, 5000)
   var heap = Heap(limit)
-  var chain = heap.leaf(:x)
+  var chain = heap.leaf(Cell(:x))
   for _ in 1..limit { chain = heap.unary(:call, chain, 0) }
-  expect heap.leaf(:x) succeeds
-  expect heap.leaf(:pi) fails HeapFull { .. }
+  expect heap.leaf(Cell(:x)) succeeds
+  expect heap.leaf(Cell(:pi)) fails HeapFull { .. }
   expect heap.snapshot(chain).size == limit
 }
 
-fn Heap.collect_now(edit self) { _ = @collect(Cell { tag: :x }) }
+fn Heap.collect_now(edit self) { _ = @collect(Cell(:x)) }
 
 // Allocates cells that nothing holds.
 fn Heap.litter(edit self, count: Int) {
   mark = @mark()
   for word in 0..count {
-    _ = @unary(:digit, @leaf(:positive), u32(word))
+    _ = @unary(:digit, @leaf(Cell(:positive)), u32(word))
     @release(mark)
   }
 }
@@ -57,63 +54,63 @@ test "a cell that 2^200 paths lead to is copied once" {
   var heap = Heap(1000)
   heap.litter(50)
   mark = heap.mark()
-  var doubled = heap.leaf(:x)
+  var doubled = heap.leaf(Cell(:x))
   for _ in 0..200 {
     doubled = heap.keep_only(heap.binary(:sum, doubled, doubled), first: mark)
   }
 
   before = heap.snapshot(doubled)
   heap.collect_now()
-  expect heap.snapshot(doubled) == before and heap.cells.size == 201
+  expect heap.snapshot(doubled) == before and heap.space.size == 201
 }
 
 test "a digit that looks like an address isn't followed or changed" {
   var heap = Heap(100)
   heap.litter(5)
   word = each(u32(3), u32.max_value())
-  digit = heap.unary(:digit, heap.leaf(:negative), word)
+  digit = heap.unary(:digit, heap.leaf(Cell(:negative)), word)
   heap.collect_now()
-  expect heap.word(digit) == word and heap.cells.size == 2
+  expect heap.cell(digit).digit() == word and heap.space.size == 2
 }
 
 test "a collection's work follows the live cells, whatever the limit and the debris" {
   var heap = Heap(each(2000, 1 << 30))
-  var chain = heap.leaf(:x)
+  var chain = heap.leaf(Cell(:x))
   for _ in 1..100 { chain = heap.unary(:call, chain, 0) }
   heap.litter(20_000)
-  expect heap.statistics.collections > 10
-  expect heap.statistics.copied == 101 * heap.statistics.collections
-  expect heap.room == 1024
+  expect heap.statistics().collections > 10
+  expect heap.statistics().copied == 101 * heap.statistics().collections
+  expect heap.space.room == 1024
 }
 
 test "a full heap can be used again once cells are released" {
   var heap = Heap(2)
-  x = heap.leaf(:x)
-  pi = heap.leaf(:pi)
+  x = heap.leaf(Cell(:x))
+  pi = heap.leaf(Cell(:pi))
   expect heap.binary(:sum, x, x) fails HeapFull { limit: 2 }
   heap.release(pi)
-  expect heap.tag(heap.binary(:sum, x, x)) == :sum
+  expect heap.cell(heap.binary(:sum, x, x)).tag() == :sum
 }
 
 test "a derivative is kept until its pass ends, and then only while something else holds it" {
   var heap = Heap(100)
   heap.litter(5)
-  x = heap.leaf(:x)
-  pi = heap.leaf(:pi)
-  heap.set_derivative(x, heap.leaf(:one))
+  x = heap.leaf(Cell(:x))
+  pi = heap.leaf(Cell(:pi))
+  heap.set_derivative(x, heap.leaf(cell.one))
   mark = heap.mark()
-  heap.set_derivative(pi, heap.leaf(:zero))
+  heap.set_derivative(pi, heap.leaf(cell.zero))
   heap.release(mark)
   heap.collect_now()
   zero = heap.derivative(pi)
-  expect heap.snapshot(zero) == [Cell { tag: :zero }]
+  expect heap.snapshot(zero) == [cell.zero]
 
   heap.release(mark)
   heap.end_pass()
   heap.collect_now()
-  expect not heap.has_derivative(pi) and heap.cells.size == 3
+  expect not heap.has_derivative(pi) and heap.space.size == 3
   one = heap.derivative(x)
-  expect heap.snapshot(one) == [Cell { tag: :one }]
+  expect heap.snapshot(one) == [cell.one]
 }
 
 // The model never moves or frees anything. Its expressions are numbered as they're first made.
@@ -149,10 +146,10 @@ fn Model.snapshot(self, root: Int) -> List<Cell> {
   var reached = List<Int>()
   @reach(root, edit reached)
   reached.map(id => match @shapes[id] {
-    :x => Cell { tag: :x }
-    :pi => Cell { tag: :pi }
-    :call(argument, word) => Cell { tag: :call, left: position(reached, argument), right: word }
-    :sum(a, b) => Cell { tag: :sum, left: position(reached, a), right: position(reached, b) }
+    :x => Cell(:x)
+    :pi => Cell(:pi)
+    :call(argument, word) => Cell(:call, position(reached, argument), word)
+    :sum(a, b) => Cell(:sum, position(reached, a), position(reached, b))
   })
 }
 
@@ -167,7 +164,7 @@ fn step(edit heap: Heap, edit model: Model, edit rng: random.Rng) -> Bool {
     match rng.below(8) {
       0 => {
         model.hold(:pi)
-        _ = heap.leaf(:pi)
+        _ = heap.leaf(Cell(:pi))
       }
       1 | 2 => {
         model.hold(:call(model.held[a], word))
@@ -200,7 +197,7 @@ test "the heap agrees with a model that never collects" (
 ) {
   var heap = Heap(limit, collects_always), model = Model {}, rng = random.new(seed)
   model.hold(:x)
-  _ = heap.leaf(:x)
+  _ = heap.leaf(Cell(:x))
   for _ in 0..100 {
     has_fit = step(edit heap, edit model, edit rng)
     expect has_fit == (model.live_count() <= limit)
@@ -215,5 +212,5 @@ test "the heap agrees with a model that never collects" (
   }
 
   heap.collect_now()
-  expect heap.cells.size == model.live_count()
+  expect heap.space.size == model.live_count()
 }

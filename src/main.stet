@@ -105,6 +105,6 @@ fn main() -> u8 {
   options = cli.read<Options>("derive") catch e { return cli.report(e) }
   var heap = Heap(options.heap, options.collect_always)
   exit_code = run(edit heap, options)
-  if options.stats { print_statistics(heap.statistics) }
+  if options.stats { print_statistics(heap.statistics()) }
   exit_code
 }

@@ -3,6 +3,7 @@
 import big { Integer }
 import scan { Scanner }
 import ./algebra
+import ./cell { Cell }
 import ./formula { Function }
 import ./fraction { Fraction }
 import ./heap { Handle, Heap }
@@ -75,9 +76,9 @@ fn Parser.read_atom(edit self, edit heap: Heap) -> Handle? {
   start = @input.offset()
   match @input.eat_while(letters) {
     "" => return @read_number(edit heap)
-    "x" => return heap.leaf(:x)
-    "pi" => return heap.leaf(:pi)
-    "e" => return algebra.call(edit heap, :exp, heap.leaf(:one))
+    "x" => return heap.leaf(Cell(:x))
+    "pi" => return heap.leaf(Cell(:pi))
+    "e" => return algebra.call(edit heap, :exp, heap.leaf(cell.one))
     "sqrt" => @pending.push(:sqrt)
     name =>
       @pending.push(:call(Function.from_name(name) else fail @input.error_at(start, unknown(name))))
