@@ -51,6 +51,11 @@ pub inline fn Cell.has_two_links(self) -> Bool {
   Int(Tag.fraction) <= Int(@word >> 60) <= Int(Tag.power)
 }
 
+// A number's digits aren't operands.
+pub inline fn Cell.has_two_operands(self) -> Bool {
+  Int(Tag.sum) <= Int(@word >> 60) <= Int(Tag.power)
+}
+
 pub inline fn Cell.has_one_link(self) -> Bool { @is_a(:call) or @is_a(:digit) }
 
 // Returns the cell with each of its links replaced.
@@ -63,6 +68,27 @@ pub inline fn Cell.relinked(self, new_address: fn(Address) -> Address) -> Cell {
   } else {
     self
   }
+}
+
+// Copies the cells that `root` reaches, each one once and after those that it links to, left first.
+// The links are positions in the result, so it doesn't depend on where the cells were.
+pub fn reached(cells: [Cell], root: Address) -> List<Cell> {
+  var listed = List<Cell>(), positions = List.filled(cells.size, u32(0))  // These count from 1.
+  var path: List<Address> = [root]
+  while path.last() is some(address) {
+    cell = cells[address]
+    if (cell.has_two_links() or cell.has_one_link()) and positions[cell.left()] == 0 {
+      path.push(cell.left())
+    } else if cell.has_two_links() and positions[cell.right()] == 0 {
+      path.push(cell.right())
+    } else {
+      listed.push(cell.relinked(link => positions[link] - 1))
+      positions[address] = u32(listed.size)
+      path.pop()
+    }
+  }
+
+  listed
 }
 
 // Small numbers
@@ -88,5 +114,6 @@ test "a cell gives back its tag and its fields" (tag: Tag, left: u32, right: u32
   expect cell.left() == left >> 2
   expect if tag is :digit { cell.digit() == right } else { cell.right() == right >> 2 }
   expect cell.has_one_link() == (tag.links == 1) and cell.has_two_links() == (tag.links == 2)
+  expect cell.has_two_operands() == (tag is :sum | :scaled | :product | :power)
   expect cell.is_number() == (tag is :small | :fraction)
 }

@@ -40,7 +40,7 @@ test "a pass differentiates each distinct subexpression at most once" {
   var heap = Heap(10_000, collects_always: each(false, true))
   var latest = parser.parse(edit heap, "sin(x^2)/(1 + exp(sin(x^2)))")
   for order in 0..5 {
-    distinct = formula.read(heap, latest).nodes.size
+    distinct = formula.read(heap, latest).cells.size
     before = heap.statistics().differentiated
     latest = repeatedly(edit heap, latest, 1)
     count = heap.statistics().differentiated - before
@@ -52,7 +52,7 @@ test "a shared derivative isn't worked out twice, though simplifying drops it" {
   // The derivative of x^2 is 2*x, and each use of it takes the 2 away from the x.
   var heap = Heap(1000, collects_always: true)
   root = parser.parse(edit heap, "sin(x^2) + cos(x^2) + exp(x^2)")
-  distinct = formula.read(heap, root).nodes.size
+  distinct = formula.read(heap, root).cells.size
   _ = repeatedly(edit heap, root, 1)
   expect heap.statistics().differentiated == distinct
 }
@@ -74,7 +74,7 @@ fn expect_model_value(seed: u64, order: Order, x: F64) {
   jet = tree.jet(x, 5) else return
   exact = worked_out(tree.written(), order, Heap(10_000))
   reread = worked_out(printer.write(exact, Int.max_value()), 0, Heap(10_000))
-  tidied = worked_out(printer.write(tidy(exact), Int.max_value()), 0, Heap(10_000))
+  tidied = worked_out(printer.write(tidy(exact) else exact, Int.max_value()), 0, Heap(10_000))
   for result in [exact, reread, tidied] {
     found = evaluate(result, Estimate { value: x, error: 0.0 })
     expect found.value.is_near(jet[order], 1e-6)

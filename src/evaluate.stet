@@ -3,6 +3,7 @@
 import math
 import ./formula { Formula, Function }
 import ./fraction { Fraction }
+import ./numbers
 
 pub data Estimate { value: F64, error: F64 }
 
@@ -13,21 +14,35 @@ pub table NoValue | message: Str {
 }
 
 pub fn evaluate(formula: Formula, x: Estimate?) -> Estimate {
-  var values = List<Estimate>()
-  for node in formula.nodes {
-    estimate = match node {
-      :number(number) => of_fraction(number.value)
-      :x => x else fail NoValue.needs_x
-      :pi => rounded(math.pi, 0.0)
-      :sum(a, b) => add(values[a], values[b])
-      :product(a, b) => multiply(values[a], values[b])
-      :power(a, b) => power(values[a], values[b])
-      :call(function, a) => call(function, values[a])
+  // Debris may have no value. And if several parts have none, it's the leftmost that's reported.
+  evaluate_every_cell(formula, x) catch _ { evaluate_every_cell(formula.without_debris(), x) }
+}
+
+fn evaluate_every_cell(formula: Formula, x: Estimate?) -> Estimate {
+  cells = formula.cells[..=formula.root]
+  var values = List.filled(cells.size, Estimate { value: 0.0, error: 0.0 })
+  for id, cell in cells {
+    estimate = if cell.is_a(:sum) {
+      add(values[cell.left()], values[cell.right()])
+    } else if cell.is_a(:scaled) or cell.is_a(:product) {
+      multiply(values[cell.left()], values[cell.right()])
+    } else {
+      match cell.tag() {
+        :small | :fraction => of_fraction(numbers.decode(cells, cell))
+        :x => x else fail NoValue.needs_x
+        :pi => rounded(math.pi, 0.0)
+        :power => power(values[cell.left()], values[cell.right()])
+        :call => call(formula.function(u32(id)), values[cell.left()])
+        :digit | :positive | :negative => continue
+        :sum | :scaled | :product | :forwarded => panic("this kind of cell can't be here")
+      }
     }
 
-    if estimate.value.is_nan() { fail NoValue.undefined }
-    if not estimate.value.is_finite() { fail NoValue.too_large }
-    values.push(estimate)
+    if not estimate.value.is_finite() {
+      fail if estimate.value.is_nan() { NoValue.undefined } else { NoValue.too_large }
+    }
+
+    values[id] = estimate
   }
 
   values[formula.root]
@@ -45,10 +60,18 @@ fn rounded(value: F64, inherited: F64, may_underflow: Bool = false) -> Estimate 
 fn Estimate.may_be_nonzero(self) -> Bool { @value != 0.0 or @error != 0.0 }
 
 fn of_fraction(number: Fraction) -> Estimate {
-  value = number.numerator.to_integer().divide_to_float(number.denominator.to_integer())
-    else fail NoValue.too_large
+  value = quotient(number) else fail NoValue.too_large
   if number.is_whole() and value.abs() < F64(1 << 53) { return Estimate { value, error: 0.0 } }
   rounded(value, 0.0, may_underflow: true)
+}
+
+// The nearest float.
+fn quotient(number: Fraction) -> F64? {
+  if max(number.numerator.bit_length(), number.denominator.bit_length()) <= 53 {
+    return F64(try number.numerator.to_int()) / F64(try number.denominator.to_int())
+  }
+
+  number.numerator.to_integer().divide_to_float(number.denominator.to_integer())
 }
 
 fn add(a: Estimate, b: Estimate) -> Estimate { rounded(a.value + b.value, a.error + b.error) }

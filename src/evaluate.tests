@@ -1,3 +1,4 @@
+import ./cell { Cell }
 import ./derivative
 import ./heap { Heap }
 import ./parser
@@ -38,5 +39,10 @@ test "a value that cancellation has spoiled says so" {
 test "a formula may have no value" {
   expect derivative_at(each("1/x", "ln(x)", "sqrt(x - 1)", "asin(x + 2)"), 0, 0.0) fails :undefined
   expect derivative_at(each("exp(x)", "10^400", "x^x"), 0, 1000.0) fails :too_large
-  expect evaluate(Formula { nodes: [:x], root: 0 }, none) fails :needs_x
+  expect evaluate(Formula { cells: [Cell(:x)], root: 0 }, none) fails :needs_x
+}
+
+test "debris needs no value" {
+  formula = Formula { cells: [Cell(:x), cell.one], root: 1 }
+  expect evaluate(formula, none).value == 1.0
 }

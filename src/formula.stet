@@ -1,53 +1,41 @@
-// A finished expression, read out of the heap for printing or evaluating.
+// A finished expression, taken out of the heap for printing or evaluating.
+import ./cell { Cell, Tag }
 import ./fraction { Fraction }
 import ./heap { Handle, Heap }
 import ./numbers
 
 pub type Function = sin | cos | tan | asin | acos | atan | sinh | cosh | tanh | exp | ln
 
-// A position in a Formula's nodes.
+// A position in a Formula's cells.
 pub type Id = u32
 
-pub type Node =
-  | number(Box<Fraction>)
-  | x
-  | pi
-  | sum(Id, Id)
-  | product(Id, Id)
-  | power(Id, Id)
-  | call(Function, Id)
+// Each cell comes after those that it links to, so one loop can work through a formula of any
+// depth. There may be debris among them, which the root doesn't reach.
+pub data Formula { cells: List<Cell>, root: Id }
 
-// Each node comes after its operands, so one loop can work through a formula of any depth.
-pub data Formula { nodes: List<Node>, root: Id }
+// Copies an expression, and leaves the heap as it is. The result has no debris.
+pub fn read(heap: Heap, root: Handle) -> Formula { of_snapshot(heap.snapshot(root)) }
 
-pub fn Formula.add(edit self, take node: Node) -> Id {
-  @nodes.push(node)
-  u32(@nodes.size - 1)
+// This is quicker than `read`, but the heap can't be used afterward.
+pub fn take_from(edit heap: Heap, root: Handle) -> Formula { of_snapshot(heap.surrender(root)) }
+
+fn of_snapshot(take cells: List<Cell>) -> Formula {
+  root = u32(cells.size - 1)
+  Formula { cells, root }
 }
 
-pub fn Formula.number(self, id: Id) -> Fraction? {
-  if @nodes[id] is :number(value) { value.value } else { none }
+// Without its debris, a formula's cells are in an order that depends on nothing but its expression.
+pub fn Formula.without_debris(self) -> Formula { of_snapshot(cell.reached(@cells, @root)) }
+
+pub fn Formula.add(edit self, tag: Tag, left: u32 = 0, right: u32 = 0) -> Id {
+  @cells.push(Cell(tag, left, right))
+  u32(@cells.size - 1)
 }
 
-pub fn read(heap: Heap, root: Handle) -> Formula {
-  cells = heap.snapshot(root)
-  var formula = Formula { nodes: [], root: 0 }, ids = List.filled(cells.size, u32(0))
-  for at, cell in cells {
-    node: Node = match cell.tag() {
-      :small | :fraction => :number(Box.of(numbers.decode(cells, cell)))
-      :digit | :positive | :negative => continue
-      :x => :x
-      :pi => :pi
-      :sum => :sum(ids[cell.left()], ids[cell.right()])
-      :scaled | :product => :product(ids[cell.left()], ids[cell.right()])
-      :power => :power(ids[cell.left()], ids[cell.right()])
-      :call => :call(Function.all[cell.right()], ids[cell.left()])
-      :forwarded => panic("a forwarding word outlived its collection")
-    }
+pub fn Formula.add_number(edit self, value: Fraction) -> Id { numbers.append(edit @cells, value) }
 
-    ids[at] = formula.add(node)
-  }
-
-  formula.root = ids[cells.size - 1]
-  formula
+pub inline fn Formula.number(self, id: Id) -> Fraction? {
+  if @cells[id].is_number() { numbers.decode(@cells, @cells[id]) } else { none }
 }
+
+pub inline fn Formula.function(self, call: Id) -> Function { Function.all[@cells[call].right()] }

@@ -1,13 +1,21 @@
-import ./cell { Cell }
-import ./fraction
+import ./whole
 
-test "a formula has a node for each distinct expression, and none for digits" {
-  var heap = Heap(100)
+test "a formula has each distinct expression once, after its operands" {
+  var heap = Heap(100, collects_always: each(false, true))
+  _ = heap.leaf(Cell(:pi))
   sine = heap.unary(:call, heap.leaf(Cell(:x)), u32(Int(Function.sin)))
   root = heap.binary(:power, sine, numbers.store(edit heap, fraction.half()))
   sum = heap.binary(:sum, root, sine)
   formula = read(heap, sum)
-  expect formula.root == 4
-  expect formula.nodes
-    == [:x, :call(:sin, 0), :number(Box.of(fraction.half())), :power(1, 2), :sum(3, 1)]
+  expect formula.root == 4 and formula.number(2) == fraction.half()
+  expect formula.cells
+    == [Cell(:x), Cell(:call, 0, 0), formula.cells[2], Cell(:power, 1, 2), Cell(:sum, 3, 1)]
+  expect take_from(edit heap, sum).without_debris() == formula
+}
+
+test "a number of any size can be added to a formula" (top: Int, bottom: u32) {
+  var formula = Formula { cells: [], root: 0 }
+  value = Fraction(whole.of(top).pow(3), whole.of(Int(bottom) + 1))
+  id = formula.add_number(value)
+  expect formula.number(id) == value
 }

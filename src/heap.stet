@@ -92,12 +92,12 @@ inline fn Heap.allocate(edit self, wanted: Cell) -> Handle {
 
 fn Heap.collect_and_allocate(edit self, wanted: Cell) -> Handle {
   hint.no_inline()
-  var cell = wanted
-  if @collects_always { cell = @collect(cell) }
-  if @space.find(cell) is some(address) { return @hold(address) }
-  if @space.free_cells() == 0 { cell = @collect(cell) }
+  var pending = wanted
+  if @collects_always { pending = @collect(pending) }
+  if @space.find(pending) is some(address) { return @hold(address) }
+  if @space.free_cells() == 0 { pending = @collect(pending) }
   if @space.free_cells() == 0 { fail HeapFull { limit: @limit } }
-  @hold(@space.find_or_add(cell))
+  @hold(@space.find_or_add(pending))
 }
 
 // Collecting
@@ -160,25 +160,25 @@ pub fn Heap.inspect<T>(self, handle: Handle, reader: fn([Cell], Cell) -> T) -> T
 // No two cells are equal, so this compares whole expressions.
 pub fn Heap.is_same(self, a: Handle, b: Handle) -> Bool { @address(a) == @address(b) }
 
-// Copies out the cells that `root` reaches, each one once and after those that it links to. The
-// links are positions in the result, so it doesn't depend on where the cells are in the heap.
+// Copies out the cells that `root` reaches, as `cell.reached` does.
 pub fn Heap.snapshot(self, root: Handle) -> List<Cell> {
-  var listed = List<Cell>(), positions = List.filled(@space.size, u32(0))  // These count from 1.
-  var path: List<Address> = [@address(root)]
-  while path.last() is some(address) {
-    cell = @space.cells[address]
-    if (cell.has_two_links() or cell.has_one_link()) and positions[cell.left()] == 0 {
-      path.push(cell.left())
-    } else if cell.has_two_links() and positions[cell.right()] == 0 {
-      path.push(cell.right())
-    } else {
-      listed.push(cell.relinked(link => positions[link] - 1))
-      positions[address] = u32(listed.size)
-      path.pop()
-    }
-  }
+  cell.reached(@space.cells[..@space.size], @address(root))
+}
 
-  listed
+// Returns cells that end with `root`, in which each comes after those that it links to. There may
+// be debris among them. This leaves the heap with nothing but its statistics.
+pub fn Heap.surrender(edit self, root: Handle) -> List<Cell> {
+  address = @address(root)
+  @counts = @statistics()
+  @spare = Space()
+  @stack.clear()
+  @pinned.clear()
+  var cells = replace(edit @space, Space()).into_cells()
+
+  // Cells are allocated after their links, but they aren't collected in that order.
+  if @counts.collections > 0 { return cell.reached(cells, address) }
+  cells.truncate(address + 1)
+  cells
 }
 
 // Remembering derivatives

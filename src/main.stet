@@ -10,7 +10,6 @@ import ./formula { Formula }
 import ./heap { Heap, HeapFull, Limit, Statistics }
 import ./parser
 import ./summary
-import ./tidy { tidy }
 
 // Differentiates a formula in x, such as "exp(sin(x))/x^2".
 data Options {
@@ -38,12 +37,8 @@ fn answer(edit heap: Heap, options: Options) -> Text {
   if point is some(x) and is_undefined(formula.read(heap, parsed), x) { fail NoValue.undefined }
 
   root = derivative.repeatedly(edit heap, parsed, options.order)
-  result = formula.read(heap, root)
-  if point is some(x) {
-    "{evaluate(result, x)}"
-  } else {
-    summary.show(tidy(result), options.max_length)
-  }
+  result = formula.take_from(edit heap, root)
+  if point is some(x) { "{evaluate(result, x)}" } else { summary.show(result, options.max_length) }
 }
 
 fn read_point(edit heap: Heap, text: Str) -> Estimate {

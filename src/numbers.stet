@@ -18,19 +18,50 @@ pub fn small_cell(value: Fraction) -> Cell? {
 pub fn store(edit heap: Heap, value: Fraction) -> Handle {
   if small_cell(value) is some(small) { return heap.leaf(small) }
 
-  numerator = store_integer(edit heap, value.numerator.to_integer())
-  denominator = store_integer(edit heap, value.denominator.to_integer())
+  numerator = store_digits(edit heap, value.numerator)
+  denominator = store_digits(edit heap, value.denominator)
   heap.keep_only(heap.binary(:fraction, numerator, denominator), first: numerator)
 }
 
-fn store_integer(edit heap: Heap, value: Integer) -> Handle {
-  var chain = heap.leaf(Cell(if value.negative { :negative } else { :positive }))
-  for at in reverse 0..value.magnitude.bit_length().ceil_div(32) {
-    digit = u32.wrap(value.magnitude.limbs[at / 2] >> (32 * (at % 2)))
+fn store_digits(edit heap: Heap, value: Whole) -> Handle {
+  var chain = heap.leaf(sign_cell(value))
+  for digit in digits(value) {
     chain = heap.keep_only(heap.unary(:digit, chain, digit), first: chain)
   }
 
   chain
+}
+
+// Adds a number to cells that aren't in the heap, and returns its position.
+pub fn append(edit cells: List<Cell>, value: Fraction) -> u32 {
+  number = small_cell(value) else Cell(
+    :fraction,
+    append_digits(edit cells, value.numerator),
+    append_digits(edit cells, value.denominator),
+  )
+
+  cells.push(number)
+  u32(cells.size - 1)
+}
+
+fn append_digits(edit cells: List<Cell>, value: Whole) -> u32 {
+  cells.push(sign_cell(value))
+  for digit in digits(value) { cells.push(Cell(:digit, u32(cells.size - 1), digit)) }
+  u32(cells.size - 1)
+}
+
+fn sign_cell(value: Whole) -> Cell {
+  Cell(if value.is_negative() { :negative } else { :positive })
+}
+
+// The most significant comes first.
+fn digits(value: Whole) -> List<u32> {
+  integer = value.to_integer()
+  count = value.bit_length().ceil_div(32)
+  List.filled_by(count, from_top => {
+    at = count - 1 - from_top
+    u32.wrap(integer.magnitude.limbs[at / 2] >> (32 * (at % 2)))
+  })
 }
 
 pub fn load(heap: Heap, number: Handle) -> Fraction { heap.inspect(number, decode) }

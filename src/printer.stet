@@ -1,49 +1,76 @@
 // Writes a formula in the notation that the parser reads. The heap has no subtraction, division or
 // square root, so they're recovered here from negative coefficients and from exponents.
+import ./cell
 import ./formula { Formula, Id }
 import ./fraction { Fraction }
+import ./whole { Whole }
 
 // What's still to be written. A stack of these stands in for recursion, since formulas are deep.
 type Piece =
-  | text(Text)
+  | symbol(Symbol)
+  | number(Whole)
+  | exponent(Id)   // "^" and this number, without its sign.
   | leading(Id)    // Terms with nothing before them.
   | following(Id)  // Terms that begin with " + " or " - ".
   | operand(Id)    // One name, number or call, or else something in parentheses.
 
-type Factor { base: Id, exponent: Fraction }
+table Symbol | spelling: Str {
+  times      | "*"
+  over       | "/"
+  power      | "^"
+  open       | "("
+  close      | ")"
+  root       | "sqrt("
+}
 
-// A product, as coefficient * above / below. Every exponent here is positive.
-type Term { coefficient: Fraction, above: List<Factor> = [], below: List<Factor> = [] }
+// An exponent is the number's cell, whose sign doesn't count.
+type Factor { base: Id, exponent: Id? }
+
+// Pieces are pushed last first. The other lists are scratch space for one term.
+type Printer {
+  text: Text = "",
+  pending: List<Piece>,
+  unsplit: List<Id> = [],
+  above: List<Factor> = [],
+  below: List<Factor> = [],
+}
 
 // Stops early once the text is longer than `max_size`, so that it's safe on a formula of any size.
 pub fn write(formula: Formula, max_size: Int) -> Text {
-  var text = "", pending: List<Piece> = [:leading(formula.root)]
-  while text.size <= max_size and pending.pop() is some(piece) {
+  var printer = Printer { pending: [:leading(formula.root)] }
+  while printer.text.size <= max_size and printer.pending.pop() is some(piece) {
     match piece {
-      :text(part) => text.add(part)
-      :leading(id) => pending.append(terms(formula, id, is_first: true).reversed())
-      :following(id) => pending.append(terms(formula, id, is_first: false).reversed())
-      :operand(id) => pending.append(operand(formula, id).reversed())
+      :symbol(symbol) => printer.text.add(symbol.spelling)
+      :number(number) => printer.text.add("{number}")
+      :exponent(id) => printer.write_exponent(unsigned(formula, id))
+      :leading(id) => printer.write_terms(formula, id, is_first: true)
+      :following(id) => printer.write_terms(formula, id, is_first: false)
+      :operand(id) => printer.write_operand(formula, id)
     }
   }
 
-  text
+  take printer.text
 }
 
-fn terms(formula: Formula, id: Id, is_first: Bool) -> List<Piece> {
-  if formula.nodes[id] is :sum(left, right) {
-    return [if is_first { :leading(left) } else { :following(left) }, :following(right)]
+fn Printer.write_terms(edit self, formula: Formula, terms: Id, is_first: Bool) {
+  var id = terms
+  while formula.cells[id].is_a(:sum) {
+    @pending.push(:following(formula.cells[id].right()))
+    id = formula.cells[id].left()
   }
 
-  term = split(formula, id)
-  var pieces: List<Piece> = [:text(sign(term.coefficient.is_negative(), is_first))]
-  above = multiplicands(formula, "{term.coefficient.numerator.abs()}", term.above)
-  pieces.append(if above.is_empty() { [:text("1")] } else { joined(above) })
+  coefficient = @split(formula, id)
+  @text.add(sign(coefficient.is_negative(), is_first))
 
-  below = multiplicands(formula, "{term.coefficient.denominator}", term.below)
-  if below.size == 1 { pieces.append([:text("/")] + joined(below)) }
-  if below.size > 1 { pieces.append([:text("/(")] + joined(below) + [:text(")")]) }
-  pieces
+  divisors = @below.size + Int(not coefficient.is_whole())
+  if divisors > 1 { @pending.push(:symbol(:close)) }
+  push_product(edit @pending, formula, coefficient.denominator, @below)
+  if divisors > 1 { @pending.push(:symbol(:open)) }
+  if divisors > 0 { @pending.push(:symbol(:over)) }
+
+  numerator = coefficient.numerator.abs()
+  if numerator.is_one() and @above.is_empty() { @text.push('1') }
+  push_product(edit @pending, formula, numerator, @above)
 }
 
 table sign(is_negative: Bool, is_first: Bool) -> Str {
@@ -53,48 +80,89 @@ table sign(is_negative: Bool, is_first: Bool) -> Str {
   true  | false => " - "
 }
 
-fn split(formula: Formula, product: Id) -> Term {
-  var term = Term { coefficient: fraction.whole(1) }, pending: List<Id> = [product]
-  while pending.pop() is some(id) {
-    match formula.nodes[id] {
-      :product(left, right) => pending.extend([right, left])
-      :number(number) => term.coefficient = term.coefficient.times(number.value)
-      :power(base, power) if formula.number(power) is some(exponent) => if exponent.is_negative() {
-        term.below.push(Factor { base, exponent: exponent.negated() })
-      } else {
-        term.above.push(Factor { base, exponent })
-      }
-      else => term.above.push(Factor { base: id, exponent: fraction.whole(1) })
+// Takes a product apart, as coefficient * above / below, and returns the coefficient.
+fn Printer.split(edit self, formula: Formula, product: Id) -> Fraction {
+  var coefficient = fraction.whole(1)
+  @above.clear()
+  @below.clear()
+  @unsplit.push(product)
+  while @unsplit.pop() is some(id) {
+    part = formula.cells[id]
+    if part.is_a(:scaled) or part.is_a(:product) {
+      @unsplit.push(part.right())
+      @unsplit.push(part.left())
+    } else if formula.number(id) is some(number) {
+      coefficient = coefficient.times(number)
+    } else if part.is_a(:power) and formula.number(part.right()) is some(exponent) {
+      edit side = if exponent.is_negative() { @below } else { @above }
+      side.push(Factor { base: part.left(), exponent: part.right() })
+    } else {
+      @above.push(Factor { base: id, exponent: none })
     }
   }
 
-  term
+  coefficient
 }
 
-fn multiplicands(formula: Formula, number: Str, factors: [Factor]) -> List<List<Piece>> {
-  var all = factors.map(each_factor => factor(formula, each_factor))
-  if number != "1" { all.insert(0, [:text(number)]) }
-  all
-}
-
-fn joined(parts: [List<Piece>]) -> List<Piece> { parts.join([:text("*")]) }
-
-fn factor(formula: Formula, factor: Factor) -> List<Piece> {
-  Factor { base, exponent } = factor
-  if exponent == fraction.half() { return [:text("sqrt("), :leading(base), :text(")")] }
-  if not exponent.is_whole() { return [:operand(base), :text("^({exponent})")] }
-  if not exponent.is_one() { return [:operand(base), :text("^{exponent}")] }
-  if formula.nodes[base] is :power(a, b) { return [:operand(a), :text("^"), :operand(b)] }
-  [:operand(base)]
-}
-
-fn operand(formula: Formula, id: Id) -> List<Piece> {
-  match formula.nodes[id] {
-    :x => [:text("x")]
-    :pi => [:text("pi")]
-    :call(:exp, argument) if formula.number(argument) == fraction.whole(1) => [:text("e")]
-    :call(function, argument) => [:text("{function.name}("), :leading(argument), :text(")")]
-    :number(n) if n.value.is_whole() and not n.value.is_negative() => [:leading(id)]
-    else => [:text("("), :leading(id), :text(")")]
+// Leaves the number out if it's 1.
+fn push_product(edit pending: List<Piece>, formula: Formula, number: Whole, factors: [Factor]) {
+  for at, factor in reverse factors {
+    push_factor(edit pending, formula, factor)
+    if at > 0 or not number.is_one() { pending.push(:symbol(:times)) }
   }
+
+  if not number.is_one() { pending.push(:number(number)) }
+}
+
+fn push_factor(edit pending: List<Piece>, formula: Formula, factor: Factor) {
+  if factor.exponent is some(id) {
+    exponent = unsigned(formula, id)
+    if exponent == fraction.half() {
+      return pending.extend([:symbol(:close), :leading(factor.base), :symbol(:root)])
+    }
+
+    if not exponent.is_one() {
+      return pending.extend([:exponent(id), :operand(factor.base)])
+    }
+  }
+
+  base = formula.cells[factor.base]
+  if base.is_a(:power) {
+    pending.extend([:operand(base.right()), :symbol(:power), :operand(base.left())])
+  } else {
+    pending.push(:operand(factor.base))
+  }
+}
+
+fn unsigned(formula: Formula, exponent: Id) -> Fraction {
+  value = formula.number(exponent) else panic("a factor's exponent is a number")
+  if value.is_negative() { value.negated() } else { value }
+}
+
+fn Printer.write_exponent(edit self, exponent: Fraction) {
+  if exponent.is_whole() { @text.add("^{exponent.numerator}") } else { @text.add("^({exponent})") }
+}
+
+fn Printer.write_operand(edit self, formula: Formula, id: Id) {
+  operand = formula.cells[id]
+  if operand.is_a(:x) { return @text.push('x') }
+  if operand.is_a(:pi) { return @text.add("pi") }
+  if operand.is_a(:call) {
+    function = formula.function(id)
+    if function is :exp and formula.cells[operand.left()] == cell.one { return @text.push('e') }
+    @text.add(function.name)
+    return @write_in_parentheses(operand.left())
+  }
+
+  if formula.number(id) is some(number) and number.is_whole() and not number.is_negative() {
+    return @text.add("{number}")
+  }
+
+  @write_in_parentheses(id)
+}
+
+fn Printer.write_in_parentheses(edit self, terms: Id) {
+  @text.push('(')
+  @pending.push(:symbol(:close))
+  @pending.push(:leading(terms))
 }

@@ -12,7 +12,6 @@ import ./plain/summary as plain_summary
 import ./plain/tidy as plain_tidy
 import ./plain/values
 import ./summary
-import ./tidy { tidy }
 import ./algebra { DivisionByZero }
 
 fn expect_same(text: Str, order: Size, max_length: Size, take heap: Heap) {
@@ -20,13 +19,13 @@ fn expect_same(text: Str, order: Size, max_length: Size, take heap: Heap) {
   parsed = parser.parse(edit heap, text) catch DivisionByZero(_) { return }
   expected = calculus.derivative(nodes.of(formula.read(heap, parsed)), order)
   root = derivative.repeatedly(edit heap, parsed, order)
-  found = formula.read(heap, root)
+  found = formula.take_from(edit heap, root)
   expect nodes.of(found) == expected
 
   x = Estimate { value: 0.5, error: 0.0 }
   value = "{evaluate(found, x).exactly()}" catch e { e.message }
   expect value == ("{values.value_at(expected, x).exactly()}" catch e { e.message })
-  expect summary.show(tidy(found), max_length)
+  expect summary.show(found, max_length)
     == plain_summary.show(plain_tidy.tidy(expected), max_length)
 }
 

@@ -64,6 +64,11 @@ pub fn Space.widen(edit self, room: Size) {
   @room = room
 }
 
+pub fn Space.into_cells(take self) -> List<Cell> {
+  @cells.truncate(@size)
+  take @cells
+}
+
 // For the collector
 
 // Drops every cell, and leaves no room. Cells can then be copied in, before `reopen`.

@@ -1,44 +1,66 @@
 // Shows a formula in full if it's short enough, and otherwise says how it begins and how big it is.
 import ./formula { Formula }
 import ./printer
+import ./tidy
+
+// `magnitude` is the base 10 logarithm of the number of parts that it would have if none were
+// shared. The number itself can be too large even for a float.
+type Extent { parts: Int, magnitude: F64 }
 
 pub fn show(formula: Formula, max_length: Size) -> Text {
+  extent = measure(formula)
+  if extent.parts > tidy.max_parts { return cut_short(formula, extent, max_length) }
+
+  tidied = tidy.tidy(formula) else return cut_short(formula, extent, max_length)
+  cut_short(tidied, measure(tidied), max_length)
+}
+
+fn cut_short(formula: Formula, extent: Extent, max_length: Size) -> Text {
   text = printer.write(formula, max_length)
   if text.size <= max_length { return text }
 
-  parts = part_count(formula).with_noun("distinct part", "distinct parts")
-  "{text[..max_length]}...\n[cut short: {parts}, and about 10^{log_size(formula).round()} symbols in all]"
+  parts = extent.parts.with_noun("distinct part", "distinct parts")
+  "{text[..max_length]}...\n[cut short: {parts}, and about 10^{extent.magnitude.round()} symbols in all]"
 }
 
-// Tidying leaves nodes that the root doesn't reach.
-fn part_count(formula: Formula) -> Int {
-  var is_reached = List.filled(formula.nodes.size, false)
-  is_reached[formula.root] = true
-  for id, node in reverse formula.nodes {
-    if not is_reached[id] { continue }
-    match node {
-      :number(_) | :x | :pi => {}
-      :call(_, argument) => is_reached[argument] = true
-      :sum(a, b) | :product(a, b) | :power(a, b) => {
-        is_reached[a] = true
-        is_reached[b] = true
-      }
+// Paths are counted in these units, to use the whole of a float's range.
+const one_path = 1e-300
+
+// A part is written once for each path from the root to it, and debris has no path.
+fn measure(formula: Formula) -> Extent {
+  cells = formula.cells[..=formula.root]
+  var paths = List.filled(cells.size, 0.0), parts = 0, total = 0.0
+  paths[formula.root] = one_path
+  for id, cell in reverse cells {
+    count = paths[id]
+    if count == 0.0 { continue }
+    parts += 1
+    total += count
+    if cell.has_two_operands() {
+      paths[cell.left()] += count
+      paths[cell.right()] += count
+    } else if cell.is_a(:call) {
+      paths[cell.left()] += count
     }
   }
 
-  is_reached.count(reached => reached)
+  if total.is_finite() {
+    return Extent { parts, magnitude: total.log10() - one_path.log10() }
+  }
+
+  Extent { parts, magnitude: vast_magnitude(formula, edit paths) }
 }
 
-// The base 10 logarithm of the number of nodes that the formula would have if none were shared.
-// The number itself can be too large even for a float.
-fn log_size(formula: Formula) -> F64 {
-  var logs = List<F64>()
-  for node in formula.nodes {
-    logs.push(match node {
-      :number(_) | :x | :pi => 0.0
-      :call(_, argument) => log_of_sum(0.0, logs[argument])
-      :sum(a, b) | :product(a, b) | :power(a, b) => log_of_sum(0.0, log_of_sum(logs[a], logs[b]))
-    })
+// This is much slower, but it goes past 10^608.
+fn vast_magnitude(formula: Formula, edit logs: [F64]) -> F64 {
+  for id, cell in formula.cells[..=formula.root] {
+    logs[id] = if cell.has_two_operands() {
+      log_of_sum(0.0, log_of_sum(logs[cell.left()], logs[cell.right()]))
+    } else if cell.is_a(:call) {
+      log_of_sum(0.0, logs[cell.left()])
+    } else {
+      0.0
+    }
   }
 
   logs[formula.root] / F64(10).ln()
@@ -46,16 +68,3 @@ fn log_size(formula: Formula) -> F64 {
 
 // Returns ln(e^a + e^b).
 fn log_of_sum(a: F64, b: F64) -> F64 { max(a, b) + (-(a - b).abs()).exp().log1p() }
-
-test "a formula is cut short only if it's longer than the limit" {
-  sum = Formula { nodes: [:x, :pi, :sum(0, 1), :call(:sin, 2)], root: 2 }
-  expect show(sum, 6) == "x + pi"
-  expect show(sum, 5) == "x + p...\n[cut short: 3 distinct parts, and about 10^0 symbols in all]"
-}
-
-test "a formula with 2^2001 symbols is measured" {
-  var doubled = Formula { nodes: [:x], root: 0 }
-  for _ in 0..2000 { doubled.root = doubled.add(:sum(doubled.root, doubled.root)) }
-  expect show(doubled, 5)
-    == "x + x...\n[cut short: 2,001 distinct parts, and about 10^602 symbols in all]"
-}

@@ -2,10 +2,11 @@
 // isn't done between passes, where it would break up the parts that they share.
 import ./formula { Formula, Id }
 import ./fraction { Fraction }
+import ./numbers
 import ./printer
 
 // These bound the effort. A formula that's beyond them is left as it is.
-const max_nodes = 10_000
+pub const max_parts = 10_000
 const max_terms = 128
 const max_multiplied_power = 8
 const max_length = 1_000_000
@@ -24,8 +25,10 @@ fn Term.degree(self) -> Fraction {
 // A sum. No two of its terms have the same factors, and no coefficient is 0.
 type Terms = List<Term>
 
-pub fn tidy(take formula: Formula) -> Formula {
-  var terms = multiply_out(formula) else return formula
+// Returns none if the formula is best left as it is. Don't pass one with more than `max_parts`.
+pub fn tidy(untidy: Formula) -> Formula? {
+  var formula = untidy.without_debris()
+  var terms = try multiply_out(formula)
   terms.sort_with((a, b) => a.degree().plus(b.degree().negated()).is_negative())
   original = formula.root
   formula.root = add_sum(edit formula, terms)
@@ -33,26 +36,24 @@ pub fn tidy(take formula: Formula) -> Formula {
   // Few terms can still be enormous, since a factor's base may be a derivative's unexpanded part.
   length = printer.write(formula, max_length).size
   gathered = replace(edit formula.root, original)
-  if length <= max_length and printer.write(formula, length).size > length {
-    formula.root = gathered
-  }
-
+  if length > max_length or printer.write(formula, length).size <= length { return none }
+  formula.root = gathered
   formula
 }
 
 fn multiply_out(formula: Formula) -> Terms? {
-  if formula.nodes.size > max_nodes { return none }
-
   var sums = List<Terms>()
-  for id, node in formula.nodes {
-    sums.push(match node {
-      :number(number) => try gather([Term { coefficient: number.value, factors: [] }])
-      :sum(a, b) => try gather(sums[a] + sums[b])
-      :product(a, b) => try multiply(sums[a], sums[b])
-      :power(base, power) if formula.number(power) is some(exponent) => {
-        raise(sums[base], exponent) else lone_factor(base, exponent)
-      }
-      :x | :pi | :call(_, _) | :power(_, _) => lone_factor(u32(id), fraction.whole(1))
+  for id, cell in formula.cells {
+    (a, b) = (cell.left(), cell.right())
+    sums.push(match cell.tag() {
+      :small | :fraction =>
+        try gather([Term { coefficient: numbers.decode(formula.cells, cell), factors: [] }])
+      :sum => try gather(sums[a] + sums[b])
+      :scaled | :product => try multiply(sums[a], sums[b])
+      :power if formula.number(b) is some(exponent) =>
+        raise(sums[a], exponent) else lone_factor(a, exponent)
+      :x | :pi | :call | :power => lone_factor(u32(id), fraction.whole(1))
+      :digit | :positive | :negative | :forwarded => []
     })
   }
 
@@ -107,27 +108,23 @@ fn raise(base: [Term], exponent: Fraction) -> Terms? {
 }
 
 fn add_sum(edit formula: Formula, terms: [Term]) -> Id {
-  first = terms.first() else return add_number(edit formula, fraction.whole(0))
+  first = terms.first() else return formula.add_number(fraction.whole(0))
   var sum = add_term(edit formula, first)
-  for term in terms[1..] { sum = formula.add(:sum(sum, add_term(edit formula, term))) }
+  for term in terms[1..] { sum = formula.add(:sum, sum, add_term(edit formula, term)) }
   sum
 }
 
 fn add_term(edit formula: Formula, term: Term) -> Id {
-  var product = add_number(edit formula, term.coefficient)
+  var product = formula.add_number(term.coefficient)
   for factor in term.factors {
     power = if factor.exponent.is_one() {
       factor.base
     } else {
-      formula.add(:power(factor.base, add_number(edit formula, factor.exponent)))
+      formula.add(:power, factor.base, formula.add_number(factor.exponent))
     }
 
-    product = formula.add(:product(product, power))
+    product = formula.add(:product, product, power)
   }
 
   product
-}
-
-fn add_number(edit formula: Formula, number: Fraction) -> Id {
-  formula.add(:number(Box.of(number)))
 }

@@ -1,3 +1,4 @@
+import ./cell { Cell }
 import ./derivative
 import ./heap { Heap }
 import ./parser
@@ -5,7 +6,8 @@ import ./parser
 fn tidied(text: Str, order: Size) -> Text {
   var heap = Heap(100_000)
   root = derivative.repeatedly(edit heap, parser.parse(edit heap, text), order)
-  printer.write(tidy(formula.read(heap, root)), 1000)
+  result = formula.read(heap, root)
+  printer.write(tidy(result) else result, 1000)
 }
 
 test tidied {
@@ -20,15 +22,15 @@ test tidied {
 }
 
 test "a power of an enormous part doesn't have to be written out" {
-  var huge = Formula { nodes: [:x], root: 0 }
-  for _ in 0..100 { huge.root = huge.add(:sum(huge.root, huge.root)) }
-  huge.root = huge.add(:power(huge.root, add_number(edit huge, fraction.half())))
-  expect tidy(huge).root == huge.root
+  var huge = Formula { cells: [Cell(:x)], root: 0 }
+  for _ in 0..100 { huge.root = huge.add(:sum, huge.root, huge.root) }
+  huge.root = huge.add(:power, huge.root, huge.add_number(fraction.half()))
+  expect tidy(huge) is none
 }
 
 test "a formula with too many terms is left as it is" {
   var heap = Heap(100_000)
   root = derivative.repeatedly(edit heap, parser.parse(edit heap, "sin(sin(sin(x)))"), 20)
   large = formula.read(heap, root)
-  expect tidy(large) == large
+  expect tidy(large) is none
 }

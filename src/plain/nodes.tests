@@ -2,6 +2,7 @@
 // no heap, and takes one derivative at a time. Keep it slow and simple.
 import /src/formula { Function }
 import /src/fraction { Fraction }
+import /src/numbers
 
 // A position in a Formula's nodes.
 pub type Id = u32
@@ -51,15 +52,19 @@ fn Formula.copy_in(edit self, nodes: [Node], id: Id, edit ids: Map<Id, Id>) -> I
 
 // The same formula as one that the tuned program made.
 pub fn of(tuned: formula.Formula) -> Formula {
-  nodes = tuned.nodes.map(node => match node {
-    :number(value) => Node.number(value)
-    :x => :x
-    :pi => :pi
-    :sum(a, b) => :sum(a, b)
-    :product(a, b) => :product(a, b)
-    :power(a, b) => :power(a, b)
-    :call(function, a) => :call(function, a)
-  })
+  var nodes = List<Node>()
+  for id, cell in tuned.cells {
+    nodes.push(match cell.tag() {
+      :small | :fraction => :number(Box.of(numbers.decode(tuned.cells, cell)))
+      :x => :x
+      :pi => :pi
+      :sum => :sum(cell.left(), cell.right())
+      :scaled | :product => :product(cell.left(), cell.right())
+      :power => :power(cell.left(), cell.right())
+      :call => :call(tuned.function(u32(id)), cell.left())
+      :digit | :positive | :negative | :forwarded => :x  // No node links to these.
+    })
+  }
 
   reached(nodes, tuned.root)
 }
