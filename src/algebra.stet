@@ -56,7 +56,7 @@ pub fn multiply(edit heap: Heap, a: Handle, b: Handle) -> Handle {
 }
 
 // Most of a pass's products come here, so it only reads the number's digits if it has to.
-fn multiply_by_number(edit heap: Heap, number: Handle, term: Handle) -> Handle {
+pub fn multiply_by_number(edit heap: Heap, number: Handle, term: Handle) -> Handle {
   if heap.cell(number) == cell.zero { return number }
   if heap.cell(number) == cell.one { return term }
   if is_number(heap, term) or has_coefficient(heap, term) {
@@ -153,7 +153,7 @@ fn has_number_exponent(heap: Heap, factor: Handle) -> Bool {
   heap.cell(factor).is_a(:power) and heap.right_cell(factor).is_number()
 }
 
-fn base_of(edit heap: Heap, factor: Handle) -> Handle {
+pub fn base_of(edit heap: Heap, factor: Handle) -> Handle {
   if has_number_exponent(heap, factor) { heap.left(factor) } else { factor }
 }
 

@@ -1,133 +1,84 @@
-// Differentiates expressions in the heap, with respect to x.
-import ./algebra { add, call, divide, multiply, negate, raise, subtract }
-import ./cell
-import ./fraction
-import ./heap { Handle, Heap }
+// Takes a derivative of any order.
+import ./algebra
+import ./heap { Handle, Heap, HeapFull }
+import ./pass
+import ./plan as plans { Multiple, Plan, PlanTooLong }
+
+// Terms that cancel mostly do so at once, and a plan would follow them to the end.
+const passes_before_leap = 2
+
+// Past this, no heap holds the derivative of a product, and what does fit gains nothing by a plan.
+const max_leap = 1 << 15
 
 // Takes over `expression`, which has to be the newest handle, so that each pass frees the one
 // before.
 pub fn repeatedly(edit heap: Heap, expression: Handle, order: Size) -> Handle {
+  remaining = order - passes_before_leap
+  if not 2 <= remaining <= max_leap { return by_passes(edit heap, expression, order) }
+
+  // A leap holds cells of every order at once, so passes may fit where it doesn't.
+  start = by_passes(edit heap, expression, passes_before_leap)
+  try_leap(edit heap, start, remaining) else by_passes(edit heap, start, remaining)
+}
+
+fn by_passes(edit heap: Heap, expression: Handle, order: Size) -> Handle {
   var latest = expression
   for _ in 0..order {
-    latest = heap.keep_only(pass(edit heap, latest), first: latest)
+    latest = heap.keep_only(pass.differentiate(edit heap, latest), first: latest)
+    heap.end_pass()
   }
 
   latest
 }
 
-// Differentiates each cell after its operands. A cell that already knows its derivative is skipped
-// with all that's under it, whether it learned that in this pass or an earlier one.
-fn pass(edit heap: Heap, root: Handle) -> Handle {
-  var path = List<Handle>()
-  if not heap.has_derivative(root) { path.push(heap.hold_again(root)) }
-  while path.last() is some(expression) {
-    if unfinished_operand(edit heap, expression) is some(operand) {
-      path.push(operand)
-    } else {
-      heap.set_derivative(expression, apply_rule(edit heap, expression))
-      heap.release(expression)
-      path.pop()
+// The whole leap is one pass. If it doesn't fit, `expression` is still the newest handle.
+fn try_leap(edit heap: Heap, expression: Handle, order: Size) -> Handle? {
+  mark = heap.mark()
+  heap.expect_little_debris()
+  result: Handle? = follow(edit heap, Plan(edit heap, expression, order)) catch e {
+    match e {
+      HeapFull(_) | PlanTooLong(_) => none
+      algebra.DivisionByZero(reason) => fail reason
     }
   }
 
   heap.end_pass()
-  heap.derivative(root)
+  if result is some(answer) { return heap.keep_only(answer, first: expression) }
+  heap.release(mark)
+  none
 }
 
-fn unfinished_operand(edit heap: Heap, expression: Handle) -> Handle? {
-  tag = heap.cell(expression).tag()
-  if tag.links == 0 or tag is :fraction { return none }
+// Works from the plan's last level to its first. The values of two levels are on the shadow stack.
+fn follow(edit heap: Heap, plan: Plan) -> Handle {
+  next = heap.mark()
+  var end = plan.steps.size
+  for start in reverse plan.level_starts {
+    same = heap.mark()
+    for step in plan.steps[start..end] {
+      slot = heap.mark()
+      value = match step {
+        :product(u, v) => algebra.multiply(edit heap, plan.handle(u), plan.handle(v))
+        :from_next(a, b) => sum_of(edit heap, plan, next, a, b)
+        :from_same(a, b) => sum_of(edit heap, plan, same, a, b)
+      }
 
-  left = heap.left(expression)
-  if not heap.has_derivative(left) { return left }
-  if tag is :call { return none }
-
-  right = heap.right(expression)
-  if heap.has_derivative(right) { none } else { right }
-}
-
-// An operand and its derivative.
-type Operand { value: Handle, slope: Handle }
-
-fn operand(edit heap: Heap, value: Handle) -> Operand {
-  Operand { value, slope: heap.derivative(value) }
-}
-
-// Get both operands before allocating, since a collection may forget an earlier pass's derivative.
-fn operands(edit heap: Heap, expression: Handle) -> (Operand, Operand) {
-  (operand(edit heap, heap.left(expression)), operand(edit heap, heap.right(expression)))
-}
-
-fn apply_rule(edit heap: Heap, expression: Handle) -> Handle {
-  match heap.cell(expression).tag() {
-    :small | :fraction | :pi => heap.leaf(cell.zero)
-    :x => heap.leaf(cell.one)
-    :sum => {
-      (u, v) = operands(edit heap, expression)
-      add(edit heap, u.slope, v.slope)
+      _ = heap.keep_only(value, first: slot)
     }
-    :scaled => multiply(edit heap, heap.left(expression), heap.derivative(heap.right(expression)))
-    :product => {
-      (u, v) = operands(edit heap, expression)
-      add(edit heap, multiply(edit heap, u.slope, v.value), multiply(edit heap, u.value, v.slope))
-    }
-    :power => power_rule(edit heap, expression)
-    :call => {
-      u = operand(edit heap, heap.left(expression))
-      if heap.cell(u.slope) == cell.zero { return u.slope }
-      multiply(edit heap, u.slope, outer_slope(edit heap, expression, u.value))
-    }
-    :digit | :positive | :negative | :forwarded => panic("the cell isn't an expression")
-  }
-}
 
-fn power_rule(edit heap: Heap, power: Handle) -> Handle {
-  (u, v) = operands(edit heap, power)
-
-  // 0^v is flat wherever it has a derivative, and the rule below would take ln(0).
-  if heap.cell(u.value) == cell.zero { return u.value }
-
-  // With a constant exponent it's v * u' * u^(v - 1), which holds for a negative u too.
-  if heap.cell(v.slope) == cell.zero {
-    if heap.cell(u.slope) == cell.zero { return u.slope }
-    lowered = algebra.power(edit heap, u.value, subtract(edit heap, v.value, heap.leaf(cell.one)))
-    return multiply(edit heap, multiply(edit heap, v.value, u.slope), lowered)
+    heap.release_between(next, same)
+    end = start
   }
 
-  // Otherwise it's (v' * ln(u) + v * u' / u) * u^v.
-  var rate = multiply(edit heap, v.slope, call(edit heap, :ln, u.value))
-  if heap.cell(u.slope) != cell.zero {
-    rate = add(edit heap, rate, divide(edit heap, multiply(edit heap, v.value, u.slope), u.value))
-  }
-
-  multiply(edit heap, rate, power)
+  value_of(edit heap, plan, next, plan.root)
 }
 
-// Returns f'(u), where `applied` is f(u).
-fn outer_slope(edit heap: Heap, applied: Handle, u: Handle) -> Handle {
-  match algebra.function_of(heap, applied) {
-    :sin => call(edit heap, :cos, u)
-    :cos => negate(edit heap, call(edit heap, :sin, u))
-    :tan => one_plus_square(edit heap, applied)
-    :asin => inverse_root(edit heap, one_minus_square(edit heap, u))
-    :acos => negate(edit heap, inverse_root(edit heap, one_minus_square(edit heap, u)))
-    :atan => raise(edit heap, one_plus_square(edit heap, u), fraction.whole(-1))
-    :sinh => call(edit heap, :cosh, u)
-    :cosh => call(edit heap, :sinh, u)
-    :tanh => one_minus_square(edit heap, applied)
-    :exp => applied
-    :ln => raise(edit heap, u, fraction.whole(-1))
-  }
+inline fn sum_of(edit heap: Heap, plan: Plan, level: Handle, a: Multiple, b: Multiple) -> Handle {
+  algebra.add(edit heap, value_of(edit heap, plan, level, a), value_of(edit heap, plan, level, b))
 }
 
-fn one_plus_square(edit heap: Heap, u: Handle) -> Handle {
-  add(edit heap, heap.leaf(cell.one), raise(edit heap, u, fraction.whole(2)))
-}
-
-fn one_minus_square(edit heap: Heap, u: Handle) -> Handle {
-  subtract(edit heap, heap.leaf(cell.one), raise(edit heap, u, fraction.whole(2)))
-}
-
-fn inverse_root(edit heap: Heap, u: Handle) -> Handle {
-  raise(edit heap, u, fraction.half().negated())
+// `level` is the handle of its first step's value.
+inline fn value_of(edit heap: Heap, plan: Plan, level: Handle, multiple: Multiple) -> Handle {
+  coefficient = plan.handle(multiple.coefficient)
+  if multiple.coefficient == plans.zero { return coefficient }
+  algebra.multiply_by_number(edit heap, coefficient, heap.after(level, multiple.step))
 }

@@ -1,7 +1,6 @@
 import ./evaluate { Estimate, evaluate }
 import ./formula { Formula }
 import ./model
-import ./heap { HeapFull }
 import ./parser
 import ./printer
 import ./tidy { tidy }
@@ -60,6 +59,39 @@ test "a shared derivative isn't worked out twice, though simplifying drops it" {
 test "the twentieth derivative of a nested formula takes only thousands of cells" {
   var heap = Heap(5000)
   expect repeatedly(edit heap, parser.parse(edit heap, "sin(sin(sin(x)))"), 20) succeeds
+}
+
+type LeapOrder = Int where 0 <= it <= 6
+
+test "a leap makes the very cell that passes do" (
+  seed: u64,
+  order: LeapOrder,
+  collects_always: Bool,
+) {
+  var heap = Heap(100_000, collects_always and order <= 3)
+  start = parser.parse(
+    edit heap,
+    model.random_tree(seed).written(),
+  ) catch algebra.DivisionByZero(_) {
+    return
+  }
+
+  leapt = try_leap(edit heap, heap.hold_again(start), order) else panic("it fits")
+  expect heap.is_same(leapt, by_passes(edit heap, heap.hold_again(start), order))
+}
+
+test "a product's derivative leaves next to no debris" {
+  var heap = Heap(100_000)
+  root = repeatedly(edit heap, parser.parse(edit heap, "ln(1 + x)/(1 - x)"), 100)
+  expect heap.statistics().allocated < heap.snapshot(root).size + 500
+}
+
+test "passes take over if a leap doesn't fit" {
+  var heap = Heap(40)
+  start = parser.parse(edit heap, "1/x")
+  expect try_leap(edit heap, start, 20) is none and heap.mark() == Handle(1)
+  root = repeatedly(edit heap, start, 20)
+  expect printer.write(formula.read(heap, root), 100) == "2432902008176640000/x^21"
 }
 
 type Order = Int where 0 <= it <= 3

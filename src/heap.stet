@@ -20,6 +20,9 @@ pub data HeapFull { limit: Limit }
 const growth = 4
 const min_room = 1024
 
+// From here on, it's quicker to reserve memory for millions of cells than to keep moving them.
+const large_room = 1 << 14
+
 pub data Statistics {
   allocated: Int = 0,
   differentiated: Int = 0,
@@ -39,7 +42,9 @@ pub type Heap {
   first_young: Size = 0,
   pinned: List<Address> = [],
 
-  limit: Limit,
+  expects_little_debris: Bool = false,
+  digits_stored: Int = 0,  // Since the last collection.
+  pub readonly limit: Limit,
   collects_always: Bool,
   counts: Statistics = Statistics {},  // `allocated` leaves out the cells that are in the space.
 }
@@ -75,6 +80,7 @@ pub fn Heap.leaf(edit self, cell: Cell) -> Handle {
 pub fn Heap.unary(edit self, tag: Tag, left: Handle, word: u32) -> Handle {
   require tag.links == 1
 
+  @digits_stored += Int(tag is :digit)
   @allocate(Cell(tag, @address(left), word))
 }
 
@@ -95,9 +101,23 @@ fn Heap.collect_and_allocate(edit self, wanted: Cell) -> Handle {
   var pending = wanted
   if @collects_always { pending = @collect(pending) }
   if @space.find(pending) is some(address) { return @hold(address) }
-  if @space.free_cells() == 0 { pending = @collect(pending) }
+  if @space.free_cells() == 0 and not @grow_without_collecting() { pending = @collect(pending) }
   if @space.free_cells() == 0 { fail HeapFull { limit: @limit } }
   @hold(@space.find_or_add(pending))
+}
+
+// Until `end_pass`, a collection would find nearly every cell alive, so the space just grows
+// instead, up to the limit.
+pub fn Heap.expect_little_debris(edit self) { @expects_little_debris = true }
+
+fn Heap.grow_without_collecting(edit self) -> Bool {
+  // Arithmetic on long numbers leaves debris even so.
+  if not @expects_little_debris or 2 * @digits_stored > @space.size { return false }
+
+  room = min(2 * @space.room, @limit)
+  @space.reserve(room, if room < large_room { room } else { min(max(2 * room, 1 << 22), @limit) })
+  @space.widen(room)
+  @space.free_cells() > 0
 }
 
 // Collecting
@@ -120,6 +140,7 @@ fn Heap.collect(edit self, pending: Cell) -> Cell {
   @space.reserve(room, min(growth * room, @limit))
   @space.reopen(room)
   @first_young = live
+  @digits_stored = 0
 
   @counts.allocated += before - live
   @counts.collections += 1
@@ -159,6 +180,11 @@ pub fn Heap.inspect<T>(self, handle: Handle, reader: fn([Cell], Cell) -> T) -> T
 
 // No two cells are equal, so this compares whole expressions.
 pub fn Heap.is_same(self, a: Handle, b: Handle) -> Bool { @address(a) == @address(b) }
+
+// A number that no other cell has, until `collections` changes.
+pub fn Heap.identity(self, handle: Handle) -> u32 { @address(handle) }
+
+pub fn Heap.collections(self) -> Int { @counts.collections }
 
 // Copies out the cells that `root` reaches, as `cell.reached` does.
 pub fn Heap.snapshot(self, root: Handle) -> List<Cell> {
@@ -204,6 +230,7 @@ pub fn Heap.set_derivative(edit self, handle: Handle, derivative: Handle) {
 pub fn Heap.end_pass(edit self) {
   @pinned.clear()
   @first_young = @space.size
+  @expects_little_debris = false
 }
 
 // The shadow stack
@@ -218,6 +245,14 @@ pub fn Heap.hold_again(edit self, handle: Handle) -> Handle { @hold(@address(han
 
 // Returns the slot that the next handle will get, to pass to `release` or `keep_only` later.
 pub fn Heap.mark(self) -> Handle { Handle(@stack.size) }
+
+// The handle that was made `count` after `first`.
+pub inline fn Heap.after(self, first: Handle, count: Size) -> Handle { Handle(Int(first) + count) }
+
+// Drops the handles from `first` up to `end`. The cells of later ones move down to those slots.
+pub fn Heap.release_between(edit self, first: Handle, end: Handle) {
+  @stack.remove_range(Int(first), Int(end))
+}
 
 // Drops `first` and every later handle.
 pub fn Heap.release(edit self, first: Handle) {

@@ -13,6 +13,14 @@ statistic() { sed -n "s/^$1: //p" err; }
 for heap in 2000000 500000; do
   timeout 60 "$PROGRAM" 'ln(1 + x/200)/(1 - x/200)' -n 400 --at 0 --heap $heap --stats > out 2> err
   check [ "$(cat out)" = 1.715767566e-52 ]
+  check [ "$(statistic 'cells allocated')" -lt 250000 ]
+done
+
+# A factor's derivatives are needed at every order, so a leap doesn't fit here, and passes leave tens
+# of millions of cells to the collector. The value is 400 * 399 times the 398th derivative above.
+for heap in 2000000 1500000; do
+  timeout 60 "$PROGRAM" 'x^2*(ln(1 + x/200)/(1 - x/200))' -n 400 --at 0 --heap $heap --stats > out 2> err
+  check [ "$(cat out)" = 6.863008112e-48 ]
   check [ "$(statistic 'cells allocated')" -gt 30000000 ]
   check [ "$(statistic 'cells copied')" -lt "$(statistic 'cells allocated')" ]
 done
