@@ -15,19 +15,37 @@ pub data DivisionByZero {}
 
 pub fn whole(edit heap: Heap, n: Int) -> Handle { numbers.store(edit heap, fraction.whole(n)) }
 
-pub fn add(edit heap: Heap, a: Handle, b: Handle) -> Handle {
+pub inline fn add(edit heap: Heap, a: Handle, b: Handle) -> Handle {
+  if stay_apart(heap, a, b) { heap.binary(:sum, a, b) } else { combine(edit heap, a, b) }
+}
+
+// Whether adding these makes a sum, with nothing simplified.
+pub inline fn stay_apart(heap: Heap, a: Handle, b: Handle) -> Bool {
+  cell.stay_apart(heap.identity(a), heap.cell(a), heap.identity(b), heap.cell(b))
+}
+
+fn combine(edit heap: Heap, a: Handle, b: Handle) -> Handle {
   if heap.cell(a) == cell.zero { return b }
   if heap.cell(b) == cell.zero { return a }
-  if is_number(heap, a) and is_number(heap, b) {
-    return numbers.store(edit heap, numbers.load(heap, a).plus(numbers.load(heap, b)))
-  }
-
-  rest = without_coefficient(edit heap, a)
-  other_rest = without_coefficient(edit heap, b)
-  if not heap.is_same(rest, other_rest) { return heap.binary(:sum, a, b) }
 
   total = coefficient(edit heap, a).plus(coefficient(edit heap, b))
-  scale(edit heap, total, rest)
+  if is_number(heap, a) { return numbers.store(edit heap, total) }
+  scale(edit heap, total, without_coefficient(edit heap, a))
+}
+
+// Returns add(term, add(term, ... last)), with `count` additions.
+pub fn add_repeatedly(edit heap: Heap, term: Handle, last: Handle, count: Size) -> Handle {
+  var total = heap.hold_again(last), remaining: Int = count
+  while remaining > 0 {
+    is_plain = stay_apart(heap, term, total)
+    total = heap.keep_only(add(edit heap, term, total), first: total)
+    remaining -= 1
+
+    // A sum that contains the term can't combine with it.
+    if is_plain { remaining -= heap.pile_sums(term, total, remaining) }
+  }
+
+  total
 }
 
 pub fn subtract(edit heap: Heap, a: Handle, b: Handle) -> Handle {

@@ -91,6 +91,18 @@ pub fn reached(cells: [Cell], root: Address) -> List<Cell> {
   listed
 }
 
+// Whether two expressions make a sum when they're added. They don't if either is 0, if both are
+// numbers, or if they only differ in their coefficients.
+pub inline fn stay_apart(a_address: Address, a: Cell, b_address: Address, b: Cell) -> Bool {
+  if a.is_number() or b.is_number() {
+    return a != zero and b != zero and a.is_number() != b.is_number()
+  }
+
+  a_rest = if a.is_a(:scaled) { a.right() } else { a_address }
+  b_rest = if b.is_a(:scaled) { b.right() } else { b_address }
+  a_rest != b_rest
+}
+
 // Small numbers
 
 // Added to a numerator, so that the field is never negative.

@@ -2,7 +2,7 @@
 import ./algebra
 import ./heap { Handle, Heap, HeapFull }
 import ./pass
-import ./plan as plans { Multiple, Plan, PlanTooLong }
+import ./plan as plans { LinearTimesSum, Multiple, Plan, PlanTooLong, Step }
 
 // Terms that cancel mostly do so at once, and a plan would follow them to the end.
 const passes_before_leap = 2
@@ -52,7 +52,7 @@ fn try_leap(edit heap: Heap, expression: Handle, order: Size) -> Handle? {
 fn follow(edit heap: Heap, plan: Plan) -> Handle {
   next = heap.mark()
   var end = plan.steps.size
-  for start in reverse plan.level_starts {
+  for level, start in reverse plan.level_starts {
     same = heap.mark()
     for step in plan.steps[start..end] {
       slot = heap.mark()
@@ -60,6 +60,14 @@ fn follow(edit heap: Heap, plan: Plan) -> Handle {
         :product(u, v) => algebra.multiply(edit heap, plan.handle(u), plan.handle(v))
         :from_next(a, b) => sum_of(edit heap, plan, next, a, b)
         :from_same(a, b) => sum_of(edit heap, plan, same, a, b)
+        :linear_times_sum(product) => {
+          order = plan.level_starts.size - 1 - level
+          if stays_a_sum(heap, plan.steps[start + product.same], same) {
+            linear_times_sum(edit heap, plan, product, order, same, next)
+          } else {
+            an_order_at_a_time(edit heap, plan, product, order)
+          }
+        }
       }
 
       _ = heap.keep_only(value, first: slot)
@@ -70,6 +78,34 @@ fn follow(edit heap: Heap, plan: Plan) -> Handle {
   }
 
   value_of(edit heap, plan, next, plan.root)
+}
+
+fn stays_a_sum(heap: Heap, step: Step, level: Handle) -> Bool {
+  :from_same(a, b) = step else panic("the sum was split")
+  algebra.stay_apart(heap, heap.after(level, a.step), heap.after(level, b.step))
+}
+
+fn linear_times_sum(
+  edit heap: Heap,
+  plan: Plan,
+  product: LinearTimesSum,
+  order: Size,
+  same: Handle,
+  next: Handle,
+) -> Handle {
+  slope = Multiple { coefficient: plan.slope_of_linear(product.u), step: product.next }
+  term = value_of(edit heap, plan, next, slope)
+  last = algebra.multiply(edit heap, plan.handle(product.u), heap.after(same, product.same))
+  algebra.add_repeatedly(edit heap, term, last, order)
+}
+
+fn an_order_at_a_time(edit heap: Heap, plan: Plan, product: LinearTimesSum, order: Size) -> Handle {
+  var latest = heap.binary(:product, plan.handle(product.u), plan.handle(product.v))
+  for _ in 0..order {
+    latest = heap.keep_only(pass.differentiate(edit heap, latest), first: latest)
+  }
+
+  latest
 }
 
 inline fn sum_of(edit heap: Heap, plan: Plan, level: Handle, a: Multiple, b: Multiple) -> Handle {

@@ -80,9 +80,27 @@ test "a leap makes the very cell that passes do" (
   expect heap.is_same(leapt, by_passes(edit heap, heap.hold_again(start), order))
 }
 
-test "a product's derivative leaves next to no debris" {
+test "a leap is exact for a linear factor, whether or not the other stays a sum" {
+  linear = each("x", "(2*x + 1)")
+  other = each(
+    "(sin(x) + ln(x))",
+    "(x^3 + ln(x))",                // A term vanishes.
+    "(2*sin(x) + (sin(x) + x^2))",  // Two terms combine.
+    "(x^4/12 + x^2/2)",             // It becomes the linear factor, and then a number.
+    "(x^3/3 + x^2/2)",
+    "(exp(x^2) + x*(cos(x) + exp(x)))",
+  )
+
+  var heap = Heap(100_000, collects_always: each(false, true))
+  start = parser.parse(edit heap, "{linear}*{other}")
+  order = each(1..6)
+  leapt = try_leap(edit heap, heap.hold_again(start), order) else panic("it fits")
+  expect heap.is_same(leapt, by_passes(edit heap, heap.hold_again(start), order))
+}
+
+test "a high derivative leaves next to no debris" {
   var heap = Heap(100_000)
-  root = repeatedly(edit heap, parser.parse(edit heap, "ln(1 + x)/(1 - x)"), 100)
+  root = repeatedly(edit heap, parser.parse(edit heap, each("ln(1 + x)/(1 - x)", "atan(x)")), 80)
   expect heap.statistics().allocated < heap.snapshot(root).size + 500
 }
 

@@ -106,6 +106,18 @@ fn Heap.collect_and_allocate(edit self, wanted: Cell) -> Handle {
   @hold(@space.find_or_add(pending))
 }
 
+// Replaces `total` with term + total, up to `count` times, and returns how many times it did. It
+// only does what needs neither a search nor a collection.
+pub fn Heap.pile_sums(edit self, term: Handle, total: Handle, count: Size) -> Size {
+  address = @address(total)
+  if @collects_always or address != @space.size - 1 or address < @first_young { return 0 }
+
+  added = min(count, @space.free_cells())
+  @space.pile_sums(@address(term), added)
+  @stack[Int(total)] = u32(@space.size - 1)
+  added
+}
+
 // Until `end_pass`, a collection would find nearly every cell alive, so the space just grows
 // instead, up to the limit.
 pub fn Heap.expect_little_debris(edit self) { @expects_little_debris = true }

@@ -30,6 +30,21 @@ pub type Step =
   | product(Part, Part)            // On the last level, where no derivatives are left to take.
   | from_next(Multiple, Multiple)  // The sum of two values of the next level.
   | from_same(Multiple, Multiple)  // The sum of two earlier values of its own level.
+  | linear_times_sum(LinearTimesSum)
+
+// If D(u) is a number c, then D^k(u*v) is c*D^(k-1)(v), added k times to u*D^k(v). So it needs only
+// two of v's derivatives, where a product of other factors needs them all. The chain rule makes one
+// of these for every function of x^2.
+//
+// That's only exact if each derivative of v is still a sum, with no coefficient to move outside.
+// Once two terms combine or one vanishes, that stays so at every later order, so it's enough to
+// look at D^k(v) when it has been built.
+pub data LinearTimesSum {
+  u: Part,
+  v: Part,
+  same: u32,  // The step for v on this level, which is a `from_same`.
+  next: u32,  // The step for v on the next level.
+}
 
 // It would have more steps than the heap has cells.
 pub data PlanTooLong {}
@@ -78,16 +93,21 @@ pub fn Plan.new(edit heap: Heap, expression: Handle, order: Size) -> Plan {
   _ = plan.keep(edit heap, heap.leaf(cell.zero))
   _ = plan.keep(edit heap, heap.leaf(cell.one))
   plan.begin_level(is_last: order == 0)
-  plan.root = plan.multiple_of(edit heap, plan.keep(edit heap, expression), max_split_depth)
+  plan.root = plan.multiple_of(edit heap, plan.keep(edit heap, expression))
 
   for level in 1..=order {
     start = plan.start
     plan.begin_level(is_last: level == order)
     for at in start..plan.start {
-      if plan.steps[at] is :product(u, v) {
-        step = plan.differentiate(edit heap, u, v)
-        plan.steps[at] = step
+      step: Step = match plan.steps[at] {
+        :product(u, v) => plan.differentiate(edit heap, u, v)
+        :linear_times_sum(known) => {
+          :linear_times_sum(LinearTimesSum { ..known, next: plan.step_for(edit heap, known.v) })
+        }
+        :from_next(_, _) | :from_same(_, _) => continue
       }
+
+      plan.steps[at] = step
     }
 
     if plan.steps.size > heap.limit { fail PlanTooLong {} }
@@ -97,6 +117,11 @@ pub fn Plan.new(edit heap: Heap, expression: Handle, order: Size) -> Plan {
 }
 
 pub inline fn Plan.handle(self, part: Part) -> Handle { @parts[part].handle }
+
+// The derivative of a LinearTimesSum's `u`.
+pub fn Plan.slope_of_linear(self, u: Part) -> Part {
+  (@parts[u].slope else panic("it was found to be linear")).derivative
+}
 
 fn Plan.begin_level(edit self, is_last: Bool) {
   @start = @steps.size
@@ -130,9 +155,9 @@ inline fn Plan.differentiate(edit self, edit heap: Heap, u: Part, v: Part) -> St
 // The factors have different bases, so their product wouldn't be simplified.
 inline fn Plan.times(edit self, edit heap: Heap, coefficient: Part, u: Part, v: Part) -> Multiple {
   step = if u == one or v == one {
-    @step_for(edit heap, if u == one { v } else { u }, max_split_depth)
+    @step_for(edit heap, if u == one { v } else { u })
   } else {
-    @step_for_product(u, v)
+    @step_for_product(edit heap, u, v, max_split_depth)
   }
 
   Multiple { coefficient, step }
@@ -140,35 +165,62 @@ inline fn Plan.times(edit self, edit heap: Heap, coefficient: Part, u: Part, v: 
 
 fn Plan.merged(edit self, edit heap: Heap, a: Part, b: Part) -> Multiple {
   product = algebra.multiply(edit heap, @handle(a), @handle(b))
-  @multiple_of(edit heap, @keep(edit heap, product), max_split_depth)
+  @multiple_of(edit heap, @keep(edit heap, product))
 }
 
 // Adding steps to the newest level
 
-fn Plan.multiple_of(edit self, edit heap: Heap, part: Part, depth: Int) -> Multiple {
+fn Plan.multiple_of(
+  edit self,
+  edit heap: Heap,
+  part: Part,
+  depth: Int = max_split_depth,
+) -> Multiple {
   Term { coefficient, rest } = @term(edit heap, part)
   if coefficient == zero { return nothing }
   Multiple { coefficient, step: @step_for(edit heap, rest, depth) }
 }
 
-fn Plan.step_for(edit self, edit heap: Heap, part: Part, depth: Int) -> u32 {
+fn Plan.step_for(edit self, edit heap: Heap, part: Part, depth: Int = max_split_depth) -> u32 {
   if heap.cell(@handle(part)).is_a(:product) {
-    return @step_for_product(@left(edit heap, part), @right(edit heap, part))
-  }
-
-  if not @parts[part].can_split or depth == 0 or @is_last_level {
-    return @step_for_product(one, part)
+    return @step_for_product(edit heap, @left(edit heap, part), @right(edit heap, part), depth)
   }
 
   if @find_step(one, part) is some(step) { return step }
+  if not @should_split(part, depth) { return @add_step(one, part, :product(one, part)) }
 
   first = @multiple_of(edit heap, @left(edit heap, part), depth - 1)
   second = @multiple_of(edit heap, @right(edit heap, part), depth - 1)
   @add_step(one, part, :from_same(first, second))
 }
 
-inline fn Plan.step_for_product(edit self, u: Part, v: Part) -> u32 {
-  @find_step(u, v) else @add_step(u, v, :product(u, v))
+inline fn Plan.should_split(self, part: Part, depth: Int) -> Bool {
+  @parts[part].can_split and depth > 0 and not @is_last_level
+}
+
+inline fn Plan.step_for_product(edit self, edit heap: Heap, u: Part, v: Part, depth: Int) -> u32 {
+  if @find_step(u, v) is some(step) { return step }
+  if @should_split(v, depth) and @linear_times_sum(edit heap, u, v, depth) is some(step) {
+    return @add_step(u, v, :linear_times_sum(step))
+  }
+
+  @add_step(u, v, :product(u, v))
+}
+
+// Its `next` is filled in along with the next level.
+fn Plan.linear_times_sum(
+  edit self,
+  edit heap: Heap,
+  u: Part,
+  v: Part,
+  depth: Int,
+) -> LinearTimesSum? {
+  du = @slope(edit heap, u)
+  if du.term.rest != one or du.term.coefficient == zero or du.base != u { return none }
+
+  same = @step_for(edit heap, v, depth)
+  if @steps[@start + same] is not :from_same(_, _) { return none }
+  LinearTimesSum { u, v, same, next: 0 }
 }
 
 inline fn Plan.find_step(self, u: Part, v: Part) -> u32? {

@@ -30,6 +30,22 @@ pub inline fn Space.find_or_add(edit self, wanted: Cell) -> Address {
   address
 }
 
+// Adds sums, each of `left` and the cell before it. The last cell has to have been added since the
+// space was reopened. Then nothing links to it, so these are all new, and need no entry in the
+// index.
+pub fn Space.pile_sums(edit self, left: Address, count: Size) {
+  require left < @size <= @room - count
+
+  (first, step) = (Cell(:sum, left, u32(@size - 1)).word, Cell(:small, 0, 1).word)
+  var word = first
+  for edit cell in @cells[@size..@size + count] {
+    cell = Cell { word }
+    word += step
+  }
+
+  @size += count
+}
+
 pub fn Space.find(self, wanted: Cell) -> Address? { @index.find(@cells[..@size], wanted) }
 
 pub inline fn Space.derivative(self, address: Address) -> Address? {
