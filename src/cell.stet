@@ -45,6 +45,12 @@ pub inline fn Cell.is_a(self, tag: Tag) -> Bool {
   if tag is :digit { Int(@word >> 60) >= Int(tag) } else { Int(@word >> 60) == Int(tag) }
 }
 
+pub inline fn Cell.has_right(self, tag: Tag, right: Address) -> Bool {
+  require right <= field_mask
+
+  @word >> 30 == (u64(Int(tag)) << 30) + u64(right)
+}
+
 pub inline fn Cell.is_number(self) -> Bool { Int(@word >> 60) <= Int(Tag.fraction) }
 
 pub inline fn Cell.has_two_links(self) -> Bool {

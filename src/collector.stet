@@ -15,18 +15,22 @@ pub inline fn forward(edit from: Space, edit to: Space, address: Address) -> Add
   new_address
 }
 
+pub fn forward_pinned(edit from: Space, edit to: Space) {
+  for at in 0..from.pinned.size { to.pin(forward(edit from, edit to, from.pinned[at])) }
+}
+
 // Forwards the links of the cells that have been copied, until that copies no more. The cells past
 // `scanned` are the queue, and still link to the old space.
 //
-// A derivative whose old address is at least `first_young` is kept too, and is added to `pinned`.
-pub fn scan(edit from: Space, edit to: Space, first_young: Size, edit pinned: List<Address>) {
+// A derivative that's young is one of this pass's, so it's kept too, and is pinned from now on.
+pub fn scan(edit from: Space, edit to: Space) {
   var scanned: Address = 0
   while scanned < to.size {
     cell = to.cells[scanned]
     relinked = cell.relinked(link => forward(edit from, edit to, link))
     to.overwrite(scanned, relinked)
-    if to.derivative(scanned) is some(derivative) and derivative >= first_young {
-      pinned.push(forward(edit from, edit to, derivative))
+    if to.derivative(scanned) is some(derivative) and derivative >= from.first_young {
+      to.pin(forward(edit from, edit to, derivative))
     }
 
     scanned += 1

@@ -6,6 +6,7 @@ import hint
 import ./cell { Address, Cell, Tag }
 import ./collector
 import ./space { Space }
+import ./walk { Walk }
 
 // A handle is good until `release` or `keep_only` drops its slot.
 pub type Handle = distinct Int
@@ -36,17 +37,13 @@ pub type Heap {
   spare: Space = Space(),  // The other space, which holds nothing between collections.
   stack: List<Address> = [],
 
-  // The derivatives that this pass has worked out are kept alive. Those that were allocated since
-  // the pass began and since the last collection are known by their addresses, and the rest are
-  // listed.
-  first_young: Size = 0,
-  pinned: List<Address> = [],
-
+  walk: Walk = Walk(),
+  is_walk_stale: Bool = false,
   expects_little_debris: Bool = false,
   digits_stored: Int = 0,  // Since the last collection.
   pub readonly limit: Limit,
   collects_always: Bool,
-  counts: Statistics = Statistics {},  // `allocated` leaves out the cells that are in the space.
+  counts: Statistics = Statistics {},  // This leaves out what the space itself counts.
 }
 
 pub fn Heap.new(limit: Limit, collects_always: Bool = false) -> Heap {
@@ -58,7 +55,11 @@ pub fn Heap.new(limit: Limit, collects_always: Bool = false) -> Heap {
 }
 
 pub fn Heap.statistics(self) -> Statistics {
-  Statistics { ..@counts, allocated: @counts.allocated + @space.size }
+  Statistics {
+    ..@counts,
+    allocated: @counts.allocated + @space.size,
+    differentiated: @counts.differentiated + @space.differentiated,
+  }
 }
 
 fn room_for(live: Size, limit: Limit) -> Size {
@@ -109,8 +110,7 @@ fn Heap.collect_and_allocate(edit self, wanted: Cell) -> Handle {
 // Replaces `total` with term + total, up to `count` times, and returns how many times it did. It
 // only does what needs neither a search nor a collection.
 pub fn Heap.pile_sums(edit self, term: Handle, total: Handle, count: Size) -> Size {
-  address = @address(total)
-  if @collects_always or address != @space.size - 1 or address < @first_young { return 0 }
+  if @collects_always or not @space.is_newest(@address(total)) { return 0 }
 
   added = min(count, @space.free_cells())
   @space.pile_sums(@address(term), added)
@@ -141,17 +141,18 @@ fn Heap.collect(edit self, pending: Cell) -> Cell {
   swap(edit @space, edit @spare)
   @space.reserve(before, min(growth * before, @limit))
   for edit root in @stack { root = collector.forward(edit @spare, edit @space, root) }
-  for edit root in @pinned { root = collector.forward(edit @spare, edit @space, root) }
+  collector.forward_pinned(edit @spare, edit @space)
   relinked = pending.relinked(link => collector.forward(edit @spare, edit @space, link))
-  collector.scan(edit @spare, edit @space, @first_young, edit @pinned)
+  collector.scan(edit @spare, edit @space)
   collector.update_weak_links(@spare, edit @space)
+  @counts.differentiated += @spare.differentiated
   @spare.empty()
 
   live = @space.size
   room = room_for(live, @limit)
   @space.reserve(room, min(growth * room, @limit))
   @space.reopen(room)
-  @first_young = live
+  @is_walk_stale = true
   @digits_stored = 0
 
   @counts.allocated += before - live
@@ -210,7 +211,6 @@ pub fn Heap.surrender(edit self, root: Handle) -> List<Cell> {
   @counts = @statistics()
   @spare = Space()
   @stack.clear()
-  @pinned.clear()
   var cells = replace(edit @space, Space()).into_cells()
 
   // Cells are allocated after their links, but they aren't collected in that order.
@@ -233,15 +233,23 @@ pub inline fn Heap.derivative(edit self, handle: Handle) -> Handle {
 pub fn Heap.set_derivative(edit self, handle: Handle, derivative: Handle) {
   require not @has_derivative(handle)
 
-  address = @address(derivative)
-  @space.set_derivative(@address(handle), address)
-  if address < @first_young { @pinned.push(address) }
-  @counts.differentiated += 1
+  @space.remember(@address(handle), @address(derivative))
+}
+
+pub fn Heap.start_walk(edit self, root: Handle) {
+  @walk.start_at(@address(root))
+  @is_walk_stale = false
+}
+
+// Differentiates the sums under `root`, and stops at each other cell once its operands are done.
+// The caller has to set that one's derivative. Returns none once the root has one.
+pub fn Heap.next_to_differentiate(edit self, root: Handle) -> Handle? {
+  if @is_walk_stale { @start_walk(root) }
+  @hold(try @walk.advance(edit @space, may_allocate: not @collects_always))
 }
 
 pub fn Heap.end_pass(edit self) {
-  @pinned.clear()
-  @first_young = @space.size
+  @space.unpin()
   @expects_little_debris = false
 }
 

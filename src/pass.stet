@@ -7,31 +7,13 @@ import ./heap { Handle, Heap }
 // Differentiates each cell after its operands. A cell that already knows its derivative is skipped
 // with all that's under it, whether it learned that in this pass or an earlier one.
 pub fn differentiate(edit heap: Heap, root: Handle) -> Handle {
-  var path = List<Handle>()
-  if not heap.has_derivative(root) { path.push(heap.hold_again(root)) }
-  while path.last() is some(expression) {
-    if unfinished_operand(edit heap, expression) is some(operand) {
-      path.push(operand)
-    } else {
-      heap.set_derivative(expression, apply_rule(edit heap, expression))
-      heap.release(expression)
-      path.pop()
-    }
+  heap.start_walk(root)
+  while heap.next_to_differentiate(root) is some(expression) {
+    heap.set_derivative(expression, apply_rule(edit heap, expression))
+    heap.release(expression)
   }
 
   heap.derivative(root)
-}
-
-fn unfinished_operand(edit heap: Heap, expression: Handle) -> Handle? {
-  tag = heap.cell(expression).tag()
-  if tag.links == 0 or tag is :fraction { return none }
-
-  left = heap.left(expression)
-  if not heap.has_derivative(left) { return left }
-  if tag is :call { return none }
-
-  right = heap.right(expression)
-  if heap.has_derivative(right) { none } else { right }
 }
 
 // An operand and its derivative.

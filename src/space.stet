@@ -2,6 +2,7 @@
 // taken from it is only good until the heap next allocates.
 import ./cell { Address, Cell }
 import ./cell_index { CellIndex }
+import ./runs
 
 // The lists are longer than `room`. The rest of them costs no memory until it's written to.
 pub type Space {
@@ -11,6 +12,12 @@ pub type Space {
   derivatives: List<u32> = [],  // For each cell, its derivative's address plus 1, or 0.
   index: CellIndex = CellIndex(),
   stale: Size = 0,  // Up to here, `derivatives` and `index` may have leftovers from earlier use.
+  pub readonly differentiated: Int = 0,
+
+  // The derivatives that this pass has worked out are kept alive. Those that were added since the
+  // pass began and since the last collection are known by their addresses, and the rest are listed.
+  pub readonly first_young: Size = 0,
+  pub readonly pinned: List<Address> = [],
 }
 
 pub fn Space.new() -> Space { Space {} }
@@ -30,9 +37,13 @@ pub inline fn Space.find_or_add(edit self, wanted: Cell) -> Address {
   address
 }
 
-// Adds sums, each of `left` and the cell before it. The last cell has to have been added since the
-// space was reopened. Then nothing links to it, so these are all new, and need no entry in the
-// index.
+// Whether this was the last cell to be added, and so nothing links to it. A cell that does is then
+// known to be new, and needs no entry in the index.
+pub inline fn Space.is_newest(self, address: Address) -> Bool {
+  address == @size - 1 and address >= @first_young
+}
+
+// Adds sums, each of `left` and the newest cell.
 pub fn Space.pile_sums(edit self, left: Address, count: Size) {
   require left < @size <= @room - count
 
@@ -55,6 +66,38 @@ pub inline fn Space.derivative(self, address: Address) -> Address? {
 
 pub inline fn Space.set_derivative(edit self, address: Address, derivative: Address?) {
   @derivatives[address] = if derivative is some(known) { known + 1 } else { 0 }
+}
+
+// Sets a derivative that this pass has worked out.
+pub inline fn Space.remember(edit self, address: Address, derivative: Address) {
+  @set_derivative(address, derivative)
+  if derivative < @first_young { @pin(derivative) }
+  @differentiated += 1
+}
+
+pub inline fn Space.start_of_run(self, last: Address) -> Address {
+  runs.start(@cells[..@size], @derivatives[..@size], last)
+}
+
+// Each cell from `first` to `last` has the one before as an operand. If the cell before them has
+// just been given a new derivative, this goes on with theirs. It returns how many it did.
+pub inline fn Space.differentiate_run(edit self, first: Address, last: Address) -> Int {
+  if not (@derivative(first - 1) is some(newest) and @is_newest(newest)) { return 0 }
+  if not @cells[@size - 1].is_a(:sum) { return 0 }
+
+  (size, end) = (@size, @size + min(last - first + 1, @free_cells()))
+  count =
+    runs.differentiate(@cells[..size], edit @cells[size..end], edit @derivatives[..size], first)
+  @size += count
+  @differentiated += count
+  count
+}
+
+pub fn Space.pin(edit self, address: Address) { @pinned.push(address) }
+
+pub fn Space.unpin(edit self) {
+  @pinned.clear()
+  @first_young = @size
 }
 
 // Lengthens the lists to `capacity`, if they're shorter than `needed`.
@@ -92,6 +135,8 @@ pub fn Space.empty(edit self) {
   @stale = max(@stale, @size)
   @size = 0
   @room = 0
+  @differentiated = 0
+  @pinned.clear()
   @index.reset()
 }
 
@@ -107,6 +152,7 @@ pub inline fn Space.overwrite(edit self, address: Address, cell: Cell) { @cells[
 // The index goes by addresses, so it has to be built again.
 pub fn Space.reopen(edit self, room: Size) {
   @widen(room)
+  @first_young = @size
   cells = @cells[..@size]
   for address, cell in cells { _ = @index.find_or_add(cells, cell, u32(address)) }
 }

@@ -1,4 +1,5 @@
 // Shows a formula in full if it's short enough, and otherwise says how it begins and how big it is.
+import ./cell { Cell }
 import ./formula { Formula }
 import ./printer
 import ./tidy
@@ -29,26 +30,42 @@ const one_path = 1e-300
 // A part is written once for each path from the root to it, and debris has no path.
 fn measure(formula: Formula) -> Extent {
   cells = formula.cells[..=formula.root]
-  var paths = List.filled(cells.size, 0.0), parts = 0, total = 0.0
-  paths[formula.root] = one_path
-  for id, cell in reverse cells {
-    count = paths[id]
-    if count == 0.0 { continue }
-    parts += 1
-    total += count
-    if cell.has_two_operands() {
-      paths[cell.left()] += count
-      paths[cell.right()] += count
-    } else if cell.is_a(:call) {
-      paths[cell.left()] += count
-    }
-  }
-
+  var paths = List.filled(cells.size, 0.0)
+  (parts, total) = count_paths(cells, edit paths)
   if total.is_finite() {
     return Extent { parts, magnitude: total.log10() - one_path.log10() }
   }
 
   Extent { parts, magnitude: vast_magnitude(formula, edit paths) }
+}
+
+// Returns how many cells the last one reaches, and by how many paths. `paths` has to be all 0.
+fn count_paths(cells: [Cell], edit paths: [F64]) -> (Int, F64) {
+  require paths.size == cells.size
+
+  // Most cells link to the one before. Handing that its paths in a variable saves a wait for
+  // memory.
+  var parts = 0, total = 0.0, handed_down = one_path
+  for id in reverse 0..cells.size {
+    (cell, count) = (cells[id], paths[id] + handed_down)
+    handed_down = 0.0
+    if count.bits() == 0 { continue }
+    parts += 1
+    total += count
+    if cell.has_two_operands() {
+      if cell.right() == id - 1 {
+        handed_down = count
+        paths[cell.left()] += count
+      } else {
+        if cell.left() == id - 1 { handed_down = count } else { paths[cell.left()] += count }
+        paths[cell.right()] += count
+      }
+    } else if cell.is_a(:call) {
+      paths[cell.left()] += count
+    }
+  }
+
+  (parts, total)
 }
 
 // This is much slower, but it goes past 10^608.

@@ -1,0 +1,91 @@
+// The hot loop of a pass, which visits each cell that needs a derivative after its operands.
+//
+// Nearly every cell of a high derivative is a sum or a scaled sum, whose derivative is the same
+// kind of cell over its operands' derivatives. This does those itself, by their addresses, and
+// stops for any other. It never fills the space, so nothing moves while it works.
+import ./cell { Address, Cell }
+import ./space { Space }
+
+// The cells from `next` to `last` still need derivatives. Each is an operand of the one after it.
+type Run { next: Address, last: Address }
+
+// Each run ends with an operand of the `next` of the run before. A collection makes it useless.
+pub type Walk { runs: List<Run> = [] }
+
+pub fn Walk.new() -> Walk { Walk {} }
+
+pub fn Walk.start_at(edit self, root: Address) {
+  @runs.clear()
+  @runs.push(Run { next: root, last: root })
+}
+
+// Returns a cell whose operands have derivatives, for the caller to differentiate before it calls
+// again, or none at the end. Without `may_allocate`, that's every cell.
+pub fn Walk.advance(edit self, edit space: Space, may_allocate: Bool) -> Address? {
+  while @runs.pop() is some(run) {
+    var at = run.next, last = run.last
+    while at <= last {
+      if space.derivative(at) is not none {
+        at += 1
+        if may_allocate and at <= last { at += u32(space.differentiate_run(at, last)) }
+      } else if unfinished_operand(space, at) is some(operand) {
+        if operand + 1 != at {
+          @runs.push(Run { next: at, last })
+          last = operand
+        }
+
+        at = if has_other_work(space, operand) { operand } else { space.start_of_run(operand) }
+      } else if may_allocate and space.free_cells() > 0 and sum_rule(space, at) is some(wanted) {
+        derivative = space.find_or_add(wanted)
+        space.remember(at, derivative)
+      } else {
+        @runs.push(Run { next: at, last })
+        return at
+      }
+    }
+  }
+
+  none
+}
+
+// Of two, the one that's done last will be next to the cell's derivative, and so in its run. That's
+// best for a scaled one, whose own operand is then in the run too.
+inline fn unfinished_operand(space: Space, at: Address) -> Address? {
+  source = space.cells[at]
+  needs_left = (source.has_two_operands() and not source.is_a(:scaled) or source.is_a(:call))
+    and space.derivative(source.left()) is none
+  needs_right = source.has_two_operands() and space.derivative(source.right()) is none
+  if not needs_right {
+    return if needs_left { source.left() } else { none }
+  }
+
+  if needs_left and not space.cells[source.left()].is_a(:scaled) {
+    source.left()
+  } else {
+    source.right()
+  }
+}
+
+// Whether an operand outside its run needs a derivative. Doing that first usually does those of the
+// whole run, which then won't be interrupted.
+inline fn has_other_work(space: Space, at: Address) -> Bool {
+  unfinished_operand(space, at) is some(operand) and operand + 1 != at
+}
+
+// The derivative of a sum or a scaled cell, unless there's something to simplify.
+inline fn sum_rule(space: Space, at: Address) -> Cell? {
+  source = space.cells[at]
+  if source.is_a(:sum) {
+    (left, right) = (try space.derivative(source.left()), try space.derivative(source.right()))
+    if cell.stay_apart(left, space.cells[left], right, space.cells[right]) {
+      return Cell(:sum, left, right)
+    }
+  } else if source.is_a(:scaled) {
+    right = try space.derivative(source.right())
+    if not space.cells[right].is_number() and not space.cells[right].is_a(:scaled) {
+      return Cell(:scaled, source.left(), right)
+    }
+  }
+
+  none
+}
