@@ -2,17 +2,17 @@
 // of a derivative more than double with each pass. With it, their number grows as a power of the
 // order.
 //
-// A hash table would cost a cache miss for each allocation. But most cells link to one that was
-// just made, so a cell is looked for near its newest link:
+// A hash table would cost a cache miss for each allocation. But most sums, scaled cells and digits
+// link to a cell that was just made, so they're looked for near their newest link:
 // 1. Right after that link, which needs no entry at all.
 // 2. At the distances that are noted in the link's slot of `near`, and in the next slot.
-// 3. Only if those are both taken, or if the cell has no links, in a hash table.
+// 3. Only if those are both taken, in a hash table. All other cells are there too.
 import hint
-import ./cell { Address, Cell }
+import ./cell { Address, Cell, Tag }
 
 pub type CellIndex {
   near: List<i16> = [0],  // From each slot to a cell, or 0 if it's free. It has a slot to spare.
-  table: List<u32> = List.filled(256, u32(0)),  // Addresses plus 1. Its size is a power of two.
+  table: List<u64> = List.filled(256, u64(0)),  // Its size is a power of two.
   hashed: Size = 0,  // How many cells are in the table.
 }
 
@@ -30,7 +30,7 @@ pub fn CellIndex.reserve(edit self, size: Size, capacity: Size) {
 
 // Forgets every cell. Each slot has to be freed with `free_slots` before it's used again.
 pub fn CellIndex.reset(edit self) {
-  @table = List.filled(256, u32(0))
+  @table = List.filled(256, u64(0))
   @hashed = 0
   @near[0] = 0
 }
@@ -46,7 +46,17 @@ pub inline fn CellIndex.find_or_add(
   wanted: Cell,
   place: Address,
 ) -> Address {
-  if newest_link(wanted) is some(newest) {
+  @find_or_add_near(cells, wanted, newest_link(wanted.tag(), wanted.left(), wanted.right()), place)
+}
+
+pub inline fn CellIndex.find_or_add_near(
+  edit self,
+  cells: [Cell],
+  wanted: Cell,
+  link: Int?,
+  place: Address,
+) -> Address {
+  if link is some(newest) {
     if newest + 1 < cells.size and cells[newest + 1] == wanted { return u32(newest + 1) }
 
     for slot in newest..newest + 2 {
@@ -77,48 +87,57 @@ fn CellIndex.find_or_add_by_hash(
   place: Address,
 ) -> Address {
   hint.no_inline()
-  if 2 * @hashed >= @table.size { @grow_table(cells) }
+  if 8 * @hashed >= 5 * @table.size { @grow_table() }
 
   slot = @slot_in_table(cells, wanted)
   if @table[slot] == 0 {
-    @table[slot] = place + 1
+    @table[slot] = (hash(wanted) << 32) | (u64(place) + 1)
     @hashed += 1
   }
 
-  @table[slot] - 1
+  address_in(@table[slot])
 }
 
 // Tries every place where the cell may be, and notes nothing.
 pub fn CellIndex.find(self, cells: [Cell], wanted: Cell) -> Address? {
-  if newest_link(wanted) is some(newest) {
+  if newest_link(wanted.tag(), wanted.left(), wanted.right()) is some(newest) {
     for place in [newest + 1, newest + @near[newest], newest + 1 + @near[newest + 1]] {
       if cells.get(place) == wanted { return u32(place) }
     }
   }
 
   entry = @table[@slot_in_table(cells, wanted)]
-  if entry == 0 { none } else { entry - 1 }
+  if entry == 0 { none } else { address_in(entry) }
 }
 
-inline fn newest_link(cell: Cell) -> Int? {
-  if cell.has_two_links() { return Int(max(cell.left(), cell.right())) }
-  if cell.has_one_link() { Int(cell.left()) } else { none }
+// Returns none for a cell that's only looked for in the table.
+pub inline fn newest_link(tag: Tag, left: u32, right: u32) -> Int? {
+  if tag is :sum | :scaled { return Int(max(left, right)) }
+  if tag is :digit { Int(left) } else { none }
 }
+
+// An entry of the table is 0, or a cell's hash and then its address plus 1. With the hash there,
+// neither a search nor a new table has to read other cells, which are far apart.
+inline fn address_in(entry: u64) -> Address { u32.wrap(entry) - 1 }
 
 // The slot that has this cell, or else the free one where it belongs.
 inline fn CellIndex.slot_in_table(self, cells: [Cell], wanted: Cell) -> Int {
-  mask = @table.size - 1
-  var slot = hash(wanted) & mask
-  while @table[slot] != 0 and cells[@table[slot] - 1] != wanted { slot = (slot + 1) & mask }
+  (code, mask) = (hash(wanted), @table.size - 1)
+  var slot = Int(code) & mask
+  while @table[slot] != 0 {
+    if @table[slot] >> 32 == code and cells[address_in(@table[slot])] == wanted { break }
+    slot = (slot + 1) & mask
+  }
+
   slot
 }
 
-fn CellIndex.grow_table(edit self, cells: [Cell]) {
-  var table = List.filled(4 * @table.size, u32(0))
+fn CellIndex.grow_table(edit self) {
+  var table = List.filled(2 * @table.size, u64(0))
   mask = table.size - 1
   for entry in @table {
     if entry == 0 { continue }
-    var slot = hash(cells[entry - 1]) & mask
+    var slot = Int(entry >> 32) & mask
     while table[slot] != 0 { slot = (slot + 1) & mask }
     table[slot] = entry
   }
@@ -126,7 +145,8 @@ fn CellIndex.grow_table(edit self, cells: [Cell]) {
   @table = table
 }
 
-fn hash(cell: Cell) -> Int {
+// It has 32 bits.
+inline fn hash(cell: Cell) -> u64 {
   mixed = cell.word *% 0x9e37_79b9_7f4a_7c15
-  Int(((mixed ^ (mixed >> 32)) *% 0xd6e8_feb8_6659_fd93) >> 32)
+  ((mixed ^ (mixed >> 32)) *% 0xd6e8_feb8_6659_fd93) >> 32
 }

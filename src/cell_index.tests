@@ -16,7 +16,7 @@ test "every cell is found, though they all have the same link" {
 
 test "every cell is found, however far it is from its link" {
   distance = each(2, 32_766, 32_767, 32_768, 32_769)
-  chain = List.filled_by(distance - 1, at => Cell(:call, u32(at)))
+  chain = List.filled_by(distance - 1, at => Cell(:digit, u32(at), 99))
   expect_each_found(
     [Cell(:x)] + chain + List.filled_by(9, at => Cell(:digit, u32(at / 3), u32(at)))
   )

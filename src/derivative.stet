@@ -55,6 +55,8 @@ fn follow(edit heap: Heap, plan: Plan) -> Handle {
   for level, start in reverse plan.level_starts {
     same = heap.mark()
     for step in plan.steps[start..end] {
+      if step is :from_next(a, b) and quick_sum(edit heap, plan, next, a, b) { continue }
+
       slot = heap.mark()
       value = match step {
         :product(u, v) => algebra.multiply(edit heap, plan.handle(u), plan.handle(v))
@@ -108,7 +110,15 @@ fn an_order_at_a_time(edit heap: Heap, plan: Plan, product: LinearTimesSum, orde
   latest
 }
 
-inline fn sum_of(edit heap: Heap, plan: Plan, level: Handle, a: Multiple, b: Multiple) -> Handle {
+// Most steps end here. If it returns true, the sum is the one new handle.
+inline fn quick_sum(edit heap: Heap, plan: Plan, level: Handle, a: Multiple, b: Multiple) -> Bool {
+  if a.coefficient == plans.zero or b.coefficient == plans.zero { return false }
+
+  (p, q) = (plan.handle(a.coefficient), plan.handle(b.coefficient))
+  heap.quick_sum(p, heap.after(level, a.step), q, heap.after(level, b.step)) is not none
+}
+
+fn sum_of(edit heap: Heap, plan: Plan, level: Handle, a: Multiple, b: Multiple) -> Handle {
   algebra.add(edit heap, value_of(edit heap, plan, level, a), value_of(edit heap, plan, level, b))
 }
 

@@ -5,6 +5,7 @@
 import hint
 import ./cell { Address, Cell, Tag }
 import ./collector
+import ./shortcuts
 import ./space { Space }
 import ./walk { Walk }
 
@@ -105,6 +106,15 @@ fn Heap.collect_and_allocate(edit self, wanted: Cell) -> Handle {
   if @space.free_cells() == 0 and not @grow_without_collecting() { pending = @collect(pending) }
   if @space.free_cells() == 0 { fail HeapFull { limit: @limit } }
   @hold(@space.find_or_add(pending))
+}
+
+// Returns p*a + q*b, for numbers p and q, unless that needs simplifying or a collection.
+pub inline fn Heap.quick_sum(edit self, p: Handle, a: Handle, q: Handle, b: Handle) -> Handle? {
+  if @collects_always or @space.free_cells() < shortcuts.room_needed { return none }
+
+  first = try shortcuts.multiply_by_number(edit @space, @address(p), @address(a))
+  second = try shortcuts.multiply_by_number(edit @space, @address(q), @address(b))
+  @hold(try shortcuts.add(edit @space, first, second))
 }
 
 // Replaces `total` with term + total, up to `count` times, and returns how many times it did. It

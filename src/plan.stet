@@ -61,6 +61,7 @@ type Latest { other: Part = zero, step: Int = -1 }
 type Held {
   handle: Handle,
   slope: Slope? = none,
+  operands: (Part, Part)? = none,
 
   // A sum is split into its terms, unless it's the derivative of a sum that wasn't. That's being
   // worked out an order at a time anyway, and splitting it would only find the same cells again.
@@ -90,6 +91,7 @@ const max_split_depth = 1000
 // Leaves the plan's parts on the shadow stack, for the caller to release.
 pub fn Plan.new(edit heap: Heap, expression: Handle, order: Size) -> Plan {
   var plan = Plan { free_slot: heap.mark() }
+  plan.steps.reserve(min(order * order, 1 << 22))  // This is twice what one product needs.
   _ = plan.keep(edit heap, heap.leaf(cell.zero))
   _ = plan.keep(edit heap, heap.leaf(cell.one))
   plan.begin_level(is_last: order == 0)
@@ -183,14 +185,16 @@ fn Plan.multiple_of(
 
 fn Plan.step_for(edit self, edit heap: Heap, part: Part, depth: Int = max_split_depth) -> u32 {
   if heap.cell(@handle(part)).is_a(:product) {
-    return @step_for_product(edit heap, @left(edit heap, part), @right(edit heap, part), depth)
+    (u, v) = @operands(edit heap, part)
+    return @step_for_product(edit heap, u, v, depth)
   }
 
   if @find_step(one, part) is some(step) { return step }
   if not @should_split(part, depth) { return @add_step(one, part, :product(one, part)) }
 
-  first = @multiple_of(edit heap, @left(edit heap, part), depth - 1)
-  second = @multiple_of(edit heap, @right(edit heap, part), depth - 1)
+  (left, right) = @operands(edit heap, part)
+  first = @multiple_of(edit heap, left, depth - 1)
+  second = @multiple_of(edit heap, right, depth - 1)
   @add_step(one, part, :from_same(first, second))
 }
 
@@ -223,16 +227,19 @@ fn Plan.linear_times_sum(
   LinearTimesSum { u, v, same, next: 0 }
 }
 
+// Each part has a slot for itself alone, and one for a product that it's the second factor of.
+inline fn latest_slot(u: Part, v: Part) -> Int { 2 * Int(v) + Int(u == one) }
+
 inline fn Plan.find_step(self, u: Part, v: Part) -> u32? {
-  known = @latest[v]
+  known = @latest[latest_slot(u, v)]
   if known.step < @start { return none }
   if known.other == u { u32(known.step - @start) } else { @crowded.get((u, v)) }
 }
 
 inline fn Plan.add_step(edit self, u: Part, v: Part, step: Step) -> u32 {
   position = u32(@steps.size - @start)
-  if @latest[v].step < @start {
-    @latest[v] = Latest { other: u, step: @steps.size }
+  if @latest[latest_slot(u, v)].step < @start {
+    @latest[latest_slot(u, v)] = Latest { other: u, step: @steps.size }
   } else {
     @crowded[(u, v)] = position
   }
@@ -257,26 +264,28 @@ fn Plan.keep(edit self, edit heap: Heap, expression: Handle) -> Part {
     heap.release(handle)
   } else {
     @parts.push(Held { handle, can_split: heap.cell(handle).is_a(:sum) })
-    @latest.push(Latest {})
+    @latest.extend([Latest {}, Latest {}])
     @free_slot = heap.mark()
   }
 
   part
 }
 
-fn Plan.left(edit self, edit heap: Heap, part: Part) -> Part {
-  @keep(edit heap, heap.left(@handle(part)))
-}
+fn Plan.operands(edit self, edit heap: Heap, part: Part) -> (Part, Part) {
+  if @parts[part].operands is some(known) { return known }
 
-fn Plan.right(edit self, edit heap: Heap, part: Part) -> Part {
-  @keep(edit heap, heap.right(@handle(part)))
+  left = @keep(edit heap, heap.left(@handle(part)))
+  right = @keep(edit heap, heap.right(@handle(part)))
+  @parts[part].operands = (left, right)
+  (left, right)
 }
 
 fn Plan.term(edit self, edit heap: Heap, part: Part) -> Term {
   whole = heap.cell(@handle(part))
   if whole.is_number() { return Term { coefficient: part, rest: one } }
   if not whole.is_a(:scaled) { return Term { coefficient: one, rest: part } }
-  Term { coefficient: @left(edit heap, part), rest: @right(edit heap, part) }
+  (coefficient, rest) = @operands(edit heap, part)
+  Term { coefficient, rest }
 }
 
 fn Plan.base(edit self, edit heap: Heap, part: Part) -> Part {

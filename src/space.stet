@@ -1,6 +1,6 @@
 // One of the heap's two spaces. It works with addresses, and never collects, so an address that's
 // taken from it is only good until the heap next allocates.
-import ./cell { Address, Cell }
+import ./cell { Address, Cell, Tag }
 import ./cell_index { CellIndex }
 import ./runs
 
@@ -28,7 +28,24 @@ pub inline fn Space.free_cells(self) -> Int { @room - @size }
 pub inline fn Space.find_or_add(edit self, wanted: Cell) -> Address {
   require @size < @room
 
-  address = @index.find_or_add(@cells[..@size], wanted, u32(@size))
+  @added(wanted, @index.find_or_add(@cells[..@size], wanted, u32(@size)))
+}
+
+// The same, but quicker for a tag that's known where it's called.
+pub inline fn Space.find_or_add_pair(
+  edit self,
+  tag: Tag,
+  left: Address,
+  right: Address,
+) -> Address {
+  require @size < @room
+
+  wanted = Cell(tag, left, right)
+  newest = cell_index.newest_link(tag, left, right)
+  @added(wanted, @index.find_or_add_near(@cells[..@size], wanted, newest, u32(@size)))
+}
+
+inline fn Space.added(edit self, wanted: Cell, address: Address) -> Address {
   if address == @size {
     @cells[@size] = wanted
     @size += 1

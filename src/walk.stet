@@ -1,9 +1,9 @@
 // The hot loop of a pass, which visits each cell that needs a derivative after its operands.
 //
-// Nearly every cell of a high derivative is a sum or a scaled sum, whose derivative is the same
-// kind of cell over its operands' derivatives. This does those itself, by their addresses, and
-// stops for any other. It never fills the space, so nothing moves while it works.
-import ./cell { Address, Cell }
+// It does sums and products itself, by their addresses, and stops for any other cell. It never
+// collects, so nothing moves while it works.
+import ./cell { Address }
+import ./shortcuts
 import ./space { Space }
 
 // The cells from `next` to `last` still need derivatives. Each is an operand of the one after it.
@@ -35,8 +35,7 @@ pub fn Walk.advance(edit self, edit space: Space, may_allocate: Bool) -> Address
         }
 
         at = if has_other_work(space, operand) { operand } else { space.start_of_run(operand) }
-      } else if may_allocate and space.free_cells() > 0 and sum_rule(space, at) is some(wanted) {
-        derivative = space.find_or_add(wanted)
+      } else if may_allocate and quick_derivative(edit space, at) is some(derivative) {
         space.remember(at, derivative)
       } else {
         @runs.push(Run { next: at, last })
@@ -72,20 +71,21 @@ inline fn has_other_work(space: Space, at: Address) -> Bool {
   unfinished_operand(space, at) is some(operand) and operand + 1 != at
 }
 
-// The derivative of a sum or a scaled cell, unless there's something to simplify.
-inline fn sum_rule(space: Space, at: Address) -> Cell? {
-  source = space.cells[at]
-  if source.is_a(:sum) {
-    (left, right) = (try space.derivative(source.left()), try space.derivative(source.right()))
-    if cell.stay_apart(left, space.cells[left], right, space.cells[right]) {
-      return Cell(:sum, left, right)
-    }
-  } else if source.is_a(:scaled) {
-    right = try space.derivative(source.right())
-    if not space.cells[right].is_number() and not space.cells[right].is_a(:scaled) {
-      return Cell(:scaled, source.left(), right)
-    }
-  }
+// The derivative of a sum or a product, unless there's something to simplify or no room.
+inline fn quick_derivative(edit space: Space, at: Address) -> Address? {
+  if space.free_cells() < shortcuts.room_needed { return none }
 
-  none
+  source = space.cells[at]
+  (u, v) = (source.left(), source.right())
+  if source.is_a(:sum) {
+    shortcuts.add(edit space, try space.derivative(u), try space.derivative(v))
+  } else if source.is_a(:scaled) {
+    shortcuts.multiply_by_number(edit space, u, try space.derivative(v))
+  } else if source.is_a(:product) {
+    first = try shortcuts.multiply(edit space, try space.derivative(u), v, is_slope_first: true)
+    second = try shortcuts.multiply(edit space, try space.derivative(v), u, is_slope_first: false)
+    shortcuts.add(edit space, first, second)
+  } else {
+    none
+  }
 }
