@@ -1,3 +1,5 @@
+import ./cell { Cell }
+
 fn untidied(formula: Formula, max_length: Size) -> Text {
   cut_short(formula, measure(formula), max_length)
 }
