@@ -3,6 +3,7 @@
 import math
 import ./formula { Formula, Function }
 import ./fraction { Fraction }
+import ./memory
 import ./numbers
 
 pub data Estimate { value: F64, error: F64 }
@@ -20,7 +21,8 @@ pub fn evaluate(formula: Formula, x: Estimate?) -> Estimate {
 
 fn evaluate_every_cell(formula: Formula, x: Estimate?) -> Estimate {
   cells = formula.cells[..=formula.root]
-  var values = List.filled(cells.size, Estimate { value: 0.0, error: 0.0 })
+  var values =
+    List.filled(memory.padded(cells.size, item_bytes: 16), Estimate { value: 0.0, error: 0.0 })
   for id, cell in cells {
     estimate = if cell.is_a(:sum) {
       add(values[cell.left()], values[cell.right()])

@@ -5,6 +5,7 @@
 import hint
 import ./cell { Address, Cell, Tag }
 import ./collector
+import ./memory
 import ./shortcuts
 import ./space { Space }
 import ./walk { Walk }
@@ -21,9 +22,6 @@ pub data HeapFull { limit: Limit }
 // So the index that each collection rebuilds is in proportion to the live cells too.
 const growth = 4
 const min_room = 1024
-
-// From here on, it's quicker to reserve memory for millions of cells than to keep moving them.
-const large_room = 1 << 14
 
 pub data Statistics {
   allocated: Int = 0,
@@ -50,7 +48,7 @@ pub type Heap {
 pub fn Heap.new(limit: Limit, collects_always: Bool = false) -> Heap {
   var heap = Heap { limit, collects_always }
   room = room_for(0, limit)
-  heap.space.reserve(room, room)
+  heap.space.reserve(room)
   heap.space.widen(room)
   heap
 }
@@ -136,8 +134,9 @@ fn Heap.grow_without_collecting(edit self) -> Bool {
   // Arithmetic on long numbers leaves debris even so.
   if not @expects_little_debris or 2 * @digits_stored > @space.size { return false }
 
+  // It's quicker to reserve memory for millions of cells than to keep moving them.
   room = min(2 * @space.room, @limit)
-  @space.reserve(room, if room < large_room { room } else { min(max(2 * room, 1 << 22), @limit) })
+  @space.reserve(if room < memory.long { room } else { max(room, min(4_000_000, @limit)) })
   @space.widen(room)
   @space.free_cells() > 0
 }
@@ -149,7 +148,7 @@ fn Heap.grow_without_collecting(edit self) -> Bool {
 fn Heap.collect(edit self, pending: Cell) -> Cell {
   before = @space.size
   swap(edit @space, edit @spare)
-  @space.reserve(before, min(growth * before, @limit))
+  @space.reserve(before)
   for edit root in @stack { root = collector.forward(edit @spare, edit @space, root) }
   collector.forward_pinned(edit @spare, edit @space)
   relinked = pending.relinked(link => collector.forward(edit @spare, edit @space, link))
@@ -160,7 +159,7 @@ fn Heap.collect(edit self, pending: Cell) -> Cell {
 
   live = @space.size
   room = room_for(live, @limit)
-  @space.reserve(room, min(growth * room, @limit))
+  @space.reserve(room)
   @space.reopen(room)
   @is_walk_stale = true
   @digits_stored = 0

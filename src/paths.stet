@@ -50,7 +50,7 @@ pub fn count(cells: [Cell]) -> Count {
 }
 
 fn Sweep.through(edit self, block: [Cell], edit paths: [F64], start: u32) {
-  require paths.size == block.size <= block_size
+  require paths.size == block.size <= block_size, start + block.size <= 1 << 30
 
   // The last credit is held back, since a long run may link to one far cell again and again.
   var total = @count, held = Credit { id: 0, paths: 0.0 }, at = block.size - 1

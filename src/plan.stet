@@ -11,6 +11,7 @@
 import ./algebra
 import ./cell
 import ./heap { Handle, Heap }
+import ./memory
 import ./pass
 
 // A cell that the plan holds on the shadow stack, by its position in `parts`. Unlike an address,
@@ -91,7 +92,9 @@ const max_split_depth = 1000
 // Leaves the plan's parts on the shadow stack, for the caller to release.
 pub fn Plan.new(edit heap: Heap, expression: Handle, order: Size) -> Plan {
   var plan = Plan { free_slot: heap.mark() }
-  plan.steps.reserve(min(order * order, 1 << 22))  // This is twice what one product needs.
+
+  // About what one product needs.
+  plan.steps.reserve(memory.padded(min(order * order / 2, 1 << 20), item_bytes: 20))
   _ = plan.keep(edit heap, heap.leaf(cell.zero))
   _ = plan.keep(edit heap, heap.leaf(cell.one))
   plan.begin_level(is_last: order == 0)

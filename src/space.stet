@@ -2,6 +2,7 @@
 // taken from it is only good until the heap next allocates.
 import ./cell { Address, Cell, Tag }
 import ./cell_index { CellIndex }
+import ./memory
 import ./runs
 
 // The lists are longer than `room`. The rest of them costs no memory until it's written to.
@@ -42,6 +43,7 @@ pub inline fn Space.find_or_add_pair(
 
   wanted = Cell(tag, left, right)
   newest = cell_index.newest_link(tag, left, right)
+  if newest is some(link) and @is_newest(u32(link)) { return @added(wanted, u32(@size)) }
   @added(wanted, @index.find_or_add_near(@cells[..@size], wanted, newest, u32(@size)))
 }
 
@@ -93,7 +95,15 @@ pub inline fn Space.remember(edit self, address: Address, derivative: Address) {
 }
 
 pub inline fn Space.start_of_run(self, last: Address) -> Address {
-  runs.start(@cells[..@size], @derivatives[..@size], last)
+  start = runs.start(@cells[..@size], @derivatives[..@size], last)
+
+  // The next run usually follows this one, and the processor can't foresee a search from its end.
+  for ahead in Int(last) + 8..2 * Int(last) - start + 24 by 8 {
+    @cells.prefetch(ahead)
+    @derivatives.prefetch(ahead)
+  }
+
+  start
 }
 
 // Each cell from `first` to `last` has the one before as an operand. If the cell before them has
@@ -117,11 +127,11 @@ pub fn Space.unpin(edit self) {
   @first_young = @size
 }
 
-// Lengthens the lists to `capacity`, if they're shorter than `needed`.
-pub fn Space.reserve(edit self, needed: Size, capacity: Size) {
-  require needed <= capacity
-
+// Lengthens the lists, if they're shorter than `needed`.
+pub fn Space.reserve(edit self, needed: Size) {
   if needed <= @cells.size { return }
+
+  capacity = memory.padded(needed, item_bytes: 2)  // The narrowest list is the index's.
   var cells = List.filled(capacity, Cell { word: 0 }), derivatives = List.filled(capacity, u32(0))
   cells[..@size].copy_from(@cells[..@size])
   derivatives[..@size].copy_from(@derivatives[..@size])
