@@ -79,7 +79,17 @@ pub inline fn Cell.relinked(self, new_address: fn(Address) -> Address) -> Cell {
 // Copies the cells that `root` reaches, each one once and after those that it links to, left first.
 // The links are positions in the result, so it doesn't depend on where the cells were.
 pub fn reached(cells: [Cell], root: Address) -> List<Cell> {
-  var listed = List<Cell>(), positions = List.filled(cells.size, u32(0))  // These count from 1.
+  var listed = List<Cell>()
+  _ = visit_reached(cells, root, (cell, positions) => {
+    listed.push(cell.relinked(link => positions[link] - 1))
+  })
+
+  listed
+}
+
+// Visits them in that order, and returns each one's position in it, counting from 1.
+pub inline fn visit_reached(cells: [Cell], root: Address, visit: fn(Cell, [u32])) -> List<u32> {
+  var positions = List.filled(cells.size, u32(0)), count: u32 = 0
   var path: List<Address> = [root]
   while path.last() is some(address) {
     cell = cells[address]
@@ -88,13 +98,14 @@ pub fn reached(cells: [Cell], root: Address) -> List<Cell> {
     } else if cell.has_two_links() and positions[cell.right()] == 0 {
       path.push(cell.right())
     } else {
-      listed.push(cell.relinked(link => positions[link] - 1))
-      positions[address] = u32(listed.size)
+      visit(cell, positions)
+      count += 1
+      positions[address] = count
       path.pop()
     }
   }
 
-  listed
+  positions
 }
 
 // Whether two expressions make a sum when they're added. They don't if either is 0, if both are

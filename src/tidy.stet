@@ -1,178 +1,97 @@
 // Multiplies a finished formula out and gathers its like terms, if that makes it shorter. This
 // isn't done between passes, where it would break up the parts that they share.
+import ./cell
 import ./formula { Formula, Id }
 import ./fraction { Fraction }
-import ./monomials { Factor, Monomial, Monomials }
+import ./monomials { Factor, Monomials }
+import ./polynomial { Expander, Polynomial }
 import ./printer
-import ./whole { Whole }
 
-// These bound the effort. A formula that's beyond them is left as it is.
+// These bound the effort, as does a limit on terms. A formula that's beyond them is left as it is.
 pub const max_parts = 10_000
-const max_terms = 128
 const max_multiplied_power = 8
 const max_length = 1_000_000
 
-type Term { count: Whole, monomial: Monomial }
-
-// A sum, times `scale`. No two of its terms have the same monomial, and no count is 0. With the
-// fractions in `scale`, gathering terms takes no division, and multiplying by a number copies none.
-type Polynomial { scale: Fraction, terms: Frozen<List<Term>> }
-
 // Returns none if the formula is best left as it is. Don't pass one with more than `max_parts`.
 pub fn tidy(untidy: Formula) -> Formula? {
-  var formula = untidy.without_debris(), expander = Expander {}
-  expanded = try expander.multiply_out(formula)
-  original = formula.root
+  if untidy.cells.size > 2 * max_parts {
+    tidy_cells(untidy.without_debris())
+  } else {
+    tidy_cells(untidy)
+  }
+}
+
+fn tidy_cells(untidy: Formula) -> Formula? {
+  var expander = Expander()
+  expanded = try multiply_out(untidy, edit expander)
+  var formula = untidy
   formula.root = add_sum(edit formula, expanded, expander.monomials)
 
   // Few terms can still be enormous, since a factor's base may be a derivative's unexpanded part.
   length = printer.write(formula, max_length).size
-  gathered = replace(edit formula.root, original)
-  if length > max_length or printer.write(formula, length).size <= length { return none }
-  formula.root = gathered
+  if length > max_length or printer.write(untidy, length).size <= length { return none }
   formula
 }
 
-type Expander {
-  monomials: Monomials = Monomials(),
-  places: List<u8> = [0],  // Where each monomial is in the sum that's being gathered, from 1, or 0.
-}
-
-fn Expander.multiply_out(edit self, formula: Formula) -> Polynomial? {
+// The cells are usually in the order that they were made, with the low derivatives first. So if
+// some part has too many terms, that's found early.
+fn multiply_out(formula: Formula, edit expander: Expander) -> Polynomial? {
   last_users = last_users(formula)
-  zero = Polynomial { scale: fraction.whole(1), terms: Frozen.of([]) }
-  var parts = List.filled(formula.cells.size, zero)
-  for id, cell in formula.cells {
-    (a, b) = (cell.left(), cell.right())
-    parts[id] = match cell.tag() {
-      :small | :fraction | :digit | :positive | :negative | :forwarded => if formula.number(u32(id))
-            is some(number)
-          and not number.is_zero() {
-        lone_term(number, monomials.unit)
-      } else {
-        continue
-      }
-      :sum => try @add(parts[a], parts[b])
-      :scaled => Polynomial { scale: parts[a].scale.times(parts[b].scale), terms: parts[b].terms }
-      :product => try @multiply(parts[a], parts[b])
-      :power if formula.number(b) is some(exponent) =>
-        @raise(parts[a], exponent) else @lone_factor(a, exponent)
-      :x | :pi | :call | :power => @lone_factor(u32(id), fraction.whole(1))
+  zero = Frozen.of(polynomial.zero())
+  var parts = List<Frozen<Polynomial>>()
+  for id, part in formula.cells[..=formula.root] {
+    if last_users[id] == 0 {
+      parts.push(zero)
+      continue
     }
 
+    (a, b) = (part.left(), part.right())
+    parts.push(Frozen.of(match part.tag() {
+      :small | :fraction => polynomial.lone_term(number(formula, u32(id)), monomials.unit)
+      :sum => try expander.add(parts[a].value, parts[b].value)
+      :scaled => parts[b].times(number(formula, a))
+      :product => try expander.multiply(parts[a].value, parts[b].value)
+      :power if formula.number(b) is some(exponent) => raise(
+        edit expander,
+        parts[a].value,
+        exponent,
+      ) else expander.lone_factor(Factor { base: a, exponent })
+      :x | :pi | :call | :power =>
+        expander.lone_factor(Factor { base: u32(id), exponent: fraction.whole(1) })
+      :digit | :positive | :negative | :forwarded => panic("this kind of cell isn't an operand")
+    }))
+
     // Using the same memory again saves more time than all of the arithmetic takes.
-    if cell.has_two_operands() {
+    if part.has_two_operands() {
       if last_users[a] == id { parts[a] = zero }
       if last_users[b] == id { parts[b] = zero }
     }
   }
 
-  parts[formula.root]
+  parts[formula.root].value
 }
 
+fn number(formula: Formula, id: Id) -> Fraction { formula.number(id) else panic("it's a number") }
+
+// For each cell, the last that has it as an operand, or 0 for debris. The root's is past the end.
 fn last_users(formula: Formula) -> List<Id> {
-  var users = List.filled(formula.cells.size, u32(0))
-  for id, cell in formula.cells {
-    if not cell.has_two_operands() { continue }
-    users[cell.left()] = u32(id)
-    users[cell.right()] = u32(id)
+  var users = List.filled(formula.root + 1, u32(0))
+  users[formula.root] = formula.root + 1
+  for id, part in reverse formula.cells[..=formula.root] {
+    if users[id] == 0 or not (part.has_two_operands() or part.is_a(:call)) { continue }
+    users[part.left()] = max(users[part.left()], u32(id))
+    if part.has_two_operands() { users[part.right()] = max(users[part.right()], u32(id)) }
   }
 
   users
 }
 
-fn lone_term(scale: Fraction, monomial: Monomial) -> Polynomial {
-  Polynomial { scale, terms: Frozen.of([Term { count: :small(1), monomial }]) }
-}
-
-fn Expander.lone_factor(edit self, base: Id, exponent: Fraction) -> Polynomial {
-  lone_term(fraction.whole(1), @monomials.extended(monomials.unit, Factor { base, exponent }))
-}
-
-fn Expander.add(edit self, a: Polynomial, b: Polynomial) -> Polynomial? {
-  if a.terms.size + b.terms.size > max_terms { return none }
-
-  // The sum's scale is the largest that goes into both of theirs a whole number of times.
-  top = a.scale.numerator.gcd(b.scale.numerator)
-  common = a.scale.denominator.gcd(b.scale.denominator)
-  (a_only, b_only) = (a.scale.denominator.divided(common), b.scale.denominator.divided(common))
-  a_times = a.scale.numerator.divided(top).times(b_only)
-  b_times = b.scale.numerator.divided(top).times(a_only)
-  scale = fraction.in_lowest_terms(top, a.scale.denominator.times(b_only))
-
-  var terms = List<Term>()
-  terms.reserve_exact(a.terms.size + b.terms.size)
-  @places.grow_to(@monomials.count(), 0)
-  for term in a.terms {
-    @gather(edit terms, term.count.times(a_times), term.monomial)
-  }
-
-  for term in b.terms {
-    @gather(edit terms, term.count.times(b_times), term.monomial)
-  }
-
-  @finish_gathering(edit terms)
-  Polynomial { scale, terms: Frozen.of(terms) }
-}
-
-inline fn Expander.gather(
-  edit self,
-  edit terms: List<Term>,
-  take count: Whole,
-  monomial: Monomial,
-) {
-  place = @places[monomial]
-  if place == 0 {
-    terms.push(Term { count, monomial })
-    @places[monomial] = u8(terms.size)
-  } else {
-    terms[place - 1].count = terms[place - 1].count.plus(count)
-  }
-}
-
-fn Expander.finish_gathering(edit self, edit terms: List<Term>) {
-  var has_canceled = false
-  for term in terms {
-    @places[term.monomial] = 0
-    has_canceled |= term.count.is_zero()
-  }
-
-  if has_canceled { terms.retain(term => not term.count.is_zero()) }
-}
-
-fn Expander.multiply(edit self, a: Polynomial, b: Polynomial) -> Polynomial? {
-  if a.terms.size * b.terms.size > max_terms { return none }
-
-  var terms = List<Term>()
-  terms.reserve_exact(a.terms.size * b.terms.size)
-  for left in a.terms {
-    for right in b.terms {
-      monomial = @monomials.times(left.monomial, right.monomial)
-      @places.grow_to(@monomials.count(), 0)
-      @gather(edit terms, left.count.times(right.count), monomial)
-    }
-  }
-
-  @finish_gathering(edit terms)
-  reduced(a.scale.times(b.scale), terms)
-}
-
-// Cancels what the counts have in common with the denominator, or powers would keep doubling it.
-fn reduced(scale: Fraction, take terms: List<Term>) -> Polynomial {
-  var common = scale.denominator
-  for term in terms { common = common.gcd(term.count) }
-  if common.is_one() { return Polynomial { scale, terms: Frozen.of(terms) } }
-
-  for edit term in terms { term.count = term.count.divided(common) }
-  Polynomial { scale: scale.times(Fraction(common, :small(1))), terms: Frozen.of(terms) }
-}
-
-fn Expander.raise(edit self, base: Polynomial, exponent: Fraction) -> Polynomial? {
+fn raise(edit expander: Expander, base: Polynomial, exponent: Fraction) -> Polynomial? {
   count = try exponent.to_int()
   if not 1 <= count <= max_multiplied_power { return none }
 
   var product = copy base
-  for _ in 1..count { product = try @multiply(product, base) }
+  for _ in 1..count { product = try expander.multiply(product, base) }
   product
 }
 
@@ -180,11 +99,13 @@ fn Expander.raise(edit self, base: Polynomial, exponent: Fraction) -> Polynomial
 type Written { coefficient: Fraction, factors: List<Factor>, degree: Fraction }
 
 fn add_sum(edit formula: Formula, sum: Polynomial, all: Monomials) -> Id {
-  var terms = sum.terms.map(term => {
-    factors = all.factors(term.monomial)
+  // Factors are in the order that a reader first meets them, wherever their cells may be.
+  positions = cell.visit_reached(formula.cells, formula.root, (_, _) => {})
+  var terms = sum.list().map(((coefficient, monomial)) => {
+    factors = all.factors(monomial).sorted_by(factor => positions[factor.base])
     var degree = fraction.whole(0)
     for factor in factors { degree = degree.plus(factor.exponent) }
-    Written { coefficient: sum.scale.times(Fraction(term.count, :small(1))), factors, degree }
+    Written { coefficient, factors, degree }
   })
 
   terms.sort_with((a, b) => a.degree.plus(b.degree.negated()).is_negative())

@@ -21,6 +21,13 @@ test tidied {
   "(x + 1)^8", 1                   => "8*(x + 1)^7"
 }
 
+test "counts that overflow an Int are still gathered exactly" {
+  expect tidied("9223372036854775807*(x + pi) + (x + 1) - 9223372036854775807*(pi + 1)", 0)
+    == "-9223372036854775806 + 9223372036854775808*x"
+  expect tidied("4294967296*(4294967296*(x + pi) + 1) - 18446744073709551616*pi", 0)
+    == "4294967296 + 18446744073709551616*x"
+}
+
 test "a power of an enormous part doesn't have to be written out" {
   var huge = Formula { cells: [Cell(:x)], root: 0 }
   for _ in 0..100 { huge.root = huge.add(:sum, huge.root, huge.root) }
