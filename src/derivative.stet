@@ -7,6 +7,9 @@ import ./plan as plans { LinearTimesSum, Multiple, Plan, PlanTooLong, Step }
 // Terms that cancel mostly do so at once, and a plan would follow them to the end.
 const passes_before_leap = 2
 
+// A leap this long is first tried out on an eighth of the order.
+const min_order_for_trial = 64
+
 // Past this, no heap holds the derivative of a product, and what does fit gains nothing by a plan.
 const max_leap = 1 << 15
 
@@ -18,7 +21,29 @@ pub fn repeatedly(edit heap: Heap, expression: Handle, order: Size) -> Handle {
 
   // A leap holds cells of every order at once, so passes may fit where it doesn't.
   start = by_passes(edit heap, expression, passes_before_leap)
-  try_leap(edit heap, start, remaining) else by_passes(edit heap, start, remaining)
+  if leap_pays(edit heap, start, remaining)
+      and try_leap(edit heap, start, remaining) is some(result) {
+    return result
+  }
+
+  by_passes(edit heap, start, remaining)
+}
+
+// Passes do better if most of a leap's work wouldn't show in its answer. That's so if terms cancel
+// later on, if derivatives repeat, or if the work is mostly arithmetic on long numbers.
+fn leap_pays(edit heap: Heap, expression: Handle, order: Size) -> Bool {
+  if order < min_order_for_trial { return true }
+  if not leap_pays(edit heap, expression, order / 8) { return false }
+
+  (before, mark) = (work_done(heap), heap.mark())
+  size = try_leap(edit heap, heap.hold_again(expression), order / 8)
+    .map(trial => heap.snapshot(trial).size)
+  heap.release(mark)
+  size is some(cells) and work_done(heap) - before <= 10 * cells + 1000
+}
+
+fn work_done(heap: Heap) -> Int {
+  heap.statistics().allocated + heap.statistics().differentiated
 }
 
 fn by_passes(edit heap: Heap, expression: Handle, order: Size) -> Handle {
@@ -50,6 +75,7 @@ fn try_leap(edit heap: Heap, expression: Handle, order: Size) -> Handle? {
 
 // Works from the plan's last level to its first. The values of two levels are on the shadow stack.
 fn follow(edit heap: Heap, plan: Plan) -> Handle {
+  heap.count_as_differentiated(plan.steps.size)
   next = heap.mark()
   var end = plan.steps.size
   for level, start in reverse plan.level_starts {

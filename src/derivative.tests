@@ -104,6 +104,14 @@ test "a high derivative leaves next to no debris" {
   expect heap.statistics().allocated < heap.snapshot(root).size + 500
 }
 
+test "terms that cancel late aren't followed to the end" {
+  var heap = Heap(1 << 30)
+  start = parser.parse(edit heap, "(sin(sin(sin(x))) + x^5) - (sin(sin(sin(x))) + x^6)")
+  root = repeatedly(edit heap, start, 5000)
+  expect printer.write(formula.read(heap, root), 100) == "0"
+  expect heap.statistics().allocated < 2000
+}
+
 test "passes take over if a leap doesn't fit" {
   var heap = Heap(40)
   start = parser.parse(edit heap, "1/x")

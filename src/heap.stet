@@ -74,26 +74,29 @@ fn room_for(live: Size, limit: Limit) -> Size {
 pub fn Heap.leaf(edit self, cell: Cell) -> Handle {
   require not cell.has_one_link() and not cell.has_two_links()
 
-  @allocate(cell)
+  @allocate(cell.tag(), cell.left(), cell.right())
 }
 
-pub fn Heap.unary(edit self, tag: Tag, left: Handle, word: u32) -> Handle {
+pub inline fn Heap.unary(edit self, tag: Tag, left: Handle, word: u32) -> Handle {
   require tag.links == 1
 
   @digits_stored += Int(tag is :digit)
-  @allocate(Cell(tag, @address(left), word))
+  @allocate(tag, @address(left), word)
 }
 
 pub inline fn Heap.binary(edit self, tag: Tag, left: Handle, right: Handle) -> Handle {
   require tag is :fraction | :sum | :scaled | :product | :power
 
-  @allocate(Cell(tag, @address(left), @address(right)))
+  @allocate(tag, @address(left), @address(right))
 }
 
 // Returns the equal cell if there already is one.
-inline fn Heap.allocate(edit self, wanted: Cell) -> Handle {
-  if @space.free_cells() <= 0 or @collects_always { return @collect_and_allocate(wanted) }
-  @hold(@space.find_or_add(wanted))
+inline fn Heap.allocate(edit self, tag: Tag, left: u32, right: u32) -> Handle {
+  if @space.free_cells() <= 0 or @collects_always {
+    return @collect_and_allocate(Cell(tag, left, right))
+  }
+
+  @hold(@space.find_or_add(tag, left, right))
 }
 
 fn Heap.collect_and_allocate(edit self, wanted: Cell) -> Handle {
@@ -103,7 +106,9 @@ fn Heap.collect_and_allocate(edit self, wanted: Cell) -> Handle {
   if @space.find(pending) is some(address) { return @hold(address) }
   if @space.free_cells() == 0 and not @grow_without_collecting() { pending = @collect(pending) }
   if @space.free_cells() == 0 { fail HeapFull { limit: @limit } }
-  @hold(@space.find_or_add(pending))
+
+  right = if pending.is_a(:digit) { pending.digit() } else { pending.right() }
+  @hold(@space.find_or_add(pending.tag(), pending.left(), right))
 }
 
 // Returns p*a + q*b, for numbers p and q, unless that needs simplifying or a collection.
@@ -244,6 +249,8 @@ pub fn Heap.set_derivative(edit self, handle: Handle, derivative: Handle) {
 
   @space.remember(@address(handle), @address(derivative))
 }
+
+pub fn Heap.count_as_differentiated(edit self, count: Size) { @counts.differentiated += count }
 
 pub fn Heap.start_walk(edit self, root: Handle) {
   @walk.start_at(@address(root))

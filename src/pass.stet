@@ -6,14 +6,17 @@ import ./heap { Handle, Heap }
 
 // Differentiates each cell after its operands. A cell that already knows its derivative is skipped
 // with all that's under it, whether it learned that in this pass or an earlier one.
-pub fn differentiate(edit heap: Heap, root: Handle) -> Handle {
+pub inline fn differentiate(edit heap: Heap, root: Handle) -> Handle {
+  if not heap.has_derivative(root) { walk_under(edit heap, root) }
+  heap.derivative(root)
+}
+
+fn walk_under(edit heap: Heap, root: Handle) {
   heap.start_walk(root)
   while heap.next_to_differentiate(root) is some(expression) {
     heap.set_derivative(expression, apply_rule(edit heap, expression))
     heap.release(expression)
   }
-
-  heap.derivative(root)
 }
 
 // An operand and its derivative.

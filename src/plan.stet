@@ -87,7 +87,7 @@ pub type Plan {
 }
 
 // Sums that are nested deeper than this aren't split, which bounds the recursion.
-const max_split_depth = 1000
+const max_split_depth = 10_000
 
 // Leaves the plan's parts on the shadow stack, for the caller to release.
 pub fn Plan.new(edit heap: Heap, expression: Handle, order: Size) -> Plan {

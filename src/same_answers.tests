@@ -62,3 +62,17 @@ type Order = Int where 0 <= it <= 7
 test "generated formulas" (seed: u64, order: Order, max_length: u8) {
   expect_same(model.random_tree(seed).written(), order, max_length, Heap(100_000))
 }
+
+test "an order that's high enough for a trial leap" {
+  set_time_limit(120s)
+  text = each("ln(1+x)/(1-x)", "exp(-x^2/2)", "x^2*(sqrt(x)*exp(x))", "1/x", "sin(x) + x^70")
+  expect_same(text, 66, 1000, Heap(100_000))
+}
+
+// The first formula below needs over 700 cells.
+type TightLimit = Int where 750 <= it <= 1500
+
+test "a heap that fills in the middle of a run or a leap" (limit: TightLimit, choice: u8) {
+  texts = ["x^2*(ln(1+x)/(1-x))", "x*(x^3 + sqrt(x)*exp(x))", "1e9^4/(1 + x^2)", "exp(3e9*x)*ln(x)"]
+  expect_same(texts[choice % 4], 11, 100, Heap(limit))
+}

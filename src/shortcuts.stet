@@ -9,14 +9,14 @@ pub const room_needed = 5
 
 pub inline fn add(edit space: Space, a: Address, b: Address) -> Address? {
   if not cell.stay_apart(a, space.cells[a], b, space.cells[b]) { return none }
-  space.find_or_add_pair(:sum, a, b)
+  space.find_or_add(:sum, a, b)
 }
 
 pub inline fn multiply_by_number(edit space: Space, number: Address, term: Address) -> Address? {
   if space.cells[number] == cell.one { return term }
   if space.cells[number] == cell.zero { return none }
   if space.cells[term].is_number() or space.cells[term].is_a(:scaled) { return none }
-  space.find_or_add_pair(:scaled, number, term)
+  space.find_or_add(:scaled, number, term)
 }
 
 // Multiplies a derivative by a factor that has no coefficient, on one side or the other.
@@ -33,8 +33,8 @@ pub inline fn multiply(
   if base_of(space, rest) == base_of(space, factor) { return none }
 
   (left, right) = if is_slope_first { (rest, factor) } else { (factor, rest) }
-  product = space.find_or_add_pair(:product, left, right)
-  if rest == slope { product } else { space.find_or_add_pair(:scaled, whole.left(), product) }
+  product = space.find_or_add(:product, left, right)
+  if rest == slope { product } else { space.find_or_add(:scaled, whole.left(), product) }
 }
 
 inline fn base_of(space: Space, factor: Address) -> Address {

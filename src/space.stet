@@ -26,34 +26,18 @@ pub fn Space.new() -> Space { Space {} }
 pub inline fn Space.free_cells(self) -> Int { @room - @size }
 
 // Returns the equal cell if there already is one.
-pub inline fn Space.find_or_add(edit self, wanted: Cell) -> Address {
+pub inline fn Space.find_or_add(edit self, tag: Tag, left: u32, right: u32) -> Address {
   require @size < @room
 
-  @added(wanted, @index.find_or_add(@cells[..@size], wanted, u32(@size)))
-}
-
-// The same, but quicker for a tag that's known where it's called.
-pub inline fn Space.find_or_add_pair(
-  edit self,
-  tag: Tag,
-  left: Address,
-  right: Address,
-) -> Address {
-  require @size < @room
-
-  wanted = Cell(tag, left, right)
-  newest = cell_index.newest_link(tag, left, right)
-  if newest is some(link) and @is_newest(u32(link)) { return @added(wanted, u32(@size)) }
-  @added(wanted, @index.find_or_add_near(@cells[..@size], wanted, newest, u32(@size)))
-}
-
-inline fn Space.added(edit self, wanted: Cell, address: Address) -> Address {
-  if address == @size {
-    @cells[@size] = wanted
-    @size += 1
+  (wanted, link) = (Cell(tag, left, right), cell_index.newest_link(tag, left, right))
+  if not (link is some(newest) and @is_newest(u32(newest))) {
+    address = @index.find_or_add_near(@cells[..@size], wanted, link, u32(@size))
+    if address != @size { return address }
   }
 
-  address
+  @cells[@size] = wanted
+  @size += 1
+  u32(@size - 1)
 }
 
 // Whether this was the last cell to be added, and so nothing links to it. A cell that does is then

@@ -42,3 +42,8 @@ timeout 60 "$PROGRAM" "$deep" -n 3 --at 0 > out 2> err
 check [ "$(cut -d ' ' -f 1 out)" = -25000 ]
 timeout 60 "$PROGRAM" "$deep" -n 0 --max-length 200000 > out 2> err
 check [ "$(cat out)" = "$deep" ]
+
+# A leap splits a sum by recursion, and this one has more terms than it goes down to.
+long=$(awk 'BEGIN { printf "1"; for (i = 1; i <= 12000; i++) printf "+x^%d", i }')
+timeout 60 "$PROGRAM" "$long" -n 6 --at 0 > out 2> err
+check [ "$(cut -d ' ' -f 1 out)" = 720 ]
