@@ -10,7 +10,7 @@ pub Fraction is Equal
 
 pub fn Fraction.new(numerator: Whole, denominator: Whole) -> Fraction {
   require not denominator.is_zero() and not denominator.is_negative()
-  tested claim result.equals(numerator.exact(), denominator.exact())
+  claim result.equals(numerator.exact(), denominator.exact())
 
   common = numerator.gcd(denominator)
   Fraction { numerator: numerator.divided(common), denominator: denominator.divided(common) }
@@ -30,7 +30,7 @@ spec fn Fraction.top(self) -> Int { @numerator.exact() }
 spec fn Fraction.bottom(self) -> Int { @denominator.exact() }
 
 pub fn whole(n: Int) -> Fraction {
-  tested claim result.equals(n, 1)
+  claim result.equals(n, 1)
 
   Fraction { numerator: wholes.of(n), denominator: :small(1) }
 }
@@ -47,36 +47,40 @@ pub fn Fraction.to_int(self) -> Int? {
 }
 
 pub fn Fraction.negated(self) -> Fraction {
-  tested claim result.equals(-@top(), @bottom())
+  claim result.equals(-@top(), @bottom())
 
   Fraction { numerator: @numerator.negated(), denominator: @denominator }
 }
 
 pub fn Fraction.plus(self, other: Fraction) -> Fraction {
-  tested claim result.equals(
-    @top() * other.bottom() + other.top() * @bottom(),
-    @bottom() * other.bottom(),
-  )
+  claim result.equals(@top() * other.bottom() + other.top() * @bottom(), @bottom() * other.bottom())
 
   numerator = @numerator.times(other.denominator).plus(other.numerator.times(@denominator))
   Fraction(numerator, @denominator.times(other.denominator))
 }
 
 pub fn Fraction.times(self, other: Fraction) -> Fraction {
-  tested claim result.equals(@top() * other.top(), @bottom() * other.bottom())
+  claim result.equals(@top() * other.top(), @bottom() * other.bottom())
 
   // Canceling first is much quicker when one of the two is short.
   first = @numerator.gcd(other.denominator)
   second = other.numerator.gcd(@denominator)
-  Fraction {
-    numerator: @numerator.divided(first).times(other.numerator.divided(second)),
-    denominator: @denominator.divided(second).times(other.denominator.divided(first)),
-  }
+  (a, d) = (@numerator.divided(first), other.denominator.divided(first))
+  (c, b) = (other.numerator.divided(second), @denominator.divided(second))
+  proof canceled(a.exact(), b.exact(), c.exact(), d.exact(), first.exact(), second.exact())
+  Fraction { numerator: a.times(c), denominator: b.times(d) }
+}
+
+// (a*f / b*s) * (c*s / d*f) is a*c / b*d.
+proof fn canceled(a: Int, b: Int, c: Int, d: Int, f: Int, s: Int) {
+  require f >= 0, s >= 0, b * s > 0, d * f > 0
+  claim b * d > 0
+  claim (a * c) * ((b * s) * (d * f)) == ((a * f) * (c * s)) * (b * d)
 }
 
 pub fn Fraction.reciprocal(self) -> Fraction {
   require not @is_zero()
-  tested claim result.equals(@bottom(), @top())
+  claim result.equals(@bottom(), @top())
 
   numerator = if @is_negative() { @denominator.negated() } else { @denominator }
   Fraction { numerator, denominator: @numerator.abs() }

@@ -16,13 +16,13 @@ pub spec fn Whole.exact(self) -> Int {
 }
 
 pub inline fn of(n: Int) -> Whole {
-  tested claim result.exact() == n
+  claim result.exact() == n
 
   if n > Int.min_value() { :small(n) } else { of_integer(Integer.from_int(n)) }
 }
 
 pub fn of_integer(take n: Integer) -> Whole {
-  tested claim result.exact() == n.value()
+  claim result.exact() == n.value()
 
   if n.to_int() is some(small) and small > Int.min_value() { return :small(small) }
   :large(Frozen.of(n))
@@ -68,6 +68,8 @@ pub fn Whole.abs(self) -> Whole {
 }
 
 pub inline fn Whole.plus(self, other: Whole) -> Whole {
+  claim result.exact() == @exact() + other.exact()
+
   if self is :small(a) and other is :small(b) and a.checked_add(b) is some(sum) { return of(sum) }
   long_sum(self, other)
 }
@@ -81,6 +83,8 @@ fn long_sum(a: Whole, b: Whole) -> Whole {
 }
 
 pub inline fn Whole.times(self, other: Whole) -> Whole {
+  claim result.exact() == @exact() * other.exact()
+
   if self is :small(a) and other is :small(b) and a.checked_mul(b) is some(product) {
     return of(product)
   }
@@ -102,6 +106,8 @@ pub fn Whole.pow(self, count: Size) -> Whole { of_integer(@to_integer().pow(coun
 
 // The greatest common divisor, which is never negative.
 pub fn Whole.gcd(self, other: Whole) -> Whole {
+  claim result.exact() >= 0
+
   if @is_one() or other.is_one() { return :small(1) }
   match (self, other) {
     (:small(m), :small(n)) => :small(m.gcd(n))
@@ -121,6 +127,8 @@ fn remainder(number: Integer, divisor: Small) -> Int {
 
 // `divisor` has to be a factor of this number.
 pub fn Whole.divided(self, divisor: Whole) -> Whole {
+  claim result.exact() * divisor.exact() == @exact()
+
   if divisor.is_one() { return self }
   if self is :small(m) and divisor is :small(n) and n > 0 and m % n == 0 { return of(m / n) }
 
