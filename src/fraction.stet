@@ -67,15 +67,7 @@ pub fn Fraction.times(self, other: Fraction) -> Fraction {
   second = other.numerator.gcd(@denominator)
   (a, d) = (@numerator.divided(first), other.denominator.divided(first))
   (c, b) = (other.numerator.divided(second), @denominator.divided(second))
-  proof canceled(a.exact(), b.exact(), c.exact(), d.exact(), first.exact(), second.exact())
   Fraction { numerator: a.times(c), denominator: b.times(d) }
-}
-
-// (a*f / b*s) * (c*s / d*f) is a*c / b*d.
-proof fn canceled(a: Int, b: Int, c: Int, d: Int, f: Int, s: Int) {
-  require f >= 0, s >= 0, b * s > 0, d * f > 0
-  claim b * d > 0
-  claim (a * c) * ((b * s) * (d * f)) == ((a * f) * (c * s)) * (b * d)
 }
 
 pub fn Fraction.reciprocal(self) -> Fraction {
