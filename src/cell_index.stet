@@ -7,7 +7,6 @@
 // 1. Right after that link, which needs no entry at all.
 // 2. At the distances that are noted in the link's slot of `near`, and in the next slot.
 // 3. Only if those are both taken, in a hash table. All other cells are there too.
-import hint
 import ./cell { Address, Cell, Tag }
 
 pub type CellIndex {
@@ -86,7 +85,6 @@ fn CellIndex.find_or_add_by_hash(
   wanted: Cell,
   place: Address,
 ) -> Address {
-  hint.no_inline()
   if 8 * @hashed >= 5 * @table.size { @grow_table() }
 
   slot = @slot_in_table(cells, wanted)

@@ -1,8 +1,9 @@
 // The two-space heap that holds the expressions, and its shadow stack.
 //
-// Any allocation may move every cell, so other modules never see an address. They get a Handle,
-// which is a slot of the shadow stack, and so they can't forget to register a cell that they hold.
-import hint
+// Any allocation may move every cell, so the heap's users never follow an address. They get a
+// Handle, which is a slot of the shadow stack, and so they can't forget to register a cell that
+// they hold. The loops that do work by address (walk, runs and shortcuts) only run where no
+// collection can happen, and so not at all if the heap collects at every allocation.
 import ./cell { Address, Cell, Tag }
 import ./collector
 import ./memory
@@ -37,7 +38,7 @@ pub type Heap {
   stack: List<Address> = [],
 
   walk: Walk = Walk(),
-  is_walk_stale: Bool = false,
+  is_walk_stale: Bool = false,  // A collection has moved its cells.
   expects_little_debris: Bool = false,
   digits_stored: Int = 0,  // Since the last collection.
   pub readonly limit: Limit,
@@ -100,7 +101,6 @@ inline fn Heap.allocate(edit self, tag: Tag, left: u32, right: u32) -> Handle {
 }
 
 fn Heap.collect_and_allocate(edit self, wanted: Cell) -> Handle {
-  hint.no_inline()
   var pending = wanted
   if @collects_always { pending = @collect(pending) }
   if @space.find(pending) is some(address) { return @hold(address) }
@@ -257,8 +257,8 @@ pub fn Heap.start_walk(edit self, root: Handle) {
   @is_walk_stale = false
 }
 
-// Differentiates the sums under `root`, and stops at each other cell once its operands are done.
-// The caller has to set that one's derivative. Returns none once the root has one.
+// Differentiates the sums and products under `root`, and stops at each other cell once its operands
+// are done. The caller has to set that one's derivative. Returns none once the root has one.
 pub fn Heap.next_to_differentiate(edit self, root: Handle) -> Handle? {
   if @is_walk_stale { @start_walk(root) }
   @hold(try @walk.advance(edit @space, may_allocate: not @collects_always))

@@ -2,7 +2,6 @@
 //
 // One sweep from the root down hands each cell's paths on to its operands. It goes a block at a
 // time, so that the counts take little memory and stay in the processor's cache.
-import hint
 import ./cell { Cell }
 
 // Paths are counted in these units, to use the whole of a float's range.
@@ -123,7 +122,6 @@ inline fn Sweep.pass_on(
 }
 
 fn Sweep.credit(edit self, credit: Credit) {
-  hint.no_inline()
   if credit.paths > 0.0 { @credits[credit.id / block_size].push(credit) }
 }
 

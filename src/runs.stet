@@ -3,7 +3,6 @@
 // search for equal cells and nothing to simplify.
 //
 // `derivatives` has the address of each cell's derivative plus 1, or 0.
-import hint
 import ./cell { Address, Cell }
 
 // The first cell of the run that ends at `last`, going back no further than a cell with a
@@ -11,7 +10,6 @@ import ./cell { Address, Cell }
 pub fn start(cells: [Cell], derivatives: [u32], last: Address) -> Address {
   require last < cells.size <= 1 << 30, derivatives.size == cells.size
 
-  hint.no_inline()
   for before in reverse 0..last {
     source = cells[before + 1]
     is_linked = source.has_right(:sum, before)
@@ -35,7 +33,6 @@ pub fn differentiate(
   require 0 < first <= cells.size - added.size, derivatives.size == cells.size
   require cells.size + added.size <= 1 << 30
 
-  hint.no_inline()
   older = cells[..cells.size - 1]
   for done, edit derivative in added {
     (at, newest) = (first + done, u32(older.size + done))
