@@ -2,17 +2,22 @@
 
 ## Open questions
 - The spec doesn't say whether a space has its full size from the start. Here a space starts small,
-  and grows with the live cells up to `--heap`, so that a small problem takes little memory.
+  and grows with the live cells up to `--heap`, so that a small problem takes little memory. During
+  a leap it grows with no collection, unless most of what's allocated is digits.
+- The spec doesn't say that a pass takes just one derivative. Here a leap takes many at once, and
+  gives the same expression, so most large problems leave little debris and never need a collection.
 - The spec names no variable, so `x` is the only one.
 
 ## Rules that must always hold
 1. The answer is the derivative of what I typed. Simplifying and printing never change its value.
 2. Collection never changes an expression, and a shared cell stays shared.
 3. I get the same answer whatever the heap's size, even with a collection at every allocation.
-4. A shared subexpression is differentiated at most once in a pass.
+4. A shared subexpression is differentiated at most once in a pass, or once for each order of a leap.
 5. I'm told that the heap is full only if the live cells fill it, and then I get no partial answer.
 6. A collection's work follows the cells that are alive, and not the debris or the heap's limit.
 7. A value that rounding has spoiled is never shown as if it were right.
+8. A leap gives the very expression that passes would. So every rule of the simplifier has to keep
+   `D(a + b) = D(a) + D(b)` and `D(c*a) = c*D(a)` true cell for cell, and not only in value.
 
 ## Other rules
 - Simplifying may give a value where the formula had none: `x/x` is 1, `sqrt(x)^2` is `x`, and `0^0`
@@ -26,5 +31,7 @@
 - A result is multiplied out and its like terms are gathered only if that makes it shorter, and only
   if it has at most 10,000 distinct parts and no step makes more than 128 terms.
 - The cells that a pass keeps alive are its input and every derivative that it has worked out so far.
-- `--heap` counts the cells of one space. The other space, the index and the copy of the result that's
-  printed or evaluated take memory besides.
+- From the fourth order on, a leap may be tried first. If it doesn't fit, passes start over, and only
+  they can report a full heap. `--stats` counts the work of both.
+- `--heap` counts the cells of one space. The other space, the index, a leap's plan, and printing or
+  evaluating the result take memory besides.
