@@ -5,17 +5,22 @@
 // `derivatives` has the address of each cell's derivative plus 1, or 0.
 import ./cell { Address, Cell }
 
-// The first cell of the run that ends at `last`, going back no further than a cell with a
-// derivative.
+// The first cell of the run that ends at `last`. It goes back only as far as the walk would by
+// itself, a cell at a time, so that where the cells lie never changes the order of the work.
 pub fn start(cells: [Cell], derivatives: [u32], last: Address) -> Address {
   require last < cells.size <= 1 << 30, derivatives.size == cells.size
 
   for before in reverse 0..last {
     source = cells[before + 1]
-    is_linked = source.has_right(:sum, before)
-      or source.has_right(:scaled, before)
-      or source.is_a(:sum) and source.left() == before
-    if not is_linked or derivatives[before] != 0 { return before + 1 }
+    is_next = if source.has_right(:sum, before) {
+      derivatives[source.left()] != 0 or cells[source.left()].is_a(:scaled)
+    } else if source.is_a(:sum) and source.left() == before {
+      not cells[before].is_a(:scaled) or derivatives[source.right()] != 0
+    } else {
+      source.has_right(:scaled, before)
+    }
+
+    if not is_next or derivatives[before] != 0 { return before + 1 }
   }
 
   0

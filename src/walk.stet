@@ -2,6 +2,9 @@
 //
 // It does sums and products itself, by their addresses, and stops for any other cell. It never
 // collects, so nothing moves while it works.
+//
+// Its order depends on the expression alone, and not on addresses. Otherwise the cells that are
+// alive at each step, and so whether a problem fits, would depend on when collections happened.
 import ./cell { Address }
 import ./shortcuts
 import ./space { Space }
@@ -34,7 +37,7 @@ pub fn Walk.advance(edit self, edit space: Space, may_allocate: Bool) -> Address
           last = operand
         }
 
-        at = if has_other_work(space, operand) { operand } else { space.start_of_run(operand) }
+        at = space.start_of_run(operand)
       } else if may_allocate and quick_derivative(edit space, at) is some(derivative) {
         space.remember(at, derivative)
       } else {
@@ -63,12 +66,6 @@ inline fn unfinished_operand(space: Space, at: Address) -> Address? {
   } else {
     source.right()
   }
-}
-
-// Whether an operand outside its run needs a derivative. Doing that first usually does those of the
-// whole run, which then won't be interrupted.
-inline fn has_other_work(space: Space, at: Address) -> Bool {
-  unfinished_operand(space, at) is some(operand) and operand + 1 != at
 }
 
 // The derivative of a sum or a product, unless there's something to simplify or no room.
