@@ -12,6 +12,8 @@
 1. The answer is the derivative of what I typed. Simplifying and printing never change its value.
 2. Collection never changes an expression, and a shared cell stays shared.
 3. I get the same answer whatever the heap's size, even with a collection at every allocation.
+   What fits in one heap fits in every larger one, so nothing that decides what's alive may depend
+   on addresses, or on when collections happened.
 4. A shared subexpression is differentiated at most once in a pass, or once for each order of a leap.
 5. I'm told that the heap is full only if the live cells fill it, and then I get no partial answer.
 6. A collection's work follows the cells that are alive, and not the debris or the heap's limit.
@@ -30,7 +32,10 @@
 - A power of a number is left as it's written if it may take more than 4,096 bits.
 - A result is multiplied out and its like terms are gathered only if that makes it shorter, and only
   if it has at most 10,000 distinct parts and no step makes more than 128 terms.
-- The cells that a pass keeps alive are its input and every derivative that it has worked out so far.
+- The live cells of a pass are its input, the derivatives that it still needs, and the rule that
+  it's working on. A pass normally keeps more, and reuses what earlier passes worked out. If that
+  leaves no cells to spare, it's given up for a new pass that does neither. That happens at most once
+  before a leap and once after, and `--stats` counts the work of both.
 - From the fourth order on, a leap may be tried first. If it doesn't fit, passes start over, and only
   they can report a full heap. `--stats` counts the work of both.
 - `--heap` counts the cells of one space. The other space, the index, a leap's plan, and printing or

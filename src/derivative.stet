@@ -46,9 +46,17 @@ fn work_done(heap: Heap) -> Int {
   heap.statistics().allocated + heap.statistics().differentiated
 }
 
+// Once the heap is nearly full, the pass is taken again frugally, and so are the rest. Only those
+// can report a full heap.
 fn by_passes(edit heap: Heap, expression: Handle, order: Size) -> Handle {
-  var latest = expression
-  for _ in 0..order {
+  var latest = expression, done = 0
+  while done < order and try_pass(edit heap, latest) is some(next) {
+    latest = next
+    done += 1
+  }
+
+  for _ in done..order {
+    heap.begin_frugal_pass()
     latest = heap.keep_only(pass.differentiate(edit heap, latest), first: latest)
     heap.end_pass()
   }
@@ -56,10 +64,31 @@ fn by_passes(edit heap: Heap, expression: Handle, order: Size) -> Handle {
   latest
 }
 
+// If there aren't cells to spare, `expression` is still the newest handle.
+inline fn try_pass(edit heap: Heap, expression: Handle) -> Handle? {
+  mark = heap.mark()
+  result: Handle? = pass.differentiate(edit heap, expression) catch HeapFull(_) { none }
+  kept: Handle? = if result is not none and heap.has_cells_to_spare() { result } else { none }
+  end_attempt(edit heap, expression, mark, kept)
+}
+
+// `result` takes the place of `expression`. With none, the handles from `mark` on are dropped.
+inline fn end_attempt(
+  edit heap: Heap,
+  expression: Handle,
+  mark: Handle,
+  result: Handle?,
+) -> Handle? {
+  heap.end_pass()
+  if result is some(answer) { return heap.keep_only(answer, first: expression) }
+  heap.release(mark)
+  none
+}
+
 // The whole leap is one pass. If it doesn't fit, `expression` is still the newest handle.
 fn try_leap(edit heap: Heap, expression: Handle, order: Size) -> Handle? {
   mark = heap.mark()
-  heap.expect_little_debris()
+  heap.begin_leap()
   result: Handle? = follow(edit heap, Plan(edit heap, expression, order)) catch e {
     match e {
       HeapFull(_) | PlanTooLong(_) => none
@@ -67,10 +96,7 @@ fn try_leap(edit heap: Heap, expression: Handle, order: Size) -> Handle? {
     }
   }
 
-  heap.end_pass()
-  if result is some(answer) { return heap.keep_only(answer, first: expression) }
-  heap.release(mark)
-  none
+  end_attempt(edit heap, expression, mark, result)
 }
 
 // Works from the plan's last level to its first. The values of two levels are on the shadow stack.

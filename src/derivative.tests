@@ -1,5 +1,6 @@
 import ./evaluate { Estimate, evaluate }
 import ./formula { Formula }
+import ./heap { Limit }
 import ./model
 import ./parser
 import ./printer
@@ -164,4 +165,39 @@ test "a small heap gives the same answer, or is really full" (
   }
 
   expect formula.read(heap, root) == expected
+}
+
+// The smallest heap that the problem fits in, if that's at most `max_limit`. Each larger one has to
+// give the same answer, and each smaller one has to be really full.
+fn smallest_heap(text: Str, order: Size, max_limit: Limit, collects_always: Bool = false) -> Int? {
+  expected = worked_out(text, order, Heap(1_000_000))
+  var smallest: Int? = none
+  for limit in 1..=max_limit {
+    var heap = Heap(limit, collects_always)
+    root = repeatedly(edit heap, parser.parse(edit heap, text), order) catch HeapFull(_) {
+      expect smallest is none and heap.statistics().most_live == limit
+      continue
+    }
+
+    expect formula.read(heap, root) == expected
+    smallest = smallest else limit
+  }
+
+  smallest
+}
+
+test smallest_heap {
+  "cos(x)^2", 3, 40            => 18
+  "cos(x)^2", 3, 40, true      => 18
+  "acos(2*x+1)*(pi*3)", 6, 120 => 79
+}
+
+test "what fits in one heap fits in every larger one, whenever it collects" (
+  seed: u64,
+  order: LeapOrder,
+) {
+  set_time_limit(120s)
+  text = model.random_tree(seed).written()
+  smallest = smallest_heap(text, order, 100) catch algebra.DivisionByZero(_) { return }
+  expect smallest_heap(text, order, (smallest else 0) + 3, collects_always: true) == smallest
 }

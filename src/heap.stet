@@ -32,14 +32,24 @@ pub data Statistics {
   most_live: Int = 0,  // The most cells that any collection kept.
 }
 
+// Which derivatives are remembered depends on when collections happened, and whether a problem fits
+// mustn't. So a pass only reuses those of earlier passes while the heap has cells to spare.
+type Pass =
+  | reusing
+  | frugal  // It begins with no derivatives, and keeps only those that it still needs if it has to.
+  | leap    // It begins with no derivatives, and keeps them all.
+
 pub type Heap {
   space: Space = Space(),  // The space that's in use.
   spare: Space = Space(),  // The other space, which holds nothing between collections.
   stack: List<Address> = [],
 
+  pass: Pass = :reusing,
+  inputs: List<Address> = [],  // What this pass has been asked to differentiate.
   walk: Walk = Walk(),
-  is_walk_stale: Bool = false,  // A collection has moved its cells.
-  expects_little_debris: Bool = false,
+  is_walk_stale: Bool = false,  // It has a new root, or a collection has moved its cells.
+  rule_cells: Int = 0,          // How many cells the latest rule has asked for.
+  most_rule_cells: Int = 0,
   digits_stored: Int = 0,  // Since the last collection.
   pub readonly limit: Limit,
   collects_always: Bool,
@@ -93,6 +103,7 @@ pub inline fn Heap.binary(edit self, tag: Tag, left: Handle, right: Handle) -> H
 
 // Returns the equal cell if there already is one.
 inline fn Heap.allocate(edit self, tag: Tag, left: u32, right: u32) -> Handle {
+  @rule_cells += 1
   if @space.free_cells() <= 0 or @collects_always {
     return @collect_and_allocate(Cell(tag, left, right))
   }
@@ -105,6 +116,11 @@ fn Heap.collect_and_allocate(edit self, wanted: Cell) -> Handle {
   if @collects_always { pending = @collect(pending) }
   if @space.find(pending) is some(address) { return @hold(address) }
   if @space.free_cells() == 0 and not @grow_without_collecting() { pending = @collect(pending) }
+  if @space.free_cells() == 0 and @pass is :frugal {
+    @space.forget_used_derivatives(@inputs[0])
+    pending = @collect(pending)
+  }
+
   if @space.free_cells() == 0 { fail HeapFull { limit: @limit } }
 
   right = if pending.is_a(:digit) { pending.digit() } else { pending.right() }
@@ -131,13 +147,11 @@ pub fn Heap.pile_sums(edit self, term: Handle, total: Handle, count: Size) -> Si
   added
 }
 
-// Until `end_pass`, a collection would find nearly every cell alive, so the space just grows
-// instead, up to the limit.
-pub fn Heap.expect_little_debris(edit self) { @expects_little_debris = true }
-
+// In a leap, a collection would find nearly every cell alive, so the space just grows instead, up
+// to the limit.
 fn Heap.grow_without_collecting(edit self) -> Bool {
   // Arithmetic on long numbers leaves debris even so.
-  if not @expects_little_debris or 2 * @digits_stored > @space.size { return false }
+  if @pass is not :leap or 2 * @digits_stored > @space.size { return false }
 
   // It's quicker to reserve memory for millions of cells than to keep moving them.
   room = min(2 * @space.room, @limit)
@@ -148,17 +162,21 @@ fn Heap.grow_without_collecting(edit self) -> Bool {
 
 // Collecting
 
-// Moves the live cells to the other space. `pending` is the cell that's waiting to be allocated,
-// which is returned with its links brought up to date.
+// `pending` is the cell that's waiting to be allocated. It's returned with its links up to date.
 fn Heap.collect(edit self, pending: Cell) -> Cell {
+  first = @stack.size
+  held = pending.relinked(link => u32(Int(@hold(link)) - first))
+  @move_live_cells()
+  relinked = held.relinked(slot => @stack[first + slot])
+  @stack.truncate(first)
+  relinked
+}
+
+fn Heap.move_live_cells(edit self) {
   before = @space.size
   swap(edit @space, edit @spare)
   @space.reserve(before)
-  for edit root in @stack { root = collector.forward(edit @spare, edit @space, root) }
-  collector.forward_pinned(edit @spare, edit @space)
-  relinked = pending.relinked(link => collector.forward(edit @spare, edit @space, link))
-  collector.scan(edit @spare, edit @space)
-  collector.update_weak_links(@spare, edit @space)
+  collector.collect(edit @spare, edit @space, edit @inputs, edit @stack)
   @counts.differentiated += @spare.differentiated
   @spare.empty()
 
@@ -173,7 +191,6 @@ fn Heap.collect(edit self, pending: Cell) -> Cell {
   @counts.collections += 1
   @counts.copied += live
   @counts.most_live = max(@counts.most_live, live)
-  relinked
 }
 
 // Reading
@@ -243,30 +260,52 @@ pub inline fn Heap.derivative(edit self, handle: Handle) -> Handle {
   @hold(@space.derivative(@address(handle)) else panic("its derivative was worked out"))
 }
 
-// This is remembered at least until `end_pass`, and then for as long as both cells are alive.
 pub fn Heap.set_derivative(edit self, handle: Handle, derivative: Handle) {
   require not @has_derivative(handle)
 
   @space.remember(@address(handle), @address(derivative))
+  @most_rule_cells = max(@most_rule_cells, @rule_cells)
 }
 
 pub fn Heap.count_as_differentiated(edit self, count: Size) { @counts.differentiated += count }
 
-pub fn Heap.start_walk(edit self, root: Handle) {
-  @walk.start_at(@address(root))
-  @is_walk_stale = false
+// Until `end_pass`, the cells under `root` stay alive, and so do their derivatives.
+pub inline fn Heap.start_walk(edit self, root: Handle) {
+  @inputs.push(@address(root))
+  @is_walk_stale = true
 }
 
 // Differentiates the sums and products under `root`, and stops at each other cell once its operands
 // are done. The caller has to set that one's derivative. Returns none once the root has one.
 pub fn Heap.next_to_differentiate(edit self, root: Handle) -> Handle? {
-  if @is_walk_stale { @start_walk(root) }
+  if replace(edit @is_walk_stale, false) { @walk.start_at(@address(root)) }
+  @rule_cells = 0
   @hold(try @walk.advance(edit @space, may_allocate: not @collects_always))
 }
 
-pub fn Heap.end_pass(edit self) {
-  @space.unpin()
-  @expects_little_debris = false
+pub fn Heap.begin_frugal_pass(edit self) {
+  @space.forget_derivatives(first: 0)
+  @pass = :frugal
+}
+
+pub fn Heap.begin_leap(edit self) {
+  @space.forget_derivatives(first: 0)
+  @pass = :leap
+}
+
+// Call this when a reusing pass is done, to ask whether a frugal one would have fit too. The space
+// has the derivative of each of the input's cells, so that could only need one rule's cells
+// besides.
+pub inline fn Heap.has_cells_to_spare(edit self) -> Bool {
+  if @space.size + @most_rule_cells > @limit { @move_live_cells() }
+  @space.size + @most_rule_cells <= @limit
+}
+
+pub inline fn Heap.end_pass(edit self) {
+  // It may have left a cell with a derivative, but its operands with none.
+  if @pass is :frugal { @space.forget_derivatives(first: 0) }
+  @inputs.clear()
+  @pass = :reusing
 }
 
 // The shadow stack

@@ -39,7 +39,7 @@ test "a heap holds exactly as many live cells as its limit" {
   expect heap.snapshot(chain).size == limit
 }
 
-fn Heap.collect_now(edit self) { _ = @collect(Cell(:x)) }
+fn Heap.collect_now(edit self) { @move_live_cells() }
 
 // Allocates cells that nothing holds.
 fn Heap.litter(edit self, count: Int) {
@@ -92,12 +92,11 @@ test "a full heap can be used again once cells are released" {
   expect heap.cell(heap.binary(:sum, x, x)).tag() == :sum
 }
 
-test "a derivative is kept until its pass ends, and then only while something else holds it" {
+test "a derivative is kept while its cell is under a pass's input, and is then forgotten" {
   var heap = Heap(100)
   heap.litter(5)
-  x = heap.leaf(Cell(:x))
   pi = heap.leaf(Cell(:pi))
-  heap.set_derivative(x, heap.leaf(cell.one))
+  heap.start_walk(heap.unary(:call, pi, 0))
   mark = heap.mark()
   heap.set_derivative(pi, heap.leaf(cell.zero))
   heap.release(mark)
@@ -108,9 +107,20 @@ test "a derivative is kept until its pass ends, and then only while something el
   heap.release(mark)
   heap.end_pass()
   heap.collect_now()
-  expect not heap.has_derivative(pi) and heap.space.size == 3
-  one = heap.derivative(x)
-  expect heap.snapshot(one) == [cell.one]
+  expect not heap.has_derivative(pi) and heap.space.size == 2
+}
+
+test "a derivative doesn't keep its own derivative alive" {
+  var heap = Heap(100)
+  x = heap.leaf(Cell(:x))
+  one = heap.leaf(cell.one)
+  heap.set_derivative(x, one)
+  heap.set_derivative(one, heap.leaf(cell.zero))
+  heap.release(one)
+  heap.start_walk(x)
+  heap.collect_now()
+  kept = heap.derivative(x)
+  expect heap.cell(kept) == cell.one and not heap.has_derivative(kept) and heap.space.size == 2
 }
 
 // The model never moves or frees anything. Its expressions are numbered as they're first made.

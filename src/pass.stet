@@ -7,12 +7,12 @@ import ./heap { Handle, Heap }
 // Differentiates each cell after its operands. A cell that already knows its derivative is skipped
 // with all that's under it, whether it learned that in this pass or an earlier one.
 pub inline fn differentiate(edit heap: Heap, root: Handle) -> Handle {
+  heap.start_walk(root)
   if not heap.has_derivative(root) { walk_under(edit heap, root) }
   heap.derivative(root)
 }
 
 fn walk_under(edit heap: Heap, root: Handle) {
-  heap.start_walk(root)
   while heap.next_to_differentiate(root) is some(expression) {
     heap.set_derivative(expression, apply_rule(edit heap, expression))
     heap.release(expression)
@@ -26,7 +26,6 @@ fn operand(edit heap: Heap, value: Handle) -> Operand {
   Operand { value, slope: heap.derivative(value) }
 }
 
-// Get both operands before allocating, since a collection may forget an earlier pass's derivative.
 fn operands(edit heap: Heap, expression: Handle) -> (Operand, Operand) {
   (operand(edit heap, heap.left(expression)), operand(edit heap, heap.right(expression)))
 }

@@ -14,11 +14,7 @@ pub type Space {
   index: CellIndex = CellIndex(),
   stale: Size = 0,  // Up to here, `derivatives` and `index` may have leftovers from earlier use.
   pub readonly differentiated: Int = 0,
-
-  // The derivatives that this pass has worked out are kept alive. Those that were added since the
-  // pass began and since the last collection are known by their addresses, and the rest are listed.
-  pub readonly first_young: Size = 0,
-  pub readonly pinned: List<Address> = [],
+  first_young: Size = 0,  // The cells before this one were put here by a collection.
 }
 
 pub fn Space.new() -> Space { Space {} }
@@ -74,7 +70,6 @@ pub inline fn Space.set_derivative(edit self, address: Address, derivative: Addr
 // Sets a derivative that this pass has worked out.
 pub inline fn Space.remember(edit self, address: Address, derivative: Address) {
   @set_derivative(address, derivative)
-  if derivative < @first_young { @pin(derivative) }
   @differentiated += 1
 }
 
@@ -104,11 +99,22 @@ pub inline fn Space.differentiate_run(edit self, first: Address, last: Address) 
   count
 }
 
-pub fn Space.pin(edit self, address: Address) { @pinned.push(address) }
+pub fn Space.forget_derivatives(edit self, first: Address) { @derivatives[first..@size].fill(0) }
 
-pub fn Space.unpin(edit self) {
-  @pinned.clear()
-  @first_young = @size
+// Keeps just the derivatives that are still needed to work out that of `root`.
+pub fn Space.forget_used_derivatives(edit self, root: Address) {
+  var is_needed = List.filled(@size, false), waiting: List<Address> = [root]
+  while waiting.pop() is some(address) {
+    if replace(edit is_needed[address], true) or @derivative(address) is not none { continue }
+
+    source = @cells[address]
+    if source.has_two_operands() or source.is_a(:call) { waiting.push(source.left()) }
+    if source.has_two_operands() { waiting.push(source.right()) }
+  }
+
+  for address, needed in is_needed {
+    if not needed { @derivatives[address] = 0 }
+  }
 }
 
 // Lengthens the lists, if they're shorter than `needed`.
@@ -147,7 +153,6 @@ pub fn Space.empty(edit self) {
   @size = 0
   @room = 0
   @differentiated = 0
-  @pinned.clear()
   @index.reset()
 }
 
