@@ -42,8 +42,9 @@ fn leap_pays(edit heap: Heap, expression: Handle, order: Size) -> Bool {
   size is some(cells) and work_done(heap) - before <= 10 * cells + 1000
 }
 
+// This doesn't count the cells allocated, since a collection changes which of them are new.
 fn work_done(heap: Heap) -> Int {
-  heap.statistics().allocated + heap.statistics().differentiated
+  2 * heap.statistics().differentiated + heap.statistics().digits_stored
 }
 
 // Once the heap is nearly full, the pass is taken again frugally, and so are the rest. Only those

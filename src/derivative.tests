@@ -201,3 +201,17 @@ test "what fits in one heap fits in every larger one, whenever it collects" (
   smallest = smallest_heap(text, order, 100) catch algebra.DivisionByZero(_) { return }
   expect smallest_heap(text, order, (smallest else 0) + 3, collects_always: true) == smallest
 }
+
+// Whether a leap pays is decided by this, and that decides what fits.
+test "a leap's work doesn't depend on when it collects" (seed: u64, order: Order) {
+  text = "{model.random_tree(seed).written()} + exp(3e9*x)"
+  expected = work_of_leap(text, order, Heap(100_000)) catch algebra.DivisionByZero(_) { return }
+  expect work_of_leap(text, order, Heap(100_000, collects_always: true)) == expected
+}
+
+fn work_of_leap(text: Str, order: Size, take heap: Heap) -> Int {
+  start = repeatedly(edit heap, parser.parse(edit heap, text), passes_before_leap)
+  before = work_done(heap)
+  _ = try_leap(edit heap, start, order) else panic("it fits")
+  work_done(heap) - before
+}

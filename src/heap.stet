@@ -27,6 +27,7 @@ const min_room = 1024
 pub data Statistics {
   allocated: Int = 0,
   differentiated: Int = 0,
+  digits_stored: Int = 0,  // Whether or not they were new cells.
   collections: Int = 0,
   copied: Int = 0,
   most_live: Int = 0,  // The most cells that any collection kept.
@@ -69,6 +70,7 @@ pub fn Heap.statistics(self) -> Statistics {
     ..@counts,
     allocated: @counts.allocated + @space.size,
     differentiated: @counts.differentiated + @space.differentiated,
+    digits_stored: @counts.digits_stored + @digits_stored,
   }
 }
 
@@ -185,7 +187,7 @@ fn Heap.move_live_cells(edit self) {
   @space.reserve(room)
   @space.reopen(room)
   @is_walk_stale = true
-  @digits_stored = 0
+  @counts.digits_stored += replace(edit @digits_stored, 0)
 
   @counts.allocated += before - live
   @counts.collections += 1
