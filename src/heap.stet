@@ -2,8 +2,8 @@
 //
 // Any allocation may move every cell, so the heap's users never follow an address. They get a
 // Handle, which is a slot of the shadow stack, and so they can't forget to register a cell that
-// they hold. The loops that do work by address (walk, runs and shortcuts) only run where no
-// collection can happen, and so not at all if the heap collects at every allocation.
+// they hold. The loops that do work by address (walk, runs and shortcuts) never collect, and stop
+// when the space is full.
 import ./cell { Address, Cell, Tag }
 import ./collector
 import ./memory
@@ -54,12 +54,24 @@ pub type Heap {
   digits_stored: Int = 0,  // Since the last collection.
   pub readonly limit: Limit,
   collects_always: Bool,
+  max_free: Limit?,  // If collections are forced, each leaves room for only this many more cells.
   counts: Statistics = Statistics {},  // This leaves out what the space itself counts.
 }
 
-pub fn Heap.new(limit: Limit, collects_always: Bool = false) -> Heap {
-  var heap = Heap { limit, collects_always }
-  room = room_for(0, limit)
+// With `collects_always`, the loops that work by address only ever get to add one cell. With
+// `collects_every`, they add up to that many before a collection cuts them off.
+pub fn Heap.new(
+  limit: Limit,
+  collects_always: Bool = false,
+  collects_every: Limit? = none,
+) -> Heap {
+  var heap = Heap {
+    limit,
+    collects_always,
+    max_free: if collects_always { 1 } else { collects_every },
+  }
+
+  room = room_for(0, limit, heap.max_free)
   heap.space.reserve(room)
   heap.space.widen(room)
   heap
@@ -74,12 +86,13 @@ pub fn Heap.statistics(self) -> Statistics {
   }
 }
 
-fn room_for(live: Size, limit: Limit) -> Size {
+fn room_for(live: Size, limit: Limit, max_free: Limit?) -> Size {
   // A space is only left full if the live cells take all that the limit allows.
   claim result <= limit and (result > live) == (live < limit)
   claim result <= max(4 * live, 1024)
 
-  min(max(growth * live, min_room), limit)
+  room = min(max(growth * live, min_room), limit)
+  if max_free is some(free) { min(room, live + free) } else { room }
 }
 
 // Allocating
@@ -129,9 +142,9 @@ fn Heap.collect_and_allocate(edit self, wanted: Cell) -> Handle {
   @hold(@space.find_or_add(pending.tag(), pending.left(), right))
 }
 
-// Returns p*a + q*b, for numbers p and q, unless that needs simplifying or a collection.
+// Returns p*a + q*b, for numbers p and q, unless that needs simplifying or more room.
 pub inline fn Heap.quick_sum(edit self, p: Handle, a: Handle, q: Handle, b: Handle) -> Handle? {
-  if @collects_always or @space.free_cells() < shortcuts.room_needed { return none }
+  if @collects_always { @move_live_cells() }
 
   first = try shortcuts.multiply_by_number(edit @space, @address(p), @address(a))
   second = try shortcuts.multiply_by_number(edit @space, @address(q), @address(b))
@@ -141,7 +154,7 @@ pub inline fn Heap.quick_sum(edit self, p: Handle, a: Handle, q: Handle, b: Hand
 // Replaces `total` with term + total, up to `count` times, and returns how many times it did. It
 // only does what needs neither a search nor a collection.
 pub fn Heap.pile_sums(edit self, term: Handle, total: Handle, count: Size) -> Size {
-  if @collects_always or not @space.is_newest(@address(total)) { return 0 }
+  if not @space.is_newest(@address(total)) { return 0 }
 
   added = min(count, @space.free_cells())
   @space.pile_sums(@address(term), added)
@@ -153,7 +166,9 @@ pub fn Heap.pile_sums(edit self, term: Handle, total: Handle, count: Size) -> Si
 // to the limit.
 fn Heap.grow_without_collecting(edit self) -> Bool {
   // Arithmetic on long numbers leaves debris even so.
-  if @pass is not :leap or 2 * @digits_stored > @space.size { return false }
+  if @pass is not :leap or @max_free is not none or 2 * @digits_stored > @space.size {
+    return false
+  }
 
   // It's quicker to reserve memory for millions of cells than to keep moving them.
   room = min(2 * @space.room, @limit)
@@ -183,7 +198,7 @@ fn Heap.move_live_cells(edit self) {
   @spare.empty()
 
   live = @space.size
-  room = room_for(live, @limit)
+  room = room_for(live, @limit, @max_free)
   @space.reserve(room)
   @space.reopen(room)
   @is_walk_stale = true
@@ -280,9 +295,10 @@ pub inline fn Heap.start_walk(edit self, root: Handle) {
 // Differentiates the sums and products under `root`, and stops at each other cell once its operands
 // are done. The caller has to set that one's derivative. Returns none once the root has one.
 pub fn Heap.next_to_differentiate(edit self, root: Handle) -> Handle? {
+  if @collects_always { @move_live_cells() }
   if replace(edit @is_walk_stale, false) { @walk.start_at(@address(root)) }
   @rule_cells = 0
-  @hold(try @walk.advance(edit @space, may_allocate: not @collects_always))
+  @hold(try @walk.advance(edit @space))
 }
 
 pub fn Heap.begin_frugal_pass(edit self) {

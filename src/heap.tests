@@ -224,3 +224,26 @@ test "the heap agrees with a model that never collects" (
   heap.collect_now()
   expect heap.space.size == model.live_count()
 }
+
+test "forced collections still try the loops that work by address" {
+  var heap = Heap(100, collects_always: true)
+  (one, x, pi) = (heap.leaf(cell.one), heap.leaf(Cell(:x)), heap.leaf(Cell(:pi)))
+  before = heap.collections()
+  sum = heap.quick_sum(one, x, one, pi) else panic("it only needs one cell")
+  expect heap.collections() == before + 1 and heap.cell(sum).is_a(:sum)
+
+  // The walk does the sum by itself, and so has no cell to stop at.
+  heap.set_derivative(x, one)
+  heap.start_walk(sum)
+  heap.set_derivative(pi, x)
+  expect heap.next_to_differentiate(sum) is none and heap.collections() == before + 2
+}
+
+test "a forced collection cuts a pile of sums short" {
+  var heap = Heap(100, collects_every: 6)
+  x = heap.leaf(Cell(:x))
+  total = heap.binary(:sum, x, heap.leaf(Cell(:pi)))
+  expect heap.pile_sums(x, total, 10) == 3
+  _ = heap.binary(:sum, x, total)
+  expect heap.collections() == 1
+}

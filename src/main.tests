@@ -56,7 +56,7 @@ test "--stats reports the forced collections" with scenarios {
   with_tool(() => {
     expect run_command("sin(x) --collect-always --stats") == CommandResult {
       stdout: "cos(x)\n",
-      stderr: "cells allocated: 4\ncells differentiated: 2\ncollections: 4\ncells copied: 6\nmost cells kept: 3\n",
+      stderr: "cells allocated: 4\ncells differentiated: 2\ncollections: 7\ncells copied: 15\nmost cells kept: 4\n",
     }
   })
 }

@@ -3,7 +3,7 @@
 import ./derivative
 import ./evaluate { Estimate, evaluate }
 import ./formula
-import ./heap { Heap }
+import ./heap { Heap, HeapFull, Limit }
 import ./model
 import ./parser
 import ./plain/calculus
@@ -75,4 +75,41 @@ type TightLimit = Int where 750 <= it <= 1500
 test "a heap that fills in the middle of a run or a leap" (limit: TightLimit, choice: u8) {
   texts = ["x^2*(ln(1+x)/(1-x))", "x*(x^3 + sqrt(x)*exp(x))", "1e9^4/(1 + x^2)", "exp(3e9*x)*ln(x)"]
   expect_same(texts[choice % 4], 11, 100, Heap(limit))
+}
+
+type Gap = Int where 1 <= it <= 40
+type CutOrder = Int where 0 <= it <= 6
+
+test "a collection may cut a run or a leap at any cell" (seed: u64, order: CutOrder, gap: Gap) {
+  set_time_limit(120s)
+  expect_same(model.random_tree(seed).written(), order, 100, Heap(100_000, collects_every: gap))
+}
+
+test "a collection may cut a real formula's runs at any cell" {
+  set_time_limit(120s)
+  text = real_formulas[each(0..real_formulas.size)]
+  expect_same(text, 7, 100, Heap(100_000, collects_every: each(1, 2, 3, 7, 30)))
+}
+
+// Passes take over from a leap in the smaller of these heaps, and the smallest have no cell to
+// spare.
+test "drawn formulas, in heaps that only just hold them" (seed: u64, order: Order, spare: u8) {
+  set_time_limit(120s)
+  text = model.random_tree(seed).written()
+  var low = 0, high = 100_000
+  while high - low > 1 {
+    limit = low + min((high - low) / 2, low + 16)
+    if fits(text, order, limit) { high = limit } else { low = limit }
+  }
+
+  for more in [0, 1, high * Int(spare) / 256] { expect_same(text, order, 100, Heap(high + more)) }
+}
+
+fn fits(text: Str, order: Size, limit: Limit) -> Bool {
+  var heap = Heap(limit)
+  _ = derivative.repeatedly(edit heap, parser.parse(edit heap, text), order) catch e {
+    return e is not HeapFull(_)
+  }
+
+  true
 }

@@ -1,22 +1,23 @@
 // The cases of src/algebra.stet that simplify nothing, which are nearly all of a high derivative's.
-// They work on addresses, so the space has to have room. Each returns none if the full rule is
-// needed.
-import ./cell { Address }
+// They work on addresses, and never collect. Each returns none if the full rule is needed, or if
+// the space is full.
+import ./cell { Address, Tag }
 import ./space { Space }
 
-// Enough room for any two products and their sum.
-pub const room_needed = 5
+inline fn make(edit space: Space, tag: Tag, left: Address, right: Address) -> Address? {
+  if space.free_cells() > 0 { space.find_or_add(tag, left, right) } else { none }
+}
 
 pub inline fn add(edit space: Space, a: Address, b: Address) -> Address? {
   if not cell.stay_apart(a, space.cells[a], b, space.cells[b]) { return none }
-  space.find_or_add(:sum, a, b)
+  make(edit space, :sum, a, b)
 }
 
 pub inline fn multiply_by_number(edit space: Space, number: Address, term: Address) -> Address? {
   if space.cells[number] == cell.one { return term }
   if space.cells[number] == cell.zero { return none }
   if space.cells[term].is_number() or space.cells[term].is_a(:scaled) { return none }
-  space.find_or_add(:scaled, number, term)
+  make(edit space, :scaled, number, term)
 }
 
 // Multiplies a derivative by a factor that has no coefficient, on one side or the other.
@@ -33,8 +34,8 @@ pub inline fn multiply(
   if base_of(space, rest) == base_of(space, factor) { return none }
 
   (left, right) = if is_slope_first { (rest, factor) } else { (factor, rest) }
-  product = space.find_or_add(:product, left, right)
-  if rest == slope { product } else { space.find_or_add(:scaled, whole.left(), product) }
+  product = try make(edit space, :product, left, right)
+  if rest == slope { product } else { make(edit space, :scaled, whole.left(), product) }
 }
 
 inline fn base_of(space: Space, factor: Address) -> Address {

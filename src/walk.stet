@@ -23,14 +23,14 @@ pub fn Walk.start_at(edit self, root: Address) {
 }
 
 // Returns a cell whose operands have derivatives, for the caller to differentiate before it calls
-// again, or none at the end. Without `may_allocate`, that's every cell.
-pub fn Walk.advance(edit self, edit space: Space, may_allocate: Bool) -> Address? {
+// again, or none at the end.
+pub fn Walk.advance(edit self, edit space: Space) -> Address? {
   while @runs.pop() is some(run) {
     var at = run.next, last = run.last
     while at <= last {
       if space.derivative(at) is not none {
         at += 1
-        if may_allocate and at <= last { at += u32(space.differentiate_run(at, last)) }
+        if at <= last { at += u32(space.differentiate_run(at, last)) }
       } else if unfinished_operand(space, at) is some(operand) {
         if operand + 1 != at {
           @runs.push(Run { next: at, last })
@@ -38,7 +38,7 @@ pub fn Walk.advance(edit self, edit space: Space, may_allocate: Bool) -> Address
         }
 
         at = space.start_of_run(operand)
-      } else if may_allocate and quick_derivative(edit space, at) is some(derivative) {
+      } else if quick_derivative(edit space, at) is some(derivative) {
         space.remember(at, derivative)
       } else {
         @runs.push(Run { next: at, last })
@@ -70,8 +70,6 @@ inline fn unfinished_operand(space: Space, at: Address) -> Address? {
 
 // The derivative of a sum or a product, unless there's something to simplify or no room.
 inline fn quick_derivative(edit space: Space, at: Address) -> Address? {
-  if space.free_cells() < shortcuts.room_needed { return none }
-
   source = space.cells[at]
   (u, v) = (source.left(), source.right())
   if source.is_a(:sum) {

@@ -45,8 +45,11 @@ test "the order of a walk doesn't depend on runs, or on starting again" (
   space.reserve(200)
   space.widen(200)
   root = fill(edit space, seed)
+
+  // In a full space, the walk stops at every cell.
+  while space.free_cells() > 0 { _ = space.find_or_add(:small, u32(space.size), 1) }
   walk.start_at(root)
-  while walk.advance(edit space, may_allocate: false) is some(at) {
+  while walk.advance(edit space) is some(at) {
     found.push(at)
     space.remember(at, 0)
     if restarts { walk.start_at(root) }
