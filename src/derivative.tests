@@ -1,3 +1,4 @@
+import ./cell { Cell }
 import ./evaluate { Estimate, evaluate }
 import ./formula { Formula }
 import ./heap { Limit }
@@ -46,6 +47,34 @@ test "a pass differentiates each distinct subexpression at most once" {
     count = heap.statistics().differentiated - before
     expect if order == 0 { count == distinct } else { count < distinct }
   }
+}
+
+test "so does a pass in a heap that keeps filling" (seed: u64, gap: Gap, is_frugal: Bool) {
+  var heap = Heap(100_000, collects_every: gap)
+  text = model.random_tree(seed).written()
+  var latest = parser.parse(edit heap, text) catch algebra.DivisionByZero(_) { return }
+  for _ in 0..5 {
+    (distinct, before) = (heap.snapshot(latest).size, heap.statistics().differentiated)
+    if is_frugal { heap.begin_frugal_pass() }
+    latest = heap.keep_only(pass.differentiate(edit heap, latest), first: latest)
+    heap.end_pass()
+    expect heap.statistics().differentiated - before <= distinct
+  }
+}
+
+type Gap = Int where 1 <= it <= 40
+
+test "a leap differentiates a part once for each order, though 2^60 paths lead to it" {
+  var heap = Heap(100_000, collects_always: each(false, true))
+  var shared = parser.parse(edit heap, "sin(x)*exp(x)")
+  x = heap.leaf(Cell(:x))
+  for _ in 0..60 {
+    shared = algebra.add(edit heap, shared, algebra.add(edit heap, x, shared))
+  }
+
+  (distinct, order) = (heap.snapshot(shared).size, 6)
+  _ = try_leap(edit heap, shared, order) else panic("it fits")
+  expect heap.statistics().differentiated <= order * distinct
 }
 
 test "a shared derivative isn't worked out twice, though simplifying drops it" {

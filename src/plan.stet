@@ -91,6 +91,16 @@ const max_split_depth = 10_000
 
 // Leaves the plan's parts on the shadow stack, for the caller to release.
 pub fn Plan.new(edit heap: Heap, expression: Handle, order: Size) -> Plan {
+  var plan = first_level(edit heap, expression, order)
+  for level in 1..=order {
+    plan.add_level(edit heap, is_last: level == order)
+    if plan.steps.size > heap.limit { fail PlanTooLong {} }
+  }
+
+  plan
+}
+
+fn first_level(edit heap: Heap, expression: Handle, order: Size) -> Plan {
   var plan = Plan { free_slot: heap.mark() }
 
   // About what one product needs.
@@ -99,26 +109,24 @@ pub fn Plan.new(edit heap: Heap, expression: Handle, order: Size) -> Plan {
   _ = plan.keep(edit heap, heap.leaf(cell.one))
   plan.begin_level(is_last: order == 0)
   plan.root = plan.multiple_of(edit heap, plan.keep(edit heap, expression))
+  plan
+}
 
-  for level in 1..=order {
-    start = plan.start
-    plan.begin_level(is_last: level == order)
-    for at in start..plan.start {
-      step: Step = match plan.steps[at] {
-        :product(u, v) => plan.differentiate(edit heap, u, v)
-        :linear_times_sum(known) => {
-          :linear_times_sum(LinearTimesSum { ..known, next: plan.step_for(edit heap, known.v) })
-        }
-        :from_next(_, _) | :from_same(_, _) => continue
+// Differentiates each product of the newest level, which makes the next.
+inline fn Plan.add_level(edit self, edit heap: Heap, is_last: Bool) {
+  start = @start
+  @begin_level(is_last)
+  for at in start..@start {
+    step: Step = match @steps[at] {
+      :product(u, v) => @differentiate(edit heap, u, v)
+      :linear_times_sum(known) => {
+        :linear_times_sum(LinearTimesSum { ..known, next: @step_for(edit heap, known.v) })
       }
-
-      plan.steps[at] = step
+      :from_next(_, _) | :from_same(_, _) => continue
     }
 
-    if plan.steps.size > heap.limit { fail PlanTooLong {} }
+    @steps[at] = step
   }
-
-  plan
 }
 
 pub inline fn Plan.handle(self, part: Part) -> Handle { @parts[part].handle }
