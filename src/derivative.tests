@@ -5,6 +5,8 @@ import ./heap { Limit }
 import ./model
 import ./parser
 import ./printer
+import ./real { Real }
+import ./taylor
 import ./tidy { tidy }
 
 fn derived(text: Str, order: Size) -> Text {
@@ -175,11 +177,67 @@ test "a derivative, and its printed forms, have the model's value" (seed: u64, o
   }
 }
 
+// Returns whether the model had a value to compare with. A result's text is read back if it's
+// short.
+fn expect_precise_value(tree: model.Tree, order: Size, x: Real) -> Bool {
+  expected = taylor.derivative(tree, x, order) catch real.NoValue(_) { return false }
+  exact = worked_out(tree.written(), order, Heap(1_000_000))
+  var results: List<Formula> = [exact]
+  for shown in [exact, tidy(exact) else exact] {
+    text = printer.write(shown, 5000)
+    if text.size <= 5000 { results.push(worked_out(text, 0, Heap(100_000))) }
+  }
+
+  for result in results {
+    error = real.value_of(result, x).minus(expected)
+    expect error.log2() < max(expected.log2(), 0) - 100
+  }
+
+  true
+}
+
+type HighOrder = Int where 0 <= it <= 12
+
+test "a derivative of high order has the precise model's value, to 30 digits" (
+  seed: u64,
+  order: HighOrder,
+) {
+  set_time_limit(120s)
+  trace(model.random_tree(seed).written())
+  for hundredths in [37, -81, 190] {
+    _ = expect_precise_value(model.random_tree(seed), order, real.ratio(hundredths, 100, 384))
+  }
+}
+
+test "the precise model has a value for most formulas, at orders that take a leap" {
+  set_time_limit(120s)
+  x = real.ratio(37, 100, 384)
+  var compared = 0
+  for seed in 0..100 {
+    compared += Int(expect_precise_value(model.random_tree(u64(seed)), 4 + seed % 6, x))
+  }
+
+  expect compared >= 70
+}
+
+test "a leap that's long enough for a trial has the precise model's value" {
+  set_time_limit(120s)
+  one_plus_x = model.Tree.binary("+", :whole(1), :x)
+  square = model.Tree.binary("^", :x, :whole(2))
+  tree = each(
+    model.Tree.binary("/", :call("ln", one_plus_x), :call("sqrt", :binary("+", :whole(2), :x))),
+    :call("exp", :call("-", square)),
+    :binary("*", square, :binary("*", :call("sqrt", one_plus_x), :call("sin", :x))),
+  )
+
+  expect expect_precise_value(tree, 66, real.ratio(37, 100, 640))
+}
+
 type SmallLimit = Int where 1 <= it <= 150
 
 test "a small heap gives the same answer, or is really full" (
   seed: u64,
-  order: Order,
+  order: LeapOrder,
   limit: SmallLimit,
   collects_always: Bool,
 ) {
