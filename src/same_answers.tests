@@ -1,5 +1,6 @@
 // Compares the tuned program with the plain version in plain/, which has to agree to the last
 // node, character and bit.
+import random
 import ./derivative
 import ./evaluate { Estimate, evaluate }
 import ./formula
@@ -11,7 +12,9 @@ import ./plain/nodes
 import ./plain/summary as plain_summary
 import ./plain/tidy as plain_tidy
 import ./plain/values
+import ./real
 import ./summary
+import ./tidy
 import ./algebra { DivisionByZero }
 
 fn expect_same(text: Str, order: Size, max_length: Size, take heap: Heap) {
@@ -112,4 +115,32 @@ fn fits(text: Str, order: Size, limit: Limit) -> Bool {
   }
 
   true
+}
+
+// A sum of terms that all differ, whose coefficients may be fractions, or too long for an Int.
+fn drawn_sum(edit rng: random.Rng, size: Int) -> Text {
+  coefficients = ["1", "-1", "3", "2/7", "4294967296", "-9223372036854775807", "1e-20"]
+  terms = List.filled_by(size, k => "{coefficients[rng.below(7)]}*x^{k / 2}*sin(x)^{k % 2}")
+  "({terms.join(" + ")})"
+}
+
+test "drawn sums and products, on both sides of the cap of 128 terms" (seed: u64, is_sum: Bool) {
+  set_time_limit(120s)
+  var rng = random.new(seed)
+  (size, over) = (2 + rng.below(if is_sum { 120 } else { 20 }), rng.below(3) - 1)
+  first = drawn_sum(edit rng, size)
+  text = if is_sum {
+    "{first} - {drawn_sum(edit rng, 128 - size + over)}"
+  } else {
+    "{first}*{drawn_sum(edit rng, 128 / size + over)}"
+  }
+
+  expect_same(text, 0, 100_000, Heap(100_000))
+
+  var heap = Heap(100_000)
+  root = parser.parse(edit heap, text)
+  untidy = formula.read(heap, root)
+  gathered = tidy.tidy(untidy) else return
+  x = real.ratio(9, 10, 384)
+  expect real.value_of(gathered.without_debris(), x).minus(real.value_of(untidy, x)).log2() < -200
 }

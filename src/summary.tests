@@ -1,4 +1,5 @@
 import ./cell { Cell }
+import ./fraction
 
 fn untidied(formula: Formula, max_length: Size) -> Text {
   cut_short(formula, measure(formula), max_length)
@@ -21,4 +22,13 @@ test doubled {
   2019 => "x + x...\n[cut short: 2,020 distinct parts, and about 10^608 symbols in all]"
   2020 => "x + x...\n[cut short: 2,021 distinct parts, and about 10^608 symbols in all]"
   5000 => "x + x...\n[cut short: 5,001 distinct parts, and about 10^1505 symbols in all]"
+}
+
+test "like terms are gathered in up to 10,000 distinct parts" {
+  parts = each(10_000, 10_001)
+  var formula = Formula { cells: [Cell(:x)], root: 0 }
+  for _ in 0..parts - 4 { formula.root = formula.add(:call, formula.root) }
+  negated = formula.add(:scaled, formula.add_number(fraction.whole(-1)), formula.root)
+  formula.root = formula.add(:sum, formula.root, negated)
+  expect measure(formula).parts == parts and (show(formula, 5) == "0") == (parts == 10_000)
 }

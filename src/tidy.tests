@@ -41,3 +41,48 @@ test "a formula with too many terms is left as it is" {
   large = formula.read(heap, root)
   expect tidy(large) is none
 }
+
+// x + x^2 + ... + x^count, in parentheses.
+fn powers(count: Int) -> Text { "({List.filled_by(count, k => "x^{k + 1}").join(" + ")})" }
+
+fn gathered(text: Str) -> Text? {
+  var heap = Heap(100_000)
+  root = parser.parse(edit heap, text)
+  printer.write(try tidy(formula.read(heap, root)), 1000)
+}
+
+test "a step may make 128 terms, and no more" {
+  // The second of these makes every count too long for an Int.
+  scale = each("1", "100000000000000000000")
+  first = "({scale}*{powers(63)} + x^64)"
+  expect gathered("{first} + (1 - {scale}*{powers(63)})") == "1 + x^64"
+  expect gathered("({first} + pi) + (1 - {scale}*{powers(63)})") is none
+
+  expect gathered("(1 - x)*{powers(64)}") == "x - x^65"
+  expect gathered("(1 - x)*{powers(65)}") is none
+  expect gathered("(x + pi + e)*{powers(43)} - {powers(43)}*(e + pi + x)") is none
+}
+
+test "the 128th term of a sum or a product is gathered like the first" {
+  var heap = Heap(100_000), expander = Expander()
+  text = each("{powers(127)} + pi", "{powers(16)}*{powers(8).replace("x", "pi")}")
+  root = parser.parse(edit heap, text)
+  terms =
+    (multiply_out(formula.read(heap, root), edit expander) else panic("it's at the cap")).list()
+  expect terms.size == 128 and terms.all(term => term.0.is_one())
+  expect Set.of(terms.map(term => term.1)).size == 128
+}
+
+test gathered {
+  "(x + 1)^8 - (1 + x)^8" => "0"
+  "(x + 1)^9 - (1 + x)^9" => none
+}
+
+test "a gathered result may have a million characters, and no more" {
+  doublings = each(17, 18)  // The sine then has 524,290 characters, or 1,048,578.
+  var twice = Formula { cells: [Cell(:x)], root: 0 }
+  for _ in 0..doublings { twice.root = twice.add(:sum, twice.root, twice.root) }
+  sine = twice.add(:call, twice.root)
+  twice.root = twice.add(:sum, sine, sine)
+  expect (tidy(twice) is not none) == (doublings == 17)
+}
