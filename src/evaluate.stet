@@ -87,29 +87,50 @@ fn power(base: Estimate, exponent: Estimate) -> Estimate {
   if base.value == 0.0 and exponent.value < 0.0 { fail NoValue.undefined }
 
   value = base.value.pow(exponent.value)
-  var inherited =
-    spread(base, u => u.pow(exponent.value)) + spread(exponent, v => base.value.pow(v))
+  (least, most) = (max(base.value.abs() - base.error, 0.0), base.value.abs() + base.error)
+  inherited = max(
+    spread(exponent, value.abs(), v => least.pow(v)),
+    spread(exponent, value.abs(), v => most.pow(v)),
+  )
 
-  // The exponent may have been odd before it was rounded, and then the sign is wrong.
-  if base.value < 0.0 and exponent.error >= 0.5 { inherited += 2.0 * value.abs() }
-  rounded(value, inherited, may_underflow: base.may_be_nonzero())
+  // The base may have had the other sign, or the exponent may have been odd before it was rounded.
+  is_sign_unsure = base.error > base.value.abs() or base.value < 0.0 and exponent.error >= 0.5
+  flipped = if is_sign_unsure { 2.0 * value.abs() } else { 0.0 }
+  rounded(value, inherited + flipped, may_underflow: base.may_be_nonzero())
 }
 
 fn call(function: Function, argument: Estimate) -> Estimate {
   if function is :ln and argument.value == 0.0 { fail NoValue.undefined }
 
-  inherited = spread(argument, u => apply(function, u))
-  rounded(apply(function, argument.value), inherited, may_underflow: argument.may_be_nonzero())
+  value = apply(function, argument.value)
+  inherited = if argument.error == 0.0 { 0.0 } else { error_through(function, argument, value) }
+  rounded(value, inherited, may_underflow: argument.may_be_nonzero())
 }
 
-// How far f moves at the two ends of its argument's error, leaving out an end where it's undefined.
-fn spread(argument: Estimate, f: fn(F64) -> F64) -> F64 {
-  if argument.error == 0.0 or not argument.error.is_finite() { return argument.error }
+// How far the function may move from `value` within its argument's error. The two ends of that
+// don't tell if there's a peak or a pole between them.
+fn error_through(function: Function, argument: Estimate, value: F64) -> F64 {
+  (u, error) = (argument.value, argument.error)
+  match function {
+    :sin | :cos => {
+      slope = apply(if function is :sin { :cos } else { :sin }, u).abs()
+      if error < 2.0 { min(slope * error + error * error / 2.0, 2.0) } else { 2.0 }
+    }
+    :tan => {
+      cosine = apply(:cos, u).abs()
+      if error < cosine { error / (cosine * (cosine - error)) } else { F64.infinity() }
+    }
+    :ln => if error < u { error / (u - error) } else { F64.infinity() }
+    :asin | :acos => spread(argument, value, end => apply(function, end.clamp(-1.0, 1.0)))
+    :atan | :sinh | :cosh | :tanh | :exp => spread(argument, value, end => apply(function, end))
+  }
+}
 
-  middle = f(argument.value)
+// How far f is from `middle` at the two ends of its argument's error.
+fn spread(argument: Estimate, middle: F64, f: fn(F64) -> F64) -> F64 {
   below = (f(argument.value - argument.error) - middle).abs()
-  above = (f(argument.value + argument.error) - middle).abs()
-  below.max_ignoring_nan(above)
+  if argument.error == 0.0 { return below }
+  max(below, (f(argument.value + argument.error) - middle).abs())
 }
 
 fn apply(function: Function, u: F64) -> F64 {
@@ -128,22 +149,26 @@ fn apply(function: Function, u: F64) -> F64 {
   }
 }
 
-// Ten significant digits, followed by the error if that could change them.
+// Ten significant digits, followed by the error if that could change them. The error is from the
+// digits that are shown, and is rounded up.
 pub Estimate is Shown {
   fn text(self) -> Text {
     value = significant(@value, 10)
-    if @error <= @value.abs() * 1e-11 { value } else { "{value} +/- {significant(@error, 2)}" }
+    if @error <= @value.abs() * 1e-11 { return value }
+
+    cut_off = ((value.to_float() else F64.infinity()) - @value).abs()
+    "{value} +/- {significant(@error + cut_off, 2, rounds_up: true)}"
   }
 }
 
-fn significant(number: F64, count: Int) -> Text {
+fn significant(number: F64, count: Int, rounds_up: Bool = false) -> Text {
   if number < 0.0 { return "-{significant(-number, count)}" }
   if number == 0.0 { return "0" }
   (digits, exponent) = number.decimal_digits() else return "infinity"
 
   dropped = max("{digits}".size - count, 0)
   unit = Int(10).pow(dropped)
-  kept = (digits + unit / 2) / unit
+  kept = (digits + (if rounds_up { unit - 1 } else { unit / 2 })) / unit
   text = "{kept}"
   magnitude = exponent + dropped + text.size - 1
   if -5 < magnitude < 10 { return "{F64.from_decimal(kept, exponent + dropped)}" }
