@@ -30,6 +30,9 @@ const field_mask: u64 = (1 << 30) - 1
 pub inline fn Cell.new(tag: Tag, left: u32 = 0, right: u32 = 0) -> Cell {
   require left <= field_mask, right <= field_mask or tag is :digit
 
+  // A cell gives back just what it was made from.
+  claim result.tag() == tag and result.left() == left and result.payload() == right
+
   Cell { word: (u64(Int(tag)) << 60) | (u64(right) << 30) | u64(left) }
 }
 
@@ -37,43 +40,82 @@ pub inline fn Cell.left(self) -> u32 { u32(@word & field_mask) }
 pub inline fn Cell.right(self) -> u32 { u32((@word >> 30) & field_mask) }
 pub inline fn Cell.digit(self) -> u32 { u32.wrap(@word >> 30) }
 
+// The whole of the second field, whatever the tag.
+pub inline fn Cell.payload(self) -> u32 {
+  if @is_a(:digit) { @digit() } else { @right() }
+}
+
+// No bit of a word is outside its tag and its fields, so comparing words compares just those.
+pub proof fn equal_by_fields(a: Cell, b: Cell) {
+  claim (a == b) == (a.tag() == b.tag() and a.left() == b.left() and a.payload() == b.payload())
+}
+
 inline fn Cell.tag_number(self) -> Int { min(Int(@word >> 60), Int(Tag.digit)) }
 pub inline fn Cell.tag(self) -> Tag { Tag.all[@tag_number()] }
 
 // These are quicker than looking the tag up.
 pub inline fn Cell.is_a(self, tag: Tag) -> Bool {
+  claim result == (@tag() == tag)
+
   if tag is :digit { Int(@word >> 60) >= Int(tag) } else { Int(@word >> 60) == Int(tag) }
 }
 
 pub inline fn Cell.has_right(self, tag: Tag, right: Address) -> Bool {
   require right <= field_mask
+  claim if tag is not :digit { result == (@tag() == tag and @right() == right) }
 
   @word >> 30 == (u64(Int(tag)) << 30) + u64(right)
 }
 
-pub inline fn Cell.is_number(self) -> Bool { Int(@word >> 60) <= Int(Tag.fraction) }
+pub inline fn Cell.is_number(self) -> Bool {
+  claim result == (@tag() is :small | :fraction)
+
+  Int(@word >> 60) <= Int(Tag.fraction)
+}
 
 pub inline fn Cell.has_two_links(self) -> Bool {
+  claim result == (@tag().links == 2)
+
   Int(Tag.fraction) <= Int(@word >> 60) <= Int(Tag.power)
 }
 
 // A number's digits aren't operands.
 pub inline fn Cell.has_two_operands(self) -> Bool {
+  claim result == (@tag() is :sum | :scaled | :product | :power)
+
   Int(Tag.sum) <= Int(@word >> 60) <= Int(Tag.power)
 }
 
-pub inline fn Cell.has_one_link(self) -> Bool { @is_a(:call) or @is_a(:digit) }
+pub inline fn Cell.has_one_link(self) -> Bool {
+  claim result == (@tag().links == 1)
+
+  @is_a(:call) or @is_a(:digit)
+}
 
 // Returns the cell with each of its links replaced.
 pub inline fn Cell.relinked(self, new_address: fn(Address) -> Address) -> Cell {
   if @has_two_links() {
     left = new_address(@left())
-    Cell { word: ((@word >> 60) << 60) | Cell(:small, left, new_address(@right())).word }
+    @with_links(left, new_address(@right()))
   } else if @has_one_link() {
-    Cell { word: (@word & ~field_mask) | Cell(:small, new_address(@left())).word }
+    @with_left(new_address(@left()))
   } else {
     self
   }
+}
+
+inline fn Cell.with_links(self, left: Address, right: Address) -> Cell {
+  require @has_two_links(), left <= field_mask, right <= field_mask
+  claim result.tag() == @tag() and result.left() == left and result.payload() == right
+
+  Cell { word: ((@word >> 60) << 60) | (u64(right) << 30) | u64(left) }
+}
+
+inline fn Cell.with_left(self, left: Address) -> Cell {
+  require left <= field_mask
+  claim result.tag() == @tag() and result.left() == left and result.payload() == @payload()
+
+  Cell { word: (@word & ~field_mask) | u64(left) }
 }
 
 // Copies the cells that `root` reaches, each one once and after those that it links to, left first.
@@ -127,6 +169,13 @@ const bias = 1 << 29
 
 // Returns none if it doesn't fit. The fraction has to be in lowest terms.
 pub inline fn small(numerator: Int, denominator: Int) -> Cell? {
+  claim (result is not none) == (-(1 << 29) <= numerator < 1 << 29 and 0 < denominator < 1 << 30)
+  claim if result is some(number) {
+    number.tag() is :small
+      and number.numerator() == numerator
+      and number.denominator() == denominator
+  }
+
   if not (-bias <= numerator < bias and 0 < denominator < 2 * bias) { return none }
   Cell(:small, u32(numerator + bias), u32(denominator))
 }

@@ -138,8 +138,7 @@ fn Heap.collect_and_allocate(edit self, wanted: Cell) -> Handle {
 
   if @space.free_cells() == 0 { fail HeapFull { limit: @limit } }
 
-  right = if pending.is_a(:digit) { pending.digit() } else { pending.right() }
-  @hold(@space.find_or_add(pending.tag(), pending.left(), right))
+  @hold(@space.find_or_add(pending.tag(), pending.left(), pending.payload()))
 }
 
 // Returns p*a + q*b, for numbers p and q, unless that needs simplifying or more room.
