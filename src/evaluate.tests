@@ -78,7 +78,6 @@ fn true_value(formula: Formula, point: Formula, bits: Size) -> Real {
 // Returns what's shown, or none if there's no value to compare. The true value is worked out twice,
 // and the difference is how far that itself can be trusted.
 fn expect_honest(text: Str, order: Size, at: Str) -> Text? {
-  trace((text, order, at))
   (result, point) = (parsed(text, order), parsed(at, 0)) catch DivisionByZero(_) { return none }
   estimate = evaluate(result, evaluate(point, none)) catch NoValue(_) { return none }
   (rough, truth) = (
@@ -89,12 +88,13 @@ fn expect_honest(text: Str, order: Size, at: Str) -> Text? {
   }
 
   shown = "{estimate}"
-  trace(shown)
   (value, error) = shown.cut_text(" +/- ")
   if error == "infinity" { return shown }
 
   allowed = real.parse(error else tenth_digit(estimate.value), 1600).plus(rough.minus(truth).abs())
-  expect real.parse(value, 1600).minus(truth).abs().at_most(allowed)
+  is_covered = real.parse(value, 1600).minus(truth).abs().at_most(allowed)
+  if not is_covered { trace((text, order, at, shown)) }
+  expect is_covered
   shown
 }
 

@@ -1,5 +1,6 @@
 // Whole numbers of any size, which only allocate if they don't fit in an Int.
-import big { Integer }
+import big { Integer, Nat }
+import ./euclid
 
 // Every one of these can be negated.
 type Small = Int where it > Int.min_value()
@@ -13,6 +14,13 @@ pub spec fn Whole.exact(self) -> Int {
     :small(n) => n
     :large(n) => Integer.value(n.value)
   }
+}
+
+pub proof fn equal_by_value(a: Whole, b: Whole) {
+  require a.exact() == b.exact()
+  claim a == b
+
+  if a is :large(m) and b is :large(n) { Integer.equals_by_value(m.value, n.value) }
 }
 
 pub inline fn of(n: Int) -> Whole {
@@ -102,26 +110,99 @@ fn long_product(a: Whole, b: Whole) -> Whole {
   })
 }
 
-pub fn Whole.pow(self, count: Size) -> Whole { of_integer(@to_integer().pow(count)) }
+pub fn Whole.pow(self, count: Size) -> Whole {
+  claim result.exact() == big.power(@exact(), count)
+
+  of_integer(@to_integer().pow(count))
+}
 
 // The greatest common divisor, which is never negative.
 pub fn Whole.gcd(self, other: Whole) -> Whole {
-  claim result.exact() >= 0
+  claim result.exact() == euclid.gcd(@exact(), other.exact())
 
+  proof euclid.one_is_coprime(@exact())
+  proof euclid.one_is_coprime(other.exact())
+  proof euclid.ignores_order_and_signs(@exact(), other.exact())
   if @is_one() or other.is_one() { return :small(1) }
   match (self, other) {
-    (:small(m), :small(n)) => :small(m.gcd(n))
+    (:small(m), :small(n)) => :small(short_gcd(m, n))
     (:large(_), :small(0)) => @abs()
     (:small(0), :large(_)) => other.abs()
-    (:large(m), :small(n)) | (:small(n), :large(m)) => :small(n.gcd(remainder(m.value, n)))
-    (:large(m), :large(n)) => of_integer(m.magnitude.gcd(n.magnitude).to_integer())
+    (:large(m), :small(n)) | (:small(n), :large(m)) => {
+      :small(short_gcd(n.abs(), remainder(m.value, n)))
+    }
+    (:large(m), :large(n)) => of_integer(long_gcd(m.magnitude, n.magnitude).to_integer())
   }
 }
 
+inline fn short_gcd(m: Small, n: Small) -> Small {
+  claim result == euclid.gcd(m, n)
+
+  common = m.gcd(n)
+  prove if m != 0 or n != 0 { common == euclid.gcd(m, n) } by {
+    euclid.divides_both(m, n)
+    euclid.is_greatest_by_division(m, n, common)
+  }
+
+  common
+}
+
+// The library has one of these, but its result isn't proved.
+fn long_gcd(m: Nat, n: Nat) -> Nat {
+  claim result.value() == euclid.gcd(m.value(), n.value())
+
+  var a = copy m, b = copy n
+  while a.div_rem(b) is some(division) {
+    invariant euclid.gcd(a.value(), b.value()) == euclid.gcd(m.value(), n.value())
+
+    a = replace(edit b, division.remainder)
+    if b.bit_length() > 64 { (a, b) = several_steps(a, b) }
+  }
+
+  a
+}
+
+// Lehmer's shortcut takes Euclid's steps on the leading bits, and then applies them all at once. A
+// step that's wrong for the whole numbers still keeps their gcd. `a` has to be the larger.
+fn several_steps(take a: Nat, take b: Nat) -> (Nat, Nat) {
+  claim euclid.gcd(result.0.value(), result.1.value()) == euclid.gcd(a.value(), b.value())
+
+  shift = a.bit_length() - 62
+  var high = leading_bits(a, shift), low = leading_bits(b, shift), p = 1, q = 0, r = 0, s = 1
+  while low >= 1 << 32 {
+    invariant euclid.size(p * s - q * r) == 1
+
+    times = high / low
+    (high, low) = (low, high % low)
+    (p, q, r, s) = (r, s, p - times * r, q - times * s)
+  }
+
+  (m, n) = (a.to_integer(), b.to_integer())
+  (first, second) = (m.mul_int(p).add(n.mul_int(q)), m.mul_int(r).add(n.mul_int(s)))
+  proof euclid.steps_keep_gcd(m.value(), n.value(), p, q, r, s)
+  proof euclid.ignores_order_and_signs(first.value(), second.value())
+  (take first.magnitude, take second.magnitude)
+}
+
+fn leading_bits(n: Nat, shift: Size) -> Int { Int(n.shr(shift).to_u64() else panic("it's short")) }
+
 // What's left of dividing one by the other, with neither's sign.
-fn remainder(number: Integer, divisor: Small) -> Int {
+fn remainder(number: Integer, divisor: Small) -> Small {
+  require divisor != 0
+  claim result == number.magnitude.value() % euclid.size(divisor)
+
+  limbs = number.magnitude.limbs
   var left: u64 = 0
-  for limb in reverse number.magnitude.limbs { left = left.div_wide(limb, u64(divisor.abs())).1 }
+  spec var quotient = 0
+  for at, limb in reverse limbs {
+    invariant left < euclid.size(divisor)
+    invariant big.limbs_value(limbs[at..]) == quotient * euclid.size(divisor) + left
+
+    (digit, rest) = left.div_wide(limb, u64(divisor.abs()))
+    spec quotient = quotient * (1 << 64) + digit
+    left = rest
+  }
+
   Int(left)
 }
 

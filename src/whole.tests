@@ -23,3 +23,11 @@ fn near_an_edge() -> Integer {
 test "a Whole behaves as an Integer does, at the edges of an Int" {
   expect_integer_answers(near_an_edge(), near_an_edge())
 }
+
+// The claims don't say that this ends.
+test "long numbers have the library's gcd" (m: u64, n: u64, common: u64, m_power: u8, n_power: u8) {
+  factor = Nat.from_u64(common).pow(3)
+  a = Nat.from_u64(m).pow(m_power % 12).add(Nat.from_u64(n)).mul(factor)
+  b = Nat.from_u64(n).pow(n_power % 12).add(Nat.from_u64(1)).mul(factor)
+  expect long_gcd(a, b) == a.gcd(b)
+}
