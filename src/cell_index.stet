@@ -27,11 +27,12 @@ pub fn CellIndex.reserve(edit self, size: Size, capacity: Size) {
   @near = near
 }
 
-// Forgets every cell. Each slot has to be freed with `free_slots` before it's used again.
-pub fn CellIndex.reset(edit self) {
+// Forgets every cell, and notes these. Later slots have to be freed before they're used again.
+pub fn CellIndex.rebuild(edit self, cells: [Cell]) {
   @table = List.filled(256, u64(0))
   @hashed = 0
-  @near[0] = 0
+  @near[..=cells.size].fill(0)
+  for address, cell in cells { _ = @find_or_add(cells, cell, u32(address)) }
 }
 
 // Frees the slots that a space gains when its room goes from `start` to `end`.

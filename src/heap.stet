@@ -5,7 +5,7 @@
 // they hold. The loops that do work by address (walk, runs and shortcuts) never collect, and stop
 // when the space is full.
 import ./cell { Address, Cell, Tag }
-import ./collector
+import ./meaning
 import ./memory
 import ./shortcuts
 import ./space { Space }
@@ -57,6 +57,8 @@ pub type Heap {
   max_free: Limit?,  // If collections are forced, each leaves room for only this many more cells.
   counts: Statistics = Statistics {},  // This leaves out what the space itself counts.
 }
+  // No space ever holds more than the limit.
+  claim @space.room <= @limit and @spare.room <= @limit and @spare.size == 0
 
 // With `collects_always`, the loops that work by address only ever get to add one cell. With
 // `collects_every`, they add up to that many before a collection cuts them off.
@@ -127,6 +129,11 @@ inline fn Heap.allocate(edit self, tag: Tag, left: u32, right: u32) -> Handle {
 }
 
 fn Heap.collect_and_allocate(edit self, wanted: Cell) -> Handle {
+  // The heap is only called full if a collection has just left it full.
+  claim if fails {
+    @space.size == @limit and @counts.collections > old @counts.collections
+  }
+
   var pending = wanted
   if @collects_always { pending = @collect(pending) }
   if @space.find(pending) is some(address) { return @hold(address) }
@@ -189,17 +196,25 @@ fn Heap.collect(edit self, pending: Cell) -> Cell {
 }
 
 fn Heap.move_live_cells(edit self) {
+  // Collection never changes an expression, and a shared cell stays shared.
+  claim @space.has_same_expressions(@stack, old @space, old @stack)
+  claim @space.has_same_expressions(@inputs, old @space, old @inputs)
+  claim meaning.are_shared_alike(@stack, old @stack)
+
+  // The room that it leaves follows the live cells, and isn't 0 unless they take the whole limit.
+  claim @space.room <= max(4 * @space.size, 1024)
+  claim (@space.free_cells() == 0) == (@space.size == @limit)
+  claim @limit == old @limit and @counts.collections == old @counts.collections + 1
+
   before = @space.size
+  @counts.differentiated += @space.differentiated
   swap(edit @space, edit @spare)
-  @space.reserve(before)
-  collector.collect(edit @spare, edit @space, edit @inputs, edit @stack)
-  @counts.differentiated += @spare.differentiated
-  @spare.empty()
+  @space.collect(edit @spare, edit @inputs, edit @stack)
 
   live = @space.size
   room = room_for(live, @limit, @max_free)
   @space.reserve(room)
-  @space.reopen(room)
+  @space.widen(room)
   @is_walk_stale = true
   @counts.digits_stored += replace(edit @digits_stored, 0)
 
@@ -301,12 +316,12 @@ pub fn Heap.next_to_differentiate(edit self, root: Handle) -> Handle? {
 }
 
 pub fn Heap.begin_frugal_pass(edit self) {
-  @space.forget_derivatives(first: 0)
+  @space.forget_derivatives()
   @pass = :frugal
 }
 
 pub fn Heap.begin_leap(edit self) {
-  @space.forget_derivatives(first: 0)
+  @space.forget_derivatives()
   @pass = :leap
 }
 
@@ -320,7 +335,7 @@ pub inline fn Heap.has_cells_to_spare(edit self) -> Bool {
 
 pub inline fn Heap.end_pass(edit self) {
   // It may have left a cell with a derivative, but its operands with none.
-  if @pass is :frugal { @space.forget_derivatives(first: 0) }
+  if @pass is :frugal { @space.forget_derivatives() }
   @inputs.clear()
   @pass = :reusing
 }

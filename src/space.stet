@@ -2,6 +2,8 @@
 // taken from it is only good until the heap next allocates.
 import ./cell { Address, Cell, Tag }
 import ./cell_index { CellIndex }
+import ./collector
+import ./meaning { expression }
 import ./memory
 import ./runs
 
@@ -16,6 +18,10 @@ pub type Space {
   pub readonly differentiated: Int = 0,
   first_young: Size = 0,  // The cells before this one were put here by a collection.
 }
+  claim @first_young <= @size <= @room <= @cells.size and @room <= 1 << 30
+
+  // No forwarding word outlasts a collection.
+  claim every at in 0..@size { not @cells[at].is_a(:forwarded) }
 
 pub fn Space.new() -> Space { Space {} }
 
@@ -23,7 +29,7 @@ pub inline fn Space.free_cells(self) -> Int { @room - @size }
 
 // Returns the equal cell if there already is one.
 pub inline fn Space.find_or_add(edit self, tag: Tag, left: u32, right: u32) -> Address {
-  require @size < @room
+  require @size < @room, tag is not :forwarded
 
   (wanted, link) = (Cell(tag, left, right), cell_index.newest_link(tag, left, right))
   if not (link is some(newest) and @is_newest(u32(newest))) {
@@ -44,13 +50,11 @@ pub inline fn Space.is_newest(self, address: Address) -> Bool {
 
 // Adds sums, each of `left` and the newest cell.
 pub fn Space.pile_sums(edit self, left: Address, count: Size) {
-  require left < @size <= @room - count
+  require left < @size, @size + count <= @room <= 1 << 30
 
-  (first, step) = (Cell(:sum, left, u32(@size - 1)).word, Cell(:small, 0, 1).word)
-  var word = first
-  for edit cell in @cells[@size..@size + count] {
-    cell = Cell { word }
-    word += step
+  newest = u32(@size - 1)
+  for done, edit cell in @cells[@size..@size + count] {
+    cell = Cell(:sum, left, newest + u32(done))
   }
 
   @size += count
@@ -99,7 +103,7 @@ pub inline fn Space.differentiate_run(edit self, first: Address, last: Address) 
   count
 }
 
-pub fn Space.forget_derivatives(edit self, first: Address) { @derivatives[first..@size].fill(0) }
+pub fn Space.forget_derivatives(edit self) { @derivatives[..@size].fill(0) }
 
 // Keeps just the derivatives that are still needed to work out that of `root`.
 pub fn Space.forget_used_derivatives(edit self, root: Address) {
@@ -127,48 +131,82 @@ pub fn Space.reserve(edit self, needed: Size) {
   derivatives[..@size].copy_from(@derivatives[..@size])
   @cells = cells
   @derivatives = derivatives
-  @index.reserve(min(@size, @room), capacity)
+  @index.reserve(@size, capacity)
   @stale = 0
 }
 
 pub fn Space.widen(edit self, room: Size) {
-  require max(@room, @size) <= room <= @cells.size
+  require @room <= room <= @cells.size, room <= 1 << 30
 
   end = min(room, @stale)
-  if max(@room, @size) < end { @derivatives[max(@room, @size)..end].fill(0) }
-  if @room < end { @index.free_slots(@room, end) }
+  if @room < end {
+    @derivatives[@room..end].fill(0)
+    @index.free_slots(@room, end)
+  }
+
   @room = room
 }
 
 pub fn Space.into_cells(take self) -> List<Cell> {
-  @cells.truncate(@size)
-  take @cells
+  Space { cells, size, .. } = take self
+  var used = cells
+  used.truncate(size)
+  used
 }
 
-// For the collector
+// Takes the live cells of `from`, as `collector.collect` says, and leaves that empty. Neither space
+// has any free cells afterward.
+pub fn Space.collect(edit self, edit from: Space, edit inputs: [Address], edit roots: [Address]) {
+  require @size == 0
+  claim @size <= old from.size and @room == @size and from.size == 0
 
-// Drops every cell, and leaves no room. Cells can then be copied in, before `reopen`.
-pub fn Space.empty(edit self) {
-  @stale = max(@stale, @size)
-  @size = 0
-  @room = 0
-  @differentiated = 0
-  @index.reset()
+  // Each root has the expression that it had, to any depth.
+  claim @has_same_expressions(roots, old from, old roots)
+    and @has_same_expressions(inputs, old from, old inputs)
+
+  // Two roots are one cell exactly if they were.
+  claim meaning.are_shared_alike(roots, old roots)
+
+  spec before = from.cells[..from.size]
+  @reserve(from.size)
+  copies = collector.collect(
+    edit from.cells[..from.size],
+    from.derivatives[..from.size],
+    edit @cells[..from.size],
+    edit @derivatives[..from.size],
+    edit inputs,
+    edit roots,
+  )
+
+  prove every at in 0..copies.count {
+    every depth: Int {
+      expression(@cells[..copies.count], u32(at), depth)
+        == expression(before, copies.origins[at], depth)
+    }
+  } by {
+    meaning.copy_has_same_expression(@cells[..copies.count], before, copies.origins, u32(at), depth)
+  }
+
+  from.stale = max(from.stale, from.size)
+  (from.size, from.room, from.first_young, from.differentiated) = (0, 0, 0, 0)
+  from.index.rebuild([])
+
+  // The index goes by addresses, so it has to be built again.
+  @index.rebuild(@cells[..copies.count])
+  (@size, @room, @first_young) = (copies.count, copies.count, copies.count)
 }
 
-pub inline fn Space.copy_in(edit self, cell: Cell, derivative: Address?) -> Address {
-  @cells[@size] = cell
-  @set_derivative(u32(@size), derivative)
-  @size += 1
-  u32(@size - 1)
-}
+pub spec fn Space.used(self) -> [Cell] { @cells[..@size] }
 
-pub inline fn Space.overwrite(edit self, address: Address, cell: Cell) { @cells[address] = cell }
-
-// The index goes by addresses, so it has to be built again.
-pub fn Space.reopen(edit self, room: Size) {
-  @widen(room)
-  @first_young = @size
-  cells = @cells[..@size]
-  for address, cell in cells { _ = @index.find_or_add(cells, cell, u32(address)) }
+pub spec fn Space.has_same_expressions(
+  self,
+  roots: [Address],
+  before: Space,
+  old_roots: [Address],
+) -> Bool {
+  roots.size == old_roots.size and every at, root in roots {
+    root < @size and every depth: Int {
+      expression(@used(), root, depth) == expression(before.used(), old_roots[at], depth)
+    }
+  }
 }
