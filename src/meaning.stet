@@ -85,6 +85,18 @@ pub proof fn copy_has_same_expression(
   }
 }
 
+pub proof fn copies_are_distinct(new: [Cell], originals: [Cell], origins: [Address]) {
+  require new.size == origins.size, are_copies(new, originals, origins, new.size)
+  require are_distinct(originals), are_distinct(origins)
+  claim are_distinct(new)
+
+  prove every j in 0..new.size {
+    every i in 0..j { new[i] != new[j] }
+  } by {
+    cell.equal_by_fields(originals[origins[i]], originals[origins[j]])
+  }
+}
+
 // Being alive
 
 // The old space and its roots, as a collection begins.

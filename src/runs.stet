@@ -4,6 +4,7 @@
 //
 // `derivatives` has the address of each cell's derivative plus 1, or 0.
 import ./cell { Address, Cell }
+import ./cell_index
 
 // The first cell of the run that ends at `last`. It goes back only as far as the walk would by
 // itself, a cell at a time, so that where the cells lie never changes the order of the work.
@@ -37,6 +38,11 @@ pub fn differentiate(
 ) -> Int {
   require 0 < first <= cells.size - added.size, derivatives.size == cells.size
   require cells.size + added.size <= 1 << 30
+  proved require every source in cells { (cell_index.link_of(source) else -1) < cells.size }
+
+  // Each new cell's newest link is to the one before it, so it can't equal any other.
+  claim 0 <= result <= added.size
+  claim every at in 0..result { cell_index.link_of(added[at]) == cells.size + at - 1 }
 
   older = cells[..cells.size - 1]
   for done, edit derivative in added {

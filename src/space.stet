@@ -23,6 +23,15 @@ pub type Space {
   // No forwarding word outlasts a collection.
   claim every at in 0..@size { not @cells[at].is_a(:forwarded) }
 
+  // Equal cells are one cell.
+  claim meaning.are_distinct(@cells[..@size])
+
+  // That rests on the index, and on a young cell's coming after the link that it's looked up by.
+  claim @index.knows(@cells[..@size])
+  claim every at in 0..@size {
+    (cell_index.link_of(@cells[at]) else -1) < max(at, @first_young)
+  }
+
 pub fn Space.new() -> Space { Space {} }
 
 pub inline fn Space.free_cells(self) -> Int { @room - @size }
@@ -30,6 +39,9 @@ pub inline fn Space.free_cells(self) -> Int { @room - @size }
 // Returns the equal cell if there already is one.
 pub inline fn Space.find_or_add(edit self, tag: Tag, left: u32, right: u32) -> Address {
   require @size < @room, tag is not :forwarded
+  require (cell_index.newest_link(tag, left, right) else -1) < @size
+  claim result < @size and @cells[result] == Cell(tag, left, right)
+  claim (old self).used().is_prefix_of(@used()) and @size <= old @size + 1
 
   (wanted, link) = (Cell(tag, left, right), cell_index.newest_link(tag, left, right))
   if not (link is some(newest) and @is_newest(u32(newest))) {
@@ -50,7 +62,7 @@ pub inline fn Space.is_newest(self, address: Address) -> Bool {
 
 // Adds sums, each of `left` and the newest cell.
 pub fn Space.pile_sums(edit self, left: Address, count: Size) {
-  require left < @size, @size + count <= @room <= 1 << 30
+  require @is_newest(u32(@size - 1)), left < @size, @size + count <= @room <= 1 << 30
 
   newest = u32(@size - 1)
   for done, edit cell in @cells[@size..@size + count] {
@@ -60,7 +72,15 @@ pub fn Space.pile_sums(edit self, left: Address, count: Size) {
   @size += count
 }
 
-pub fn Space.find(self, wanted: Cell) -> Address? { @index.find(@cells[..@size], wanted) }
+pub fn Space.find(self, wanted: Cell) -> Address? {
+  claim if result is some(address) {
+    @used().get(address) == wanted
+  } else {
+    not @used().has(wanted)
+  }
+
+  @index.find(@cells[..@size], wanted)
+}
 
 pub inline fn Space.derivative(self, address: Address) -> Address? {
   entry = @derivatives[address]
@@ -187,6 +207,7 @@ pub fn Space.collect(edit self, edit from: Space, edit inputs: [Address], edit r
     meaning.copy_has_same_expression(@cells[..copies.count], before, copies.origins, u32(at), depth)
   }
 
+  proof meaning.copies_are_distinct(@cells[..copies.count], before, copies.origins)
   from.stale = max(from.stale, from.size)
   (from.size, from.room, from.first_young, from.differentiated) = (0, 0, 0, 0)
   from.index.rebuild([])
