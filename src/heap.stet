@@ -187,6 +187,17 @@ fn Heap.grow_without_collecting(edit self) -> Bool {
 
 // `pending` is the cell that's waiting to be allocated. It's returned with its links up to date.
 fn Heap.collect(edit self, pending: Cell) -> Cell {
+  claim @space.has_same_expressions(@stack, old @space, old @stack)
+  claim result.tag() == pending.tag() and match pending.tag().links {
+    0 => result == pending
+    1 => result.payload() == pending.payload()
+      and @space.has_same_expressions([result.left()], old @space, [pending.left()])
+    else => @space.has_same_expressions([result.left(), result.right()], old @space, [
+      pending.left(),
+      pending.right(),
+    ])
+  }
+
   first = @stack.size
   held = pending.relinked(link => u32(Int(@hold(link)) - first))
   @move_live_cells()
