@@ -279,6 +279,11 @@ test smallest_heap {
   "acos(2*x+1)*(pi*3)", 6, 120 => 79
 }
 
+test "a rule's own working cells count, even if its derivative could be reused" {
+  text = "((exp(x) - 2)/x/1e20)^((exp(x) - 2)/x/1e20)"
+  expect smallest_heap(text, 2, 80, collects_always: each(false, true)) == 68
+}
+
 test "what fits in one heap fits in every larger one, whenever it collects" (
   seed: u64,
   order: LeapOrder,
@@ -287,6 +292,12 @@ test "what fits in one heap fits in every larger one, whenever it collects" (
   text = model.random_tree(seed).written()
   smallest = smallest_heap(text, order, 100) catch algebra.DivisionByZero(_) { return }
   expect smallest_heap(text, order, (smallest else 0) + 3, collects_always: true) == smallest
+}
+
+test "so it is at an order that takes a trial leap" {
+  set_time_limit(120s)
+  expect smallest_heap(each("1/x", "sin(x - 1)", "x^2*exp(x)", "sin(x) + x^70"), 66, 250)
+    is not none
 }
 
 // Whether a leap pays is decided by this, and that decides what fits.

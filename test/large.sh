@@ -36,6 +36,13 @@ check [ $code = 3 ]
 check [ ! -s out ]
 check [ "$(statistic 'most cells kept')" = 4000000 ]
 
+# Around the smallest heap that holds a large problem, each larger one does too.
+for heap in 238827 238828 238829 238830 238831 238840 239150; do
+  code=0
+  timeout 60 "$PROGRAM" 'x^2*(ln(1 + x)/(1 - x))' -n 200 --heap $heap > out 2> err || code=$?
+  check [ $code = $((heap < 238829 ? 3 : 0)) ]
+done
+
 # This is nested about as deeply as one argument can be.
 deep=$(awk 'BEGIN { n = 25000; for (i = 0; i < n; i++) printf "sin("; printf "x"; for (i = 0; i < n; i++) printf ")" }')
 timeout 60 "$PROGRAM" "$deep" -n 3 --at 0 > out 2> err
