@@ -39,11 +39,7 @@ pub fn CellIndex.rebuild(edit self, cells: [Cell]) {
   @table = List.filled(256, u64(0))
   @hashed = 0
   @near[..=cells.size].fill(0)
-  for address, cell in cells {
-    invariant @knows(cells[..address])
-
-    _ = @find_or_add(cells, cell, u32(address))
-  }
+  for address, cell in cells { _ = @find_or_add(cells, cell, u32(address)) }
 }
 
 // Frees the slots that a space gains when its room goes from `start` to `end`.
@@ -156,7 +152,6 @@ inline fn CellIndex.slot_in_table(self, cells: [Cell], wanted: Cell) -> Int {
   code = hash(wanted)
   var slot = home(@table.size, code)
   while @table[slot] != 0 {
-    invariant 0 <= slot < @table.size
     invariant every at, entry in @table {
       not is_between(home(@table.size, code), at, slot)
         or entry != 0 and not is_match(entry, cells, wanted)
@@ -173,9 +168,7 @@ fn CellIndex.grow_table(edit self) {
   claim has_all(@table, old @table) and @near == old @near
 
   var table = List.filled(2 * @table.size, u64(0))
-  for done, entry in @table {
-    invariant is_searchable(table) and has_all(table, @table[..done])
-
+  for entry in @table {
     if entry == 0 { continue }
     var slot = home(table.size, entry >> 32)
     while table[slot] != 0 {

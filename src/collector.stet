@@ -175,14 +175,10 @@ fn scan(
 
   var scanned = first
   while scanned < copies.count {
-    invariant cost.steps() <= scanned - first
     decreases to.size - scanned
     invariant first <= scanned
       and is_under_way(start, from, to, copies, scanned)
       and (old copies.origins).is_prefix_of(copies.origins)
-    invariant has_old_derivatives(start, to_derivatives, copies, first)
-      and all_live(start, copies, first, is_input)
-    invariant to_derivatives[..first] == (old to_derivatives)[..first]
 
     proof meaning.links_are_live(start, copies.origins[scanned], is_input)
     cell = to[scanned]

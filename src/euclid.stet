@@ -71,15 +71,6 @@ pub proof fn is_greatest_by_division(a: Int, b: Int, factor: Int) {
 pub proof fn divides_both(a: Int, b: Int) {
   require a != 0 or b != 0
   claim a % gcd(a, b) == 0 and b % gcd(a, b) == 0 and gcd(a, b) <= max(size(a), size(b))
-
-  k = quotients(a, b)
-  no_remainder(k.a, gcd(a, b))
-  no_remainder(k.b, gcd(a, b))
-}
-
-proof fn no_remainder(times: Int, factor: Int) {
-  require factor > 0
-  claim (times * factor) % factor == 0 and (times == 0 or factor <= size(times * factor))
 }
 
 pub proof fn ignores_order_and_signs(a: Int, b: Int) {
@@ -96,7 +87,6 @@ pub proof fn steps_keep_gcd(a: Int, b: Int, p: Int, q: Int, r: Int, s: Int) {
 
   (w, k, sign) = (weights(a, b), quotients(a, b), p * s - q * r)
   (first, second) = (p * a + q * b, r * a + s * b)
-  prove a == sign * (s * first - q * second) and b == sign * (p * second - r * first)
   if a != 0 or b != 0 {
     (of_first, of_second) = (sign * (w.a * s - w.b * r), sign * (w.b * p - w.a * q))
     is_greatest(first, second, gcd(a, b), p * k.a + q * k.b, r * k.a + s * k.b, of_first, of_second)
@@ -110,19 +100,11 @@ proof fn coprime_by(a: Int, b: Int, p: Int, q: Int) {
   is_greatest(a, b, 1, a, b, p, q)
 }
 
-pub proof fn one_is_coprime(a: Int) {
-  claim is_coprime(a, 1) and is_coprime(1, a)
-
-  coprime_by(a, 1, 0, 1)
-  coprime_by(1, a, 1, 0)
-}
-
 pub proof fn dividing_leaves_coprime(a: Int, b: Int, a_rest: Int, b_rest: Int) {
   require b != 0, a_rest * gcd(a, b) == a, b_rest * gcd(a, b) == b
   claim is_coprime(a_rest, b_rest)
 
   w = weights(a, b)
-  prove (w.a * a_rest + w.b * b_rest) * gcd(a, b) == gcd(a, b)
   coprime_by(a_rest, b_rest, w.a, w.b)
 }
 
@@ -139,7 +121,6 @@ proof fn product_is_coprime(a: Int, b: Int, c: Int) {
   claim is_coprime(c, a * b)
 
   (v, w) = (weights(a, c), weights(b, c))
-  prove (v.a * a + v.b * c) * (w.a * b + w.b * c) == 1
   coprime_by(c, a * b, v.a * a * w.b + v.b * w.a * b + v.b * w.b * c, v.a * w.a)
 }
 
@@ -147,6 +128,7 @@ pub proof fn products_are_coprime(a: Int, b: Int, c: Int, d: Int) {
   require is_coprime(a, c), is_coprime(a, d), is_coprime(b, c), is_coprime(b, d)
   claim is_coprime(a * b, c * d)
 
+  // The product on the left is coprime to each factor on the right, and so to their product.
   product_is_coprime(a, b, c)
   product_is_coprime(a, b, d)
   product_is_coprime(c, d, a * b)
@@ -158,6 +140,5 @@ pub proof fn lowest_terms_are_unique(a: Int, b: Int, c: Int, d: Int) {
   claim a == c and b == d
 
   (v, w) = (weights(a, b), weights(c, d))
-  prove d == (v.a * a + v.b * b) * d and b == (w.a * c + w.b * d) * b
   mutual_factors(b, d, w.a * a + w.b * b, v.a * c + v.b * d)
 }

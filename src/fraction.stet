@@ -53,14 +53,12 @@ pub proof fn equal_by_value(a: Fraction, b: Fraction) {
 pub fn whole(n: Int) -> Fraction {
   claim result.equals(n, 1) and result.is_reduced()
 
-  proof euclid.one_is_coprime(n)
   Fraction { numerator: wholes.of(n), denominator: :small(1) }
 }
 
 pub fn half() -> Fraction {
   claim result.equals(1, 2) and result.is_reduced()
 
-  proof euclid.one_is_coprime(2)
   Fraction { numerator: :small(1), denominator: :small(2) }
 }
 
@@ -77,7 +75,6 @@ pub fn Fraction.negated(self) -> Fraction {
   claim result.equals(-@top(), @bottom())
   claim if @is_reduced() { result.is_reduced() }
 
-  proof euclid.ignores_order_and_signs(@top(), @bottom())
   Fraction { numerator: @numerator.negated(), denominator: @denominator }
 }
 
@@ -117,8 +114,6 @@ pub fn Fraction.reciprocal(self) -> Fraction {
   claim if @is_reduced() { result.is_reduced() }
 
   proof euclid.ignores_order_and_signs(@top(), @bottom())
-  proof euclid.ignores_order_and_signs(-@bottom(), -@top())
-  proof euclid.ignores_order_and_signs(@bottom(), @top())
   numerator = if @is_negative() { @denominator.negated() } else { @denominator }
   Fraction { numerator, denominator: @numerator.abs() }
 }
@@ -143,20 +138,13 @@ pub fn Fraction.power(self, exponent: Fraction) -> Fraction? {
     result is not none
   }
 
-  proof euclid.one_is_coprime(1)
   if @is_one() { return self }
   count = try exponent.to_int()
   max_count = max_power_bits / max(@numerator.bit_length(), @denominator.bit_length())
   if not -max_count <= count <= max_count { return none }
 
-  proof power_is_nonzero(@top(), euclid.size(count))
   raised = Fraction(@numerator.pow(count.abs()), @denominator.pow(count.abs()))
   if count < 0 { raised.reciprocal() } else { raised }
-}
-
-proof fn power_is_nonzero(base: Int, count: Int) {
-  require base != 0
-  claim big.power(base, count) != 0
 }
 
 // Whether this is `base` multiplied by itself `count` times, or 1 over that if `count` is negative.

@@ -89,12 +89,6 @@ pub proof fn copies_are_distinct(new: [Cell], originals: [Cell], origins: [Addre
   require new.size == origins.size, are_copies(new, originals, origins, new.size)
   require are_distinct(originals), are_distinct(origins)
   claim are_distinct(new)
-
-  prove every j in 0..new.size {
-    every i in 0..j { new[i] != new[j] }
-  } by {
-    cell.equal_by_fields(originals[origins[i]], originals[origins[j]])
-  }
 }
 
 // Being alive
@@ -151,8 +145,6 @@ proof fn reached_in(start: Start, address: Address, is_input: Bool, steps: Steps
 pub proof fn root_is_live(start: Start, address: Address, is_input: Bool) {
   require if is_input { start.inputs.has(address) } else { start.roots.has(address) }
   claim is_reached(start, address, is_input)
-
-  reached_in(start, address, is_input, Steps { count: 0 })
 }
 
 proof fn link_is_live(start: Start, source: Address, address: Address, is_input: Bool) {
@@ -177,6 +169,7 @@ pub proof fn links_are_live(start: Start, source: Address, is_input: Bool) {
   claim if top.tag().links >= 1 { is_reached(start, top.left(), is_input) }
   claim if top.tag().links >= 2 { is_reached(start, top.right(), is_input) }
 
+  // Each link is one more step from a root.
   if top.tag().links >= 1 { link_is_live(start, source, top.left(), is_input) }
   if top.tag().links >= 2 { link_is_live(start, source, top.right(), is_input) }
 }

@@ -207,7 +207,9 @@ pub fn Space.collect(edit self, edit from: Space, edit inputs: [Address], edit r
     meaning.copy_has_same_expression(@cells[..copies.count], before, copies.origins, u32(at), depth)
   }
 
+  // Two equal copies would have had equal originals.
   proof meaning.copies_are_distinct(@cells[..copies.count], before, copies.origins)
+
   from.stale = max(from.stale, from.size)
   (from.size, from.room, from.first_young, from.differentiated) = (0, 0, 0, 0)
   from.index.rebuild([])

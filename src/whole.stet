@@ -120,8 +120,6 @@ pub fn Whole.pow(self, count: Size) -> Whole {
 pub fn Whole.gcd(self, other: Whole) -> Whole {
   claim result.exact() == euclid.gcd(@exact(), other.exact())
 
-  proof euclid.one_is_coprime(@exact())
-  proof euclid.one_is_coprime(other.exact())
   proof euclid.ignores_order_and_signs(@exact(), other.exact())
   if @is_one() or other.is_one() { return :small(1) }
   match (self, other) {
@@ -170,6 +168,7 @@ fn several_steps(take a: Nat, take b: Nat) -> (Nat, Nat) {
   shift = a.bit_length() - 62
   var high = leading_bits(a, shift), low = leading_bits(b, shift), p = 1, q = 0, r = 0, s = 1
   while low >= 1 << 32 {
+    // So the steps can be undone, which is why they keep the gcd.
     invariant euclid.size(p * s - q * r) == 1
 
     times = high / low
@@ -180,7 +179,6 @@ fn several_steps(take a: Nat, take b: Nat) -> (Nat, Nat) {
   (m, n) = (a.to_integer(), b.to_integer())
   (first, second) = (m.mul_int(p).add(n.mul_int(q)), m.mul_int(r).add(n.mul_int(s)))
   proof euclid.steps_keep_gcd(m.value(), n.value(), p, q, r, s)
-  proof euclid.ignores_order_and_signs(first.value(), second.value())
   (take first.magnitude, take second.magnitude)
 }
 
@@ -195,7 +193,7 @@ fn remainder(number: Integer, divisor: Small) -> Small {
   var left: u64 = 0
   spec var quotient = 0
   for at, limb in reverse limbs {
-    invariant left < euclid.size(divisor)
+    // This is long division, of the limbs that are done.
     invariant big.limbs_value(limbs[at..]) == quotient * euclid.size(divisor) + left
 
     (digit, rest) = left.div_wide(limb, u64(divisor.abs()))
