@@ -1,7 +1,7 @@
 // Works out a formula's value in floating point, along with how far rounding may have moved it. A
 // high derivative is often a small difference of huge terms, with no correct digits left.
 import math
-import ./formula { Formula, Function }
+import ./formula { Formula, Function, Id }
 import ./fraction { Fraction }
 import ./memory
 import ./numbers
@@ -33,6 +33,8 @@ fn evaluate_every_cell(formula: Formula, x: Estimate?) -> Estimate {
         :small | :fraction => of_fraction(numbers.decode(cells, cell))
         :x => x else fail NoValue.needs_x
         :pi => rounded(math.pi, 0.0)
+        :power if values[cell.left()].value < 0.0 and is_long_fraction(formula, cell.right()) =>
+          fail NoValue.undefined
         :power => power(values[cell.left()], values[cell.right()])
         :call => call(formula.function(u32(id)), values[cell.left()])
         :digit | :positive | :negative => continue
@@ -48,6 +50,11 @@ fn evaluate_every_cell(formula: Formula, x: Estimate?) -> Estimate {
   }
 
   values[formula.root]
+}
+
+// One of these may round to a whole number, and a negative number has only whole powers.
+fn is_long_fraction(formula: Formula, id: Id) -> Bool {
+  formula.cells[id].is_a(:fraction) and formula.number(id) is some(number) and not number.is_whole()
 }
 
 // Adds one operation's own rounding to the error that it inherited. A result that may have

@@ -60,6 +60,11 @@ test "a formula may have no value" {
   expect evaluate(Formula { cells: [Cell(:x)], root: 0 }, none) fails :needs_x
 }
 
+test "a negative number has no power that only rounds to a whole one" {
+  expect derivative_at("x^(1 + 1e-20)", 0, -2.0) fails :undefined
+  expect shown("x^(1 + 1e-20)", 0, 2.0) == "2" and shown("x^(2^40)", 0, -1.0) == "1"
+}
+
 test "debris needs no value" {
   formula = Formula { cells: [Cell(:x), cell.one], root: 1 }
   expect evaluate(formula, none).value == 1.0

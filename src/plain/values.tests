@@ -14,6 +14,8 @@ pub fn value_at(formula: Formula, x: Estimate?) -> Estimate {
       :pi => rounded(math.pi, 0.0)
       :sum(a, b) => add(values[a], values[b])
       :product(a, b) => multiply(values[a], values[b])
+      :power(a, b) if values[a].value < 0.0 and formula.number(b) is some(n) and not n.is_whole() =>
+        fail NoValue.undefined
       :power(a, b) => power(values[a], values[b])
       :call(function, a) => call(function, values[a])
     }
