@@ -6,6 +6,10 @@
   a leap it grows with no collection, unless most of what's allocated is digits.
 - The spec doesn't say that a pass takes just one derivative. Here a leap takes many at once, and
   gives the same expression, so most large problems leave little debris and never need a collection.
+- The spec doesn't say which of a pass's derivatives are live. Here it's those that it still needs,
+  which takes starting the pass over when the heap is nearly full. I count that as a new pass for
+  rule 4, like the passes after a leap that doesn't fit. Without it, rule 3 would cost the reuse of
+  derivatives from one pass to the next.
 - The spec names no variable, so `x` is the only one.
 
 ## Rules that must always hold
@@ -27,7 +31,10 @@
 - `--at` refuses a point where the simplified formula is undefined, such as `ln(x)` at -1.
 - `--at` also refuses if a step of the derivative is undefined or overflows, even where the true
   derivative exists, as for `sqrt(x^4)` at 0.
-- A negative number has only whole powers, so `x^(1/3)` is undefined at -8.
+- A negative number has only whole powers, so `x^(1/3)` is undefined at -8. An exponent that isn't a
+  plain number counts as whole if floating point rounds it to one.
+- The error after `+/-` is measured from the digits shown, and is rounded up. It's `infinity` if
+  rounding may have hidden a pole, as for `tan(x)` at `pi/2`.
 - `^` groups to the right, and binds tighter than a minus sign: `-2^2` is -4.
 - A power of a number is left as it's written if it may take more than 4,096 bits.
 - A result is multiplied out and its like terms are gathered only if that makes it shorter, and only
