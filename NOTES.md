@@ -31,8 +31,8 @@
 - `--at` refuses a point where the simplified formula is undefined, such as `ln(x)` at -1.
 - `--at` also refuses if a step of the derivative is undefined or overflows, even where the true
   derivative exists, as for `sqrt(x^4)` at 0.
-- A negative number has only whole powers, so `x^(1/3)` is undefined at -8. An exponent that isn't a
-  plain number counts as whole if floating point rounds it to one.
+- A negative number has only whole powers, so `x^(1/3)` is undefined at -8. If floating point can't
+  tell whether the exponent is whole, the value is shown with `+/- infinity`.
 - The error after `+/-` is measured from the digits shown, and is rounded up. It's `infinity` if
   rounding may have hidden a pole, as for `tan(x)` at `pi/2`.
 - `^` groups to the right, and binds tighter than a minus sign: `-2^2` is -4.

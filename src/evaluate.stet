@@ -94,6 +94,10 @@ fn power(base: Estimate, exponent: Estimate) -> Estimate {
   if base.value == 0.0 and exponent.value < 0.0 { fail NoValue.undefined }
 
   value = base.value.pow(exponent.value)
+
+  // The exponent may not have been whole before it was rounded, and then there's no value at all.
+  if base.value < 0.0 and 0.0 < exponent.error < 0.5 { return rounded(value, F64.infinity()) }
+
   (least, most) = (max(base.value.abs() - base.error, 0.0), base.value.abs() + base.error)
   inherited = max(
     spread(exponent, value.abs(), v => least.pow(v)),

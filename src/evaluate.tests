@@ -63,6 +63,7 @@ test "a formula may have no value" {
 test "a negative number has no power that only rounds to a whole one" {
   expect derivative_at("x^(1 + 1e-20)", 0, -2.0) fails :undefined
   expect shown("x^(1 + 1e-20)", 0, 2.0) == "2" and shown("x^(2^40)", 0, -1.0) == "1"
+  expect shown("x^(1 + exp(-100))", 0, -2.0) == "-2 +/- infinity"
 }
 
 test "debris needs no value" {
