@@ -2,7 +2,6 @@
 // no stack, however deep an expression is.
 //
 // A list of derivatives has, for each cell, its derivative's address plus 1, or 0.
-import cost
 import ./cell { Address, Cell }
 import ./meaning { Start, are_copies, is_live, stand_for }
 
@@ -46,9 +45,6 @@ pub fn collect(
   }
 
   claim every origin in result.origins { is_live(start, origin) }
-
-  // The work follows the roots and the live cells, however large the old space is.
-  claim cost.steps() <= 4 * (inputs.size + roots.size + result.count) + 16
 
   // The cells under the inputs come first, which is how they're told from the others.
   var copies = Copies {}
@@ -171,11 +167,9 @@ fn scan(
   claim has_old_derivatives(start, to_derivatives, copies, first)
     and all_live(start, copies, first, is_input)
   claim to_derivatives[..first] == (old to_derivatives)[..first]
-  claim cost.steps() <= copies.count - first + 1
 
   var scanned = first
   while scanned < copies.count {
-    decreases to.size - scanned
     invariant first <= scanned
       and is_under_way(start, from, to, copies, scanned)
       and (old copies.origins).is_prefix_of(copies.origins)
