@@ -60,3 +60,24 @@ test "--stats reports the forced collections" with scenarios {
     }
   })
 }
+
+// What `--at` shows, or else the name of its refusal.
+fn value_at(text: Str, order: Size, at: Str) -> Text {
+  var heap = Heap(100_000)
+  options = Options {
+    formula: cli.AnyText(text),
+    order,
+    at: cli.AnyText(at),
+    collect_always: false,
+    stats: false,
+  }
+
+  answer(edit heap, options) catch NoValue(e) { e.name }
+}
+
+test "a pole that rounding hid still shows, after a bounded function or in a derivative" {
+  expect value_at("atan(tan(x))", 1, "pi/2") == "1 +/- infinity"
+  expect value_at("atan(tan(x))", 0, "pi/2") == "1.570796327 +/- infinity"
+  expect value_at("1e12 + tanh(1/x)", 0, "sin(pi)") == "1e12 +/- infinity"
+  expect value_at("atan(tan(x))", 1, "pi/3") == "1"
+}
