@@ -1,4 +1,5 @@
 // These tests run the real main on a simulated machine.
+import random
 import server/scenarios { CommandResult, run_command }
 
 fn with_tool(scene: fn()) { scenarios.run(main, autostart: false, scene) }
@@ -80,4 +81,46 @@ test "a pole that rounding hid still shows, after a bounded function or in a der
   expect value_at("atan(tan(x))", 0, "pi/2") == "1.570796327 +/- infinity"
   expect value_at("1e12 + tanh(1/x)", 0, "sin(pi)") == "1e12 +/- infinity"
   expect value_at("atan(tan(x))", 1, "pi/3") == "1"
+}
+
+// Each has a pole where # is this point, and floating point just misses it.
+const poles: List<(Text, Text)> = [
+  ("tan(#)", "pi/2"),
+  ("tan(3*#)", "pi/6"),
+  ("1/sin(#)", "pi"),
+  ("cos(#)^-3", "pi/2"),
+  ("1/(#^2 - 2)", "sqrt(2)"),
+  ("ln(#)", "sin(pi)"),
+]
+
+// Simplifying any of these keeps the part that's put in place of #.
+const surroundings: List<Text> = [
+  "sin(#)", "cos(#)", "atan(#)", "tanh(#)", "asin(tanh(#)/2)", "exp(-(#)^2)", "1e12 + #",
+  "(#)/1e30", "x*(#)", "1/(3 + #)", "(#)^2", "(#)^(x - 1)", "1^(#)", "(-1)^(#)",
+]
+
+fn surrounded(edit rng: random.Rng, part: Str) -> Text {
+  var text: Text = part
+  for _ in 0..rng.below(4) {
+    text = surroundings[rng.below(surroundings.size)].replace("#", text)
+  }
+
+  text
+}
+
+fn is_refused_or_doubted(shown: Str) -> Bool {
+  shown.ends_with(" +/- infinity") or NoValue.from_name(shown) is not none
+}
+
+type Order = Int where 0 <= it <= 3
+
+test "whatever surrounds a pole, no value there is trusted" (seed: u64, order: Order) {
+  var rng = random.new(seed)
+  (pole, point) = poles[rng.below(poles.size)]
+  moving = surrounded(edit rng, pole.replace("#", "x"))
+  expect is_refused_or_doubted(value_at(moving, order, point))
+
+  // This pole isn't in the derivative at all.
+  constant = surrounded(edit rng, pole.replace("#", "({point})"))
+  expect is_refused_or_doubted(value_at("exp(x) + {constant}", order, "1"))
 }
