@@ -34,7 +34,8 @@
 - A negative number has only whole powers, so `x^(1/3)` is undefined at -8. If floating point can't
   tell whether the exponent is whole, the value is shown with `+/- infinity`.
 - The error after `+/-` is measured from the digits shown, and is rounded up. It's `infinity` if
-  rounding may have hidden a pole, as for `tan(x)` at `pi/2`.
+  rounding may have hidden a pole in any step of the formula or its derivative, as for
+  `atan(tan(x))` at `pi/2`.
 - `^` groups to the right, and binds tighter than a minus sign: `-2^2` is -4.
 - A power of a number is left as it's written if it may take more than 4,096 bits.
 - A result is multiplied out and its like terms are gathered only if that makes it shorter, and only

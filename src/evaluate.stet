@@ -8,6 +8,10 @@ import ./numbers
 
 pub data Estimate { value: F64, error: F64 }
 
+// There may be no value at all, as next to a pole. Whatever is worked out from it is in doubt too.
+pub fn in_doubt(value: F64) -> Estimate { Estimate { value, error: F64.infinity() } }
+pub fn Estimate.is_in_doubt(self) -> Bool { not @error.is_finite() }
+
 pub table NoValue | message: Str {
   undefined       | "a step of the calculation is undefined, as far as floating point can tell"
   too_large       | "the value, or a step on the way to it, is too large for floating point"
@@ -60,7 +64,7 @@ fn is_long_fraction(formula: Formula, id: Id) -> Bool {
 // Adds one operation's own rounding to the error that it inherited. A result that may have
 // underflowed could have been any number too small for a float.
 fn rounded(value: F64, inherited: F64, may_underflow: Bool = false) -> Estimate {
-  if inherited.is_nan() { return Estimate { value, error: F64.infinity() } }
+  if inherited.is_nan() { return in_doubt(value) }
 
   own = max(value.abs() * F64.epsilon(), if may_underflow { F64.smallest_normal() } else { 0.0 })
   Estimate { value, error: inherited + own }
@@ -94,9 +98,10 @@ fn power(base: Estimate, exponent: Estimate) -> Estimate {
   if base.value == 0.0 and exponent.value < 0.0 { fail NoValue.undefined }
 
   value = base.value.pow(exponent.value)
+  if base.is_in_doubt() or exponent.is_in_doubt() { return in_doubt(value) }
 
   // The exponent may not have been whole before it was rounded, and then there's no value at all.
-  if base.value < 0.0 and 0.0 < exponent.error < 0.5 { return rounded(value, F64.infinity()) }
+  if base.value < 0.0 and 0.0 < exponent.error < 0.5 { return in_doubt(value) }
 
   (least, most) = (max(base.value.abs() - base.error, 0.0), base.value.abs() + base.error)
   inherited = max(
@@ -114,6 +119,8 @@ fn call(function: Function, argument: Estimate) -> Estimate {
   if function is :ln and argument.value == 0.0 { fail NoValue.undefined }
 
   value = apply(function, argument.value)
+  if argument.is_in_doubt() { return in_doubt(value) }
+
   inherited = if argument.error == 0.0 { 0.0 } else { error_through(function, argument, value) }
   rounded(value, inherited, may_underflow: argument.may_be_nonzero())
 }

@@ -5,7 +5,7 @@ import scan
 import system
 import ./algebra { DivisionByZero }
 import ./derivative
-import ./evaluate { Estimate, NoValue, evaluate }
+import ./evaluate { Estimate, NoValue, evaluate, in_doubt }
 import ./formula { Formula }
 import ./heap { Heap, HeapFull, Limit, Statistics }
 import ./parser
@@ -34,11 +34,13 @@ fn answer(edit heap: Heap, options: Options) -> Text {
   parsed = parser.parse(edit heap, options.formula.text())
 
   // ln(x) has no derivative at -1, though 1/x has a value there.
-  if point is some(x) and is_undefined(formula.read(heap, parsed), x) { fail NoValue.undefined }
+  may_be_undefined = point is some(x) and is_in_doubt(formula.read(heap, parsed), x)
 
   root = derivative.repeatedly(edit heap, parsed, options.order)
   result = formula.take_from(edit heap, root)
-  if point is some(x) { "{evaluate(result, x)}" } else { summary.show(result, options.max_length) }
+  x = point else return summary.show(result, options.max_length)
+  estimate = evaluate(result, x)
+  "{if may_be_undefined { in_doubt(estimate.value) } else { estimate }}"
 }
 
 fn read_point(edit heap: Heap, text: Str) -> Estimate {
@@ -59,9 +61,9 @@ fn read_point(edit heap: Heap, text: Str) -> Estimate {
   }
 }
 
-fn is_undefined(formula: Formula, x: Estimate) -> Bool {
-  _ = evaluate(formula, x) catch e { return e is :undefined }
-  false
+// Fails if the formula is undefined at x.
+fn is_in_doubt(formula: Formula, x: Estimate) -> Bool {
+  evaluate(formula, x).is_in_doubt() catch :too_large { false }
 }
 
 fn describe(e: scan.ParseError) -> Text { "character {e.offset + 1}: {e.message}" }

@@ -89,7 +89,7 @@ const poles: List<(Text, Text)> = [
   ("tan(3*#)", "pi/6"),
   ("1/sin(#)", "pi"),
   ("cos(#)^-3", "pi/2"),
-  ("1/(#^2 - 2)", "sqrt(2)"),
+  ("1/(#^3 - 2*#)", "sqrt(2)"),
   ("ln(#)", "sin(pi)"),
 ]
 

@@ -57,6 +57,7 @@ fn power(base: Estimate, exponent: Estimate) -> Estimate {
   if base.value == 0.0 and exponent.value < 0.0 { fail NoValue.undefined }
 
   value = base.value.pow(exponent.value)
+  if max(base.error, exponent.error) == F64.infinity() { return rounded(value, F64.infinity()) }
 
   // The exponent may not have been whole before it was rounded, and then there's no value at all.
   if base.value < 0.0 and 0.0 < exponent.error < 0.5 { return rounded(value, F64.infinity()) }
@@ -77,6 +78,8 @@ fn call(function: Function, argument: Estimate) -> Estimate {
   if function is :ln and argument.value == 0.0 { fail NoValue.undefined }
 
   value = apply(function, argument.value)
+  if argument.error == F64.infinity() { return rounded(value, F64.infinity()) }
+
   inherited = if argument.error == 0.0 { 0.0 } else { error_through(function, argument, value) }
   rounded(value, inherited, may_underflow: may_be_nonzero(argument))
 }
