@@ -154,3 +154,9 @@ test "most values at ordinary points are shown with no error" {
 
   expect plain >= 140
 }
+
+test "a negative number's power is in doubt if its exponent may or may not be whole" {
+  expect shown("x^(10^30 + pi)", 0, -1.0) == "1 +/- infinity"
+  expect shown("1e12 + x^(10^30 + pi)", 0, -1.0) == "1e12 +/- infinity"
+  expect shown("x^(sqrt(2)*sqrt(8))", 0, -2.0) == "16 +/- infinity"
+}
