@@ -160,3 +160,27 @@ test "a negative number's power is in doubt if its exponent may or may not be wh
   expect shown("1e12 + x^(10^30 + pi)", 0, -1.0) == "1e12 +/- infinity"
   expect shown("x^(sqrt(2)*sqrt(8))", 0, -2.0) == "16 +/- infinity"
 }
+
+// Each of these is 1, which simplifying doesn't see.
+const ones: List<Text> = [
+  "sqrt(2)*sqrt(8)/4",
+  "(sin(1)^2 + cos(1)^2)",
+  "tan(pi/4)",
+  "exp(ln(7))/7",
+  "2*sin(pi/6)",
+]
+
+type Digits = Int where 0 <= it <= 40
+
+test "a negative number's power is never refused if it's whole, nor trusted if it isn't" (
+  seed: u64,
+  digits: Digits,
+) {
+  var rng = random.new(seed)
+  whole = "{rng.below(19) - 9}e{digits}"
+  expect derivative_at("x^({ones[rng.below(ones.size)]} + {whole})", 0, -1.0).is_in_doubt()
+
+  part = ["pi", "1/3", "sqrt(2)/1e9", "exp(-100)"][rng.below(4)]
+  estimate = derivative_at("x^({whole} + {part})", 0, -1.0) catch :undefined { return }
+  expect estimate.is_in_doubt() and (digits > 5 or part == "exp(-100)")
+}
