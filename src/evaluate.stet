@@ -37,8 +37,8 @@ fn evaluate_every_cell(formula: Formula, x: Estimate?) -> Estimate {
         :small | :fraction => of_fraction(numbers.decode(cells, cell))
         :x => x else fail NoValue.needs_x
         :pi => rounded(math.pi, 0.0)
-        :power if values[cell.left()].value < 0.0 and is_long_fraction(formula, cell.right()) =>
-          fail NoValue.undefined
+        :power if values[cell.left()].value < 0.0 =>
+          power_of_negative(values[cell.left()], values[cell.right()], formula.number(cell.right()))
         :power => power(values[cell.left()], values[cell.right()])
         :call => call(formula.function(u32(id)), values[cell.left()])
         :digit | :positive | :negative => continue
@@ -54,11 +54,6 @@ fn evaluate_every_cell(formula: Formula, x: Estimate?) -> Estimate {
   }
 
   values[formula.root]
-}
-
-// One of these may round to a whole number, and a negative number has only whole powers.
-fn is_long_fraction(formula: Formula, id: Id) -> Bool {
-  formula.cells[id].is_a(:fraction) and formula.number(id) is some(number) and not number.is_whole()
 }
 
 // Adds one operation's own rounding to the error that it inherited. A result that may have
@@ -94,14 +89,21 @@ fn multiply(a: Estimate, b: Estimate) -> Estimate {
   rounded(a.value * b.value, inherited, may_underflow: a.may_be_nonzero() and b.may_be_nonzero())
 }
 
+// A negative number has only whole powers. `exact` is the exponent, if that's just a number.
+fn power_of_negative(base: Estimate, exponent: Estimate, exact: Fraction?) -> Estimate {
+  if exact is some(number) and not number.is_whole() { fail NoValue.undefined }
+  if exact is not none or exponent.error == 0.0 { return power(base, exponent) }
+
+  nearest = exponent.value.round()
+  if (exponent.value - nearest).abs() > exponent.error { fail NoValue.undefined }
+  in_doubt(base.value.pow(nearest))
+}
+
 fn power(base: Estimate, exponent: Estimate) -> Estimate {
   if base.value == 0.0 and exponent.value < 0.0 { fail NoValue.undefined }
 
   value = base.value.pow(exponent.value)
   if base.is_in_doubt() or exponent.is_in_doubt() { return in_doubt(value) }
-
-  // The exponent may not have been whole before it was rounded, and then there's no value at all.
-  if base.value < 0.0 and 0.0 < exponent.error < 0.5 { return in_doubt(value) }
 
   (least, most) = (max(base.value.abs() - base.error, 0.0), base.value.abs() + base.error)
   inherited = max(

@@ -16,6 +16,9 @@ pub fn value_at(formula: Formula, x: Estimate?) -> Estimate {
       :product(a, b) => multiply(values[a], values[b])
       :power(a, b) if values[a].value < 0.0 and formula.number(b) is some(n) and not n.is_whole() =>
         fail NoValue.undefined
+      :power(a, b)
+        if values[a].value < 0.0 and formula.number(b) is none and values[b].error > 0.0 =>
+          blurred_power(values[a], values[b])
       :power(a, b) => power(values[a], values[b])
       :call(function, a) => call(function, values[a])
     }
@@ -53,14 +56,18 @@ fn multiply(a: Estimate, b: Estimate) -> Estimate {
   rounded(a.value * b.value, inherited, may_underflow: may_be_nonzero(a) and may_be_nonzero(b))
 }
 
+// The base is negative, so there's a value only if the exponent was whole before it was rounded.
+fn blurred_power(base: Estimate, exponent: Estimate) -> Estimate {
+  whole = exponent.value.round()
+  if (whole - exponent.value).abs() > exponent.error { fail NoValue.undefined }
+  rounded(base.value.pow(whole), F64.infinity())
+}
+
 fn power(base: Estimate, exponent: Estimate) -> Estimate {
   if base.value == 0.0 and exponent.value < 0.0 { fail NoValue.undefined }
 
   value = base.value.pow(exponent.value)
   if max(base.error, exponent.error) == F64.infinity() { return rounded(value, F64.infinity()) }
-
-  // The exponent may not have been whole before it was rounded, and then there's no value at all.
-  if base.value < 0.0 and 0.0 < exponent.error < 0.5 { return rounded(value, F64.infinity()) }
 
   (least, most) = (max(base.value.abs() - base.error, 0.0), base.value.abs() + base.error)
   inherited = max(
