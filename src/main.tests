@@ -124,3 +124,11 @@ test "whatever surrounds a pole, no value there is trusted" (seed: u64, order: O
   constant = surrounded(edit rng, pole.replace("#", "({point})"))
   expect is_refused_or_doubted(value_at("exp(x) + {constant}", order, "1"))
 }
+
+test "an overflow in the formula doesn't hide that it's undefined" {
+  expect value_at("ln(x^201)", 1, "-100") == "undefined"
+  expect value_at("ln(-exp(x))", 1, "1000") == "undefined"
+  expect value_at("10^400 + ln(x)", 1, "-1") == "undefined"
+  expect value_at("ln(x^201)", 1, "100") == "2.01"
+  expect value_at("ln(x^x)", 1, "200") == "6.298317367"
+}
