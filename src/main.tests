@@ -1,6 +1,7 @@
 // These tests run the real main on a simulated machine.
 import random
 import server/scenarios { CommandResult, run_command }
+import ./real
 
 fn with_tool(scene: fn()) { scenarios.run(main, autostart: false, scene) }
 
@@ -131,4 +132,48 @@ test "an overflow in the formula doesn't hide that it's undefined" {
   expect value_at("10^400 + ln(x)", 1, "-1") == "undefined"
   expect value_at("ln(x^201)", 1, "100") == "2.01"
   expect value_at("ln(x^x)", 1, "200") == "6.298317367"
+}
+
+// None of these fits in a float.
+const vast: List<Text> = [
+  "exp(1000)", "10^400", "(-10^400)", "sinh(-800)", "(-pi)^1001", "(-pi)^1000",
+]
+
+// The sign of each of these follows from those of its parts. The @ stands for a second part.
+const steps_with_a_sign: List<Text> = [
+  "(#)*(@)", "(@)/(#)", "-(#)", "(#)^2", "(#)^-3", "atan(#)", "sinh(atan(#))", "tanh(atan(#))",
+  "exp(atan(#))", "cosh(atan(#))", "pi^atan(#)",
+]
+
+const other_steps: List<Text> = ["# + @", "# - @", "sin(3*atan(#))", "cos(2*atan(#) + 1)"]
+
+test "the logarithm of a part that overflows is trusted only if that part is positive" (
+  seed: u64,
+  is_sign_plain: Bool,
+) {
+  set_time_limit(120s)
+  var rng = random.new(seed)
+  steps = if is_sign_plain { steps_with_a_sign } else { steps_with_a_sign + other_steps }
+  others = vast + ["2", "cos(2)"]
+  var part = vast[rng.below(vast.size)]
+  for _ in 0..rng.below(4) {
+    part =
+      steps[rng.below(steps.size)].replace("#", part).replace("@", others[rng.below(others.size)])
+  }
+
+  var heap = Heap(100_000)
+  root = parser.parse(edit heap, part) catch DivisionByZero(_) { return }
+  truth = real.value_of(formula.read(heap, root), real.ratio(0, 1, 2048))
+  is_positive = not truth.is_negative() and not truth.is_zero()
+  shown = value_at("x + ln({part})", 1, "0")
+  expect shown == (if is_positive { "1" } else { "undefined" })
+    or shown == "1 +/- infinity" and not is_sign_plain
+}
+
+test "whatever overflows beside an undefined step, the formula is refused" (seed: u64) {
+  var rng = random.new(seed)
+  undefined = ["ln(x)", "(1 + sqrt(x))", "asin(x)", "1/(x*x - 4)", "x^pi"][rng.below(5)]
+  parts = [surrounded(edit rng, vast[rng.below(vast.size)]), surrounded(edit rng, undefined)]
+  expect value_at("{parts[0]} + {parts[1]}", 1, "-2") == "undefined"
+  expect value_at("{parts[1]} + {parts[0]}", 1, "-2") == "undefined"
 }
