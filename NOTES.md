@@ -28,9 +28,12 @@
 ## Other rules
 - Simplifying may give a value where the formula had none: `x/x` is 1, `sqrt(x)^2` is `x`, and `0^0`
   is 1. Dividing by something that simplifies to 0 is refused.
-- `--at` refuses a point where the simplified formula is undefined, such as `ln(x)` at -1.
+- `--at` refuses a point where the simplified formula is undefined, such as `ln(x)` at -1. A step
+  of the formula that's too large or too small for a float is judged by its sign, so `ln(x^201)` has a
+  derivative at 100 and none at -100. If the sign doesn't settle it, the error is `infinity`.
 - `--at` also refuses if a step of the derivative is undefined or overflows, even where the true
-  derivative exists, as for `sqrt(x^4)` at 0.
+  derivative exists, as for `sqrt(x^4)` at 0. A step also counts as undefined if rounding has made it
+  so, as for `ln(sin(x))` at `1e-400`.
 - A negative number has only whole powers, so `x^(1/3)` is undefined at -8. If floating point can't
   tell whether the exponent is whole, the value is shown with `+/- infinity`.
 - The error after `+/-` is measured from the digits shown, and is rounded up. It's `infinity` if

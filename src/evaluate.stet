@@ -8,6 +8,8 @@ import ./numbers
 
 pub data Estimate { value: F64, error: F64 }
 
+const zero = Estimate { value: 0.0, error: 0.0 }
+
 // There may be no value at all, as next to a pole. Whatever is worked out from it is in doubt too.
 pub fn in_doubt(value: F64) -> Estimate { Estimate { value, error: F64.infinity() } }
 pub fn Estimate.is_in_doubt(self) -> Bool { not @error.is_finite() }
@@ -24,36 +26,48 @@ pub fn evaluate(formula: Formula, x: Estimate?) -> Estimate {
 }
 
 fn evaluate_every_cell(formula: Formula, x: Estimate?) -> Estimate {
-  cells = formula.cells[..=formula.root]
-  var values =
-    List.filled(memory.padded(cells.size, item_bytes: 16), Estimate { value: 0.0, error: 0.0 })
-  for id, cell in cells {
-    estimate = if cell.is_a(:sum) {
-      add(values[cell.left()], values[cell.right()])
-    } else if cell.is_a(:scaled) or cell.is_a(:product) {
-      multiply(values[cell.left()], values[cell.right()])
-    } else {
-      match cell.tag() {
-        :small | :fraction => of_fraction(numbers.decode(cells, cell))
-        :x => x else fail NoValue.needs_x
-        :pi => rounded(math.pi, 0.0)
-        :power if values[cell.left()].value < 0.0 =>
-          power_of_negative(values[cell.left()], values[cell.right()], formula.number(cell.right()))
-        :power => power(values[cell.left()], values[cell.right()])
-        :call => call(formula.function(u32(id)), values[cell.left()])
-        :digit | :positive | :negative => continue
-        :sum | :scaled | :product | :forwarded => panic("this kind of cell can't be here")
-      }
-    }
-
-    if not estimate.value.is_finite() {
-      fail if estimate.value.is_nan() { NoValue.undefined } else { NoValue.too_large }
-    }
-
-    values[id] = estimate
+  var values = List.filled(memory.padded(formula.root + 1, item_bytes: 16), zero)
+  for id in 0..=formula.root {
+    values[id] = step(formula, id, x, operand => values[operand])
   }
 
   values[formula.root]
+}
+
+// One cell's value, from those of its operands. A part of a number has none, and gives 0.
+pub inline fn step(
+  formula: Formula,
+  id: Id,
+  x: Estimate?,
+  value_of: fn(Id) -> Estimate fails NoValue,
+) -> Estimate {
+  cell = formula.cells[id]
+  estimate = if cell.is_a(:sum) {
+    add(value_of(cell.left()), value_of(cell.right()))
+  } else if cell.is_a(:scaled) or cell.is_a(:product) {
+    multiply(value_of(cell.left()), value_of(cell.right()))
+  } else {
+    match cell.tag() {
+      :small | :fraction => of_fraction(numbers.decode(formula.cells, cell))
+      :x => x else fail NoValue.needs_x
+      :pi => rounded(math.pi, 0.0)
+      :power if value_of(cell.left()).value < 0.0 => power_of_negative(
+        value_of(cell.left()),
+        value_of(cell.right()),
+        formula.number(cell.right()),
+      )
+      :power => power(value_of(cell.left()), value_of(cell.right()))
+      :call => call(formula.function(id), value_of(cell.left()))
+      :digit | :positive | :negative => zero
+      :sum | :scaled | :product | :forwarded => panic("this kind of cell can't be here")
+    }
+  }
+
+  if not estimate.value.is_finite() {
+    fail if estimate.value.is_nan() { NoValue.undefined } else { NoValue.too_large }
+  }
+
+  estimate
 }
 
 // Adds one operation's own rounding to the error that it inherited. A result that may have

@@ -5,8 +5,9 @@ import scan
 import system
 import ./algebra { DivisionByZero }
 import ./derivative
+import ./domain
 import ./evaluate { Estimate, NoValue, evaluate, in_doubt }
-import ./formula { Formula }
+import ./formula
 import ./heap { Heap, HeapFull, Limit, Statistics }
 import ./parser
 import ./summary
@@ -32,9 +33,7 @@ data BadPoint { reason: Text }
 fn answer(edit heap: Heap, options: Options) -> Text {
   point = options.at.map(text => read_point(edit heap, text.text()))
   parsed = parser.parse(edit heap, options.formula.text())
-
-  // ln(x) has no derivative at -1, though 1/x has a value there.
-  may_be_undefined = point is some(x) and is_in_doubt(formula.read(heap, parsed), x)
+  may_be_undefined = point is some(x) and domain.is_in_doubt(formula.read(heap, parsed), x)
 
   root = derivative.repeatedly(edit heap, parsed, options.order)
   result = formula.take_from(edit heap, root)
@@ -59,11 +58,6 @@ fn read_point(edit heap: Heap, text: Str) -> Estimate {
 
     fail BadPoint { reason }
   }
-}
-
-// Fails if the formula is undefined at x.
-fn is_in_doubt(formula: Formula, x: Estimate) -> Bool {
-  evaluate(formula, x).is_in_doubt() catch :too_large { false }
 }
 
 fn describe(e: scan.ParseError) -> Text { "character {e.offset + 1}: {e.message}" }

@@ -131,7 +131,8 @@ test "an overflow in the formula doesn't hide that it's undefined" {
   expect value_at("ln(-exp(x))", 1, "1000") == "undefined"
   expect value_at("10^400 + ln(x)", 1, "-1") == "undefined"
   expect value_at("ln(x^201)", 1, "100") == "2.01"
-  expect value_at("ln(x^x)", 1, "200") == "6.298317367"
+  expect value_at("x + ln(exp(1000) - exp(1001))", 1, "0") == "1 +/- infinity"
+  expect value_at("ln(2*exp(x))", 1, each("1000", "-720", "-1000")) == "1"
 }
 
 // None of these fits in a float.
@@ -155,19 +156,27 @@ test "the logarithm of a part that overflows is trusted only if that part is pos
   var rng = random.new(seed)
   steps = if is_sign_plain { steps_with_a_sign } else { steps_with_a_sign + other_steps }
   others = vast + ["2", "cos(2)"]
-  var part = vast[rng.below(vast.size)]
+  var part = vast[rng.below(vast.size)], has_underflow = false
   for _ in 0..rng.below(4) {
-    part =
-      steps[rng.below(steps.size)].replace("#", part).replace("@", others[rng.below(others.size)])
+    has_underflow |= precise_value(part).log2() < -1000
+    step = steps[rng.below(steps.size)]
+    part = step.replace("#", part).replace("@", others[rng.below(others.size)])
+    _ = precise_value(part) catch DivisionByZero(_) { return }
   }
 
-  var heap = Heap(100_000)
-  root = parser.parse(edit heap, part) catch DivisionByZero(_) { return }
-  truth = real.value_of(formula.read(heap, root), real.ratio(0, 1, 2048))
+  truth = precise_value(part)
   is_positive = not truth.is_negative() and not truth.is_zero()
   shown = value_at("x + ln({part})", 1, "0")
-  expect shown == (if is_positive { "1" } else { "undefined" })
-    or shown == "1 +/- infinity" and not is_sign_plain
+  if shown == (if is_positive { "1" } else { "undefined" }) { return }
+
+  // Floating point can't tell the sine of what underflowed from 0.
+  expect not is_sign_plain and (shown == "1 +/- infinity" or shown == "undefined" and has_underflow)
+}
+
+fn precise_value(text: Str) -> real.Real {
+  var heap = Heap(100_000)
+  root = parser.parse(edit heap, text)
+  real.value_of(formula.read(heap, root), real.ratio(0, 1, 2048))
 }
 
 test "whatever overflows beside an undefined step, the formula is refused" (seed: u64) {
