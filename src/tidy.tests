@@ -86,3 +86,9 @@ test "a gathered result may have a million characters, and no more" {
   twice.root = twice.add(:sum, sine, sine)
   expect (tidy(twice) is not none) == (doublings == 17)
 }
+
+test "gathering terms doesn't work out a vast power of a number" {
+  var text = "2*x"
+  for _ in 0..30 { text = "x*({text})^2" }  // Its coefficient is 2^(2^30).
+  expect gathered(text) is none
+}
