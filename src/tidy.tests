@@ -1,3 +1,4 @@
+import random
 import ./cell { Cell }
 import ./derivative
 import ./heap { Heap }
@@ -91,4 +92,21 @@ test "gathering terms doesn't work out a vast power of a number" {
   var text = "2*x"
   for _ in 0..30 { text = "x*({text})^2" }  // Its coefficient is 2^(2^30).
   expect gathered(text) is none
+}
+
+test "however powers are nested, gathering terms keeps its numbers short" (seed: u64) {
+  layers = ["x*(#)", "(# + 1)", "(#)/3", "1e200*(#)", "(x + # - x)", "(#)*sin(x)"]
+  var rng = random.new(seed), text: Text = ["2*x", "x + 3 - x", "x/7 + 1e100"][rng.below(3)]
+  for _ in 0..4 {
+    text = "({layers[rng.below(layers.size)].replace("#", text)})^{2 + rng.below(7)}"
+  }
+
+  var heap = Heap(100_000), expander = Expander()
+  root = parser.parse(edit heap, text)
+  expanded = multiply_out(formula.read(heap, root), edit expander) else return
+
+  // A power may have 4,096 bits, and the simplifier may have put a few of those in front.
+  for (coefficient, _) in expanded.list() {
+    expect max(coefficient.numerator.bit_length(), coefficient.denominator.bit_length()) <= 4 * 4096
+  }
 }
