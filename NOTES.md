@@ -40,7 +40,8 @@
   rounding may have hidden a pole in any step of the formula or its derivative, as for
   `atan(tan(x))` at `pi/2`.
 - `^` groups to the right, and binds tighter than a minus sign: `-2^2` is -4.
-- A power of a number is left as it's written if it may take more than 4,096 bits.
+- A power of a number is left as it's written if it may take more than 4,096 bits. So is a power of
+  a sum or a product, if that of one of its coefficients may.
 - A result is multiplied out and its like terms are gathered only if that makes it shorter, and only
   if it has at most 10,000 distinct parts and no step makes more than 128 terms.
 - The live cells of a pass are its input, the derivatives that it still needs, and the rule that

@@ -89,7 +89,7 @@ fn of_fraction(number: Fraction) -> Estimate {
 
 // The nearest float.
 fn quotient(number: Fraction) -> F64? {
-  if max(number.numerator.bit_length(), number.denominator.bit_length()) <= 53 {
+  if number.bit_length() <= 53 {
     return F64(try number.numerator.to_int()) / F64(try number.denominator.to_int())
   }
 

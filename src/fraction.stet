@@ -67,6 +67,11 @@ pub fn Fraction.is_one(self) -> Bool { @numerator.is_one() and @is_whole() }
 pub fn Fraction.is_negative(self) -> Bool { @numerator.is_negative() }
 pub fn Fraction.is_whole(self) -> Bool { @denominator.is_one() }
 
+// Of the numerator or the denominator, whichever is longer.
+pub inline fn Fraction.bit_length(self) -> Int {
+  max(@numerator.bit_length(), @denominator.bit_length())
+}
+
 pub fn Fraction.to_int(self) -> Int? {
   if @is_whole() { @numerator.to_int() } else { none }
 }
@@ -119,7 +124,7 @@ pub fn Fraction.reciprocal(self) -> Fraction {
 }
 
 // A power with more bits than this is left as it's written, so that 9^9^9 doesn't fill the heap.
-const max_power_bits = 4096
+pub const max_power_bits = 4096
 
 // Returns none if the exponent isn't whole, or if the answer would be very long.
 pub fn Fraction.power(self, exponent: Fraction) -> Fraction? {
@@ -140,7 +145,7 @@ pub fn Fraction.power(self, exponent: Fraction) -> Fraction? {
 
   if @is_one() { return self }
   count = try exponent.to_int()
-  max_count = max_power_bits / max(@numerator.bit_length(), @denominator.bit_length())
+  max_count = max_power_bits / @bit_length()
   if not -max_count <= count <= max_count { return none }
 
   raised = Fraction(@numerator.pow(count.abs()), @denominator.pow(count.abs()))

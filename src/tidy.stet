@@ -89,6 +89,9 @@ fn last_users(formula: Formula) -> List<Id> {
 fn raise(edit expander: Expander, base: Polynomial, exponent: Fraction) -> Polynomial? {
   count = try exponent.to_int()
   if not 1 <= count <= max_multiplied_power { return none }
+  for (coefficient, _) in base.list() {
+    if count * coefficient.bit_length() > fraction.max_power_bits { return none }
+  }
 
   var product = copy base
   for _ in 1..count { product = try expander.multiply(product, base) }

@@ -75,8 +75,10 @@ test "the 128th term of a sum or a product is gathered like the first" {
 }
 
 test gathered {
-  "(x + 1)^8 - (1 + x)^8" => "0"
-  "(x + 1)^9 - (1 + x)^9" => none
+  "(x + 1)^8 - (1 + x)^8"         => "0"
+  "(x + 2^511)^8 - (2^511 + x)^8" => "0"
+  "(x + 2^512)^8 - (2^512 + x)^8" => none
+  "(x + 1)^9 - (1 + x)^9"         => none
 }
 
 test "a gathered result may have a million characters, and no more" {
@@ -91,7 +93,10 @@ test "a gathered result may have a million characters, and no more" {
 test "gathering terms doesn't work out a vast power of a number" {
   var text = "2*x"
   for _ in 0..30 { text = "x*({text})^2" }  // Its coefficient is 2^(2^30).
-  expect gathered(text) is none
+
+  // The innermost 11 levels make 2^2048, and the power of that is left as it is.
+  expect gathered(text) is some(shown)
+    and shown.starts_with("x^{(1 << 19) - 1}*(323170060713110073")
 }
 
 test "however powers are nested, gathering terms keeps its numbers short" (seed: u64) {

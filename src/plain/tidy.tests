@@ -7,6 +7,7 @@ import ./printer
 const max_nodes = 10_000
 const max_terms = 128
 const max_multiplied_power = 8
+const max_power_bits = 4096
 const max_length = 1_000_000
 
 type Factor { base: Id, exponent: Fraction }
@@ -99,6 +100,7 @@ fn multiply_terms(a: Term, b: Term) -> Term {
 fn raise(base: [Term], exponent: Fraction) -> Terms? {
   count = try exponent.to_int()
   if not 1 <= count <= max_multiplied_power { return none }
+  if base.any(term => count * term.coefficient.bit_length() > max_power_bits) { return none }
 
   var product = copy base
   for _ in 1..count { product = try multiply(product, base) }
