@@ -10,6 +10,15 @@
   which takes starting the pass over when the heap is nearly full. I count that as a new pass for
   rule 4, like the passes after a leap that doesn't fit. Without it, rule 3 would cost the reuse of
   derivatives from one pass to the next.
+- Should a step that rounds onto the edge of its domain be doubted? Here it isn't, so `asin(x)` has
+  a value at `1 + 1e-20`. Doubting it would also give `sqrt(1 - x^2)` an error of `infinity` at 1.
+- Should `--at` refuse a point where the formula as typed is undefined? Here it only asks of the
+  simplified one, so `sqrt(x)^2` has a derivative at -1.
+- The spec gives no time for a refusal. Here only passes can report a full heap, so `ln(1+x)/(1-x)`
+  takes 0.1 s at order 1,500, and over a minute to be refused at 2,000. A shorter leap before the
+  passes would cut that, though not for a formula that takes no leap, such as `ln(x)/x` at 6,000.
+- Should a summary count digits? Here a number is one symbol however long it is, so the 1,000th
+  derivative of `1/x` is cut short after 1,000 digits, and said to have about 10 symbols.
 - The spec names no variable, so `x` is the only one.
 
 ## Rules that must always hold
@@ -34,6 +43,7 @@
 - `--at` also refuses if a step of the derivative is undefined or overflows, even where the true
   derivative exists, as for `sqrt(x^4)` at 0. A step also counts as undefined if rounding has made it
   so, as for `ln(sin(x))` at `1e-400`.
+- Each pass takes time, even once the derivatives repeat or are 0, so an order of 10^12 takes hours.
 - A negative number has only whole powers, so `x^(1/3)` is undefined at -8. If floating point can't
   tell whether the exponent is whole, the value is shown with `+/- infinity`.
 - The error after `+/-` is measured from the digits shown, and is rounded up. It's `infinity` if
