@@ -186,3 +186,24 @@ test "whatever overflows beside an undefined step, the formula is refused" (seed
   expect value_at("{parts[0]} + {parts[1]}", 1, "-2") == "undefined"
   expect value_at("{parts[1]} + {parts[0]}", 1, "-2") == "undefined"
 }
+
+test "a step that simplifying removes is still judged" with scenarios {
+  with_tool(() => {
+    undefined = refused(1, NoValue.undefined.message)
+    expect run_command("sqrt(x)*x^(3/2) --at -3") == undefined
+    expect run_command("sqrt(x)^2 --at -1") == undefined
+    expect run_command("(x-1)^2/(x-1) --at 1") == undefined
+    expect run_command("(x-1)^2/(x-1) -n 0 --at 1 --collect-always") == undefined
+    expect run_command("x+0*tan(x) --at pi/2") == printed("1 +/- infinity")
+    expect run_command("x^2 --at sqrt(-1)^2") == refused(2, "--at: {NoValue.undefined.message}")
+    expect run_command("sqrt(x)^2") == printed("1")
+  })
+}
+
+test "such a step goes by its sign if it has to, and its numbers stay exact" {
+  expect value_at("ln(exp(x))+x^(6/3)/(1e30+1-1e30)", 1, "-1000") == "-1999"
+  expect value_at("x*exp(x)/exp(x)", 0, "2") == "2"
+  expect value_at("x + 0*ln(x^201)", 1, "100") == "1"
+  expect value_at("x + 0*ln(x^201)", 1, "-100") == "undefined"
+  expect value_at("x + 0/1e-400 + 0^1e-400 + sqrt(0)", 1, "1") == "1"
+}
