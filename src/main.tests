@@ -1,6 +1,7 @@
 // These tests run the real main on a simulated machine.
 import random
 import server/scenarios { CommandResult, run_command }
+import ./model
 import ./real
 
 fn with_tool(scene: fn()) { scenarios.run(main, autostart: false, scene) }
@@ -64,8 +65,9 @@ test "--stats reports the forced collections" with scenarios {
 }
 
 // What `--at` shows, or else the name of its refusal.
-fn value_at(text: Str, order: Size, at: Str) -> Text {
-  var heap = Heap(100_000)
+fn value_at(text: Str, order: Size, at: Str) -> Text { value_in(Heap(100_000), text, order, at) }
+
+fn value_in(take heap: Heap, text: Str, order: Size, at: Str) -> Text {
   options = Options {
     formula: cli.AnyText(text),
     order,
@@ -206,4 +208,79 @@ test "such a step goes by its sign if it has to, and its numbers stay exact" {
   expect value_at("x + 0*ln(x^201)", 1, "100") == "1"
   expect value_at("x + 0*ln(x^201)", 1, "-100") == "undefined"
   expect value_at("x + 0/1e-400 + 0^1e-400 + sqrt(0)", 1, "1") == "1"
+}
+
+const exact_points = [-3.0, -1.0, 0.0, 0.5, 1.0, 2.0]
+
+// Simplifying turns each of these into 0, whatever is put in place of #.
+const vanishing: List<Text> = ["0*#", "(# - #)", "(#^0 - 1)", "(ln(exp(#)) - #)"]
+
+// Returns the model's outcome, once the program has agreed with it.
+fn expect_judged_as_typed(seed: u64, order: Order, x: F64) -> model.Outcome {
+  tree = model.random_tree(seed)
+  (text, outcome) = (tree.written(), tree.outcome(x))
+  zero = vanishing[random.new(~seed).below(vanishing.size)].replace("#", text)
+  shown = value_at(text, order, "{x}") catch DivisionByZero(_) { return :unsure }
+  hidden = value_at("exp(x - {x}) + {zero}", order, "{x}")
+  point = "3 + {zero.replace("exp", "@").replace("x", "({x})").replace("@", "exp")}"
+  as_point = value_at("x", 0, point) catch BadPoint(e) { e.reason }
+
+  match outcome {
+    :undefined => {
+      expect shown == "undefined" and hidden == "undefined"
+      expect as_point == NoValue.undefined.message or as_point == "division by zero"
+    }
+    :exact(_) | :rounded(_) => {
+      expect shown == unjudged_value(text, order, "{x}")
+      expect hidden == "1" and as_point == "3"
+    }
+    :unsure => {}
+  }
+
+  outcome
+}
+
+// The derivative's value, whether or not the formula has one.
+fn unjudged_value(text: Str, order: Size, at: Str) -> Text {
+  var heap = Heap(100_000)
+  point = parser.parse(edit heap, at)
+  x = evaluate(formula.read(heap, point), none)
+  root = derivative.repeatedly(edit heap, parser.parse(edit heap, text), order)
+  "{evaluate(formula.read(heap, root), x)}" catch e { e.name }
+}
+
+test "there's a value only where each typed step has one" (seed: u64, order: Order) {
+  for x in exact_points { _ = expect_judged_as_typed(seed, order, x) }
+}
+
+test "the model is sure of most formulas, and finds many undefined" {
+  set_time_limit(120s)
+  outcomes =
+    List.filled_by(1200, k => expect_judged_as_typed(u64(k), k / 6 % 4, exact_points[k % 6]))
+  expect outcomes.count(outcome => outcome is :undefined) >= 100
+  expect outcomes.count(outcome => outcome is :unsure) <= 200
+}
+
+test "a pole leaves a value in doubt, even if it's simplified away or in the point" (
+  seed: u64,
+  order: Order,
+) {
+  var rng = random.new(seed)
+  (pole, point) = poles[rng.below(poles.size)]
+  zero = vanishing[rng.below(vanishing.size)].replace("#", "({pole})")
+  expect value_at("x + {zero.replace("#", "x")}", order, point).ends_with(" +/- infinity")
+  expect value_at("x", order, "1 + {zero.replace("#", "({point})")}").ends_with(" +/- infinity")
+}
+
+test "steps are judged alike in any heap, whenever it collects" (seed: u64, order: Order, gap: u8) {
+  set_time_limit(120s)
+  text = "{model.random_tree(seed).written()} + 0*{model.random_tree(~seed).written()}"
+  at = "{exact_points[gap % 6]}"
+  expected = value_at(text, order, at) catch DivisionByZero(_) { return }
+  expect value_in(Heap(100_000, collects_always: true), text, order, at) == expected
+  expect value_in(Heap(100_000, collects_every: 1 + gap % 7), text, order, at) == expected
+  for limit in 1..=40 {
+    shown = value_in(Heap(limit), text, order, at) catch HeapFull(_) { continue }
+    expect shown == expected
+  }
 }

@@ -127,3 +127,59 @@ fn apply(name: Str, u: [F64]) -> Jet {
     else => minus(u)
   }
 }
+
+// What a formula comes to at a point, taking every step as it's written. It's `unsure` if a step is
+// very large or small, or if rounding could decide whether one is defined.
+pub type Outcome = exact(F64) | rounded(F64) | undefined | unsure
+
+// x has to be a short binary fraction.
+pub fn Tree.outcome(self, x: F64) -> Outcome {
+  match self {
+    :x => :exact(x)
+    :whole(n) => :exact(F64(n))
+    :half => :exact(0.5)
+    :call(name, u) => outcome_of_call(name, u.outcome(x))
+    :binary(operator, u, v) => outcome_of_operator(operator, u.outcome(x), v.outcome(x), v)
+  }
+}
+
+fn Outcome.value(self) -> F64? {
+  if self is :exact(value) | :rounded(value) { value } else { none }
+}
+
+fn Outcome.may_have_missed(self, edge: F64) -> Bool {
+  self is :rounded(value) and (value - edge).abs() < 1e-3
+}
+
+fn outcome_of_call(name: Str, argument: Outcome) -> Outcome {
+  u = argument.value() else return argument
+  if name is "ln" | "sqrt" and argument.may_have_missed(0.0) { return :unsure }
+  if name is "asin" | "acos" and [-1.0, 1.0].any(edge => argument.may_have_missed(edge)) {
+    return :unsure
+  }
+
+  if name == "ln" and u == 0.0 { return :undefined }
+  outcome_of(apply(name, [u])[0], is_exact: name == "-" and argument is :exact(_))
+}
+
+fn outcome_of_operator(operator: Str, left: Outcome, right: Outcome, written: Tree) -> Outcome {
+  if left is :undefined or right is :undefined { return :undefined }
+  (some(u), some(v)) = (left.value(), right.value()) else return :unsure
+
+  if operator == "/" and right.may_have_missed(0.0) { return :unsure }
+  if operator == "/" and v == 0.0 { return :undefined }
+  if operator == "^" {
+    may_be_whole = written is not :x | :whole(_) and (v - v.round()).abs() < 1e-3
+    if left.may_have_missed(0.0) or u <= 0.0 and may_be_whole { return :unsure }
+    if u == 0.0 and v < 0.0 { return :undefined }
+  }
+
+  keeps_exact = operator is "+" | "-" | "*" or v == 1.0 or v == 2.0
+  outcome_of(combine(operator, [u], [v])[0], keeps_exact and left is :exact(_) and right is :exact(_))
+}
+
+fn outcome_of(value: F64, is_exact: Bool) -> Outcome {
+  if value.is_nan() { return :undefined }
+  if value.abs() > 100.0 or 0.0 < value.abs() < 1e-3 { return :unsure }
+  if is_exact and (value * 1024.0).round() == value * 1024.0 { :exact(value) } else { :rounded(value) }
+}
