@@ -12,8 +12,8 @@
   derivatives from one pass to the next.
 - Should a step that rounds onto the edge of its domain be doubted? Here it isn't, so `asin(x)` has
   a value at `1 + 1e-20`. Doubting it would also give `sqrt(1 - x^2)` an error of `infinity` at 1.
-- Should `--at` refuse a point where the formula as typed is undefined? Here it only asks of the
-  simplified one, so `sqrt(x)^2` has a derivative at -1.
+- A point may be typed with an `x` that simplifies away, as in `--at x/x`. Should that be refused?
+  Here it's accepted, and the value has `+/- infinity` if it would take `x` to judge a step.
 - The spec gives no time for a refusal. Here only passes can report a full heap, so `ln(1+x)/(1-x)`
   takes 0.1 s at order 1,500, and over a minute to be refused at 2,000. A shorter leap before the
   passes would cut that, though not for a formula that takes no leap, such as `ln(x)/x` at 6,000.
@@ -33,13 +33,18 @@
 7. A value that rounding has spoiled is never shown as if it were right.
 8. A leap gives the very expression that passes would. So every rule of the simplifier has to keep
    `D(a + b) = D(a) + D(b)` and `D(c*a) = c*D(a)` true cell for cell, and not only in value.
+9. Simplifying never hides from `--at` that what I typed is undefined at my point.
 
 ## Other rules
-- Simplifying may give a value where the formula had none: `x/x` is 1, `sqrt(x)^2` is `x`, and `0^0`
-  is 1. Dividing by something that simplifies to 0 is refused.
-- `--at` refuses a point where the simplified formula is undefined, such as `ln(x)` at -1. A step
-  of the formula that's too large or too small for a float is judged by its sign, so `ln(x^201)` has a
-  derivative at 100 and none at -100. If the sign doesn't settle it, the error is `infinity`.
+- A printed result may have a value where the formula had none: `x/x` is 1, and `sqrt(x)^2` is `x`.
+  `0^0` is 1. Dividing by something that simplifies to 0 is refused as "division by zero".
+- At every order, `--at` judges each division, power and function that was typed, with its operands
+  simplified first, and exits with 1 if one is undefined. A step that's too large or too small for a
+  float is judged by its sign, so `ln(x^201)` has a derivative at 100 and none at -100. If the sign
+  doesn't settle it, the error is `infinity`.
+- The point's steps are judged in the same way. An undefined one exits with 2, and one in doubt makes
+  the error `infinity`, even if the derivative has no `x`. After that `x` is just a float, so `x/x`
+  is refused at `1e-400`, as `1/x` is.
 - `--at` also refuses if a step of the derivative is undefined or overflows, even where the true
   derivative exists, as for `sqrt(x^4)` at 0. A step also counts as undefined if rounding has made it
   so, as for `ln(sin(x))` at `1e-400`.

@@ -1,58 +1,209 @@
-// Works out whether a formula has a value at a point. That's asked of the formula that was typed,
-// since its derivative may have one where it has none: 1/x does at -1, and ln(x) doesn't.
+// Works out whether a formula has a value at a point. That's asked of each step as it's parsed,
+// since simplifying and differentiating both give values where there were none: sqrt(x)^2 becomes
+// x, and ln(x) becomes 1/x.
 //
 // A step may be too large or too small for a float, and yet leave no trace in the derivative. So
 // each step's sign is followed as well as its value, which is enough to tell that ln(x^201) is
 // defined at 100, and isn't at -100.
+//
+// Nothing here allocates a cell or keeps one alive, so it never changes what fits in a heap.
+import ./algebra
+import ./cell
 import ./evaluate { Estimate, NoValue }
-import ./formula { Formula, Function, Id }
+import ./formula { Function }
 import ./fraction { Fraction }
+import ./heap { Handle, Heap }
+import ./numbers
+import ./parser { Step }
+
+pub type Verdict = defined | in_doubt | undefined
 
 // `unknown` includes 0.
 type Sign = positive | negative | unknown
 
-// Fails if the formula is undefined at x. It mustn't have debris.
-pub fn is_in_doubt(formula: Formula, x: Estimate) -> Bool {
-  var values = List<Estimate?>(), signs = List<Sign>(), has_doubt = false
-  for id in 0..=formula.root {
-    by_rule = sign_by_rule(formula, id, signs)
-    value: Estimate? = evaluate.step(
-      formula,
-      id,
-      x,
-      operand => values[operand] else fail NoValue.too_large,
-    ) catch e {
-      if e is :undefined and by_rule is none { fail e }
-      none
-    }
+// What's known of an expression at the point.
+type Known { value: Estimate?, sign: Sign }
 
-    has_doubt |= by_rule is none and (value?.is_in_doubt() else true)
-    values.push(value)
-    signs.push(match value {
-      some(known) if known.value > known.error => :positive
-      some(known) if known.value < -known.error => :negative
-      else => by_rule else :unknown
-    })
-  }
+type Judge {
+  x: Estimate?,
+  verdict: Verdict = :defined,  // The worst of any step so far.
 
-  has_doubt
+  // A collection empties this. Filling it again takes time in proportion to the live cells.
+  by_identity: List<Known?> = [],
+  collections: Int = 0,
 }
 
-// A step's sign, from those of its operands. It's none unless they show that the step is defined,
-// and this fails if they show that it isn't.
-fn sign_by_rule(formula: Formula, id: Id, signs: [Sign]) -> Sign? {
-  if formula.number(id) is some(number) and not number.is_zero() {
-    return if number.is_negative() { :negative } else { :positive }
+// With no `x`, a step is in doubt if it takes x to tell whether it's defined.
+pub fn parse_at(edit heap: Heap, text: Str, x: Estimate?) -> (Handle, Verdict) {
+  var judge = Judge { x }
+  root = parser.parse_with(edit heap, text, (edit held, step) => judge.step(edit held, step))
+  _ = judge.expression(edit heap, root)
+  (root, judge.verdict)
+}
+
+fn Judge.step(edit self, edit heap: Heap, step: Step) {
+  _ = match step {
+    :divide_by(divisor) => @raise(@expression(edit heap, divisor), fraction.whole(-1))
+    :sqrt(base) => @raise(@expression(edit heap, base), fraction.half())
+    :call(function, argument) => @call(function, @expression(edit heap, argument))
+    :power(base, exponent) => {
+      (u, v) = (@expression(edit heap, base), @expression(edit heap, exponent))
+
+      // Simplifying settles this one exactly, even for an exponent that no float holds.
+      if heap.cell(base) == cell.zero and numbers.is_number(heap, exponent) { return }
+      @power(u, v, exact_value(heap, exponent))
+    }
+  }
+}
+
+fn exact_value(heap: Heap, expression: Handle) -> Fraction? {
+  if numbers.is_number(heap, expression) { numbers.load(heap, expression) } else { none }
+}
+
+// Going through the cells
+
+// Judges each cell under `root` that isn't known yet, after its operands.
+fn Judge.expression(edit self, edit heap: Heap, root: Handle) -> Known {
+  if replace(edit @collections, heap.collections()) != heap.collections() { @by_identity.clear() }
+  if @known(heap, root) is some(known) { return known }
+
+  var path: List<Handle> = [heap.hold_again(root)]
+  while path.last() is some(part) {
+    if @unknown_operand(edit heap, part) is some(operand) {
+      path.push(operand)
+      continue
+    }
+
+    known = @top_cell(edit heap, part)
+    @by_identity.grow_to(heap.identity(part) + 1, none)
+    @by_identity[heap.identity(part)] = known
+    heap.release(part)
+    path.pop()
   }
 
-  cell = formula.cells[id]
-  match cell.tag() {
-    :sum => if signs[cell.left()] == signs[cell.right()] { signs[cell.left()] } else { :unknown }
-    :scaled | :product => sign_of_product(signs[cell.left()], signs[cell.right()])
-    :power => sign_of_power(signs[cell.left()], formula.number(cell.right()))
-    :call => sign_of_call(formula.function(id), signs[cell.left()])
-    else => :unknown
+  @judged(heap, root)
+}
+
+fn Judge.known(self, heap: Heap, part: Handle) -> Known? {
+  try @by_identity.get(heap.identity(part))
+}
+
+fn Judge.judged(self, heap: Heap, part: Handle) -> Known {
+  @known(heap, part) else panic("it was judged")
+}
+
+fn Judge.unknown_operand(self, edit heap: Heap, part: Handle) -> Handle? {
+  top = heap.cell(part)
+  if top.has_two_operands() or top.is_a(:call) {
+    left = heap.left(part)
+    if @known(heap, left) is none { return left }
   }
+
+  if top.has_two_operands() {
+    right = heap.right(part)
+    if @known(heap, right) is none { return right }
+  }
+
+  none
+}
+
+// Its operands have to be known.
+fn Judge.top_cell(edit self, edit heap: Heap, part: Handle) -> Known {
+  match heap.cell(part).tag() {
+    :small | :fraction => @number(numbers.load(heap, part))
+    :x => known_from(@x, :unknown)
+    :pi => known_from(evaluate.pi(), :positive)
+    :call => {
+      argument = heap.left(part)
+      @call(algebra.function_of(heap, part), @judged(heap, argument))
+    }
+    :sum | :scaled | :product | :power => {
+      (left, right) = (heap.left(part), heap.right(part))
+      (u, v) = (@judged(heap, left), @judged(heap, right))
+      if heap.cell(part).is_a(:power) { return @power(u, v, exact_value(heap, right)) }
+      if heap.cell(part).is_a(:sum) { @sum(u, v) } else { @product(u, v) }
+    }
+    :digit | :positive | :negative | :forwarded => panic("the cell isn't an expression")
+  }
+}
+
+// Judging one operation
+
+fn Judge.number(edit self, number: Fraction) -> Known {
+  @settle(() => sign_of_number(number), () => evaluate.of_fraction(number))
+}
+
+fn Judge.sum(edit self, u: Known, v: Known) -> Known {
+  @settle(() => sign_of_sum(u.sign, v.sign), () => evaluate.add(u.estimate(), v.estimate()))
+}
+
+fn Judge.product(edit self, u: Known, v: Known) -> Known {
+  @settle(
+    () => sign_of_product(u.sign, v.sign),
+    () => evaluate.multiply(u.estimate(), v.estimate()),
+  )
+}
+
+fn Judge.raise(edit self, base: Known, exponent: Fraction) -> Known {
+  @power(base, @number(exponent), exponent)
+}
+
+fn Judge.power(edit self, base: Known, exponent: Known, exact: Fraction?) -> Known {
+  @settle(
+    () => sign_of_power(base.sign, exact),
+    () => evaluate.any_power(base.estimate(), exponent.estimate(), exact),
+  )
+}
+
+fn Judge.call(edit self, function: Function, u: Known) -> Known {
+  @settle(() => sign_of_call(function, u.sign), () => evaluate.call(function, u.estimate()))
+}
+
+fn Known.estimate(self) -> Estimate { @value else fail NoValue.too_large }
+
+// Signs decide whether an operation is defined if they can, and otherwise its value does.
+fn Judge.settle(
+  edit self,
+  sign_by_rule: fn() -> Sign? fails NoValue,
+  work_out: fn() -> Estimate fails NoValue,
+) -> Known {
+  by_rule = sign_by_rule() catch _ {
+    @verdict = :undefined
+    none
+  }
+
+  value: Estimate? = evaluate.finite(work_out()) catch e {
+    if e is :undefined and by_rule is none { @verdict = :undefined }
+    none
+  }
+
+  if by_rule is none and (value?.is_in_doubt() else true) { @doubt() }
+  known_from(value, by_rule else :unknown)
+}
+
+fn Judge.doubt(edit self) {
+  if @verdict is :defined { @verdict = :in_doubt }
+}
+
+fn known_from(value: Estimate?, by_rule: Sign) -> Known {
+  sign: Sign = match value {
+    some(estimate) if estimate.value > estimate.error => :positive
+    some(estimate) if estimate.value < -estimate.error => :negative
+    else => by_rule
+  }
+
+  Known { value, sign }
+}
+
+// An operation's sign, from those of its operands. It's none unless they show that the operation is
+// defined, and these fail if they show that it isn't.
+
+fn sign_of_number(number: Fraction) -> Sign {
+  if number.is_zero() { :unknown } else if number.is_negative() { :negative } else { :positive }
+}
+
+fn sign_of_sum(a: Sign, b: Sign) -> Sign {
+  if a == b { a } else { :unknown }
 }
 
 fn sign_of_product(a: Sign, b: Sign) -> Sign {

@@ -27,42 +27,35 @@ pub fn evaluate(formula: Formula, x: Estimate?) -> Estimate {
 
 fn evaluate_every_cell(formula: Formula, x: Estimate?) -> Estimate {
   var values = List.filled(memory.padded(formula.root + 1, item_bytes: 16), zero)
-  for id in 0..=formula.root {
-    values[id] = step(formula, id, x, operand => values[operand])
-  }
+  for id in 0..=formula.root { values[id] = step(formula, id, x, values) }
 
   values[formula.root]
 }
 
 // One cell's value, from those of its operands. A part of a number has none, and gives 0.
-pub inline fn step(
-  formula: Formula,
-  id: Id,
-  x: Estimate?,
-  value_of: fn(Id) -> Estimate fails NoValue,
-) -> Estimate {
+inline fn step(formula: Formula, id: Id, x: Estimate?, values: [Estimate]) -> Estimate {
   cell = formula.cells[id]
   estimate = if cell.is_a(:sum) {
-    add(value_of(cell.left()), value_of(cell.right()))
+    add(values[cell.left()], values[cell.right()])
   } else if cell.is_a(:scaled) or cell.is_a(:product) {
-    multiply(value_of(cell.left()), value_of(cell.right()))
+    multiply(values[cell.left()], values[cell.right()])
   } else {
     match cell.tag() {
       :small | :fraction => of_fraction(numbers.decode(formula.cells, cell))
       :x => x else fail NoValue.needs_x
-      :pi => rounded(math.pi, 0.0)
-      :power if value_of(cell.left()).value < 0.0 => power_of_negative(
-        value_of(cell.left()),
-        value_of(cell.right()),
-        formula.number(cell.right()),
-      )
-      :power => power(value_of(cell.left()), value_of(cell.right()))
-      :call => call(formula.function(id), value_of(cell.left()))
+      :pi => pi()
+      :power => any_power(values[cell.left()], values[cell.right()], formula.number(cell.right()))
+      :call => call(formula.function(id), values[cell.left()])
       :digit | :positive | :negative => zero
       :sum | :scaled | :product | :forwarded => panic("this kind of cell can't be here")
     }
   }
 
+  finite(estimate)
+}
+
+// Each operation's result has to go through this before it's used.
+pub inline fn finite(estimate: Estimate) -> Estimate {
   if not estimate.value.is_finite() {
     fail if estimate.value.is_nan() { NoValue.undefined } else { NoValue.too_large }
   }
@@ -81,7 +74,9 @@ fn rounded(value: F64, inherited: F64, may_underflow: Bool = false) -> Estimate 
 
 fn Estimate.may_be_nonzero(self) -> Bool { @value != 0.0 or @error != 0.0 }
 
-fn of_fraction(number: Fraction) -> Estimate {
+pub fn pi() -> Estimate { rounded(math.pi, 0.0) }
+
+pub fn of_fraction(number: Fraction) -> Estimate {
   value = quotient(number) else fail NoValue.too_large
   if number.is_whole() and value.abs() < F64(1 << 53) { return Estimate { value, error: 0.0 } }
   rounded(value, 0.0, may_underflow: true)
@@ -96,15 +91,16 @@ fn quotient(number: Fraction) -> F64? {
   number.numerator.to_integer().divide_to_float(number.denominator.to_integer())
 }
 
-fn add(a: Estimate, b: Estimate) -> Estimate { rounded(a.value + b.value, a.error + b.error) }
+pub fn add(a: Estimate, b: Estimate) -> Estimate { rounded(a.value + b.value, a.error + b.error) }
 
-fn multiply(a: Estimate, b: Estimate) -> Estimate {
+pub fn multiply(a: Estimate, b: Estimate) -> Estimate {
   inherited = a.value.abs() * b.error + b.value.abs() * a.error + a.error * b.error
   rounded(a.value * b.value, inherited, may_underflow: a.may_be_nonzero() and b.may_be_nonzero())
 }
 
 // A negative number has only whole powers. `exact` is the exponent, if that's just a number.
-fn power_of_negative(base: Estimate, exponent: Estimate, exact: Fraction?) -> Estimate {
+pub fn any_power(base: Estimate, exponent: Estimate, exact: Fraction?) -> Estimate {
+  if base.value >= 0.0 { return power(base, exponent) }
   if exact is some(number) and not number.is_whole() { fail NoValue.undefined }
   if exact is not none or exponent.error == 0.0 { return power(base, exponent) }
 
@@ -131,7 +127,7 @@ fn power(base: Estimate, exponent: Estimate) -> Estimate {
   rounded(value, inherited + flipped, may_underflow: base.may_be_nonzero())
 }
 
-fn call(function: Function, argument: Estimate) -> Estimate {
+pub fn call(function: Function, argument: Estimate) -> Estimate {
   if function is :ln and argument.value == 0.0 { fail NoValue.undefined }
 
   value = apply(function, argument.value)

@@ -5,10 +5,10 @@ import scan
 import system
 import ./algebra { DivisionByZero }
 import ./derivative
-import ./domain
+import ./domain { Verdict }
 import ./evaluate { Estimate, NoValue, evaluate, in_doubt }
-import ./formula
-import ./heap { Heap, HeapFull, Limit, Statistics }
+import ./formula { Formula }
+import ./heap { Handle, Heap, HeapFull, Limit, Statistics }
 import ./parser
 import ./summary
 
@@ -31,23 +31,38 @@ Options is cli.Cli {
 data BadPoint { reason: Text }
 
 fn answer(edit heap: Heap, options: Options) -> Text {
-  point = options.at.map(text => read_point(edit heap, text.text()))
-  parsed = parser.parse(edit heap, options.formula.text())
-  may_be_undefined = point is some(x) and domain.is_in_doubt(formula.read(heap, parsed), x)
+  if options.at is some(at) { return "{value_at_point(edit heap, options, at.text())}" }
 
-  root = derivative.repeatedly(edit heap, parsed, options.order)
-  result = formula.take_from(edit heap, root)
-  x = point else return summary.show(result, options.max_length)
-  estimate = evaluate(result, x)
-  "{if may_be_undefined { in_doubt(estimate.value) } else { estimate }}"
+  parsed = parser.parse(edit heap, options.formula.text())
+  summary.show(differentiate(edit heap, parsed, options.order), options.max_length)
 }
 
-fn read_point(edit heap: Heap, text: Str) -> Estimate {
+fn value_at_point(edit heap: Heap, options: Options, at: Str) -> Estimate {
+  (x, point_verdict) = read_point(edit heap, at)
+  (parsed, verdict) = domain.parse_at(edit heap, options.formula.text(), x)
+  if verdict is :undefined { fail NoValue.undefined }
+
+  estimate = evaluate(differentiate(edit heap, parsed, options.order), x)
+  if verdict is :in_doubt or point_verdict is :in_doubt {
+    in_doubt(estimate.value)
+  } else {
+    estimate
+  }
+}
+
+// The heap can't be used afterward.
+fn differentiate(edit heap: Heap, parsed: Handle, order: Size) -> Formula {
+  formula.take_from(edit heap, derivative.repeatedly(edit heap, parsed, order))
+}
+
+fn read_point(edit heap: Heap, text: Str) -> (Estimate, Verdict) {
   {
-    root = parser.parse(edit heap, text)
+    (root, verdict) = domain.parse_at(edit heap, text, none)
+    if verdict is :undefined { fail NoValue.undefined }
+
     point = formula.read(heap, root)
     heap.release(root)
-    evaluate(point, none)
+    (evaluate(point, none), verdict)
   } catch failure {
     reason: Text = match failure {
       HeapFull(e) => fail e

@@ -210,6 +210,23 @@ test "such a step goes by its sign if it has to, and its numbers stay exact" {
   expect value_at("x + 0/1e-400 + 0^1e-400 + sqrt(0)", 1, "1") == "1"
 }
 
+test "a point that loses its x is in doubt only if it takes x to judge a step" {
+  expect value_at("x", 0, each("x - x + 1", "x^0", "1 + 0*sin(x)")) == "1"
+  expect value_at("x", 0, each("x/x", "1 + 0*ln(x)")) == "1 +/- infinity"
+}
+
+test "a mistake that comes after an undefined step is still reported" with scenarios {
+  with_tool(() => {
+    expect run_command("sqrt(x)^2+(x --at -1") == refused(2, "character 13: expected )")
+    expect run_command("ln(x)+1/0 --at -1") == refused(1, "division by zero")
+  })
+}
+
+test "steps that were simplified away take no room in the heap" {
+  text = List.filled_by(200, k => "0*ln(x + {k})").join(" + ")
+  expect value_in(Heap(8), "x + {text}", 1, "0.5") == "1"
+}
+
 const exact_points = [-3.0, -1.0, 0.0, 0.5, 1.0, 2.0]
 
 // Simplifying turns each of these into 0, whatever is put in place of #.
@@ -269,7 +286,15 @@ test "a pole leaves a value in doubt, even if it's simplified away or in the poi
   (pole, point) = poles[rng.below(poles.size)]
   zero = vanishing[rng.below(vanishing.size)].replace("#", "({pole})")
   expect value_at("x + {zero.replace("#", "x")}", order, point).ends_with(" +/- infinity")
-  expect value_at("x", order, "1 + {zero.replace("#", "({point})")}").ends_with(" +/- infinity")
+
+  // As a constant, one divisor simplifies to 2^(3/2) - 2*sqrt(2), which is 0 in floating point too.
+  constant = "1 + {zero.replace("#", "({point})")}"
+  if point == "sqrt(2)" {
+    expect (value_at("x", order, constant) catch BadPoint(e) { e.reason })
+      == NoValue.undefined.message
+  } else {
+    expect value_at("x", order, constant).ends_with(" +/- infinity")
+  }
 }
 
 test "steps are judged alike in any heap, whenever it collects" (seed: u64, order: Order, gap: u8) {

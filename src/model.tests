@@ -175,11 +175,18 @@ fn outcome_of_operator(operator: Str, left: Outcome, right: Outcome, written: Tr
   }
 
   keeps_exact = operator is "+" | "-" | "*" or v == 1.0 or v == 2.0
-  outcome_of(combine(operator, [u], [v])[0], keeps_exact and left is :exact(_) and right is :exact(_))
+  outcome_of(
+    combine(operator, [u], [v])[0],
+    keeps_exact and left is :exact(_) and right is :exact(_),
+  )
 }
 
 fn outcome_of(value: F64, is_exact: Bool) -> Outcome {
   if value.is_nan() { return :undefined }
   if value.abs() > 100.0 or 0.0 < value.abs() < 1e-3 { return :unsure }
-  if is_exact and (value * 1024.0).round() == value * 1024.0 { :exact(value) } else { :rounded(value) }
+  if is_exact and (value * 1024.0).round() == value * 1024.0 {
+    :exact(value)
+  } else {
+    :rounded(value)
+  }
 }

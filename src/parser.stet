@@ -29,21 +29,33 @@ type Pending = binary(Operator) | minus | group | call(Function) | sqrt
 
 type Parser { input: Scanner, operands: List<Handle> = [], pending: List<Pending> = [] }
 
+// A division, power or function as it was typed, though its operands have been simplified.
+pub type Step =
+  | divide_by(Handle)
+  | power(base: Handle, exponent: Handle)
+  | sqrt(Handle)
+  | call(Function, Handle)
+
 pub fn parse(edit heap: Heap, text: Str) -> Handle {
+  parse_with(edit heap, text, (edit _, _) => {})
+}
+
+// Passes each step to `on_step` before it's simplified, which may leave no trace of it.
+pub fn parse_with(edit heap: Heap, text: Str, on_step: fn(edit Heap, Step)) -> Handle {
   var parser = Parser { input: scan.new(text) }
   loop {
     parser.read_operand(edit heap)
-    while parser.input.skip_to_token() == ')' { parser.close_group(edit heap) }
+    while parser.input.skip_to_token() == ')' { parser.close_group(edit heap, on_step) }
     if parser.input.is_at_end() { break }
 
     operator = parser.read_operator()
 
     // Only ^ groups to the right, and nothing binds tighter than it does.
-    if operator != :power { parser.reduce(edit heap, operator.precedence) }
+    if operator != :power { parser.reduce(edit heap, operator.precedence, on_step) }
     parser.pending.push(:binary(operator))
   }
 
-  parser.reduce(edit heap, 0)
+  parser.reduce(edit heap, 0, on_step)
   if not parser.pending.is_empty() { fail parser.input.error("expected )") }
   parser.pop_operand()
 }
@@ -114,12 +126,15 @@ fn integer(text: Str) -> Whole? {
 }
 
 // Applies the waiting operators that bind at least this tightly, back to the last "(".
-fn Parser.reduce(edit self, edit heap: Heap, min_precedence: Int) {
+fn Parser.reduce(edit self, edit heap: Heap, min_precedence: Int, on_step: fn(edit Heap, Step)) {
   loop {
     match @pending.last() {
       some(:binary(operator)) if operator.precedence >= min_precedence => {
         right = @pop_operand()
-        @replace_operand(edit heap, apply(edit heap, operator, @last_operand(), right))
+        left = @last_operand()
+        if operator is :divide { on_step(edit heap, :divide_by(right)) }
+        if operator is :power { on_step(edit heap, :power(left, right)) }
+        @replace_operand(edit heap, apply(edit heap, operator, left, right))
       }
       some(:minus) if minus_precedence >= min_precedence => {
         @replace_operand(edit heap, algebra.negate(edit heap, @last_operand()))
@@ -141,11 +156,13 @@ fn apply(edit heap: Heap, operator: Operator, left: Handle, right: Handle) -> Ha
   }
 }
 
-fn Parser.close_group(edit self, edit heap: Heap) {
-  @reduce(edit heap, 0)
+fn Parser.close_group(edit self, edit heap: Heap, on_step: fn(edit Heap, Step)) {
+  @reduce(edit heap, 0, on_step)
   opened = @pending.pop() else fail @input.error("this ) closes nothing")
   @input.expect_token(")")
   inside = @last_operand()
+  if opened is :call(function) { on_step(edit heap, :call(function, inside)) }
+  if opened is :sqrt { on_step(edit heap, :sqrt(inside)) }
   @replace_operand(edit heap, match opened {
     :group => inside
     :call(function) => algebra.call(edit heap, function, inside)

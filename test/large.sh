@@ -54,3 +54,12 @@ check [ "$(cat out)" = "$deep" ]
 long=$(awk 'BEGIN { printf "1"; for (i = 1; i <= 12000; i++) printf "+x^%d", i }')
 timeout 60 "$PROGRAM" "$long" -n 6 --at 0 > out 2> err
 check [ "$(cut -d ' ' -f 1 out)" = 720 ]
+
+# Each of these 21,000 divisions is judged, though none is left, and only the innermost is undefined.
+deep=$(awk 'BEGIN { n = 21000; for (i = 0; i < n; i++) printf "1/(1+"; printf "x"; for (i = 0; i < n; i++) printf ")" }')
+timeout 60 "$PROGRAM" "x+0*$deep" --at 1 > out 2> err
+check [ "$(cat out)" = 1 ]
+code=0
+timeout 60 "$PROGRAM" "x+0*$deep" --at -1 > out 2> err || code=$?
+check [ $code = 1 ]
+check grep -q undefined err
