@@ -23,6 +23,16 @@ test "a derivative is printed, or summarised" with scenarios {
   })
 }
 
+test "a summary counts a long number's digits" with scenarios {
+  with_tool(() => {
+    expect run_command("1/x -n 1000 --max-length 20") == printed(
+      "40238726007709377354...\n[cut short: 5 distinct parts, and about 10^3 symbols in all]"
+    )
+    expect run_command("1e-1000 -n 0 --max-length 5")
+      == printed("1/100...\n[cut short: 1 distinct part, and about 10^3 symbols in all]")
+  })
+}
+
 test "a derivative is evaluated at a point" with scenarios {
   with_tool(() => {
     expect run_command("sin(x) --at pi/3") == printed("0.5")
