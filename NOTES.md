@@ -17,8 +17,6 @@
 - The spec gives no time for a refusal. Here only passes can report a full heap, so `ln(1+x)/(1-x)`
   takes 0.1 s at order 1,500, and over a minute to be refused at 2,000. A shorter leap before the
   passes would cut that, though not for a formula that takes no leap, such as `ln(x)/x` at 6,000.
-- Should a summary count digits? Here a number is one symbol however long it is, so the 1,000th
-  derivative of `1/x` is cut short after 1,000 digits, and said to have about 10 symbols.
 - The spec names no variable, so `x` is the only one.
 
 ## Rules that must always hold
@@ -59,6 +57,8 @@
   a sum or a product, if that of one of its coefficients may.
 - A result is multiplied out and its like terms are gathered only if that makes it shorter, and only
   if it has at most 10,000 distinct parts and no step makes more than 128 terms.
+- A summary counts each digit of a number as a symbol, above or below a fraction's bar, wherever the
+  number occurs. The number is one distinct part.
 - The live cells of a pass are its input, the derivatives that it still needs, and the rule that
   it's working on. A pass normally keeps more, and reuses what earlier passes worked out. If that
   leaves no cells to spare, it's given up for a new pass that does neither. That happens at most once

@@ -72,6 +72,11 @@ pub inline fn Fraction.bit_length(self) -> Int {
   max(@numerator.bit_length(), @denominator.bit_length())
 }
 
+// As it's written, so a whole number has none below a bar.
+pub fn Fraction.digit_count(self) -> Int {
+  @numerator.digit_count() + (if @is_whole() { 0 } else { @denominator.digit_count() })
+}
+
 pub fn Fraction.to_int(self) -> Int? {
   if @is_whole() { @numerator.to_int() } else { none }
 }

@@ -1,25 +1,28 @@
-// Counts the cells that a formula's root reaches, and the paths that lead to them.
+// Counts the cells that a formula's root reaches, and the symbols that it's written with. A cell is
+// written once for each path that leads to it, as one symbol, or one for each digit of a number.
 //
 // One sweep from the root down hands each cell's paths on to its operands. It goes a block at a
 // time, so that the counts take little memory and stay in the processor's cache.
 import ./cell { Cell }
+import ./numbers
 
-// Paths are counted in these units, to use the whole of a float's range.
+// Paths and symbols are counted in these units, to use the whole of a float's range.
 pub const one_path = 1e-300
 
-// `paths` is infinite if there are more than about 10^608.
-pub data Count { cells: Int, paths: F64 }
+// `symbols` is infinite if there are more than about 10^608.
+pub data Count { cells: Int, symbols: F64 }
 
 // Paths that lead to a cell in a lower block.
 type Credit { id: u32, paths: F64 }
 
 type Sweep {
-  count: Count = Count { cells: 0, paths: 0.0 },
+  cells: [Cell],
+  count: Count = Count { cells: 0, symbols: 0.0 },
   credits: List<List<Credit>>,  // For each block.
 
-  // A bit for each number that has been counted. Coefficients are far from the cells that they
-  // scale, and link to nothing, so they're counted with no credit.
-  numbers: List<u64>,
+  // How many digits each number has, or 0 until it's reached. Coefficients are far from the cells
+  // that they scale, and have no operands, so they're counted with no credit.
+  digits: List<u32>,
 }
 
 const block_size = 1 << 13
@@ -28,8 +31,9 @@ const block_size = 1 << 13
 pub fn count(cells: [Cell]) -> Count {
   blocks = cells.size.ceil_div(block_size)
   var sweep = Sweep {
+    cells,
     credits: List.filled(blocks, []),
-    numbers: List.filled(cells.size.ceil_div(64), u64(0)),
+    digits: List.filled(cells.size, u32(0)),
   }
 
   sweep.credit(Credit { id: u32(cells.size - 1), paths: one_path })
@@ -45,7 +49,7 @@ pub fn count(cells: [Cell]) -> Count {
     paths.fill(0.0)
   }
 
-  Count { ..sweep.count, cells: sweep.count.cells + sweep.numbers.sum(bits => bits.count_ones()) }
+  sweep.count
 }
 
 fn Sweep.through(edit self, block: [Cell], edit paths: [F64], start: u32) {
@@ -67,25 +71,23 @@ fn Sweep.through(edit self, block: [Cell], edit paths: [F64], start: u32) {
       if cell.has_right(:sum, before) {
         @pass_on(edit paths, start, edit held, cell.left(), count)
       } else if cell.has_right(:scaled, before) {
-        @mark_number(cell.left())
-        total.paths += count
+        @count_number(edit total, cell.left(), count)
       } else if cell.is_a(:sum) and cell.left() == before {
         @pass_on(edit paths, start, edit held, cell.right(), count)
       } else {
         break
       }
 
-      total.paths += count
+      total.symbols += count
       at -= 1
       count += paths[at]
     }
 
     cell = block[at]
     total.cells += top - at + Int(not cell.is_number())
-    total.paths += count
+    if not cell.is_number() { total.symbols += count }
     if cell.is_a(:scaled) {
-      @mark_number(cell.left())
-      total.paths += count
+      @count_number(edit total, cell.left(), count)
       @pass_on(edit paths, start, edit held, cell.right(), count)
     } else if cell.has_two_operands() {
       @pass_on(edit paths, start, edit held, cell.left(), count)
@@ -93,7 +95,7 @@ fn Sweep.through(edit self, block: [Cell], edit paths: [F64], start: u32) {
     } else if cell.is_a(:call) {
       @pass_on(edit paths, start, edit held, cell.left(), count)
     } else if cell.is_number() {
-      @mark_number(start + u32(at))
+      @count_number(edit total, start + u32(at), count)
     }
 
     at -= 1
@@ -125,4 +127,11 @@ fn Sweep.credit(edit self, credit: Credit) {
   if credit.paths > 0.0 { @credits[credit.id / block_size].push(credit) }
 }
 
-inline fn Sweep.mark_number(edit self, id: u32) { @numbers[id / 64] |= u64(1) << (id % 64) }
+inline fn Sweep.count_number(edit self, edit total: Count, id: u32, paths: F64) {
+  if @digits[id] == 0 {
+    @digits[id] = u32(numbers.decode(@cells, @cells[id]).digit_count())
+    total.cells += 1
+  }
+
+  total.symbols += paths * F64(@digits[id])
+}

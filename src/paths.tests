@@ -1,5 +1,7 @@
 import random
 
+const five_digits = cell.small(-100, 37) else panic("it's small")
+
 fn plain_count(cells: [Cell]) -> Count {
   var paths = List.filled(cells.size, 0.0)
   paths[cells.size - 1] = one_path
@@ -8,7 +10,12 @@ fn plain_count(cells: [Cell]) -> Count {
     if cell.has_two_operands() { paths[cell.right()] += paths[id] }
   }
 
-  Count { cells: paths.count(each_count => each_count > 0.0), paths: paths.sum() }
+  var symbols = 0.0
+  for id, cell in cells {
+    symbols += paths[id] * (if cell == five_digits { 5.0 } else { 1.0 })
+  }
+
+  Count { cells: paths.count(each_count => each_count > 0.0), symbols }
 }
 
 // There's debris among them, and their links are near, far, or the same far one many times over.
@@ -20,7 +27,7 @@ fn random_cells(seed: u64, size: Size) -> List<Cell> {
     cells.push(match rng.below(10) {
       0 if at % 100 == 0 => {
         numbers.push(u32(at))
-        cell.zero
+        if numbers.size % 2 == 0 { five_digits } else { cell.zero }
       }
       0 | 1 => Cell(:scaled, numbers[rng.below(numbers.size)], close)
       2 => Cell(:call, close, 3)
@@ -37,5 +44,5 @@ test "blocks give the same counts as one plain sweep" {
   cells =
     random_cells(u64(each(0..4)), each(1, 2, 500, block_size, block_size + 1, 3 * block_size + 7))
   (found, expected) = (count(cells), plain_count(cells))
-  expect found.cells == expected.cells and (found.paths / expected.paths).is_near(1.0, 1e-9)
+  expect found.cells == expected.cells and (found.symbols / expected.symbols).is_near(1.0, 1e-9)
 }

@@ -4,8 +4,8 @@ import ./paths
 import ./printer
 import ./tidy
 
-// `magnitude` is the base 10 logarithm of the number of parts that it would have if none were
-// shared. The number itself can be too large even for a float.
+// `magnitude` is the base 10 logarithm of the number of symbols that it's written with, where each
+// digit is one. The number itself can be too large even for a float.
 type Extent { parts: Int, magnitude: F64 }
 
 pub fn show(formula: Formula, max_length: Size) -> Text {
@@ -27,8 +27,8 @@ fn cut_short(formula: Formula, extent: Extent, max_length: Size) -> Text {
 // A part is written once for each path from the root to it.
 fn measure(formula: Formula) -> Extent {
   count = paths.count(formula.cells[..=formula.root])
-  magnitude = if count.paths.is_finite() {
-    count.paths.log10() - paths.one_path.log10()
+  magnitude = if count.symbols.is_finite() {
+    count.symbols.log10() - paths.one_path.log10()
   } else {
     vast_magnitude(formula)
   }
@@ -44,6 +44,8 @@ fn vast_magnitude(formula: Formula) -> F64 {
       log_of_sum(0.0, log_of_sum(logs[cell.left()], logs[cell.right()]))
     } else if cell.is_a(:call) {
       log_of_sum(0.0, logs[cell.left()])
+    } else if formula.number(u32(id)) is some(number) {
+      F64(number.digit_count()).ln()
     } else {
       0.0
     }

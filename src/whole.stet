@@ -64,6 +64,23 @@ pub fn Whole.bit_length(self) -> Int {
   }
 }
 
+// In base ten. This is much quicker than writing the number out.
+pub fn Whole.digit_count(self) -> Int {
+  match self {
+    :small(0) => 1
+    :small(n) => n.abs().ilog10() + 1
+    :large(n) => {
+      shift = n.magnitude.bit_length() - 62
+      log = F64(leading_bits(n.magnitude, shift)).log10() + F64(shift) * F64(2).log10()
+      nearest = log.round().to_int() else panic("a logarithm is small")
+
+      // Next to a power of ten, the logarithm's rounding could put it on the wrong side.
+      if (log - F64(nearest)).abs() > 1e-4 { return nearest + Int(log > F64(nearest)) }
+      nearest + Int(n.magnitude.compare(Integer.from_int(10).pow(nearest).magnitude) >= 0)
+    }
+  }
+}
+
 pub fn Whole.negated(self) -> Whole {
   match self {
     :small(n) => :small(-n)

@@ -29,13 +29,14 @@ fn part_count(formula: Formula) -> Int {
   is_reached.count(reached => reached)
 }
 
-// The base 10 logarithm of the number of nodes that the formula would have if none were shared.
-// The number itself can be too large even for a float.
+// The base 10 logarithm of the number of nodes that the formula would have if none were shared,
+// and each digit of a number were one. The count itself can be too large even for a float.
 fn log_size(formula: Formula) -> F64 {
   var logs = List<F64>()
   for node in formula.nodes {
     logs.push(match node {
-      :number(_) | :x | :pi => 0.0
+      :number(number) => F64("{number.value}".bytes.count(c => c.is_digit())).ln()
+      :x | :pi => 0.0
       :call(_, argument) => log_of_sum(0.0, logs[argument])
       :sum(a, b) | :product(a, b) | :power(a, b) => log_of_sum(0.0, log_of_sum(logs[a], logs[b]))
     })
