@@ -319,3 +319,9 @@ test "steps are judged alike in any heap, whenever it collects" (seed: u64, orde
     expect shown == expected
   }
 }
+
+test "a power of 0 has no slope where it jumps" {
+  expect value_at(each("0^x", "x*0^x"), each(1, 2, 20), "0") == "undefined"
+  expect value_at("0^x", 0, "0") == "1" and value_at("0^x", 1, "1") == "0"
+  expect value_at("x*x^0 + 0^0", 1, "0") == "1"
+}
