@@ -43,6 +43,8 @@
 - The point's steps are judged in the same way. An undefined one exits with 2, and one in doubt makes
   the error `infinity`, even if the derivative has no `x`. After that `x` is just a float, so `x/x`
   is refused at `1e-400`, as `1/x` is.
+- At order 1 or more, a power is undefined where its base and exponent are both 0, if the exponent was
+  typed with an `x`, even as `x - x`. If rounding may hide that they're 0, the error is `infinity`.
 - `--at` also refuses if a step of the derivative is undefined or overflows, even where the true
   derivative exists, as for `sqrt(x^4)` at 0. A step also counts as undefined if rounding has made it
   so, as for `ln(sin(x))` at `1e-400`.

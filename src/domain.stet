@@ -14,7 +14,7 @@ import ./formula { Function }
 import ./fraction { Fraction }
 import ./heap { Handle, Heap }
 import ./numbers
-import ./parser { Step }
+import ./parser { Operand, Step }
 
 pub type Verdict = defined | in_doubt | undefined
 
@@ -26,6 +26,7 @@ type Known { value: Estimate?, sign: Sign }
 
 type Judge {
   x: Estimate?,
+  needs_slope: Bool,
   verdict: Verdict = :defined,  // The worst of any step so far.
 
   // A collection empties this. Filling it again takes time in proportion to the live cells.
@@ -34,8 +35,8 @@ type Judge {
 }
 
 // With no `x`, a step is in doubt if it takes x to tell whether it's defined.
-pub fn parse_at(edit heap: Heap, text: Str, x: Estimate?) -> (Handle, Verdict) {
-  var judge = Judge { x }
+pub fn parse_at(edit heap: Heap, text: Str, x: Estimate?, order: Size) -> (Handle, Verdict) {
+  var judge = Judge { x, needs_slope: order > 0 }
   root = parser.parse_with(edit heap, text, (edit held, step) => judge.step(edit held, step))
   _ = judge.expression(edit heap, root)
   (root, judge.verdict)
@@ -46,13 +47,24 @@ fn Judge.step(edit self, edit heap: Heap, step: Step) {
     :divide_by(divisor) => @raise(@expression(edit heap, divisor), fraction.whole(-1))
     :sqrt(base) => @raise(@expression(edit heap, base), fraction.half())
     :call(function, argument) => @call(function, @expression(edit heap, argument))
-    :power(base, exponent) => {
+    :power(base, Operand { handle: exponent, has_x }) => {
       (u, v) = (@expression(edit heap, base), @expression(edit heap, exponent))
+      if has_x and @needs_slope { @look_for_jump(u, v) }
 
       // Simplifying settles this one exactly, even for an exponent that no float holds.
       if heap.cell(base) == cell.zero and numbers.is_number(heap, exponent) { return }
       @power(u, v, exact_value(heap, exponent))
     }
+  }
+}
+
+// 0^0 is 1, but 0 to any other power is 0 or undefined, so there's no slope if the exponent moves.
+fn Judge.look_for_jump(edit self, base: Known, exponent: Known) {
+  if base.sign is not :unknown or exponent.sign is not :unknown { return }
+  if base.value?.value == 0.0 and exponent.value?.value == 0.0 {
+    @verdict = :undefined
+  } else {
+    @doubt()
   }
 }
 

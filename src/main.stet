@@ -39,7 +39,7 @@ fn answer(edit heap: Heap, options: Options) -> Text {
 
 fn value_at_point(edit heap: Heap, options: Options, at: Str) -> Estimate {
   (x, point_verdict) = read_point(edit heap, at)
-  (parsed, verdict) = domain.parse_at(edit heap, options.formula.text(), x)
+  (parsed, verdict) = domain.parse_at(edit heap, options.formula.text(), x, options.order)
   if verdict is :undefined { fail NoValue.undefined }
 
   estimate = evaluate(differentiate(edit heap, parsed, options.order), x)
@@ -57,7 +57,7 @@ fn differentiate(edit heap: Heap, parsed: Handle, order: Size) -> Formula {
 
 fn read_point(edit heap: Heap, text: Str) -> (Estimate, Verdict) {
   {
-    (root, verdict) = domain.parse_at(edit heap, text, none)
+    (root, verdict) = domain.parse_at(edit heap, text, none, order: 0)
     if verdict is :undefined { fail NoValue.undefined }
 
     point = formula.read(heap, root)

@@ -245,22 +245,22 @@ const vanishing: List<Text> = ["0*#", "(# - #)", "(#^0 - 1)", "(ln(exp(#)) - #)"
 // Returns the model's outcome, once the program has agreed with it.
 fn expect_judged_as_typed(seed: u64, order: Order, x: F64) -> model.Outcome {
   tree = model.random_tree(seed)
-  (text, outcome) = (tree.written(), tree.outcome(x))
+  (text, outcome) = (tree.written(), tree.outcome(x, order))
   zero = vanishing[random.new(~seed).below(vanishing.size)].replace("#", text)
   shown = value_at(text, order, "{x}") catch DivisionByZero(_) { return :unsure }
   hidden = value_at("exp(x - {x}) + {zero}", order, "{x}")
-  point = "3 + {zero.replace("exp", "@").replace("x", "({x})").replace("@", "exp")}"
-  as_point = value_at("x", 0, point) catch BadPoint(e) { e.reason }
-
   match outcome {
-    :undefined => {
-      expect shown == "undefined" and hidden == "undefined"
-      expect as_point == NoValue.undefined.message or as_point == "division by zero"
-    }
-    :exact(_) | :rounded(_) => {
-      expect shown == unjudged_value(text, order, "{x}")
-      expect hidden == "1" and as_point == "3"
-    }
+    :undefined => expect shown == "undefined" and hidden == "undefined"
+    :exact(_) | :rounded(_) => expect shown == unjudged_value(text, order, "{x}") and hidden == "1"
+    :unsure => {}
+  }
+
+  // The point isn't differentiated, whatever the order.
+  point = "3 + {zero.replace("exp", "@").replace("x", "({x})").replace("@", "exp")}"
+  as_point = value_at("exp(x - 3)", order, point) catch BadPoint(e) { e.reason }
+  match tree.outcome(x, 0) {
+    :undefined => expect as_point == NoValue.undefined.message or as_point == "division by zero"
+    :exact(_) | :rounded(_) => expect as_point == "1"
     :unsure => {}
   }
 
@@ -360,8 +360,9 @@ test "0^0 has a slope only if its exponent was typed with no x" (
   } else if may_jump {
     expect shown == "1 +/- infinity"
   } else {
-    // An exponent that was rounded may have been negative.
-    expect shown == (if exponent is :blurred { "1 +/- infinity" } else { "1" })
+    // An exponent that was rounded may have been negative, and negating x counts as rounding it.
+    is_rounded = exponent is :blurred or v is "1 - x" | "-ln(x)"
+    expect shown == (if is_rounded { "1 +/- infinity" } else { "1" })
   }
 }
 

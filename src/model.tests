@@ -133,15 +133,21 @@ fn apply(name: Str, u: [F64]) -> Jet {
 pub type Outcome = exact(F64) | rounded(F64) | undefined | unsure
 
 // x has to be a short binary fraction.
-pub fn Tree.outcome(self, x: F64) -> Outcome {
+pub fn Tree.outcome(self, x: F64, order: Size) -> Outcome {
   match self {
     :x => :exact(x)
     :whole(n) => :exact(F64(n))
     :half => :exact(0.5)
-    :call(name, u) => outcome_of_call(name, u.outcome(x))
-    :binary(operator, u, v) => outcome_of_operator(operator, u.outcome(x), v.outcome(x), v)
+    :call(name, u) => outcome_of_call(name, u.outcome(x, order))
+    :binary(operator, u, v) => {
+      (left, right) = (u.outcome(x, order), v.outcome(x, order))
+      jumps = operator == "^" and left == :exact(0.0) and right == :exact(0.0) and v.has_x()
+      if jumps and order > 0 { :undefined } else { outcome_of_operator(operator, left, right, v) }
+    }
   }
 }
+
+fn Tree.has_x(self) -> Bool { @written().replace("exp", "").contains("x") }
 
 fn Outcome.value(self) -> F64? {
   if self is :exact(value) | :rounded(value) { value } else { none }

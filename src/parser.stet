@@ -27,12 +27,15 @@ const minus_precedence = 3
 // Something that's waiting for its last operand. The last three wait for a ")" too.
 type Pending = binary(Operator) | minus | group | call(Function) | sqrt
 
-type Parser { input: Scanner, operands: List<Handle> = [], pending: List<Pending> = [] }
+// `has_x` says whether it was typed with one, which simplifying may have removed.
+pub data Operand { handle: Handle, has_x: Bool }
+
+type Parser { input: Scanner, operands: List<Operand> = [], pending: List<Pending> = [] }
 
 // A division, power or function as it was typed, though its operands have been simplified.
 pub type Step =
   | divide_by(Handle)
-  | power(base: Handle, exponent: Handle)
+  | power(base: Handle, exponent: Operand)
   | sqrt(Handle)
   | call(Function, Handle)
 
@@ -57,7 +60,7 @@ pub fn parse_with(edit heap: Heap, text: Str, on_step: fn(edit Heap, Step)) -> H
 
   parser.reduce(edit heap, 0, on_step)
   if not parser.pending.is_empty() { fail parser.input.error("expected )") }
-  parser.pop_operand()
+  parser.pop_operand().handle
 }
 
 fn Parser.read_operator(edit self) -> Operator {
@@ -78,7 +81,8 @@ fn Parser.read_operand(edit self, edit heap: Heap) {
     } else if @input.eat_token("(") {
       @pending.push(:group)
     } else if @read_atom(edit heap) is some(atom) {
-      return @operands.push(heap.keep_only(atom, first: mark))
+      handle = heap.keep_only(atom, first: mark)
+      return @operands.push(Operand { handle, has_x: heap.cell(handle).is_a(:x) })
     }
   }
 }
@@ -132,9 +136,10 @@ fn Parser.reduce(edit self, edit heap: Heap, min_precedence: Int, on_step: fn(ed
       some(:binary(operator)) if operator.precedence >= min_precedence => {
         right = @pop_operand()
         left = @last_operand()
-        if operator is :divide { on_step(edit heap, :divide_by(right)) }
+        if operator is :divide { on_step(edit heap, :divide_by(right.handle)) }
         if operator is :power { on_step(edit heap, :power(left, right)) }
-        @replace_operand(edit heap, apply(edit heap, operator, left, right))
+        @replace_operand(edit heap, apply(edit heap, operator, left, right.handle))
+        @operands[@operands.size - 1].has_x |= right.has_x
       }
       some(:minus) if minus_precedence >= min_precedence => {
         @replace_operand(edit heap, algebra.negate(edit heap, @last_operand()))
@@ -171,11 +176,14 @@ fn Parser.close_group(edit self, edit heap: Heap, on_step: fn(edit Heap, Step)) 
   })
 }
 
-fn Parser.last_operand(self) -> Handle { @operands.last() else panic("an operand was read") }
-fn Parser.pop_operand(edit self) -> Handle { @operands.pop() else panic("an operand was read") }
+fn Parser.last_operand(self) -> Handle {
+  @operands.last()?.handle else panic("an operand was read")
+}
+
+fn Parser.pop_operand(edit self) -> Operand { @operands.pop() else panic("an operand was read") }
 
 // This also releases all that was used to work the new one out.
 fn Parser.replace_operand(edit self, edit heap: Heap, new: Handle) {
   replaced = @pop_operand()
-  @operands.push(heap.keep_only(new, first: replaced))
+  @operands.push(Operand { ..replaced, handle: heap.keep_only(new, first: replaced.handle) })
 }
