@@ -370,3 +370,12 @@ test "an operand that's only too small for a float makes no jump" {
   expect value_at(each("x + 0*exp(-1000)^x", "x + 0*1e-400^x", "x + 0^(x - x + 1e-400)"), 1, "0")
     == "1"
 }
+
+test "asin and acos have no value at a number just past 1" {
+  expect value_at(each("x+asin(1+1e-20)", "x+acos(-1-1e-20)"), 1, "0") == "undefined"
+}
+
+test "any other step that rounds onto the edge of its domain is trusted" {
+  expect value_at("sqrt(1-x^2)", 0, "1") == "0 +/- 2.2e-8"
+  expect value_at("asin(x)", 0, "1+1e-20") == "1.570796327 +/- 2.2e-8"
+}
