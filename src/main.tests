@@ -379,3 +379,32 @@ test "any other step that rounds onto the edge of its domain is trusted" {
   expect value_at("sqrt(1-x^2)", 0, "1") == "0 +/- 2.2e-8"
   expect value_at("asin(x)", 0, "1+1e-20") == "1.570796327 +/- 2.2e-8"
 }
+
+type Places = Int where 0 <= it <= 1000
+
+test "a number is judged exactly, however near the edge of a domain" (
+  places: Places,
+  order: Order,
+) {
+  // Each is defined where # is small and positive, and not where it's negative.
+  steps = [
+    "asin(1 - #)",
+    "asin(# - 1)",
+    "acos(1 - #)",
+    "acos(x - x + # - 1)",
+    "ln(#)",
+    "sqrt(#)",
+    "(#)^(1/3)",
+  ]
+
+  for step in steps {
+    inside = step.replace("#", "1e-{places}")
+    expect value_at("exp(x) + 0*{inside}", order, "0") == "1"
+    for distance in ["1e-{places}", "1e{places}"] {
+      outside = step.replace("#", "-{distance}")
+      expect value_at("exp(x) + {outside}", order, "0") == "undefined"
+      expect value_at("exp(x) + 0*{outside}", order, "0") == "undefined"
+      expect value_at("x", order, "0*{outside}") fails BadPoint { .. }
+    }
+  }
+}
