@@ -10,8 +10,6 @@
   which takes starting the pass over when the heap is nearly full. I count that as a new pass for
   rule 4, like the passes after a leap that doesn't fit. Without it, rule 3 would cost the reuse of
   derivatives from one pass to the next.
-- Should a step that rounds onto the edge of its domain be doubted? Here it isn't, so `asin(x)` has
-  a value at `1 + 1e-20`. Doubting it would also give `sqrt(1 - x^2)` an error of `infinity` at 1.
 - A point may be typed with an `x` that simplifies away, as in `--at x/x`. Should that be refused?
   Here it's accepted, and the value has `+/- infinity` if it would take `x` to judge a step.
 - The spec gives no time for a refusal. Here only passes can report a full heap, so `ln(1+x)/(1-x)`
@@ -49,6 +47,8 @@
   derivative exists, as for `sqrt(x^4)` at 0. A step also counts as undefined if rounding has made it
   so, as for `ln(sin(x))` at `1e-400`.
 - Each pass takes time, even once the derivatives repeat or are 0, so an order of 10^12 takes hours.
+- `asin` or `acos` of something that simplifies to a number outside -1 to 1 is undefined. `1e-1025` is
+  a power that's left as it's written, so `1 + 1e-1025` isn't such a number.
 - A negative number has only whole powers, so `x^(1/3)` is undefined at -8. If floating point can't
   tell whether the exponent is whole, the value is shown with `+/- infinity`.
 - The error after `+/-` is measured from the digits shown, and is rounded up. It's `infinity` if

@@ -46,7 +46,15 @@ fn Judge.step(edit self, edit heap: Heap, step: Step) {
   _ = match step {
     :divide_by(divisor) => @raise(@expression(edit heap, divisor), fraction.whole(-1))
     :sqrt(base) => @raise(@expression(edit heap, base), fraction.half())
-    :call(function, argument) => @call(function, @expression(edit heap, argument))
+    :call(function, argument) => {
+      if function is :asin | :acos
+          and exact_value(heap, argument) is some(number)
+          and is_beyond_one(number) {
+        @verdict = :undefined
+      }
+
+      @call(function, @expression(edit heap, argument))
+    }
     :power(base, Operand { handle: exponent, has_x }) => {
       (u, v) = (@expression(edit heap, base), @expression(edit heap, exponent))
       if has_x and @needs_slope { @look_for_jump(u, v) }
@@ -66,6 +74,11 @@ fn Judge.look_for_jump(edit self, base: Known, exponent: Known) {
   } else {
     @doubt()
   }
+}
+
+// Whether it's outside -1 to 1.
+fn is_beyond_one(number: Fraction) -> Bool {
+  number.denominator.plus(number.numerator.abs().negated()).is_negative()
 }
 
 fn exact_value(heap: Heap, expression: Handle) -> Fraction? {
