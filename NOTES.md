@@ -1,21 +1,11 @@
 # Notes
 
 ## Open questions
-- The spec doesn't say whether a space has its full size from the start. Here a space starts small,
-  and grows with the live cells up to `--heap`, so that a small problem takes little memory. During
-  a leap it grows with no collection, unless most of what's allocated is digits.
-- The spec doesn't say that a pass takes just one derivative. Here a leap takes many at once, and
-  gives the same expression, so most large problems leave little debris and never need a collection.
-- The spec doesn't say which of a pass's derivatives are live. Here it's those that it still needs,
-  which takes starting the pass over when the heap is nearly full. I count that as a new pass for
-  rule 4, like the passes after a leap that doesn't fit. Without it, rule 3 would cost the reuse of
-  derivatives from one pass to the next.
 - A point may be typed with an `x` that simplifies away, as in `--at x/x`. Should that be refused?
   Here it's accepted, and the value has `+/- infinity` if it would take `x` to judge a step.
-- The spec gives no time for a refusal. Here only passes can report a full heap, so `ln(1+x)/(1-x)`
-  takes 0.1 s at order 1,500, and over a minute to be refused at 2,000. A shorter leap before the
-  passes would cut that, though not for a formula that takes no leap, such as `ln(x)/x` at 6,000.
-- The spec names no variable, so `x` is the only one.
+- A negative base that's too small for a float rounds onto 0. Does its power go by its sign, or is it
+  trusted? Here the sign decides only if the exponent is a number, so `(-1e-400)^(1/2)` is refused,
+  and `(-1e-400)^pi` is trusted.
 
 ## Rules that must always hold
 1. The answer is the derivative of what I typed. Simplifying and printing never change its value.
@@ -32,6 +22,7 @@
 9. Simplifying never hides from `--at` that what I typed is undefined at my point.
 
 ## Other rules
+- `x` is the only variable.
 - A printed result may have a value where the formula had none: `x/x` is 1, and `sqrt(x)^2` is `x`.
   `0^0` is 1. Dividing by something that simplifies to 0 is refused as "division by zero".
 - At every order, `--at` judges each division, power and function that was typed, with its operands
@@ -64,7 +55,7 @@
 - The live cells of a pass are its input, the derivatives that it still needs, and the rule that
   it's working on. A pass normally keeps more, and reuses what earlier passes worked out. If that
   leaves no cells to spare, it's given up for a new pass that does neither. That happens at most once
-  before a leap and once after, and `--stats` counts the work of both.
+  before a leap and once after, and `--stats` counts the work of both. It's a new pass for rule 4.
 - From the fourth order on, a leap may be tried first. If it doesn't fit, passes start over, and only
   they can report a full heap. `--stats` counts the work of both.
 - `--heap` counts the cells of one space. The other space, the index, a leap's plan, and printing or

@@ -65,6 +65,13 @@ test "each refusal has its message and exit code" with scenarios {
   })
 }
 
+test "a divisor that's always 0 may only be noticed by --at" with scenarios {
+  with_tool(() => {
+    expect run_command("1/((x+1)-(1+x))") == printed("0")
+    expect run_command("1/((x+1)-(1+x)) --at 2") == refused(1, NoValue.undefined.message)
+  })
+}
+
 test "--stats reports the forced collections" with scenarios {
   with_tool(() => {
     expect run_command("sin(x) --collect-always --stats") == CommandResult {
