@@ -1,11 +1,10 @@
 # Notes
 
 ## Open questions
-- A point may be typed with an `x` that simplifies away, as in `--at x/x`. Should that be refused?
-  Here it's accepted, and the value has `+/- infinity` if it would take `x` to judge a step.
-- A negative base that's too small for a float rounds onto 0. Does its power go by its sign, or is it
-  trusted? Here the sign decides only if the exponent is a number, so `(-1e-400)^(1/2)` is refused,
-  and `(-1e-400)^pi` is trusted.
+- Is a power exact if its exponent is exactly 0, but its base isn't exact? The ticket's list leaves it
+  out, so here `pi^x -n 0 --at 0 --exact` is refused, though `--digits` prints 1.
+- What if 2,000 extra digits can't show that a step is in range, as for `exp(1e3000*sin(pi))`? No bound
+  can be printed, so here it exits with 1, saying that it "cannot settle" that, if the value needs it.
 
 ## Rules that must always hold
 1. The answer is the derivative of what I typed. Simplifying and printing never change its value.
@@ -20,6 +19,10 @@
 8. A leap gives the very expression that passes would. So every rule of the simplifier has to keep
    `D(a + b) = D(a) + D(b)` and `D(c*a) = c*D(a)` true cell for cell, and not only in value.
 9. Simplifying never hides from `--at` that what I typed is undefined at my point.
+10. With `--digits` or `--exact`, a value without `+/-` is the true one, exact or correctly rounded,
+    and a bound always covers the true one.
+11. They never give me a value where a step that I typed is undefined.
+12. What fits in a heap without them fits with them, and rule 3 holds for them too.
 
 ## Other rules
 - `x` is the only variable.
@@ -29,9 +32,12 @@
   simplified first, and exits with 1 if one is undefined. A step that's too large or too small for a
   float is judged by its sign, so `ln(x^201)` has a derivative at 100 and none at -100. If the sign
   doesn't settle it, the error is `infinity`.
-- The point's steps are judged in the same way. An undefined one exits with 2, and one in doubt makes
-  the error `infinity`, even if the derivative has no `x`. After that `x` is just a float, so `x/x`
-  is refused at `1e-400`, as `1/x` is.
+- A point that's typed with an `x` is a mistake, even `x/x`. That's reported before any other in it.
+- A negative base that's too small for a float goes by its sign only if the exponent is a number. So
+  plain `--at` refuses `(-1e-400)^(1/2)`, and trusts `(-1e-400)^pi`.
+- The point's steps are judged as the formula's are. An undefined one exits with 2, and one in doubt
+  makes the error `infinity`, even if the derivative has no `x`. After that `x` is just a float, so
+  `x/x` is refused at `1e-400`, as `1/x` is.
 - At order 1 or more, a power is undefined where its base and exponent are both 0, if the exponent was
   typed with an `x`, even as `x - x`. If rounding may hide that they're 0, the error is `infinity`.
 - `--at` also refuses if a step of the derivative is undefined or overflows, even where the true
@@ -45,6 +51,12 @@
 - The error after `+/-` is measured from the digits shown, and is rounded up. It's `infinity` if
   rounding may have hidden a pole in any step of the formula or its derivative, as for
   `atan(tan(x))` at `pi/2`.
+- `--digits` and `--exact` judge those same steps by their true values, so what's said above of floats,
+  rounding and `infinity` is only about plain `--at`. The point is judged first, then what was typed,
+  and then the derivative. In each, an undefined step is reported before one that's out of range, and
+  that before one that can't be settled.
+- With `--digits`, a bound is measured from the digits shown, and is written by the same rule as they
+  are. So it's plain from 0.0001 up to 10^D.
 - `^` groups to the right, and binds tighter than a minus sign: `-2^2` is -4.
 - A power of a number is left as it's written if it may take more than 4,096 bits. So is a power of
   a sum or a product, if that of one of its coefficients may.
