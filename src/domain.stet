@@ -34,7 +34,7 @@ type Judge {
   collections: Int = 0,
 }
 
-// With no `x`, a step is in doubt if it takes x to tell whether it's defined.
+// `x` is none if the text is itself a point.
 pub fn parse_at(edit heap: Heap, text: Str, x: Estimate?, order: Size) -> (Handle, Verdict) {
   var judge = Judge { x, needs_slope: order > 0 }
   root = parser.parse_with(edit heap, text, (edit held, step) => judge.step(edit held, step))

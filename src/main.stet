@@ -57,6 +57,8 @@ fn differentiate(edit heap: Heap, parsed: Handle, order: Size) -> Formula {
 
 fn read_point(edit heap: Heap, text: Str) -> (Estimate, Verdict) {
   {
+    if parser.mentions_x(text) { fail NoValue.needs_x }
+
     (root, verdict) = domain.parse_at(edit heap, text, none, order: 0)
     if verdict is :undefined { fail NoValue.undefined }
 

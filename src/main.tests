@@ -227,9 +227,20 @@ test "such a step goes by its sign if it has to, and its numbers stay exact" {
   expect value_at("x + 0/1e-400 + 0^1e-400 + sqrt(0)", 1, "1") == "1"
 }
 
-test "a point that loses its x is in doubt only if it takes x to judge a step" {
-  expect value_at("x", 0, each("x - x + 1", "x^0", "1 + 0*sin(x)")) == "1"
-  expect value_at("x", 0, each("x/x", "1 + 0*ln(x)")) == "1 +/- infinity"
+test "a point that's typed with an x is a mistake, whatever else it has" with scenarios {
+  with_tool(() => {
+    needs_x = refused(2, "--at: expected a value that doesn't depend on x")
+    for at in ["x/x", "x-x+1", "x^0", "1+0*sin(x)", "1+0*ln(x)", "1/(x-x)", "1/0+x", "ln(-1)*x"] {
+      expect run_command("x^2 --at {at}") == needs_x
+    }
+
+    expect run_command("x^2 --at exp(0)") == printed("2")
+  })
+}
+
+test "a negative base that rounds onto 0 is trusted, unless its exponent is a number" {
+  expect value_at("x + (-1e-400)^pi", 1, "0") == "1"
+  expect value_at("x + (-1e-400)^(1/2)", 1, "0") == "undefined"
 }
 
 test "a mistake that comes after an undefined step is still reported" with scenarios {

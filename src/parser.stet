@@ -63,6 +63,11 @@ pub fn parse_with(edit heap: Heap, text: Str, on_step: fn(edit Heap, Step)) -> H
   parser.pop_operand().handle
 }
 
+// This needs no parsing, which may stop at another mistake before it gets to the x.
+pub fn mentions_x(text: Str) -> Bool {
+  text.bytes.split_where(c => not c.is_letter()).any(name => name == "x")
+}
+
 fn Parser.read_operator(edit self) -> Operator {
   for operator in Operator.all {
     if @input.eat(operator.symbol) { return operator }
