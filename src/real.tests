@@ -2,6 +2,7 @@
 // program's arithmetic. Each operation loses a few of the last bits, and a function up to 80.
 import big { Integer }
 import ./formula { Formula }
+import ./fraction { Fraction }
 import ./numbers
 
 // Its value is digits * 2^shift, and `digits` is cut down to `bits` bits.
@@ -29,6 +30,10 @@ pub fn parse(text: Str, bits: Size) -> Real {
   digits = Integer.parse_decimal(before + (after else "")) else panic("it's a number")
   scale = ((exponent else "0").to_int() else panic("it's a number")) - (after else "").size
   of(digits, 0, bits).times(ratio(10, 1, bits).whole_power(scale))
+}
+
+pub fn of_fraction(number: Fraction, bits: Size) -> Real {
+  of(number.numerator.to_integer(), 0, bits).over(of(number.denominator.to_integer(), 0, bits))
 }
 
 // A whole number, with as many bits as this one.
@@ -196,11 +201,7 @@ pub fn value_of(formula: Formula, x: Real) -> Real {
   var values = List<Real>()
   for id, cell in formula.cells {
     values.push(match cell.tag() {
-      :small | :fraction => {
-        number = numbers.decode(formula.cells, cell)
-        of(number.numerator.to_integer(), 0, x.bits)
-          .over(of(number.denominator.to_integer(), 0, x.bits))
-      }
+      :small | :fraction => of_fraction(numbers.decode(formula.cells, cell), x.bits)
       :pi => x.pi()
       :sum => values[cell.left()].plus(values[cell.right()])
       :scaled | :product => values[cell.left()].times(values[cell.right()])
