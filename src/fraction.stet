@@ -96,6 +96,8 @@ pub fn Fraction.plus(self, other: Fraction) -> Fraction {
   Fraction(numerator, @denominator.times(other.denominator))
 }
 
+pub fn Fraction.minus(self, other: Fraction) -> Fraction { @plus(other.negated()) }
+
 pub fn Fraction.times(self, other: Fraction) -> Fraction {
   claim result.equals(@top() * other.top(), @bottom() * other.bottom())
   claim if @is_reduced() and other.is_reduced() { result.is_reduced() }
