@@ -1,0 +1,270 @@
+// The true value of one step, from those of its operands. It's a fraction while the steps are
+// exact, and an interval after that.
+import big { Nat }
+import ./elementary { Precision }
+import ./formula { Function }
+import ./fraction { Fraction }
+import ./interval { Interval }
+import ./whole { Whole }
+
+// An `unbounded` step has a value, but this precision can't show that it's in range.
+pub type Value = exact(Fraction) | near(Frozen<Interval>) | unbounded
+
+pub table Refusal | message: Str {
+  undefined       | "a step of the calculation is undefined"
+  out_of_range    | "a step of the calculation is out of range"
+  unsettled       | "cannot settle whether a step of the calculation is defined"
+  unsettled_range | "cannot settle whether a step of the calculation is out of range"
+  not_a_fraction  | "the value is not known to be a fraction"
+}
+
+// A step that's too long to stay exact has more bits than this, and so more than 10,000 digits.
+pub const max_exact_bits = 33_220
+
+// A step's size is within 2 to plus or minus this, which is about 1e1262611.
+const max_magnitude = 1 << 22
+
+// A larger power goes by logarithms.
+const max_multiplied_power = 1 << 20
+
+// How hard one attempt tries. A fraction of more than `exact_bits` becomes an interval.
+pub data Effort { precision: Precision, exact_bits: Int }
+
+pub fn Effort.bits(self) -> Int { @precision.bits }
+
+fn exactly(n: Int) -> Value { :exact(fraction.whole(n)) }
+
+// What's certain of a value
+
+fn Value.is_exactly_zero(self) -> Bool { self is :exact(number) and number.is_zero() }
+
+// An interval with the value's sign, if that's known.
+fn Value.sign(self) -> Interval {
+  match self {
+    :exact(number) => interval.of(if number.is_negative() { -1 } else { Int(not number.is_zero()) })
+    :near(bounds) => bounds.value
+    :unbounded => interval.between(-1, 1)
+  }
+}
+
+fn Value.bounds(self, bits: Int) -> Interval {
+  match self {
+    :exact(number) => interval.of_fraction(number, bits)
+    :near(bounds) => bounds.value
+    :unbounded => panic("the step looked for this first")
+  }
+}
+
+// A function may need all of a fraction's digits, as in ln(1 + 1e-5000) or sin(1e5000).
+fn Value.argument(self, bits: Int) -> Interval {
+  @bounds(
+    if self is :exact(number) { bits + min(number.bit_length(), max_exact_bits) } else { bits }
+  )
+}
+
+// Results
+
+fn Effort.of_fraction(self, take number: Fraction) -> Value {
+  if number.bit_length() <= @exact_bits { return :exact(number) }
+  in_range(interval.of_fraction(number, @bits()))
+}
+
+fn in_range(take bounds: Interval) -> Value {
+  if bounds.magnitude() > max_magnitude {
+    if bounds.abs().lower().magnitude() > max_magnitude { fail Refusal.out_of_range }
+    return :unbounded
+  }
+
+  if bounds.magnitude() < -max_magnitude and not bounds.is_zero() {
+    if bounds.is_nonzero() { fail Refusal.out_of_range }
+    return :near(Frozen.of(interval.between(-1, 1).doubled(-max_magnitude)))
+  }
+
+  :near(Frozen.of(bounds))
+}
+
+// Steps
+
+pub fn Effort.pi(self) -> Value { :near(Frozen.of(@precision.pi)) }
+
+pub fn Effort.sum(self, u: Value, v: Value) -> Value {
+  if u is :exact(a) and v is :exact(b) { return @of_fraction(a.plus(b)) }
+  if u is :unbounded or v is :unbounded { return :unbounded }
+  if u is :near(a) and v is :near(b) { return in_range(a.plus(b.value, @bits())) }
+  in_range(u.bounds(@bits()).plus(v.bounds(@bits()), @bits()))
+}
+
+pub fn Effort.product(self, u: Value, v: Value) -> Value {
+  if u.is_exactly_zero() or v.is_exactly_zero() { return exactly(0) }
+  if u is :exact(a) and v is :exact(b) { return @of_fraction(a.times(b)) }
+  if u is :unbounded or v is :unbounded { return :unbounded }
+  if u is :near(a) and v is :near(b) { return in_range(a.times(b.value, @bits())) }
+  in_range(u.bounds(@bits()).times(v.bounds(@bits()), @bits()))
+}
+
+// 0^0 is 1, but 0 to any other power is 0 or undefined, so there's no slope if the exponent moves.
+pub fn refuse_jump(base: Value, exponent: Value) {
+  if base.sign().is_zero() and exponent.sign().is_zero() { fail Refusal.undefined }
+  if not base.sign().is_nonzero() and not exponent.sign().is_nonzero() { fail Refusal.unsettled }
+}
+
+pub fn Effort.power(self, base: Value, exponent: Value) -> Value {
+  refuse_undefined_power(base, exponent)
+  if @exact_power(base, exponent) is some(number) { return @of_fraction(number) }
+  if exponent.sign().is_zero() { return in_range(interval.of(1)) }
+  if base is :unbounded or exponent is :unbounded { return :unbounded }
+
+  u = base.argument(@bits())
+  if exponent is :exact(number)
+      and number.plus(number).to_int() is some(halves)
+      and -max_multiplied_power <= halves <= max_multiplied_power {
+    if number.is_whole() { return in_range(u.power(halves / 2, @bits())) }
+    return in_range(u.sqrt(@bits()).power(halves, @bits()))
+  }
+
+  size = @power_by_logarithm(u.abs(), exponent.bounds(@bits())) else return :unbounded
+  is_odd = exponent is :exact(number) and not number.times(fraction.half()).is_whole()
+  if u.is_nonnegative() or not is_odd { return in_range(size) }
+  in_range(if u.is_negative() { size.negated() } else { size.either_way() })
+}
+
+// A negative number has only whole powers, and 0 has no negative ones.
+fn refuse_undefined_power(base: Value, exponent: Value) {
+  (u, v) = (base.sign(), exponent.sign())
+  is_whole = exponent is :exact(number) and number.is_whole()
+  if u.is_positive() or u.is_nonnegative() and v.is_positive() { return }
+  if is_whole and (u.is_negative() or v.is_nonnegative()) { return }
+
+  may_be_whole = match exponent {
+    :exact(_) => is_whole
+    :near(bounds) => bounds.has_whole_number()
+    :unbounded => true
+  }
+
+  is_undefined = u.is_negative() and not may_be_whole or u.is_zero() and v.is_negative()
+  fail if is_undefined { Refusal.undefined } else { Refusal.unsettled }
+}
+
+// The power has to be defined. Returns none if it isn't exact, or is far too long.
+fn Effort.exact_power(self, base: Value, exponent: Value) -> Fraction? {
+  :exact(u) = base else return none
+  if u.is_one() or exponent.is_exactly_zero() { return fraction.whole(1) }
+  if u.is_zero() { return u }
+
+  :exact(v) = exponent else return none
+  if u.negated().is_one() {
+    return if v.times(fraction.half()).is_whole() { fraction.whole(1) } else { u }
+  }
+
+  (count, degree) = ((try v.numerator.to_int()).abs(), try v.denominator.to_int())
+  (top, bottom) = (try root(u.numerator, degree), try root(u.denominator, degree))
+  if count > @exact_bits / (max(top.bit_length(), bottom.bit_length()) - 1) { return none }
+
+  raised = fraction.in_lowest_terms(top.pow(count), bottom.pow(count))
+  if v.is_negative() { raised.reciprocal() } else { raised }
+}
+
+// Returns none unless it's whole. Only a positive number may have a degree other than 1.
+fn root(n: Whole, degree: Int) -> Whole? {
+  if degree == 1 or n.is_one() { return n }
+  if degree >= n.bit_length() { return none }
+
+  found = whole.of_integer(floor_root(n.to_integer().magnitude, degree).to_integer())
+  if found.pow(degree) == n { found } else { none }
+}
+
+// Newton's method, which comes down from a guess that has the leading half of the bits.
+fn floor_root(n: Nat, degree: Int) -> Nat {
+  unknown_bits = n.bit_length().ceil_div(degree) / 2
+  if unknown_bits == 0 { return Nat.from_u64(1) }
+
+  var guess =
+    floor_root(n.shr(unknown_bits * degree), degree).add(Nat.from_u64(1)).shl(unknown_bits)
+  loop {
+    total = quotient(n, guess.pow(degree - 1)).add(guess.mul(Nat.from_u64(u64(degree - 1))))
+    next = quotient(total, Nat.from_u64(u64(degree)))
+    if next.compare(guess) >= 0 { return guess }
+    guess = next
+  }
+}
+
+fn quotient(n: Nat, divisor: Nat) -> Nat { n.div_rem(divisor)?.quotient else panic("it isn't 0") }
+
+// The base can't be negative, and may only be 0 if the exponent is positive.
+fn Effort.power_by_logarithm(self, base: Interval, exponent: Interval) -> Interval? {
+  if base.is_zero() { return base }
+  if base.is_positive() {
+    return @exp(exponent.times(elementary.ln(base, @bits()), @bits()))
+  }
+
+  logarithm = exponent.times(elementary.ln(base.upper(), @bits()), @bits())
+  if not elementary.is_below_max_exponent(logarithm) { return none }
+  elementary.exp(logarithm, @bits()).joined(interval.of(0), @bits())
+}
+
+// Returns none if it may be out of range.
+fn Effort.exp(self, u: Interval) -> Interval? {
+  refuse_huge_exponent(u)
+  if elementary.is_below_max_exponent(u) { elementary.exp(u, @bits()) } else { none }
+}
+
+fn refuse_huge_exponent(u: Interval) {
+  if not elementary.is_below_max_exponent(u.abs().lower()) { fail Refusal.out_of_range }
+}
+
+pub fn Effort.call(self, function: Function, argument: Value) -> Value {
+  if argument is :exact(number) and exact_call(function, number) is some(n) { return exactly(n) }
+  if function is :ln and not argument.sign().is_positive() {
+    fail if argument.sign().negated().is_nonnegative() {
+      Refusal.undefined
+    } else {
+      Refusal.unsettled
+    }
+  }
+
+  if argument is :unbounded {
+    if function is :tan | :asin | :acos { fail Refusal.unsettled }
+    if function is :exp | :sinh | :cosh { return :unbounded }
+    return in_range(interval.between(-2, 2))
+  }
+
+  (u, bits) = (argument.argument(@bits()), @bits())
+  if function is :asin | :acos {
+    margin = interval.of(1).minus(u.abs(), bits)
+    if margin.is_negative() { fail Refusal.undefined }
+    if not margin.is_nonnegative() { fail Refusal.unsettled }
+  }
+
+  if function is :sinh | :cosh {
+    refuse_huge_exponent(u)
+    if not elementary.is_below_max_exponent(u.abs()) { return :unbounded }
+  }
+
+  in_range(match function {
+    :sin => elementary.sin(u, @precision)
+    :cos => elementary.cos(u, @precision)
+    :tan => {
+      cosine = elementary.cos(u, @precision)
+      if not cosine.is_nonzero() { fail Refusal.unsettled }
+      elementary.sin(u, @precision).over(cosine, bits)
+    }
+    :asin => elementary.asin(u, bits)
+    :acos => elementary.acos(u, @precision)
+    :atan => elementary.atan(u, bits)
+    :sinh => elementary.sinh(u, bits)
+    :cosh => elementary.cosh(u, bits)
+    :tanh => elementary.tanh(u, bits)
+    :exp => @exp(u) else return :unbounded
+    :ln => elementary.ln(u, bits)
+  })
+}
+
+// By the Lindemann-Weierstrass theorem, these are the only fractions that a function gives for one.
+fn exact_call(function: Function, argument: Fraction) -> Int? {
+  match function {
+    :sin | :tan | :asin | :atan | :sinh | :tanh if argument.is_zero() => 0
+    :cos | :cosh | :exp if argument.is_zero() => 1
+    :ln | :acos if argument.is_one() => 0
+    else => none
+  }
+}
