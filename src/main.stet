@@ -10,18 +10,22 @@ import ./evaluate { Estimate, NoValue, evaluate, in_doubt }
 import ./formula { Formula }
 import ./heap { Handle, Heap, HeapFull, Limit, Statistics }
 import ./parser
+import ./steps { Steps }
 import ./summary
+import ./true_value { Form }
+import ./value { Refusal }
 
 // Differentiates a formula in x, such as "exp(sin(x))/x^2".
 data Options {
   formula: cli.AnyText,
   order: Size = 1,          // how many times to differentiate
   at: cli.AnyText?,         // print the value at this x, such as 0.5 or pi/4
+  exact: Bool = false,      // print that value as a fraction
   max_length: Size = 1000,  // summarise a result that has more characters than this
   heap: Limit = 4_000_000,  // the most cells that each of the two spaces may hold
   collect_always: Bool,     // collect at every allocation, to test the collector
   stats: Bool,              // report the heap's work on standard error
-}
+} where at is not none or not exact, "--exact needs --at"
 
 Options is cli.Cli {
   formula as "FORMULA", order as "-n --order", at as "--at X", heap as "--heap CELLS"
@@ -31,7 +35,10 @@ Options is cli.Cli {
 data BadPoint { reason: Text }
 
 fn answer(edit heap: Heap, options: Options) -> Text {
-  if options.at is some(at) { return "{value_at_point(edit heap, options, at.text())}" }
+  if options.at is some(at) {
+    if options.exact { return true_value_at(edit heap, options, at.text(), :exact) }
+    return "{value_at_point(edit heap, options, at.text())}"
+  }
 
   parsed = parser.parse(edit heap, options.formula.text())
   summary.show(differentiate(edit heap, parsed, options.order), options.max_length)
@@ -50,27 +57,52 @@ fn value_at_point(edit heap: Heap, options: Options, at: Str) -> Estimate {
   }
 }
 
+fn true_value_at(edit heap: Heap, options: Options, at: Str, form: Form) -> Text {
+  point = read_true_point(edit heap, at, form)
+  (parsed, typed) = steps.parse(edit heap, options.formula.text(), options.order)
+  true_value.judge(typed, point, form)
+  true_value.exactly(steps.of_formula(differentiate(edit heap, parsed, options.order)), point)
+}
+
 // The heap can't be used afterward.
 fn differentiate(edit heap: Heap, parsed: Handle, order: Size) -> Formula {
   formula.take_from(edit heap, derivative.repeatedly(edit heap, parsed, order))
 }
 
 fn read_point(edit heap: Heap, text: Str) -> (Estimate, Verdict) {
-  {
-    if parser.mentions_x(text) { fail NoValue.needs_x }
-
+  as_point(text, () => {
     (root, verdict) = domain.parse_at(edit heap, text, none, order: 0)
     if verdict is :undefined { fail NoValue.undefined }
 
     point = formula.read(heap, root)
     heap.release(root)
     (evaluate(point, none), verdict)
-  } catch failure {
+  })
+}
+
+fn read_true_point(edit heap: Heap, text: Str, form: Form) -> Steps {
+  as_point(text, () => {
+    (root, typed) = steps.parse(edit heap, text, order: 0)
+    heap.release(root)
+    true_value.judge(typed, none, form)
+    steps.of_formula(typed.formula)
+  })
+}
+
+// Whatever `read` finds wrong is the point's mistake.
+fn as_point<T>(
+  text: Str,
+  read: fn() -> T fails HeapFull | scan.ParseError | DivisionByZero | NoValue | Refusal,
+) -> T {
+  if parser.mentions_x(text) { fail BadPoint { reason: NoValue.needs_x.message } }
+
+  read() catch failure {
     reason: Text = match failure {
       HeapFull(e) => fail e
       scan.ParseError(e) => describe(e)
       DivisionByZero(_) => "division by zero"
       NoValue(e) => e.message
+      Refusal(e) => e.message
     }
 
     fail BadPoint { reason }
@@ -98,6 +130,7 @@ fn run(edit heap: Heap, options: Options) -> u8 {
     return match failure {
       DivisionByZero(_) => refuse(1, "division by zero")
       NoValue(e) => refuse(1, e.message)
+      Refusal(e) => refuse(1, e.message)
       scan.ParseError(e) => refuse(2, describe(e))
       BadPoint(e) => refuse(2, "--at: {e.reason}")
       HeapFull(e) =>

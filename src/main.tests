@@ -426,3 +426,52 @@ test "a number is judged exactly, however near the edge of a domain" (
     }
   }
 }
+
+// True values
+
+test "--exact prints a fraction, or says that it knows of none" with scenarios {
+  with_tool(() => {
+    expect run_command("1/(1+exp(-x)) -n 21 --at 0 --exact --collect-always")
+      == printed("4722116521/4")
+    expect run_command("exp(exp(x)-1) -n 20 --at 0 --exact --max-length 3")
+      == printed("51724158235372")
+    expect run_command("1/x -n 3 --at 2 --exact") == printed("-3/8")
+    expect run_command("ln(x) --at 2 --exact") == printed("1/2")
+    expect run_command("x^(2/3)+0^pi+1^pi -n 0 --at 8 --exact") == printed("5")
+    expect run_command("x*sin(x+1) -n 0 --at 0 --exact") == printed("0")
+    expect run_command("sqrt(1-x^2) -n 0 --at 1 --exact") == printed("0")
+    expect run_command("x/x --at 1e-400 --exact") == printed("0")
+    expect run_command("x^(x+0.5) -n 0 --at -2.5 --exact") == printed("4/25")
+    for inexact in ["exp(x) --at 1", "sin(x) --at pi", "pi^x -n 0 --at 0"] {
+      expect run_command("{inexact} --exact")
+        == refused(1, "the value is not known to be a fraction")
+    }
+
+    expect run_command("x --exact").exit_code == 2
+  })
+}
+
+test "--exact judges each step by its true value" with scenarios {
+  with_tool(() => {
+    undefined = Refusal.undefined.message
+    for line in [
+      "asin(x) -n 0 --at 1+1e-20",
+      "sqrt(x)^2 --at -1e-400",
+      "x*0^x --at 0",
+      "sqrt(x) --at 0",
+      "x+(-1e-400)^pi --at 0",
+      "tan(pi/2)+ln(x) --at -1",
+      "x+asin(1+1e-1025) --at 0",
+    ] {
+      expect run_command("{line} --exact") == refused(1, undefined)
+    }
+
+    expect run_command("x+0*tan(x) --at pi/2 --exact") == refused(1, Refusal.unsettled.message)
+    expect run_command("x+0*tan(x) --at pi/2+1e-1990 --exact") == printed("1")
+    expect run_command("x --at sqrt(-1)^2 --exact") == refused(2, "--at: {undefined}")
+    expect run_command("x --at 0*tan(pi/2) --exact")
+      == refused(2, "--at: {Refusal.unsettled.message}")
+    expect run_command("x --at 9^9^9 --exact") == refused(2, "--at: {Refusal.out_of_range.message}")
+    expect run_command("x --at x/x --exact") == refused(2, "--at: {NoValue.needs_x.message}")
+  })
+}

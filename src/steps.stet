@@ -1,0 +1,87 @@
+// The steps that true values are worked out from. They're kept outside the heap, so they can be gone
+// through again at a higher precision, and they never change what fits in it.
+import ./cell { Cell }
+import ./formula { Formula, Id }
+import ./fraction
+import ./heap { Handle, Heap }
+import ./numbers
+import ./parser { Step }
+
+// Each cell has to have a value, whether or not the root reaches it. `moving_powers` are those that
+// mustn't be 0^0.
+pub data Steps { formula: Formula, moving_powers: Set<Id> = Set() }
+
+pub fn of_formula(formula: Formula) -> Steps { Steps { formula: formula.without_debris() } }
+
+type Recorder {
+  steps: Steps = Steps { formula: Formula { cells: [], root: 0 } },
+  needs_slope: Bool,
+  ids: Map<u64, Id> = Map(),  // By a cell's word, so that one that's copied again isn't added again.
+
+  // A collection empties this. Filling it again takes time in proportion to the live cells.
+  by_address: List<Id?> = [],
+  collections: Int = 0,
+}
+
+// Returns the simplified formula, and with it each division, power and function that was typed.
+pub fn parse(edit heap: Heap, text: Str, order: Size) -> (Handle, Steps) {
+  var recorder = Recorder { needs_slope: order > 0 }
+  root = parser.parse_with(edit heap, text, (edit held, step) => recorder.step(held, step))
+  recorder.steps.formula.root = recorder.expression(heap, root)
+  (root, take recorder.steps)
+}
+
+fn Recorder.step(edit self, heap: Heap, step: Step) {
+  match step {
+    :divide_by(divisor) => @raise(@expression(heap, divisor), fraction.whole(-1))
+    :sqrt(base) => @raise(@expression(heap, base), fraction.half())
+    :call(function, argument) => {
+      _ = @add(Cell(:call, @expression(heap, argument), u32(Int(function))))
+    }
+    :power(base, exponent) => {
+      (u, v) = (@expression(heap, base), @expression(heap, exponent.handle))
+      power = @add(Cell(:power, u, v))
+      if exponent.has_x and @needs_slope { @steps.moving_powers.add(power) }
+    }
+  }
+}
+
+fn Recorder.raise(edit self, base: Id, exponent: fraction.Fraction) {
+  number = @add(numbers.small_cell(exponent) else panic("it's short"))
+  _ = @add(Cell(:power, base, number))
+}
+
+fn Recorder.add(edit self, cell: Cell) -> Id {
+  if @ids.get(cell.word) is some(id) { return id }
+
+  id = u32(@steps.formula.cells.size)
+  @steps.formula.cells.push(cell)
+  @ids[cell.word] = id
+  id
+}
+
+// Copies each cell under `root` that hasn't been copied yet, after those that it links to.
+fn Recorder.expression(edit self, heap: Heap, root: Handle) -> Id {
+  if replace(edit @collections, heap.collections()) != heap.collections() { @by_address.clear() }
+
+  heap.inspect(root, (cells, _) => {
+    var path: List<u32> = [heap.identity(root)]
+    while path.last() is some(address) {
+      part = cells[address]
+      if (part.has_two_links() or part.has_one_link()) and @id_of(part.left()) is none {
+        path.push(part.left())
+      } else if part.has_two_links() and @id_of(part.right()) is none {
+        path.push(part.right())
+      } else {
+        id = @add(part.relinked(link => @id_of(link) else panic("it was copied")))
+        @by_address.grow_to(address + 1, none)
+        @by_address[address] = id
+        path.pop()
+      }
+    }
+
+    @id_of(heap.identity(root)) else panic("it was copied")
+  })
+}
+
+fn Recorder.id_of(self, address: u32) -> Id? { try @by_address.get(address) }

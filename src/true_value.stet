@@ -1,0 +1,119 @@
+// Works out true values, with more and more precision until the question is settled.
+import ./elementary { Precision }
+import ./numbers
+import ./rounding { Digits }
+import ./steps { Steps }
+import ./value { Effort, Refusal, Value }
+
+pub type Form = exact | digits(Digits)
+
+// How many digits past those that were asked for are tried before giving up.
+const extra_digits = 2000
+
+// These make up for what the steps' own rounding loses.
+const spare_bits = 128
+
+// Long fractions are much slower than intervals, so they're left to the last attempt.
+const short_fraction_bits = 62
+
+// Fails unless each step has a value. `point` is none if the steps are themselves a point's.
+pub fn judge(typed: Steps, point: Steps?, form: Form) {
+  _ = settle(typed, point, form, exact_bits: short_fraction_bits, (_, _, _) => "")
+}
+
+pub fn exactly(derivative: Steps, point: Steps) -> Text {
+  settle(derivative, point, :exact, exact_bits: value.max_exact_bits, (found, _, _) => {
+    :exact(number) = found else fail Refusal.not_a_fraction
+    "{number}"
+  })
+}
+
+// `answer` gets the root's value, the bits that were used, and whether that was the last attempt.
+// It returns none to ask for another.
+fn settle(
+  steps: Steps,
+  point: Steps?,
+  form: Form,
+  exact_bits: Int,
+  answer: fn(Value, Int, Bool) -> Text? fails Refusal,
+) -> Text {
+  digits = if form is :digits(count) { count } else { 0 }
+  most = bits_for(digits + extra_digits)
+  var effort = Effort { precision: Precision(bits_for(digits)), exact_bits }
+  loop {
+    is_last = effort.bits() == most and effort.exact_bits == value.max_exact_bits
+    found: Value? = value_at(steps, point, effort) catch e {
+      if e is not :unsettled or is_last { fail e }
+      none
+    }
+
+    if found is some(root) and answer(root, effort.bits(), is_last) is some(text) { return text }
+    if is_last { fail Refusal.unsettled_range }
+
+    if effort.bits() < most {
+      effort.precision = Precision(if 3 * effort.bits() < most { 2 * effort.bits() } else { most })
+    } else {
+      effort.exact_bits = value.max_exact_bits
+    }
+  }
+}
+
+// A digit takes just under 3.322 bits.
+fn bits_for(digits: Int) -> Int { (digits * 3322).ceil_div(1000) + spare_bits }
+
+fn value_at(steps: Steps, point: Steps?, effort: Effort) -> Value {
+  x: Value? = if point is some(of_point) { value_at(of_point, none, effort) } else { none }
+  last_users = last_users(steps)
+  var values = List.filled(steps.formula.cells.size, Value.unbounded), refusal: Refusal? = none
+  for id, cell in steps.formula.cells {
+    // A later step may be plainly undefined, which is the better thing to say.
+    values[id] = step(steps, u32(id), x, values, effort) catch e {
+      if e is :undefined { fail e }
+      if refusal != :out_of_range { refusal = e }
+      Value.unbounded
+    }
+
+    // Millions of long values wouldn't fit in memory, but few are needed at once.
+    if cell.has_two_operands() or cell.is_a(:call) {
+      if last_users[cell.left()] == id { values[cell.left()] = :unbounded }
+    }
+
+    if cell.has_two_operands() and last_users[cell.right()] == id {
+      values[cell.right()] = :unbounded
+    }
+  }
+
+  if refusal is some(reason) { fail reason }
+  values[steps.formula.root]
+}
+
+// For each cell, the last that has it as an operand. The root's is past the end.
+fn last_users(steps: Steps) -> List<u32> {
+  var users = List.filled(steps.formula.cells.size, u32(0))
+  for id, cell in steps.formula.cells {
+    if cell.has_two_operands() or cell.is_a(:call) { users[cell.left()] = u32(id) }
+    if cell.has_two_operands() { users[cell.right()] = u32(id) }
+  }
+
+  users[steps.formula.root] = u32(users.size)
+  users
+}
+
+fn step(steps: Steps, id: u32, x: Value?, values: [Value], effort: Effort) -> Value {
+  cell = steps.formula.cells[id]
+  match cell.tag() {
+    :small | :fraction => :exact(numbers.decode(steps.formula.cells, cell))
+    :x => x else panic("a point has no x")
+    :pi => effort.pi()
+    :sum => effort.sum(values[cell.left()], values[cell.right()])
+    :scaled | :product => effort.product(values[cell.left()], values[cell.right()])
+    :power => {
+      (base, exponent) = (values[cell.left()], values[cell.right()])
+      if steps.moving_powers.has(id) { value.refuse_jump(base, exponent) }
+      effort.power(base, exponent)
+    }
+    :call => effort.call(steps.formula.function(id), values[cell.left()])
+    :digit | :positive | :negative => :unbounded  // These are parts of a number, and aren't operands.
+    :forwarded => panic("this kind of cell can't be here")
+  }
+}
