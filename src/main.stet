@@ -10,6 +10,7 @@ import ./evaluate { Estimate, NoValue, evaluate, in_doubt }
 import ./formula { Formula }
 import ./heap { Handle, Heap, HeapFull, Limit, Statistics }
 import ./parser
+import ./rounding { Digits }
 import ./steps { Steps }
 import ./summary
 import ./true_value { Form }
@@ -20,15 +21,22 @@ data Options {
   formula: cli.AnyText,
   order: Size = 1,          // how many times to differentiate
   at: cli.AnyText?,         // print the value at this x, such as 0.5 or pi/4
-  exact: Bool = false,      // print that value as a fraction
+  digits: Digits? = none,   // print its true value, to this many significant digits
+  exact: Bool = false,      // print its true value, as a fraction
   max_length: Size = 1000,  // summarise a result that has more characters than this
   heap: Limit = 4_000_000,  // the most cells that each of the two spaces may hold
   collect_always: Bool,     // collect at every allocation, to test the collector
   stats: Bool,              // report the heap's work on standard error
-} where at is not none or not exact, "--exact needs --at"
+}
+  where at is not none or digits is none and not exact, "--digits and --exact need --at",
+    digits is none or not exact, "--digits and --exact can't be used together"
 
 Options is cli.Cli {
-  formula as "FORMULA", order as "-n --order", at as "--at X", heap as "--heap CELLS"
+  formula as "FORMULA",
+  order as "-n --order",
+  at as "--at X",
+  digits as "--digits D",
+  heap as "--heap CELLS"
 }
 
 // Something that's wrong with --at, and not with the formula.
@@ -37,6 +45,10 @@ data BadPoint { reason: Text }
 fn answer(edit heap: Heap, options: Options) -> Text {
   if options.at is some(at) {
     if options.exact { return true_value_at(edit heap, options, at.text(), :exact) }
+    if options.digits is some(count) {
+      return true_value_at(edit heap, options, at.text(), :digits(count))
+    }
+
     return "{value_at_point(edit heap, options, at.text())}"
   }
 
@@ -61,7 +73,12 @@ fn true_value_at(edit heap: Heap, options: Options, at: Str, form: Form) -> Text
   point = read_true_point(edit heap, at, form)
   (parsed, typed) = steps.parse(edit heap, options.formula.text(), options.order)
   true_value.judge(typed, point, form)
-  true_value.exactly(steps.of_formula(differentiate(edit heap, parsed, options.order)), point)
+
+  result = steps.of_formula(differentiate(edit heap, parsed, options.order))
+  match form {
+    :exact => true_value.exactly(result, point)
+    :digits(count) => true_value.to_digits(result, point, count)
+  }
 }
 
 // The heap can't be used afterward.

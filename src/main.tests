@@ -475,3 +475,57 @@ test "--exact judges each step by its true value" with scenarios {
     expect run_command("x --at x/x --exact") == refused(2, "--at: {NoValue.needs_x.message}")
   })
 }
+
+test "--digits prints the true value, correctly rounded" with scenarios {
+  with_tool(() => {
+    for (line, expected) in [
+      ("sin(x)/x -n 20 --at 0.5 --digits 30", "0.0422876312539399626985247890927"),
+      ("1/(1+exp(-x)) -n 20 --at -800 --digits 12", "3.66787458418e-348"),
+      ("1/x --at 20 --digits 1", "-0.003"),
+      ("1/x -n 171 --at 1 --digits 5 --max-length 1", "-1.241e309"),
+      ("exp(exp(x)-1) -n 20 --at 0 --digits 14", "51724158235372"),
+      ("exp(exp(x)-1) -n 20 --at 0 --digits 3", "5.17e13"),
+      ("sqrt(1-x^2) -n 0 --at 1 --digits 5", "0"),
+      ("x/x --at 1e-400 --digits 5", "0"),
+      ("x^(x+0.5) -n 0 --at -2.5 --digits 5", "0.16"),
+      ("sin(x) --at pi --digits 5", "-1"),
+      ("sin(x) -n 0 --at pi+1e-1995 --digits 5", "-1e-1995"),
+      ("x^2 -n 0 --at 1.5e-4000 --digits 2", "2.3e-8000"),
+      ("x^2-1e-8000 -n 0 --at 1e-4000 --digits 2", "0"),
+      ("(1+1/x)^x -n 0 --at 1e5000 --digits 5", "2.7183"),
+      ("x*pi -n 0 --at 1e-1000000 --digits 3", "3.14e-1000000"),
+      ("x*tanh(x) -n 0 --at 1e1000000 --digits 3", "1e1000000"),
+    ] {
+      expect run_command(line) == printed(expected)
+    }
+  })
+}
+
+test "--digits gives a bound or refuses, where it can't settle a value" with scenarios {
+  with_tool(() => {
+    (value, bound) = run_command("sin(x) -n 2 --at pi --digits 5").stdout.trim().cut_text(" +/- ")
+    expect value == "0" and real.parse(bound else "1", 64).at_most(real.parse("1e-2005", 64))
+    expect run_command("sin(x)^2 -n 0 --at pi/6 --digits 1").stdout.ends_with(" +/- 0.051\n")
+    expect run_command("sin(x) -n 0 --at 1e100000 --digits 5") == printed("0 +/- 1")
+
+    for (line, refusal) in [
+      ("asin(x) -n 0 --at 1+1e-20", Refusal.undefined),
+      ("x+0*tan(x) --at pi/2", :unsettled),
+      ("exp(x) --at 1e7", :out_of_range),
+      ("exp(1e3000*sin(x)) -n 0 --at pi", :unsettled_range),
+    ] {
+      expect run_command("{line} --digits 5") == refused(1, refusal.message)
+    }
+
+    expect run_command("x+exp(1e3000*sin(pi)) --at 1 --digits 5") == printed("1")
+    for bad in [
+      "--digits 5",
+      "--at 1 --digits 5 --exact",
+      "--at 1 --digits 0",
+      "--at 1 --digits 1001",
+    ] {
+      result = run_command("x {bad}")
+      expect result.exit_code == 2 and result.stdout == ""
+    }
+  })
+}

@@ -28,6 +28,19 @@ pub fn exactly(derivative: Steps, point: Steps) -> Text {
   })
 }
 
+pub fn to_digits(derivative: Steps, point: Steps, digits: Digits) -> Text {
+  settle(derivative, point, :digits(digits), short_fraction_bits, (found, bits, is_last) => {
+    match found {
+      :exact(number) => rounding.of_fraction(number, digits)
+      :near(bounds) => {
+        text = rounding.of_interval(bounds.value, digits, bits)
+        if text is none and is_last { rounding.with_bound(bounds.value, digits, bits) } else { text }
+      }
+      :unbounded => none
+    }
+  })
+}
+
 // `answer` gets the root's value, the bits that were used, and whether that was the last attempt.
 // It returns none to ask for another.
 fn settle(
