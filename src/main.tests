@@ -3,6 +3,7 @@ import random
 import server/scenarios { CommandResult, run_command }
 import ./model
 import ./real
+import ./taylor
 
 fn with_tool(scene: fn()) { scenarios.run(main, autostart: false, scene) }
 
@@ -528,4 +529,104 @@ test "--digits gives a bound or refuses, where it can't settle a value" with sce
       expect result.exit_code == 2 and result.stdout == ""
     }
   })
+}
+
+// What's printed with one of the two options, or else the name of its refusal.
+fn true_value_in(take heap: Heap, text: Str, order: Size, at: Str, form: Form) -> Text {
+  options = Options {
+    formula: cli.AnyText(text),
+    order,
+    at: none,
+    collect_always: false,
+    stats: false,
+  }
+
+  true_value_at(edit heap, options, at, form) catch Refusal(e) { e.name }
+}
+
+fn read_number(text: Str) -> real.Real {
+  (top, bottom) = text.cut('/')
+  real.parse(top, 800).over(real.parse(bottom else "1", 800))
+}
+
+type FewDigits = Int where 1 <= it <= 60
+
+test "true values agree with a formula's Taylor series" (
+  seed: u64,
+  order: Order,
+  digits: FewDigits,
+) {
+  set_time_limit(120s)
+  tree = model.random_tree(seed)
+  at = ["0.37", "-0.81", "1.9", "4", "0.25"][random.new(~seed).below(5)]
+  truth = taylor.derivative(tree, real.parse(at, 800), order) catch real.NoValue(_) { return }
+  noise = real.parse("1e-120", 800)
+  for form in [Form.exact, :digits(digits)] {
+    shown = true_value_in(Heap(100_000), tree.written(), order, at, form) catch DivisionByZero(_) {
+      return
+    }
+
+    // The model takes a step that rounds onto an edge to be on it.
+    if shown == "unsettled" or shown == "not_a_fraction" and form is :exact { continue }
+
+    (value, bound) = shown.cut_text(" +/- ")
+    allowed = if form is :exact { "0" } else { bound else half_of_last_place(value, digits) }
+    expect read_number(value).minus(truth).abs().at_most(real.parse(allowed, 800).plus(noise))
+  }
+}
+
+fn half_of_last_place(value: Str, digits: Int) -> Text {
+  (significand, exponent) = value.trim_prefix("-").cut('e')
+  (before, after) = significand.cut('.')
+  first = (before + (after else "")).bytes.find_where(c => c != '0') else return "0"
+  "5e{((exponent else "0").to_int() else panic("it's a number")) + before.size - 1 - first - digits}"
+}
+
+test "there's a true value only where each typed step has one" (seed: u64, order: Order, pick: u8) {
+  set_time_limit(120s)
+  (tree, x) = (model.random_tree(seed), exact_points[pick % 6])
+  hidden = "x^3 + {vanishing[pick / 6 % 4].replace("#", tree.written())}"
+  for form in [Form.exact, :digits(5)] {
+    shown = true_value_in(Heap(100_000), hidden, order, "{x}", form) catch DivisionByZero(_) {
+      return
+    }
+
+    match tree.outcome(x, order) {
+      :undefined => expect shown == "undefined"
+      :exact(_) | :rounded(_) => expect shown == true_value_in(Heap(100), "x^3", order, "{x}", form)
+      :unsure => {}
+    }
+  }
+}
+
+test "whatever surrounds a pole, there's no true value there" (seed: u64, order: Order) {
+  set_time_limit(120s)
+  var rng = random.new(seed)
+  (pole, point) = poles[rng.below(poles.size)]
+  text = "x + 0*({surrounded(edit rng, pole.replace("#", "x"))})"
+  expect true_value_in(Heap(100_000), text, order, point, :digits(5)) is "unsettled" | "undefined"
+}
+
+test "a true value is the same in any heap, and fits wherever --at does" (
+  seed: u64,
+  order: Order,
+  gap: u8,
+) {
+  set_time_limit(120s)
+  text = "{model.random_tree(seed).written()} + 0*{model.random_tree(~seed).written()}"
+  at = ["1/3", "sqrt(2)", "1e10 + 0*ln(3)", "-1", "0"][gap % 5]
+  form: Form = if gap % 2 == 0 { :exact } else { :digits(20) }
+  expected = true_value_in(Heap(100_000), text, order, at, form) catch DivisionByZero(_) { return }
+  expect true_value_in(Heap(100_000, collects_always: true), text, order, at, form) == expected
+  expect true_value_in(Heap(100_000, collects_every: 1 + gap % 7), text, order, at, form)
+    == expected
+
+  for limit in 1..=200 {
+    plain = value_in(Heap(limit), text, order, at) catch HeapFull(_) { continue }
+
+    // Plain --at doesn't differentiate a formula that it refuses as typed.
+    if plain == "undefined" { return }
+    expect true_value_in(Heap(limit), text, order, at, form) == expected
+    return
+  }
 }
