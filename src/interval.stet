@@ -64,10 +64,25 @@ pub fn Interval.floor(self) -> Interval { point(@bounds_at(0).0, 0) }
 // Rounding
 
 // Divides by 2^count, and rounds up.
-fn halved_up(n: Integer, count: Size) -> Integer { n.sub_int(1).shr(count).add_int(1) }
+fn halved_up(n: Integer, count: Size) -> Integer {
+  claim (result.value() - 1) * big.power(2, count)
+    < n.value()
+    <= result.value() * big.power(2, count)
+
+  n.sub_int(1).shr(count).add_int(1)
+}
 
 // Bounds that hold these, as multiples of 2^shift.
 fn Interval.bounds_at(self, shift: Int) -> (Integer, Integer) {
+  // They're only ever rounded outward.
+  claim if shift <= @shift {
+    result.0.value() == @low.value() * big.power(2, @shift - shift)
+      and result.1.value() == @high.value() * big.power(2, @shift - shift)
+  } else {
+    result.0.value() * big.power(2, shift - @shift) <= @low.value()
+      and result.1.value() * big.power(2, shift - @shift) >= @high.value()
+  }
+
   if shift <= @shift { return (@low.shl(@shift - shift), @high.shl(@shift - shift)) }
   (@low.shr(shift - @shift), halved_up(@high, shift - @shift))
 }
@@ -144,6 +159,18 @@ pub fn Interval.times(self, other: Interval, bits: Int) -> Interval {
 
 // The least and the greatest product of a number from a to b and one from c to d.
 fn product_bounds(a: Integer, b: Integer, c: Integer, d: Integer) -> (Integer, Integer) {
+  // A product is least and greatest at two of the four corners.
+  claim if a.value() <= b.value() and c.value() <= d.value() {
+    result.0.value() <= min(
+      min(a.value() * c.value(), a.value() * d.value()),
+      min(b.value() * c.value(), b.value() * d.value()),
+    )
+      and result.1.value() >= max(
+        max(a.value() * c.value(), a.value() * d.value()),
+        max(b.value() * c.value(), b.value() * d.value()),
+      )
+  }
+
   if not a.negative {
     (if c.negative { b.mul(c) } else { a.mul(c) }, if d.negative { a.mul(d) } else { b.mul(d) })
   } else if b.negative {

@@ -1,5 +1,5 @@
-// The steps that true values are worked out from. They're kept outside the heap, so they can be gone
-// through again at a higher precision, and they never change what fits in it.
+// The steps that true values are worked out from. They're kept outside the heap, so they can be
+// gone through again at a higher precision, and they never change what fits in it.
 import ./cell { Cell }
 import ./formula { Formula, Id }
 import ./fraction
@@ -16,7 +16,8 @@ pub fn of_formula(formula: Formula) -> Steps { Steps { formula: formula.without_
 type Recorder {
   steps: Steps = Steps { formula: Formula { cells: [], root: 0 } },
   needs_slope: Bool,
-  ids: Map<u64, Id> = Map(),  // By a cell's word, so that one that's copied again isn't added again.
+  // By a cell's word, so that one that's copied again isn't added again.
+  ids: Map<u64, Id> = Map(),
 
   // A collection empties this. Filling it again takes time in proportion to the live cells.
   by_address: List<Id?> = [],

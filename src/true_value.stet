@@ -34,7 +34,11 @@ pub fn to_digits(derivative: Steps, point: Steps, digits: Digits) -> Text {
       :exact(number) => rounding.of_fraction(number, digits)
       :near(bounds) => {
         text = rounding.of_interval(bounds.value, digits, bits)
-        if text is none and is_last { rounding.with_bound(bounds.value, digits, bits) } else { text }
+        if text is none and is_last {
+          rounding.with_bound(bounds.value, digits, bits)
+        } else {
+          text
+        }
       }
       :unbounded => none
     }
@@ -126,7 +130,8 @@ fn step(steps: Steps, id: u32, x: Value?, values: [Value], effort: Effort) -> Va
       effort.power(base, exponent)
     }
     :call => effort.call(steps.formula.function(id), values[cell.left()])
-    :digit | :positive | :negative => :unbounded  // These are parts of a number, and aren't operands.
+    // These are parts of a number, and aren't operands.
+    :digit | :positive | :negative => :unbounded
     :forwarded => panic("this kind of cell can't be here")
   }
 }
