@@ -53,8 +53,8 @@
   `atan(tan(x))` at `pi/2`.
 - `--digits` and `--exact` judge those same steps by their true values, so what's said above of floats,
   rounding and `infinity` is only about plain `--at`. The point is judged first, then what was typed,
-  and then the derivative. In each, an undefined step is reported before one that's out of range, and
-  that before one that can't be settled.
+  and then the derivative. In each, a step that's undefined or out of range is reported before one
+  that can't be settled.
 - With `--digits`, a bound is measured from the digits shown, and is written by the same rule as they
   are. So it's plain from 0.0001 up to 10^D.
 - `^` groups to the right, and binds tighter than a minus sign: `-2^2` is -4.
