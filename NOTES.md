@@ -1,10 +1,11 @@
 # Notes
 
 ## Open questions
-- Is a power exact if its exponent is exactly 0, but its base isn't exact? The ticket's list leaves it
-  out, so here `pi^x -n 0 --at 0 --exact` is refused, though `--digits` prints 1.
-- What if 2,000 extra digits can't show that a step is in range, as for `exp(1e3000*sin(pi))`? No bound
-  can be printed, so here it exits with 1, saying that it "cannot settle" that, if the value needs it.
+- What's the derivative of `abs(u)` or `sign(u)` where u is 0? The ticket doesn't say. The printed
+  `sign(x)` is 0 there, but `abs(x)` has no derivative, so by rule 1 `--at` refuses. As with `x*0^x`, it
+  does so even if the whole formula has one, as `x*abs(x)` and `abs(x^2)` do at 0.
+- Is the sign of an inexact value exact? The ticket only says so of an exact one, so here
+  `abs(x) --at pi --exact` is refused, though `--digits` prints 1.
 
 ## Rules that must always hold
 1. The answer is the derivative of what I typed. Simplifying and printing never change its value.
@@ -23,6 +24,7 @@
     and a bound always covers the true one.
 11. They never give me a value where a step that I typed is undefined.
 12. What fits in a heap without them fits with them, and rule 3 holds for them too.
+13. A derivative that's printed in full can be typed back in as a formula, and means the same.
 
 ## Other rules
 - `x` is the only variable.
@@ -40,6 +42,13 @@
   `x/x` is refused at `1e-400`, as `1/x` is.
 - At order 1 or more, a power is undefined where its base and exponent are both 0, if the exponent was
   typed with an `x`, even as `x - x`. If rounding may hide that they're 0, the error is `infinity`.
+- At order 1 or more, `abs(u)` and `sign(u)` are undefined where u is 0, if u was typed with an `x` and
+  doesn't simplify to a number. If rounding may hide that it's 0, the error is `infinity`.
+- If rounding may have changed a `sign`, the error covers each value that it could have. A division,
+  root or other step that could then be undefined makes the error `infinity`, and so does such a
+  `sign` in the point.
+- `abs(abs(u))` simplifies to `abs(u)`, and `abs(exp(u))` to `exp(u)`. `abs(-pi)` and `sign(1e-1025)` stay,
+  since their arguments aren't numbers.
 - `--at` also refuses if a step of the derivative is undefined or overflows, even where the true
   derivative exists, as for `sqrt(x^4)` at 0. A step also counts as undefined if rounding has made it
   so, as for `ln(sin(x))` at `1e-400`.
@@ -55,6 +64,8 @@
   rounding and `infinity` is only about plain `--at`. The point is judged first, then what was typed,
   and then the derivative. In each, a step that's undefined or out of range is reported before one
   that can't be settled.
+- If no precision settles a `sign`, it's anything from -1 to 1, so `--digits` gives `0 +/- 1` for
+  `sign(sin(pi))`.
 - With `--digits`, a bound is measured from the digits shown, and is written by the same rule as they
   are. So it's plain from 0.0001 up to 10^D.
 - `^` groups to the right, and binds tighter than a minus sign: `-2^2` is -4.
