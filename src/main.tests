@@ -443,12 +443,21 @@ test "--exact prints a fraction, or says that it knows of none" with scenarios {
     expect run_command("sqrt(1-x^2) -n 0 --at 1 --exact") == printed("0")
     expect run_command("x/x --at 1e-400 --exact") == printed("0")
     expect run_command("x^(x+0.5) -n 0 --at -2.5 --exact") == printed("4/25")
-    for inexact in ["exp(x) --at 1", "sin(x) --at pi", "pi^x -n 0 --at 0"] {
+    for inexact in ["exp(x) --at 1", "sin(x) --at pi", "pi^x -n 0 --at sin(pi)"] {
       expect run_command("{inexact} --exact")
         == refused(1, "the value is not known to be a fraction")
     }
 
     expect run_command("x --exact").exit_code == 2
+  })
+}
+
+test "a value to the power of an exact 0 is exact, if it's defined" with scenarios {
+  with_tool(() => {
+    expect run_command("pi^x -n 0 --at 0 --exact") == printed("1")
+    expect run_command("x*(-pi)^(x-2)/3 -n 0 --at 2 --exact") == printed("2/3")
+    expect run_command("ln(x-1)^x -n 0 --at 0 --exact") == refused(1, Refusal.undefined.message)
+    expect run_command("tan(pi/2)^x -n 0 --at 0 --exact") == refused(1, Refusal.unsettled.message)
   })
 }
 

@@ -147,9 +147,10 @@ fn refuse_undefined_power(base: Value, exponent: Value) {
 
 // The power has to be defined. Returns none if it isn't exact, or is far too long.
 fn Effort.exact_power(self, base: Value, exponent: Value) -> Fraction? {
+  if exponent.is_exactly_zero() { return fraction.whole(1) }
+
   :exact(u) = base else return none
-  if u.is_one() or exponent.is_exactly_zero() { return fraction.whole(1) }
-  if u.is_zero() { return u }
+  if u.is_one() or u.is_zero() { return u }
 
   :exact(v) = exponent else return none
   if u.negated().is_one() {

@@ -28,7 +28,8 @@ test "a power is exact if its operands are, and it's a fraction" {
   expect raised(ratio(0), effort().pi()) == "0" and raised(ratio(1), effort().pi()) == "1"
   expect raised(ratio(8), ratio(1, 2)) == "about 2.8284"
   expect raised(ratio(9), ratio(1, 3)) == "about 2.0801"
-  expect raised(effort().pi(), ratio(0)) == "about 1"
+  expect raised(each(effort().pi(), blurred_zero(), Value.unbounded), ratio(0)) == "1"
+  expect raised(effort().pi(), blurred_zero()) == "about 1"
   expect effort().product(ratio(0), effort().pi()) is :exact(_)
 }
 
