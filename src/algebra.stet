@@ -136,19 +136,25 @@ pub fn call(edit heap: Heap, function: Function, argument: Handle) -> Handle {
   }
 
   if heap.cell(argument) == cell.one and function is :ln | :acos { return heap.leaf(cell.zero) }
-  if function is :ln and is_exp(heap, argument) { return heap.left(argument) }
+  if function is :ln and is_call(heap, argument, :exp) { return heap.left(argument) }
+  if function is :abs | :sign and is_number(heap, argument) {
+    number = numbers.load(heap, argument)
+    if function is :sign { return whole(edit heap, number.sign()) }
+    return numbers.store(edit heap, number.abs())
+  }
+
   heap.unary(:call, argument, u32(Int(function)))
 }
 
 pub fn function_of(heap: Heap, call: Handle) -> Function { Function.all[heap.cell(call).right()] }
 
-fn is_exp(heap: Heap, expression: Handle) -> Bool {
-  heap.cell(expression).is_a(:call) and function_of(heap, expression) is :exp
+fn is_call(heap: Heap, expression: Handle, function: Function) -> Bool {
+  heap.cell(expression).is_a(:call) and function_of(heap, expression) == function
 }
 
 // The constant e is kept as exp(1).
 fn is_e(heap: Heap, expression: Handle) -> Bool {
-  is_exp(heap, expression) and heap.left_cell(expression) == cell.one
+  is_call(heap, expression, :exp) and heap.left_cell(expression) == cell.one
 }
 
 // Taking a term apart, as coefficient * base^exponent

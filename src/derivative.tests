@@ -37,6 +37,13 @@ test derived {
   "0^x", 1                 => "0"
   "acos(1)^(1/x)", 1       => "0"
   "ln(0) + 0^pi", 1        => "0"
+  "abs(x)", 1              => "sign(x)"
+  "abs(x)", 2              => "0"
+  "abs(x)", 20             => "0"
+  "abs(x^2 - 4)", 1        => "2*x*sign(x^2 - 4)"
+  "sign(x)", 1             => "0"
+  "sign(sin(x))", 1        => "0"
+  "abs(-3)*x", 1           => "3"
 }
 
 test "a pass differentiates each distinct subexpression at most once" {

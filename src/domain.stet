@@ -252,7 +252,8 @@ fn sign_of_power(base: Sign, exact: Fraction?) -> Sign? {
 fn sign_of_call(function: Function, argument: Sign) -> Sign? {
   match function {
     :exp | :cosh => :positive
-    :atan | :sinh | :tanh => argument
+    :atan | :sinh | :tanh | :sign => argument
+    :abs => if argument is :unknown { :unknown } else { :positive }
     :sin | :cos => :unknown
     :ln if argument is :positive => :unknown
     :ln if argument is :negative => fail NoValue.undefined

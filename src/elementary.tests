@@ -19,6 +19,8 @@ fn applied(function: Function, x: Interval, bits: Int) -> Interval? {
     :tanh => tanh(x, bits)
     :exp => exp(x, bits)
     :ln => if x.is_positive() { ln(x, bits) } else { none }
+    :abs => x.abs()
+    :sign => x.sign()
   }
 }
 

@@ -134,6 +134,7 @@ pub fn call(function: Function, argument: Estimate) -> Estimate {
   if argument.is_in_doubt() { return in_doubt(value) }
 
   inherited = if argument.error == 0.0 { 0.0 } else { error_through(function, argument, value) }
+  if function is :abs | :sign { return Estimate { value, error: inherited } }  // Neither rounds.
   rounded(value, inherited, may_underflow: argument.may_be_nonzero())
 }
 
@@ -153,6 +154,8 @@ fn error_through(function: Function, argument: Estimate, value: F64) -> F64 {
     :ln => if error < u { error / (u - error) } else { F64.infinity() }
     :asin | :acos => spread(argument, value, end => apply(function, end.clamp(-1.0, 1.0)))
     :atan | :sinh | :cosh | :tanh | :exp => spread(argument, value, end => apply(function, end))
+    :abs => error
+    :sign => if error < u.abs() { 0.0 } else { value.abs() + 1.0 }
   }
 }
 
@@ -176,6 +179,8 @@ fn apply(function: Function, u: F64) -> F64 {
     :tanh => u.tanh()
     :exp => u.exp()
     :ln => u.ln()
+    :abs => u.abs()
+    :sign => if u > 0.0 { 1.0 } else if u < 0.0 { -1.0 } else { 0.0 }
   }
 }
 

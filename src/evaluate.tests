@@ -16,15 +16,21 @@ fn derivative_at(text: Str, order: Size, x: F64) -> Estimate {
 fn shown(text: Str, order: Size, x: F64) -> Text { "{derivative_at(text, order, x)}" }
 
 test shown {
-  "x^3", 1, -2.0           => "12"
-  "sin(x)", 2, 0.0         => "0"
-  "-pi", 0, 0.0            => "-3.141592654"
-  "x/3000", 1, 0.0         => "0.0003333333333"
-  "10^10 - 1/10", 0, 0.0   => "1e10"
-  "1.5e-7", 0, 0.0         => "1.5e-7"
-  "1/x", 20, 1.0           => "2.432902008e18"
-  "x^(10^30 + 1)", 0, -1.0 => "1 +/- 2"
-  "exp(-x)", 0, 800.0      => "0 +/- 2.3e-308"
+  "x^3", 1, -2.0            => "12"
+  "sin(x)", 2, 0.0          => "0"
+  "-pi", 0, 0.0             => "-3.141592654"
+  "x/3000", 1, 0.0          => "0.0003333333333"
+  "10^10 - 1/10", 0, 0.0    => "1e10"
+  "1.5e-7", 0, 0.0          => "1.5e-7"
+  "1/x", 20, 1.0            => "2.432902008e18"
+  "x^(10^30 + 1)", 0, -1.0  => "1 +/- 2"
+  "exp(-x)", 0, 800.0       => "0 +/- 2.3e-308"
+  "abs(x) - 3", 0, -3.0     => "0"
+  "abs(x)", 20, -3.0        => "0"
+  "sign(x) + 1", 0, -3.0    => "0"
+  "sign(x)", 0, 0.0         => "0"
+  "sign(sin(pi*x))", 0, 1.0 => "1 +/- 2"
+  "sign(x^2 - 4)", 0, 2.0   => "0 +/- 1"
 }
 
 test "high derivatives at 0 are the known Bell, tangent and Euler numbers" {

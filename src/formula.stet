@@ -4,7 +4,20 @@ import ./fraction { Fraction }
 import ./heap { Handle, Heap }
 import ./numbers
 
-pub type Function = sin | cos | tan | asin | acos | atan | sinh | cosh | tanh | exp | ln
+pub type Function =
+  | sin
+  | cos
+  | tan
+  | asin
+  | acos
+  | atan
+  | sinh
+  | cosh
+  | tanh
+  | exp
+  | ln
+  | abs
+  | sign
 
 // A position in a Formula's cells.
 pub type Id = u32

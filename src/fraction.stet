@@ -88,6 +88,14 @@ pub fn Fraction.negated(self) -> Fraction {
   Fraction { numerator: @numerator.negated(), denominator: @denominator }
 }
 
+pub fn Fraction.abs(self) -> Fraction {
+  if @is_negative() { @negated() } else { self }
+}
+
+pub fn Fraction.sign(self) -> Int {
+  if @is_negative() { -1 } else { Int(not @is_zero()) }
+}
+
 pub fn Fraction.plus(self, other: Fraction) -> Fraction {
   claim result.equals(@top() * other.bottom() + other.top() * @bottom(), @bottom() * other.bottom())
   claim result.is_reduced()

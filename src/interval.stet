@@ -133,6 +133,8 @@ pub fn Interval.abs(self) -> Interval {
   Interval { low: Integer.from_int(0), high: greatest(@low.neg(), @high), shift: @shift }
 }
 
+pub fn Interval.sign(self) -> Interval { between(@low.sign(), @high.sign()) }
+
 // From minus its greatest size to plus that.
 pub fn Interval.either_way(self) -> Interval {
   size = greatest(@low.neg(), @high)

@@ -639,3 +639,34 @@ test "a true value is the same in any heap, and fits wherever --at does" (
     return
   }
 }
+
+// Absolute values and signs
+
+test "abs and sign work in the formula and in the point, with every option" with scenarios {
+  with_tool(() => {
+    for (line, expected) in [
+      ("abs(x)", "sign(x)"),
+      ("abs(-3)*x^2+abs(x)+sign(x) -n 2", "6"),
+      ("x*abs(x^2-4) -n 2 --at 1", "-6"),
+      ("x^2 --at sign(-pi)*abs(cos(pi))", "-2"),
+      ("sign(x)*abs(x)^(3/2) -n 3 --at -4 --exact --collect-always", "-3/64"),
+      ("abs(x-1)/x -n 5 --at sign(-7)*abs(-1/2) --exact", "-7680"),
+      ("abs(sin(x)) --at 4 --digits 20", "0.65364362086361191464"),
+      ("sign(x) -n 0 --at -1e-2000 --exact", "-1"),
+      ("sign(sin(x)) -n 0 --at pi+1e-1995 --digits 5", "-1"),
+      ("sign(sin(x)) -n 0 --at pi --digits 5", "0 +/- 1"),
+    ] {
+      expect run_command(line) == printed(expected)
+    }
+
+    expect run_command("abs(x) --at pi --exact") == refused(1, Refusal.not_a_fraction.message)
+    expect run_command("abs(x*exp(1e3000*sin(x))) -n 0 --at pi --digits 5")
+      == refused(1, Refusal.unsettled_range.message)
+  })
+}
+
+test "abs and sign pass on the sign of what's too large or small for a float" {
+  expect value_at("x + 0*ln(abs(x^201))", 1, each("-100", "-0.001")) == "1"
+  expect value_at("x + 0*ln(sign(x^201))", 1, each("100", "0.001")) == "1"
+  expect value_at("x + 0*ln(sign(x^201))", 1, each("-100", "-0.001")) == "undefined"
+}

@@ -89,6 +89,8 @@ fn outer_slope(edit heap: Heap, applied: Handle, u: Handle) -> Handle {
     :tanh => one_minus_square(edit heap, applied)
     :exp => applied
     :ln => raise(edit heap, u, fraction.whole(-1))
+    :abs => call(edit heap, :sign, u)
+    :sign => heap.leaf(cell.zero)
   }
 }
 

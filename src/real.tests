@@ -192,6 +192,8 @@ pub fn Real.apply(self, function: Str) -> Real {
     "tanh" => @sinh().over(@cosh())
     "exp" => @exp()
     "ln" => @ln()
+    "abs" => @abs()
+    "sign" => @whole(@digits.sign())
     else => panic("there's no such function")
   }
 }

@@ -41,7 +41,7 @@ fn Value.is_exactly_zero(self) -> Bool { self is :exact(number) and number.is_ze
 // An interval with the value's sign, if that's known.
 fn Value.sign(self) -> Interval {
   match self {
-    :exact(number) => interval.of(if number.is_negative() { -1 } else { Int(not number.is_zero()) })
+    :exact(number) => interval.of(number.sign())
     :near(bounds) => bounds.value
     :unbounded => interval.between(-1, 1)
   }
@@ -214,7 +214,10 @@ fn refuse_huge_exponent(u: Interval) {
 }
 
 pub fn Effort.call(self, function: Function, argument: Value) -> Value {
-  if argument is :exact(number) and exact_call(function, number) is some(n) { return exactly(n) }
+  if argument is :exact(number) and exact_call(function, number) is some(found) {
+    return :exact(found)
+  }
+
   if function is :ln and not argument.sign().is_positive() {
     fail if argument.sign().negated().is_nonnegative() {
       Refusal.undefined
@@ -225,7 +228,8 @@ pub fn Effort.call(self, function: Function, argument: Value) -> Value {
 
   if argument is :unbounded {
     if function is :tan | :asin | :acos { fail Refusal.unsettled }
-    if function is :exp | :sinh | :cosh { return :unbounded }
+    if function is :exp | :sinh | :cosh | :abs { return :unbounded }
+    if function is :sign { return in_range(interval.between(-1, 1)) }
     return in_range(interval.between(-2, 2))
   }
 
@@ -257,15 +261,19 @@ pub fn Effort.call(self, function: Function, argument: Value) -> Value {
     :tanh => elementary.tanh(u, bits)
     :exp => @exp(u) else return :unbounded
     :ln => elementary.ln(u, bits)
+    :abs => u.abs()
+    :sign => u.sign()
   })
 }
 
 // By the Lindemann-Weierstrass theorem, these are the only fractions that a function gives for one.
-fn exact_call(function: Function, argument: Fraction) -> Int? {
+fn exact_call(function: Function, argument: Fraction) -> Fraction? {
   match function {
-    :sin | :tan | :asin | :atan | :sinh | :tanh if argument.is_zero() => 0
-    :cos | :cosh | :exp if argument.is_zero() => 1
-    :ln | :acos if argument.is_one() => 0
+    :sin | :tan | :asin | :atan | :sinh | :tanh if argument.is_zero() => fraction.whole(0)
+    :cos | :cosh | :exp if argument.is_zero() => fraction.whole(1)
+    :ln | :acos if argument.is_one() => fraction.whole(0)
+    :abs => argument.abs()
+    :sign => fraction.whole(argument.sign())
     else => none
   }
 }

@@ -120,6 +120,16 @@ fn Store.call(edit self, function: Function, a: Id) -> Id {
   if @is_whole(a, 0) and function is :cos | :cosh | :exp { return @whole(1) }
   if @is_whole(a, 1) and function is :ln | :acos { return @whole(0) }
   if function is :ln and @all.nodes[a] is :call(:exp, inner) { return inner }
+  if @all.number(a) is some(value) {
+    if function is :abs {
+      return if value.is_negative() { @negate(a) } else { a }
+    }
+
+    if function is :sign {
+      return if value.is_zero() { a } else if value.is_negative() { @whole(-1) } else { @whole(1) }
+    }
+  }
+
   @make(:call(function, a))
 }
 
@@ -168,6 +178,8 @@ fn Store.outer_slope(edit self, applied: Id, function: Function, u: Id) -> Id {
     :tanh => @one_plus_square(-1, applied)
     :exp => applied
     :ln => @invert(u)
+    :abs => @call(:sign, u)
+    :sign => @whole(0)
   }
 }
 

@@ -88,6 +88,7 @@ fn call(function: Function, argument: Estimate) -> Estimate {
   if argument.error == F64.infinity() { return rounded(value, F64.infinity()) }
 
   inherited = if argument.error == 0.0 { 0.0 } else { error_through(function, argument, value) }
+  if function is :abs | :sign { return Estimate { value, error: inherited } }
   rounded(value, inherited, may_underflow: may_be_nonzero(argument))
 }
 
@@ -107,6 +108,8 @@ fn error_through(function: Function, argument: Estimate, value: F64) -> F64 {
     :ln => if error < u { error / (u - error) } else { F64.infinity() }
     :asin | :acos => spread(argument, value, end => apply(function, end.clamp(-1.0, 1.0)))
     :atan | :sinh | :cosh | :tanh | :exp => spread(argument, value, end => apply(function, end))
+    :abs => error
+    :sign => if u.abs() > error { 0.0 } else if u == 0.0 { 1.0 } else { 2.0 }
   }
 }
 
@@ -130,5 +133,7 @@ fn apply(function: Function, u: F64) -> F64 {
     :tanh => u.tanh()
     :exp => u.exp()
     :ln => u.ln()
+    :abs => u.abs()
+    :sign => if u == 0.0 { 0.0 } else { u / u.abs() }
   }
 }
