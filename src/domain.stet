@@ -44,7 +44,8 @@ pub fn parse_at(edit heap: Heap, text: Str, x: Estimate?, order: Size) -> (Handl
 
 fn Judge.step(edit self, edit heap: Heap, step: Step) {
   _ = match step {
-    :divide_by(divisor) => @raise(@expression(edit heap, divisor), fraction.whole(-1))
+    :kink(_) if not @needs_slope => return
+    :divide_by(u) | :kink(u) => @raise(@expression(edit heap, u), fraction.whole(-1))
     :sqrt(base) => @raise(@expression(edit heap, base), fraction.half())
     :call(function, argument) => {
       if function is :asin | :acos

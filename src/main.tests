@@ -670,3 +670,63 @@ test "abs and sign pass on the sign of what's too large or small for a float" {
   expect value_at("x + 0*ln(sign(x^201))", 1, each("100", "0.001")) == "1"
   expect value_at("x + 0*ln(sign(x^201))", 1, each("-100", "-0.001")) == "undefined"
 }
+
+test "abs and sign have a value where their argument is 0, but no slope" with scenarios {
+  with_tool(() => {
+    for (option, message) in [
+      ("", NoValue.undefined.message),
+      (" --exact", Refusal.undefined.message),
+      (" --digits 5", Refusal.undefined.message),
+    ] {
+      for line in [
+        "abs(x) --at 0",
+        "abs(x) -n 20 --at 0",
+        "sign(x) --at 0",
+        "abs(x^2-4) -n 2 --at -2",
+        "abs(x-0.1) --at 0.1 --collect-always",
+        "x*abs(x) -n 2 --at 0",
+        "x+0*sign(x) --at 0",
+      ] {
+        expect run_command("{line}{option}") == refused(1, message)
+      }
+
+      expect run_command("abs(x)+sign(x) -n 0 --at 0{option}") == printed("0")
+      expect run_command("x+abs(x-x)+sign(0*x)+abs(sin(pi)) --at abs(0)+sign(0){option}")
+        == printed("1")
+    }
+  })
+}
+
+test "a slope is in doubt where rounding may hide that the argument is 0" with scenarios {
+  with_tool(() => {
+    expect run_command("abs(sin(x)) --at pi") == printed("-1 +/- infinity")
+    expect run_command("sign(sin(x)) --at pi") == printed("0 +/- infinity")
+    for option in ["--exact", "--digits 5"] {
+      expect run_command("sign(sin(x)) --at pi {option}") == refused(1, Refusal.unsettled.message)
+      expect run_command("sign(sin(x)) --at pi+1e-1990 {option}") == printed("0")
+      expect run_command("abs(x) --at -1e-400 {option}") == printed("-1")
+    }
+  })
+}
+
+// Each is 0 at this point, and changes its sign there.
+const crossings: List<(Text, Text)> = [
+  ("x", "0"),
+  ("1 - x", "1"),
+  ("x^2 - 0.01", "-0.1"),
+  ("ln(x)", "1"),
+  ("cos(x)", "pi/2"),
+  ("x^2 - 2", "sqrt(2)"),
+  ("exp(x) - 3", "ln(3)"),
+]
+
+test "whatever surrounds a corner or a jump, no slope there is trusted" (seed: u64, order: Order) {
+  set_time_limit(120s)
+  var rng = random.new(seed)
+  (argument, point) = crossings[rng.below(crossings.size)]
+  text = surrounded(edit rng, "{["abs", "sign"][rng.below(2)]}({argument})")
+  expect is_refused_or_doubted(value_at(text, order + 1, point))
+
+  form: Form = if rng.below(2) == 0 { :exact } else { :digits(5) }
+  expect true_value_in(Heap(100_000), text, order + 1, point, form) is "unsettled" | "undefined"
+}

@@ -6,6 +6,7 @@ pub type Tree = x | whole(Int) | half | call(Text, Tree) | binary(Text, Tree, Tr
 
 const functions: List<Text> = [
   "sin", "cos", "tan", "asin", "acos", "atan", "sinh", "cosh", "tanh", "exp", "ln", "sqrt", "-",
+  "abs", "sign",
 ]
 
 const operators: List<Text> = ["+", "-", "*", "*", "/", "^"]
@@ -124,6 +125,9 @@ fn apply(name: Str, u: [F64]) -> Jet {
     "exp" => chain(u[0].exp(), u, w => apply("exp", w))
     "ln" => chain(u[0].ln(), u, w => power(w, -1.0))
     "sqrt" => power(u, 0.5)
+    "abs" => chain(u[0].abs(), u, w => apply("sign", w))
+    // Its slope is 0, except at 0, where it has none.
+    "sign" => chain(F64(Int(u[0] > 0.0) - Int(u[0] < 0.0)), u, w => constant(0.0 / w[0], w.size))
     else => minus(u)
   }
 }
@@ -138,7 +142,17 @@ pub fn Tree.outcome(self, x: F64, order: Size) -> Outcome {
     :x => :exact(x)
     :whole(n) => :exact(F64(n))
     :half => :exact(0.5)
-    :call(name, u) => outcome_of_call(name, u.outcome(x, order))
+    :call(name, u) => {
+      argument = u.outcome(x, order)
+      if name is "abs" | "sign" and order > 0 and u.has_x() {
+        if argument.may_have_missed(0.0) { return :unsure }
+        if argument == :exact(0.0) {
+          return if u.leaves_zero(x) { :undefined } else { :unsure }
+        }
+      }
+
+      outcome_of_call(name, argument)
+    }
     :binary(operator, u, v) => {
       (left, right) = (u.outcome(x, order), v.outcome(x, order))
       jumps = operator == "^" and left == :exact(0.0) and right == :exact(0.0) and v.has_x()
@@ -148,6 +162,10 @@ pub fn Tree.outcome(self, x: F64, order: Size) -> Outcome {
 }
 
 fn Tree.has_x(self) -> Bool { @written().replace("exp", "").contains("x") }
+
+fn Tree.leaves_zero(self, x: F64) -> Bool {
+  @outcome(x + 0.25, 0).value() is some(nearby) and nearby != 0.0
+}
 
 fn Outcome.value(self) -> F64? {
   if self is :exact(value) | :rounded(value) { value } else { none }
@@ -159,13 +177,13 @@ fn Outcome.may_have_missed(self, edge: F64) -> Bool {
 
 fn outcome_of_call(name: Str, argument: Outcome) -> Outcome {
   u = argument.value() else return argument
-  if name is "ln" | "sqrt" and argument.may_have_missed(0.0) { return :unsure }
+  if name is "ln" | "sqrt" | "sign" and argument.may_have_missed(0.0) { return :unsure }
   if name is "asin" | "acos" and [-1.0, 1.0].any(edge => argument.may_have_missed(edge)) {
     return :unsure
   }
 
   if name == "ln" and u == 0.0 { return :undefined }
-  outcome_of(apply(name, [u])[0], is_exact: name == "-" and argument is :exact(_))
+  outcome_of(apply(name, [u])[0], is_exact: name is "-" | "abs" | "sign" and argument is :exact(_))
 }
 
 fn outcome_of_operator(operator: Str, left: Outcome, right: Outcome, written: Tree) -> Outcome {

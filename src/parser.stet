@@ -38,6 +38,8 @@ pub type Step =
   | power(base: Handle, exponent: Operand)
   | sqrt(Handle)
   | call(Function, Handle)
+  // The argument of `abs` or `sign`. If a slope is needed, it's judged as a divisor.
+  | kink(Handle)
 
 pub fn parse(edit heap: Heap, text: Str) -> Handle {
   parse_with(edit heap, text, (edit _, _) => {})
@@ -172,6 +174,7 @@ fn Parser.close_group(edit self, edit heap: Heap, on_step: fn(edit Heap, Step)) 
   @input.expect_token(")")
   inside = @last_operand()
   if opened is :call(function) { on_step(edit heap, :call(function, inside)) }
+  if opened is :call(:abs | :sign) and @may_move(heap) { on_step(edit heap, :kink(inside)) }
   if opened is :sqrt { on_step(edit heap, :sqrt(inside)) }
   @replace_operand(edit heap, match opened {
     :group => inside
@@ -183,6 +186,11 @@ fn Parser.close_group(edit self, edit heap: Heap, on_step: fn(edit Heap, Step)) 
 
 fn Parser.last_operand(self) -> Handle {
   @operands.last()?.handle else panic("an operand was read")
+}
+
+// Whether the last operand may change with x.
+fn Parser.may_move(self, heap: Heap) -> Bool {
+  @operands[@operands.size - 1].has_x and not numbers.is_number(heap, @last_operand())
 }
 
 fn Parser.pop_operand(edit self) -> Operand { @operands.pop() else panic("an operand was read") }

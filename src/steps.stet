@@ -34,7 +34,8 @@ pub fn parse(edit heap: Heap, text: Str, order: Size) -> (Handle, Steps) {
 
 fn Recorder.step(edit self, heap: Heap, step: Step) {
   match step {
-    :divide_by(divisor) => @raise(@expression(heap, divisor), fraction.whole(-1))
+    :kink(_) if not @needs_slope => {}
+    :divide_by(u) | :kink(u) => @raise(@expression(heap, u), fraction.whole(-1))
     :sqrt(base) => @raise(@expression(heap, base), fraction.half())
     :call(function, argument) => {
       _ = @add(Cell(:call, @expression(heap, argument), u32(Int(function))))

@@ -104,6 +104,8 @@ fn apply(name: Str, u: [Real]) -> Series {
     "exp" => solve(slope(u), 1, at.apply(name), at.apply(name))
     "ln" => integral(at.apply(name), divided(slope(u), u))
     "sqrt" => power(u, half)
+    "abs" => times(apply("sign", u), u)
+    "sign" => constant(at.over(at.abs()), u.size)
     else => minus(u)
   }
 }
