@@ -143,12 +143,17 @@ pub fn call(edit heap: Heap, function: Function, argument: Handle) -> Handle {
     return numbers.store(edit heap, number.abs())
   }
 
+  // With these, ln(abs(u)) simplifies wherever ln(u) does.
+  if function is :abs and (is_call(heap, argument, :abs) or is_call(heap, argument, :exp)) {
+    return argument
+  }
+
   heap.unary(:call, argument, u32(Int(function)))
 }
 
 pub fn function_of(heap: Heap, call: Handle) -> Function { Function.all[heap.cell(call).right()] }
 
-fn is_call(heap: Heap, expression: Handle, function: Function) -> Bool {
+pub fn is_call(heap: Heap, expression: Handle, function: Function) -> Bool {
   heap.cell(expression).is_a(:call) and function_of(heap, expression) == function
 }
 
@@ -171,6 +176,13 @@ fn coefficient(edit heap: Heap, term: Handle) -> Fraction {
 
 fn without_coefficient(edit heap: Heap, term: Handle) -> Handle {
   if has_coefficient(heap, term) { heap.right(term) } else { term }
+}
+
+// Undoes a `multiply` that simplified nothing, whose second factor had no coefficient.
+pub fn without_last_factor(edit heap: Heap, term: Handle) -> Handle {
+  factors = without_coefficient(edit heap, term)
+  first = if heap.cell(factors).is_a(:product) { heap.left(factors) } else { heap.leaf(cell.one) }
+  scale(edit heap, coefficient(edit heap, term), first)
 }
 
 fn has_number_exponent(heap: Heap, factor: Handle) -> Bool {

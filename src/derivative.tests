@@ -43,6 +43,12 @@ test derived {
   "abs(x^2 - 4)", 1        => "2*x*sign(x^2 - 4)"
   "sign(x)", 1             => "0"
   "sign(sin(x))", 1        => "0"
+  "ln(abs(x))", 0          => "ln(abs(x))"
+  "ln(abs(x))", 1          => "1/x"
+  "ln(abs(1 - 3*x))", 1    => "-3/(1 - 3*x)"
+  "ln(abs(abs(x)))", 2     => "-1/x^2"
+  "ln(abs(exp(x^2)))", 1   => "2*x"
+  "ln(abs(sign(x)))", 1    => "0"
   "abs(-3)*x", 1           => "3"
 }
 
@@ -299,6 +305,23 @@ test "what fits in one heap fits in every larger one, whenever it collects" (
   text = model.random_tree(seed).written()
   smallest = smallest_heap(text, order, 100) catch algebra.DivisionByZero(_) { return }
   expect smallest_heap(text, order, (smallest else 0) + 3, collects_always: true) == smallest
+}
+
+test "ln(abs(u)) has the very derivatives that ln(u) has, in any heap" (
+  seed: u64,
+  order: LeapOrder,
+) {
+  set_time_limit(120s)
+  u = model.random_tree(seed).written()
+  expected = worked_out("ln({u})", order + 1, Heap(100_000)) catch algebra.DivisionByZero(_) {
+    return
+  }
+
+  expect worked_out("ln(abs({u}))", order + 1, Heap(100_000)) == expected
+
+  smallest = smallest_heap("ln(abs({u}))", order + 1, 60)
+  expect smallest_heap("ln(abs({u}))", order + 1, (smallest else 0) + 3, collects_always: true)
+    == smallest
 }
 
 test "so it is at an order that takes a trial leap" {

@@ -647,6 +647,10 @@ test "abs and sign work in the formula and in the point, with every option" with
     for (line, expected) in [
       ("abs(x)", "sign(x)"),
       ("abs(-3)*x^2+abs(x)+sign(x) -n 2", "6"),
+      ("ln(abs(cos(x)))", "-sin(x)/cos(x)"),
+      ("ln(abs(x)) --at -2", "-0.5"),
+      ("ln(abs(x^201)) --at -100", "-2.01"),
+      ("ln(abs(cos(x))) -n 20 --at 2 --digits 25", "-2702875362398563662878330"),
       ("x*abs(x^2-4) -n 2 --at 1", "-6"),
       ("x^2 --at sign(-pi)*abs(cos(pi))", "-2"),
       ("sign(x)*abs(x)^(3/2) -n 3 --at -4 --exact --collect-always", "-3/64"),

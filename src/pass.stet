@@ -1,5 +1,5 @@
 // Differentiates an expression in the heap once, with respect to x.
-import ./algebra { add, call, divide, multiply, negate, raise, subtract }
+import ./algebra { add, call, divide, is_call, multiply, negate, raise, subtract }
 import ./cell
 import ./fraction
 import ./heap { Handle, Heap }
@@ -45,12 +45,22 @@ fn apply_rule(edit heap: Heap, expression: Handle) -> Handle {
     }
     :power => power_rule(edit heap, expression)
     :call => {
-      u = operand(edit heap, heap.left(expression))
+      var u = operand(edit heap, heap.left(expression))
       if heap.cell(u.slope) == cell.zero { return u.slope }
+      if is_call(heap, expression, :ln) and is_call(heap, u.value, :abs) {
+        u = inside_abs(edit heap, u)
+      }
+
       multiply(edit heap, u.slope, outer_slope(edit heap, expression, u.value))
     }
     :digit | :positive | :negative | :forwarded => panic("the cell isn't an expression")
   }
+}
+
+// Returns w, given abs(w). A frugal pass may have let w' go by now, so it's taken from the slope of
+// abs(w), which is w' * sign(w). That product is never simplified, since w' can't contain sign(w).
+fn inside_abs(edit heap: Heap, abs: Operand) -> Operand {
+  Operand { value: heap.left(abs.value), slope: algebra.without_last_factor(edit heap, abs.slope) }
 }
 
 fn power_rule(edit heap: Heap, power: Handle) -> Handle {

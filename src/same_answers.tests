@@ -52,6 +52,8 @@ const real_formulas: List<Text> = [
   "x^pi*2^x",
   "(x/3 + 1e30)^5*(x - 1/7)^4",
   "sqrt(2*x)*sqrt(2*x + 1)",
+  "x*ln(abs(cos(2*x))) - abs(cos(2*x))",
+  "sign(x - 1)*abs(x - 1)^(3/2)",
   "sinh(x)*cosh(x) - tanh(x)",
 ]
 

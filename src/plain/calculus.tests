@@ -120,6 +120,7 @@ fn Store.call(edit self, function: Function, a: Id) -> Id {
   if @is_whole(a, 0) and function is :cos | :cosh | :exp { return @whole(1) }
   if @is_whole(a, 1) and function is :ln | :acos { return @whole(0) }
   if function is :ln and @all.nodes[a] is :call(:exp, inner) { return inner }
+  if function is :abs and @all.nodes[a] is :call(:abs | :exp, _) { return a }
   if @all.number(a) is some(value) {
     if function is :abs {
       return if value.is_negative() { @negate(a) } else { a }
@@ -142,6 +143,7 @@ fn Store.slope(edit self, id: Id) -> Id {
     :sum(u, v) => @add(@slope(u), @slope(v))
     :product(u, v) => @add(@multiply(@slope(u), v), @multiply(u, @slope(v)))
     :power(u, v) => @power_slope(id, u, v)
+    :call(:ln, u) if @all.nodes[u] is :call(:abs, inner) => @slope(@call(:ln, inner))
     :call(function, u) => {
       du = @slope(u)
       if @is_whole(du, 0) { du } else { @multiply(du, @outer_slope(id, function, u)) }
