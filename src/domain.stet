@@ -141,7 +141,9 @@ fn Judge.top_cell(edit self, edit heap: Heap, part: Handle) -> Known {
     :pi => known_from(evaluate.pi(), :positive)
     :call => {
       argument = heap.left(part)
-      @call(algebra.function_of(heap, part), @judged(heap, argument))
+      function = algebra.function_of(heap, part)
+      known = @call(function, @judged(heap, argument))
+      if function is :sign { @distrust_if_rounded(known) } else { known }
     }
     :sum | :scaled | :product | :power => {
       (left, right) = (heap.left(part), heap.right(part))
@@ -183,6 +185,15 @@ fn Judge.power(edit self, base: Known, exponent: Known, exact: Fraction?) -> Kno
 
 fn Judge.call(edit self, function: Function, u: Known) -> Known {
   @settle(() => sign_of_call(function, u.sign), () => evaluate.call(function, u.estimate()))
+}
+
+// A `sign` that rounding may have changed is off by a whole unit, so it can put a later step far
+// outside its domain. A point's later steps are in the formula, which sees only a float.
+fn Judge.distrust_if_rounded(edit self, sign: Known) -> Known {
+  estimate = sign.value else return sign
+  if estimate.error == 0.0 { return sign }
+  if @x is none { @doubt() }
+  Known { ..sign, value: evaluate.in_doubt(estimate.value) }
 }
 
 fn Known.estimate(self) -> Estimate { @value else fail NoValue.too_large }

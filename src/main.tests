@@ -734,3 +734,17 @@ test "whatever surrounds a corner or a jump, no slope there is trusted" (seed: u
   form: Form = if rng.below(2) == 0 { :exact } else { :digits(5) }
   expect true_value_in(Heap(100_000), text, order + 1, point, form) is "unsettled" | "undefined"
 }
+
+test "a sign that rounding may have changed can't make a later step look defined" {
+  // The sine is 0, or negative, though it's positive in floating point.
+  at = each("pi", "pi + 1e-20")
+  expect value_at("sign(sin(x))", 0, at) == "1 +/- 2"
+  expect value_at("2 + 0*sign(sin(x))", 0, at) == "2"
+  expect value_at("2 + 0*sqrt(sign(sin(x)) - 1/2)", 0, at) == "2 +/- infinity"
+  expect value_at("2 + 0*asin(sign(sin(x)) - 3/2)", 0, at) == "2 +/- infinity"
+  expect value_at("2 + 0*sqrt(x - 1/2)", 0, "sign(sin({at}))") == "2 +/- infinity"
+}
+
+test "the sign of a number is certain, however small it is" {
+  expect value_at("sqrt(sign(1e-400))*x^2", 1, "sign(-1e-400)") == "-2"
+}

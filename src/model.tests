@@ -151,6 +151,8 @@ pub fn Tree.outcome(self, x: F64, order: Size) -> Outcome {
         }
       }
 
+      // The program can't tell that 1 - x was worked out with no rounding.
+      if name == "sign" and argument == :exact(0.0) and u is not :x | :whole(_) { return :unsure }
       outcome_of_call(name, argument)
     }
     :binary(operator, u, v) => {
