@@ -748,3 +748,12 @@ test "a sign that rounding may have changed can't make a later step look defined
 test "the sign of a number is certain, however small it is" {
   expect value_at("sqrt(sign(1e-400))*x^2", 1, "sign(-1e-400)") == "-2"
 }
+
+test "a sign that's settled also settles a tie, a 0 or a whole exponent" with scenarios {
+  with_tool(() => {
+    expect run_command("0.15*abs(x) --at -pi --digits 1") == printed("-0.2")
+    expect run_command("abs(x)/3-x/3 --at pi --digits 5") == printed("0")
+    expect run_command("x^sign(x) -n 0 --at -pi --digits 5") == printed("-0.31831")
+    expect run_command("x+0*(-2)^sign(pi) --at 1 --exact") == printed("1")
+  })
+}

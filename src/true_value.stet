@@ -18,18 +18,18 @@ const short_fraction_bits = 62
 
 // Fails unless each step has a value. `point` is none if the steps are themselves a point's.
 pub fn judge(typed: Steps, point: Steps?, form: Form) {
-  _ = settle(typed, point, form, exact_bits: short_fraction_bits, (_, _, _) => "")
+  _ = settle(typed, point, form, needs_fraction: false, (_, _, _) => "")
 }
 
 pub fn exactly(derivative: Steps, point: Steps) -> Text {
-  settle(derivative, point, :exact, exact_bits: value.max_exact_bits, (found, _, _) => {
+  settle(derivative, point, :exact, needs_fraction: true, (found, _, _) => {
     :exact(number) = found else fail Refusal.not_a_fraction
     "{number}"
   })
 }
 
 pub fn to_digits(derivative: Steps, point: Steps, digits: Digits) -> Text {
-  settle(derivative, point, :digits(digits), short_fraction_bits, (found, bits, is_last) => {
+  settle(derivative, point, :digits(digits), needs_fraction: false, (found, bits, is_last) => {
     match found {
       :exact(number) => rounding.of_fraction(number, digits)
       :near(bounds) => {
@@ -51,12 +51,18 @@ fn settle(
   steps: Steps,
   point: Steps?,
   form: Form,
-  exact_bits: Int,
+  needs_fraction: Bool,
   answer: fn(Value, Int, Bool) -> Text? fails Refusal,
 ) -> Text {
   digits = if form is :digits(count) { count } else { 0 }
   most = bits_for(digits + extra_digits)
-  var effort = Effort { precision: Precision(bits_for(digits)), exact_bits }
+  var effort = Effort {
+    precision: Precision(bits_for(digits)),
+    exact_bits: if needs_fraction { value.max_exact_bits } else { short_fraction_bits },
+    // What --exact accepts mustn't depend on the precision.
+    has_exact_signs: not needs_fraction,
+  }
+
   loop {
     is_last = effort.bits() == most and effort.exact_bits == value.max_exact_bits
     found: Value? = value_at(steps, point, effort) catch e {

@@ -28,7 +28,8 @@ const max_magnitude = 1 << 22
 const max_multiplied_power = 1 << 20
 
 // How hard one attempt tries. A fraction of more than `exact_bits` becomes an interval.
-pub data Effort { precision: Precision, exact_bits: Int }
+// With `has_exact_signs`, the `sign` of an interval without 0 is a fraction again.
+pub data Effort { precision: Precision, exact_bits: Int, has_exact_signs: Bool = false }
 
 pub fn Effort.bits(self) -> Int { @precision.bits }
 
@@ -216,6 +217,10 @@ fn refuse_huge_exponent(u: Interval) {
 pub fn Effort.call(self, function: Function, argument: Value) -> Value {
   if argument is :exact(number) and exact_call(function, number) is some(found) {
     return :exact(found)
+  }
+
+  if function is :sign and @has_exact_signs and argument.sign().is_nonzero() {
+    return exactly(if argument.sign().is_negative() { -1 } else { 1 })
   }
 
   if function is :ln and not argument.sign().is_positive() {
