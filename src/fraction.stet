@@ -89,10 +89,16 @@ pub fn Fraction.negated(self) -> Fraction {
 }
 
 pub fn Fraction.abs(self) -> Fraction {
+  claim result.top() >= 0
+    and (result.equals(@top(), @bottom()) or result.equals(-@top(), @bottom()))
+  claim if @is_reduced() { result.is_reduced() }
+
   if @is_negative() { @negated() } else { self }
 }
 
 pub fn Fraction.sign(self) -> Int {
+  claim -1 <= result <= 1 and (result < 0) == (@top() < 0) and (result > 0) == (@top() > 0)
+
   if @is_negative() { -1 } else { Int(not @is_zero()) }
 }
 

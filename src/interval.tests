@@ -24,6 +24,7 @@ test "an operation's result holds every value that it could have" (a: Drawn, b: 
   (u, v) = (a.interval(), b.interval())
   for x in u.samples() {
     expect u.abs().holds(if x.is_negative() { x.negated() } else { x })
+    expect u.sign().holds(fraction.whole(x.sign()))
     expect u.either_way().holds(x) and u.either_way().holds(x.negated())
     for y in v.samples() {
       expect u.joined(v, bits).holds(x) and u.joined(v, bits).holds(y)
