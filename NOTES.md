@@ -50,8 +50,8 @@
 - `abs(abs(u))` simplifies to `abs(u)`, and `abs(exp(u))` to `exp(u)`. `abs(-pi)` and `sign(1e-1025)` stay,
   since their arguments aren't numbers.
 - `--at` also refuses if a step of the derivative is undefined or overflows, even where the true
-  derivative exists, as for `sqrt(x^4)` at 0. A step also counts as undefined if rounding has made it
-  so, as for `ln(sin(x))` at `1e-400`.
+  derivative exists, as for `sqrt(x^4)` at 0, or `(-1)^(x + abs(x))` at -1. A step also counts as
+  undefined if rounding has made it so, as for `ln(sin(x))` at `1e-400`.
 - Each pass takes time, even once the derivatives repeat or are 0, so an order of 10^12 takes hours.
 - `asin` or `acos` of something that simplifies to a number outside -1 to 1 is undefined. `1e-1025` is
   a power that's left as it's written, so `1 + 1e-1025` isn't such a number.

@@ -757,3 +757,9 @@ test "a sign that's settled also settles a tie, a 0 or a whole exponent" with sc
     expect run_command("x+0*(-2)^sign(pi) --at 1 --exact") == printed("1")
   })
 }
+
+test "a negative number's power needs its exponent's derivative to simplify to 0" {
+  expect value_at("(-2)^sign(x)", 1, "-0.81") == "0"
+  expect value_at("(-1)^(0.5*(x + abs(x))*x)", 1, "-0.81") == "undefined"
+  expect true_value_in(Heap(100), "(-1)^(x + abs(x))", 1, "-0.81", :exact) == "undefined"
+}

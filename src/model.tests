@@ -49,12 +49,31 @@ pub fn Tree.jet(self, x: F64, size: Int) -> Jet? {
     :whole(n) => constant(F64(n), size)
     :half => constant(0.5, size)
     :call(name, u) => apply(name, try u.jet(x, size))
-    :binary(operator, u, v) => combine(operator, try u.jet(x, size), try v.jet(x, size))
+    :binary(operator, u, v) => {
+      left = try u.jet(x, size)
+      if operator == "^" and left[0] <= 0.0 and v.may_be_flat_in_places() { return none }
+      combine(operator, left, try v.jet(x, size))
+    }
   }
 
   // This may be what rounding left of a 0, as in x^2/x - x, and dividing by it would be wrong.
   if 0.0 < jet[0].abs() < 1e-12 { return none }
   if jet.all(term => term.abs() < 1e4) { jet } else { none }
+}
+
+// As x + abs(x) is. A power with such an exponent has the logarithm of its base in its derivative,
+// so it's refused unless the base is positive, even where the exponent is flat.
+pub fn Tree.may_be_flat_in_places(self) -> Bool {
+  (@written().contains("abs") or @written().contains("sign")) and @has_x_outside_sign()
+}
+
+fn Tree.has_x_outside_sign(self) -> Bool {
+  match self {
+    :x => true
+    :whole(_) | :half => false
+    :call(name, u) => name != "sign" and u.has_x_outside_sign()
+    :binary(_, u, v) => u.has_x_outside_sign() or v.has_x_outside_sign()
+  }
 }
 
 fn constant(value: F64, size: Int) -> Jet {

@@ -19,7 +19,14 @@ fn series(tree: Tree, x: Real, size: Size) -> Series {
     :whole(n) => constant(x.whole(n), size)
     :half => constant(x.whole(1).doubled(-1), size)
     :call(name, u) => apply(name, series(u, x, size))
-    :binary(operator, u, v) => combine(operator, series(u, x, size), series(v, x, size))
+    :binary(operator, u, v) => {
+      left = series(u, x, size)
+      if operator == "^" and left[0].at_most(x.whole(0)) and v.may_be_flat_in_places() {
+        fail NoValue {}
+      }
+
+      combine(operator, left, series(v, x, size))
+    }
   }
 
   // A tiny value may be what rounding left of a 0, and dividing by it would be wrong.
