@@ -63,3 +63,18 @@ code=0
 timeout 60 "$PROGRAM" "x+0*$deep" --at -1 > out 2> err || code=$?
 check [ $code = 1 ]
 check grep -q undefined err
+
+# The sign is -1 here, so this is minus the first problem above.
+timeout 60 "$PROGRAM" 'ln(abs(-1 - x/200))/(1 - x/200)*sign(x - 1)' -n 400 --at 0 > out 2> err
+check [ "$(cat out)" = -1.715767566e-52 ]
+
+# Each of these 18,000 corners is judged, and at 17,999 only the outermost is hit.
+deep=$(awk 'BEGIN { n = 18000; for (i = 1; i < n; i++) printf "abs("; printf "abs(x)"; for (i = 1; i < n; i++) printf "-1)" }')
+for option in '' --exact '--digits 1000'; do
+  timeout 60 "$PROGRAM" "$deep" --at -20000 $option > out 2> err
+  check [ "$(cat out)" = -1 ]
+  code=0
+  timeout 60 "$PROGRAM" "$deep" -n 20 --at 17999 $option > out 2> err || code=$?
+  check [ $code = 1 ]
+  check grep -q undefined err
+done
