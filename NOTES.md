@@ -44,9 +44,9 @@
   typed with an `x`, even as `x - x`. If rounding may hide that they're 0, the error is `infinity`.
 - At order 1 or more, `abs(u)` and `sign(u)` are undefined where u is 0, if u was typed with an `x` and
   doesn't simplify to a number. If rounding may hide that it's 0, the error is `infinity`.
-- If rounding may have changed a `sign`, the error covers each value that it could have. A division,
-  root or other step that could then be undefined makes the error `infinity`, and so does such a
-  `sign` in the point.
+- If rounding may have changed a `sign`, the error covers each value that it could have. It's `infinity`
+  if that `sign` is in the point, or under a division, root or other step that isn't always defined,
+  unless signs alone show that the step is.
 - `abs(abs(u))` simplifies to `abs(u)`, and `abs(exp(u))` to `exp(u)`. `abs(-pi)` and `sign(1e-1025)` stay,
   since their arguments aren't numbers.
 - `--at` also refuses if a step of the derivative is undefined or overflows, even where the true
