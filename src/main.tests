@@ -399,6 +399,21 @@ test "any other step that rounds onto the edge of its domain is trusted" {
   expect value_at("asin(x)", 0, "1+1e-20") == "1.570796327 +/- 2.2e-8"
 }
 
+test "a step that rounding has spoiled isn't trusted to be in its domain" with scenarios {
+  with_tool(() => {
+    for (line, digits) in [
+      ("1+x^2*asin(4*(1-cos(x))/x^2) -n 0 --at 1e-9", "1"),
+      ("x+x^4*(1/4-(1-cos(x))/x^2)^(3/2) --at 1e-9 --collect-always", "1"),
+      ("sqrt(x)^2 --at sin(1e30)", "1"),
+      ("x --at sqrt(sin(1e30))", "1"),
+      ("sqrt(sinh(x)^2-cosh(x)^2+1/2) -n 0 --at 20", "0.7071067812"),
+      ("sqrt(1e20-x^2) -n 0 --at 1e10", "0"),
+    ] {
+      expect run_command(line) == printed("{digits} +/- infinity")
+    }
+  })
+}
+
 type Places = Int where 0 <= it <= 1000
 
 test "a number is judged exactly, however near the edge of a domain" (
