@@ -275,7 +275,7 @@ fn expect_judged_as_typed(seed: u64, order: Order, x: F64) -> model.Outcome {
   }
 
   // The point isn't differentiated, whatever the order.
-  point = "3 + {zero.replace("exp", "@").replace("x", "({x})").replace("@", "exp")}"
+  point = "3 + {with_x_as(zero, "{x}")}"
   as_point = value_at("exp(x - 3)", order, point) catch BadPoint(e) { e.reason }
   match tree.outcome(x, 0) {
     :undefined => expect as_point == NoValue.undefined.message or as_point == "division by zero"
@@ -412,6 +412,64 @@ test "a step that rounding has spoiled isn't trusted to be in its domain" with s
       expect run_command(line) == printed("{digits} +/- infinity")
     }
   })
+}
+
+// Each is 0 at x = 1. The larger # is, the further from that rounding may take it.
+const blurred_zeros: List<Text> = [
+  "(pi*x + 1e# - 1e# - pi)",
+  "sin(1e#*pi*x)",
+  "(cosh(#*x)^2 - sinh(#*x)^2 - 1)",
+  "1e#*(exp(ln(7*x)) - 7)",
+  "sign(sin(1e#*pi*x))",
+]
+
+// Each is defined where # is small and positive, and is as far outside its domain as # is below 0.
+const steps_with_an_edge: List<Text> = [
+  "sqrt(#)", "(#)^(3/2)", "(#)^(1/3)", "(#)^pi", "(#)^(x/2)", "asin(1 - (#))", "asin(# - 1)",
+  "acos(1 - (#))", "acos(# - 1)",
+]
+
+fn with_x_as(text: Str, value: Str) -> Text {
+  text.replace("exp", "@").replace("x", "({value})").replace("@", "exp")
+}
+
+type Blur = Int where 0 <= it <= 30
+
+test "however its argument is rounded, no step that's over 1e-6 outside its domain is trusted" (
+  seed: u64,
+  blur: Blur,
+  order: Order,
+) {
+  var rng = random.new(seed)
+  zero = blurred_zeros[rng.below(blurred_zeros.size)].replace("#", "{blur}")
+  outside = "{["", "-"][rng.below(2)]}{zero} - {["1.01e-6", "1e-4", "0.3", "1"][rng.below(4)]}"
+  step = steps_with_an_edge[rng.below(steps_with_an_edge.size)]
+  typed = step.replace("#", outside)
+  hidden = vanishing[rng.below(vanishing.size)]
+  for (text, at) in [
+    (surrounded(edit rng, typed), "1"),
+    ("x + {hidden.replace("#", "({typed})")}", "1"),
+    ("x", with_x_as(typed, "1")),
+    (
+      "x + {hidden.replace("#", "({with_x_as(step, "1").replace("#", "x")})")}",
+      with_x_as(outside, "1"),
+    ),
+  ] {
+    expect is_refused_or_doubted(value_at(text, order, at) catch BadPoint(_) { continue })
+  }
+}
+
+test "a step is still trusted if it can't be that far outside" {
+  // With 1e8, the base's error is about 2e-8, and with 1e11 it's 2e-5.
+  step = steps_with_an_edge[each(0..steps_with_an_edge.size)]
+  expect value_at("x + 0*{step.replace("#", "x + 1e8 - 1e8 - 1")}", 1, "1") == "1"
+  expect value_at("x + 0*{step.replace("#", "x + 1e11 - 1e11 - 0.999")}", 1, "1") == "1"
+  expect value_at("x + 0*{step.replace("#", "x + 1e11 - 1e11 - 1")}", 1, "1") == "1 +/- infinity"
+}
+
+test "a spoiled base is no cause for doubt if it's positive, or if its power is whole" {
+  power = each("sqrt(exp(#))", "(#)^3", "(#)^1e30", "(#)^x", "(#)^sign(pi)")
+  expect value_at("x + 0*{power.replace("#", "sin(1e30)")}", 0, "2") == "2"
 }
 
 type Places = Int where 0 <= it <= 1000
