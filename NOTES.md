@@ -25,6 +25,8 @@
 11. They never give me a value where a step that I typed is undefined.
 12. What fits in a heap without them fits with them, and rule 3 holds for them too.
 13. A derivative that's printed in full can be typed back in as a formula, and means the same.
+14. Where a step that I typed is more than 1e-6 outside its domain, plain `--at` refuses or shows
+    `+/- infinity`.
 
 ## Other rules
 - `x` is the only variable.
@@ -37,6 +39,8 @@
 - A point that's typed with an `x` is a mistake, even `x/x`. That's reported before any other in it.
 - A negative base that's too small for a float goes by its sign only if the exponent is a number. So
   plain `--at` refuses `(-1e-400)^(1/2)`, and trusts `(-1e-400)^pi`.
+- Plain `--at` knows a power to be whole if its exponent simplifies to a whole number, or is one with
+  no estimated error. So `x` is at 2, and `x + 1` isn't.
 - The point's steps are judged as the formula's are. An undefined one exits with 2, and one in doubt
   makes the error `infinity`, even if the derivative has no `x`. After that `x` is just a float, so
   `x/x` is refused at `1e-400`, as `1/x` is.

@@ -18,6 +18,9 @@ import ./parser { Operand, Step }
 
 pub type Verdict = defined | in_doubt | undefined
 
+// A step is trusted unless its error lets it be further than this outside its domain.
+const edge_tolerance = 1e-6
+
 // `unknown` includes 0.
 type Sign = positive | negative | unknown
 
@@ -177,6 +180,11 @@ fn Judge.raise(edit self, base: Known, exponent: Fraction) -> Known {
 }
 
 fn Judge.power(edit self, base: Known, exponent: Known, exact: Fraction?) -> Known {
+  is_whole = exact?.is_whole() else exponent.is_surely_whole()
+  if not is_whole and base.sign is not :positive and base.value is some(u) {
+    @doubt_if_outside(u.error - u.value)
+  }
+
   @settle(
     () => sign_of_power(base.sign, exact),
     () => evaluate.any_power(base.estimate(), exponent.estimate(), exact),
@@ -184,7 +192,16 @@ fn Judge.power(edit self, base: Known, exponent: Known, exact: Fraction?) -> Kno
 }
 
 fn Judge.call(edit self, function: Function, u: Known) -> Known {
+  if function is :asin | :acos and u.value is some(argument) {
+    @doubt_if_outside(argument.value.abs() - 1.0 + argument.error)
+  }
+
   @settle(() => sign_of_call(function, u.sign), () => evaluate.call(function, u.estimate()))
+}
+
+// The step keeps its own estimate, so that later ones can still be found undefined by their signs.
+fn Judge.doubt_if_outside(edit self, distance: F64) {
+  if distance > edge_tolerance { @doubt() }
 }
 
 // A `sign` that rounding may have changed is off by a whole unit, so it can put a later step far
@@ -197,6 +214,10 @@ fn Judge.distrust_if_rounded(edit self, sign: Known) -> Known {
 }
 
 fn Known.estimate(self) -> Estimate { @value else fail NoValue.too_large }
+
+fn Known.is_surely_whole(self) -> Bool {
+  @value is some(estimate) and estimate.error == 0.0 and estimate.value == estimate.value.round()
+}
 
 // Signs decide whether an operation is defined if they can, and otherwise its value does.
 fn Judge.settle(
