@@ -774,6 +774,17 @@ test "abs and sign have a value where their argument is 0, but no slope" with sc
   })
 }
 
+test "a refusal at a corner doesn't say that there's no derivative" with scenarios {
+  with_tool(() => {
+    corner = "the argument of abs or sign is 0"
+    so = "so this program cannot tell whether the derivative exists"
+    expect run_command("x*abs(x) --at 0 {each("--exact", "--digits 5")}")
+      == refused(1, "{corner}, {so}")
+    expect run_command("x*abs(x) --at 0")
+      == refused(1, "{corner}, as far as floating point can tell, {so}")
+  })
+}
+
 test "a slope is in doubt where rounding may hide that the argument is 0" with scenarios {
   with_tool(() => {
     expect run_command("abs(sin(x)) --at pi") == printed("-1 +/- infinity")
