@@ -269,7 +269,7 @@ fn expect_judged_as_typed(seed: u64, order: Order, x: F64) -> model.Outcome {
   shown = value_at(text, order, "{x}") catch DivisionByZero(_) { return :unsure }
   hidden = value_at("exp(x - {x}) + {zero}", order, "{x}")
   match outcome {
-    :undefined => expect shown == "undefined" and hidden == "undefined"
+    :undefined => expect tree.refusals(x, order).has(shown) and hidden == shown
     :exact(_) | :rounded(_) => expect shown == unjudged_value(text, order, "{x}") and hidden == "1"
     :unsure => {}
   }
@@ -674,7 +674,7 @@ test "there's a true value only where each typed step has one" (seed: u64, order
     }
 
     match tree.outcome(x, order) {
-      :undefined => expect shown == "undefined"
+      :undefined => expect tree.refusals(x, order).has(shown)
       :exact(_) | :rounded(_) => expect shown == true_value_in(Heap(100), "x^3", order, "{x}", form)
       :unsure => {}
     }
@@ -797,6 +797,40 @@ test "a slope is in doubt where rounding may hide that the argument is 0" with s
   })
 }
 
+// At x = 1, where # is 0, each of these has a value, may have one, or is out of range.
+const beside_a_corner: List<Text> = [
+  "x", "sqrt(#)", "1/(1 + #)", "tan(pi*x/2)", "abs(sin(pi*x))", "exp(1e7*x)", "sign(1 - x^2)",
+]
+
+const undefined_beside_a_corner: List<Text> = [
+  "ln(#)", "1/(#)", "(#)^-1", "1/(x - 1)", "asin(x + 1)", "0^(x - 1)", "sqrt(# - 1)",
+]
+
+test "a corner is named as the reason, unless another typed step is undefined" (
+  seed: u64,
+  order: Order,
+  is_undefined: Bool,
+) {
+  set_time_limit(120s)
+  var rng = random.new(seed)
+  argument = ["x - 1", "ln(x)", "1 - x^2"][rng.below(3)]
+  corner = "{["abs", "sign"][rng.below(2)]}({argument})"
+  others = if is_undefined { undefined_beside_a_corner } else { beside_a_corner }
+  var parts: List<Text> = [corner, "0*{others[rng.below(others.size)].replace("#", corner)}"]
+  rng.shuffle(edit parts)
+
+  (text, expected) = (parts.join(" + "), if is_undefined { "undefined" } else { "corner" })
+  expect value_in(Heap(1000, collects_always: rng.below(2) == 0), text, order + 1, "1") == expected
+  for form in [Form.exact, :digits(5)] {
+    expect true_value_in(Heap(1000), text, order + 1, "1", form) == expected
+  }
+}
+
+test "a corner doesn't hide a step that takes more precision to find undefined" {
+  text = "abs(x) + ln(sin(pi + 1e-500)){each("", " + exp(1e7)")}"
+  expect true_value_in(Heap(1000), text, 1, "0", each(Form.exact, :digits(5))) == "undefined"
+}
+
 // Each is 0 at this point, and changes its sign there.
 const crossings: List<(Text, Text)> = [
   ("x", "0"),
@@ -817,6 +851,7 @@ test "whatever surrounds a corner or a jump, no slope there is trusted" (seed: u
 
   form: Form = if rng.below(2) == 0 { :exact } else { :digits(5) }
   expect true_value_in(Heap(100_000), text, order + 1, point, form) is "unsettled" | "undefined"
+    | "corner"
 }
 
 test "a sign that rounding may have changed can't make a later step look defined" {

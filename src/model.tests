@@ -155,15 +155,15 @@ fn apply(name: Str, u: [F64]) -> Jet {
 // very large or small, or if rounding could decide whether one is defined.
 pub type Outcome = exact(F64) | rounded(F64) | undefined | unsure
 
-// x has to be a short binary fraction.
-pub fn Tree.outcome(self, x: F64, order: Size) -> Outcome {
+// x has to be a short binary fraction. A slope at a corner counts as undefined, if it minds them.
+pub fn Tree.outcome(self, x: F64, order: Size, minds_corners: Bool = true) -> Outcome {
   match self {
     :x => :exact(x)
     :whole(n) => :exact(F64(n))
     :half => :exact(0.5)
     :call(name, u) => {
-      argument = u.outcome(x, order)
-      if name is "abs" | "sign" and order > 0 and u.has_x() {
+      argument = u.outcome(x, order, minds_corners)
+      if name is "abs" | "sign" and minds_corners and order > 0 and u.has_x() {
         if argument.may_have_missed(0.0) { return :unsure }
         if argument == :exact(0.0) {
           return if u.leaves_zero(x) { :undefined } else { :unsure }
@@ -175,10 +175,19 @@ pub fn Tree.outcome(self, x: F64, order: Size) -> Outcome {
       outcome_of_call(name, argument)
     }
     :binary(operator, u, v) => {
-      (left, right) = (u.outcome(x, order), v.outcome(x, order))
+      (left, right) = (u.outcome(x, order, minds_corners), v.outcome(x, order, minds_corners))
       jumps = operator == "^" and left == :exact(0.0) and right == :exact(0.0) and v.has_x()
       if jumps and order > 0 { :undefined } else { outcome_of_operator(operator, left, right, v) }
     }
+  }
+}
+
+// What may be said of a formula whose outcome is undefined. It's a corner if nothing else is wrong.
+pub fn Tree.refusals(self, x: F64, order: Size) -> List<Text> {
+  match @outcome(x, order, minds_corners: false) {
+    :undefined => ["undefined"]
+    :exact(_) | :rounded(_) => ["corner"]
+    :unsure => ["undefined", "corner"]
   }
 }
 
