@@ -1,12 +1,5 @@
 # Notes
 
-## Open questions
-- What's the derivative of `abs(u)` or `sign(u)` where u is 0? The ticket doesn't say. The printed
-  `sign(x)` is 0 there, but `abs(x)` has no derivative, so by rule 1 `--at` refuses. As with `x*0^x`, it
-  does so even if the whole formula has one, as `x*abs(x)` and `abs(x^2)` do at 0.
-- Is the sign of an inexact value exact? The ticket only says so of an exact one, so here
-  `abs(x) --at pi --exact` is refused, though `--digits` prints 1.
-
 ## Rules that must always hold
 1. The answer is the derivative of what I typed. Simplifying and printing never change its value.
 2. Collection never changes an expression, and a shared cell stays shared.
@@ -46,8 +39,9 @@
   `x/x` is refused at `1e-400`, as `1/x` is.
 - At order 1 or more, a power is undefined where its base and exponent are both 0, if the exponent was
   typed with an `x`, even as `x - x`. If rounding may hide that they're 0, the error is `infinity`.
-- At order 1 or more, `abs(u)` and `sign(u)` are undefined where u is 0, if u was typed with an `x` and
-  doesn't simplify to a number. If rounding may hide that it's 0, the error is `infinity`.
+- At order 1 or more, `abs(u)` and `sign(u)` are refused as a corner where u is 0, if u was typed with
+  an `x` and doesn't simplify to a number. If rounding may hide that it's 0, the error is `infinity`.
+  A corner is reported before a step that's in doubt or out of range, and before any of the derivative's.
 - If rounding may have changed a `sign`, the error covers each value that it could have. It's `infinity`
   if that `sign` is in the point, or under a division, root or other step that isn't always defined,
   unless signs alone show that the step is.

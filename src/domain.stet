@@ -16,7 +16,8 @@ import ./heap { Handle, Heap }
 import ./numbers
 import ./parser { Operand, Step }
 
-pub type Verdict = defined | in_doubt | undefined
+// From best to worst. At a `corner`, a slope is needed where the argument of `abs` or `sign` is 0.
+pub type Verdict = defined | in_doubt | corner | undefined
 
 // A step is trusted unless its error lets it be further than this outside its domain.
 const edge_tolerance = 1e-6
@@ -47,8 +48,11 @@ pub fn parse_at(edit heap: Heap, text: Str, x: Estimate?, order: Size) -> (Handl
 
 fn Judge.step(edit self, edit heap: Heap, step: Step) {
   _ = match step {
-    :kink(_) if not @needs_slope => return
-    :divide_by(u) | :kink(u) => @raise(@expression(edit heap, u), fraction.whole(-1))
+    :kink(u) => {
+      if @needs_slope { @look_for_corner(@expression(edit heap, u)) }
+      return
+    }
+    :divide_by(u) => @raise(@expression(edit heap, u), fraction.whole(-1))
     :sqrt(base) => @raise(@expression(edit heap, base), fraction.half())
     :call(function, argument) => {
       if function is :asin | :acos
@@ -68,6 +72,11 @@ fn Judge.step(edit self, edit heap: Heap, step: Step) {
       @power(u, v, exact_value(heap, exponent))
     }
   }
+}
+
+fn Judge.look_for_corner(edit self, argument: Known) {
+  if argument.sign is not :unknown { return }
+  @worsen(if argument.value?.value == 0.0 { :corner } else { :in_doubt })
 }
 
 // 0^0 is 1, but 0 to any other power is 0 or undefined, so there's no slope if the exponent moves.
@@ -239,8 +248,10 @@ fn Judge.settle(
   known_from(value, by_rule else :unknown)
 }
 
-fn Judge.doubt(edit self) {
-  if @verdict is :defined { @verdict = :in_doubt }
+fn Judge.doubt(edit self) { @worsen(:in_doubt) }
+
+fn Judge.worsen(edit self, verdict: Verdict) {
+  if Int(verdict) > Int(@verdict) { @verdict = verdict }
 }
 
 fn known_from(value: Estimate?, by_rule: Sign) -> Known {

@@ -16,6 +16,7 @@ pub fn Estimate.is_in_doubt(self) -> Bool { not @error.is_finite() }
 
 pub table NoValue | message: Str {
   undefined       | "a step of the calculation is undefined, as far as floating point can tell"
+  corner          | "the argument of abs or sign is 0, as far as floating point can tell, so this program cannot tell whether the derivative exists"
   too_large       | "the value, or a step on the way to it, is too large for floating point"
   needs_x         | "expected a value that doesn't depend on x"
 }

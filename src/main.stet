@@ -60,6 +60,7 @@ fn value_at_point(edit heap: Heap, options: Options, at: Str) -> Estimate {
   (x, point_verdict) = read_point(edit heap, at)
   (parsed, verdict) = domain.parse_at(edit heap, options.formula.text(), x, options.order)
   if verdict is :undefined { fail NoValue.undefined }
+  if verdict is :corner { fail NoValue.corner }
 
   estimate = evaluate(differentiate(edit heap, parsed, options.order), x)
   if verdict is :in_doubt or point_verdict is :in_doubt {

@@ -707,7 +707,7 @@ test "a true value is the same in any heap, and fits wherever --at does" (
     plain = value_in(Heap(limit), text, order, at) catch HeapFull(_) { continue }
 
     // Plain --at doesn't differentiate a formula that it refuses as typed.
-    if plain == "undefined" { return }
+    if plain is "undefined" | "corner" { return }
     expect true_value_in(Heap(limit), text, order, at, form) == expected
     return
   }
@@ -751,9 +751,9 @@ test "abs and sign pass on the sign of what's too large or small for a float" {
 test "abs and sign have a value where their argument is 0, but no slope" with scenarios {
   with_tool(() => {
     for (option, message) in [
-      ("", NoValue.undefined.message),
-      (" --exact", Refusal.undefined.message),
-      (" --digits 5", Refusal.undefined.message),
+      ("", NoValue.corner.message),
+      (" --exact", Refusal.corner.message),
+      (" --digits 5", Refusal.corner.message),
     ] {
       for line in [
         "abs(x) --at 0",

@@ -38,7 +38,7 @@ pub type Step =
   | power(base: Handle, exponent: Operand)
   | sqrt(Handle)
   | call(Function, Handle)
-  // The argument of `abs` or `sign`. If a slope is needed, it's judged as a divisor.
+  // The argument of `abs` or `sign`. If a slope is needed, it mustn't be 0.
   | kink(Handle)
 
 pub fn parse(edit heap: Heap, text: Str) -> Handle {

@@ -8,8 +8,8 @@ import ./numbers
 import ./parser { Step }
 
 // Each cell has to have a value, whether or not the root reaches it. `moving_powers` are those that
-// mustn't be 0^0.
-pub data Steps { formula: Formula, moving_powers: Set<Id> = Set() }
+// mustn't be 0^0, and `kinks` are the arguments of `abs` and `sign` that mustn't be 0.
+pub data Steps { formula: Formula, moving_powers: Set<Id> = Set(), kinks: Set<Id> = Set() }
 
 pub fn of_formula(formula: Formula) -> Steps { Steps { formula: formula.without_debris() } }
 
@@ -34,8 +34,8 @@ pub fn parse(edit heap: Heap, text: Str, order: Size) -> (Handle, Steps) {
 
 fn Recorder.step(edit self, heap: Heap, step: Step) {
   match step {
-    :kink(_) if not @needs_slope => {}
-    :divide_by(u) | :kink(u) => @raise(@expression(heap, u), fraction.whole(-1))
+    :kink(u) => if @needs_slope { @steps.kinks.add(@expression(heap, u)) }
+    :divide_by(u) => @raise(@expression(heap, u), fraction.whole(-1))
     :sqrt(base) => @raise(@expression(heap, base), fraction.half())
     :call(function, argument) => {
       _ = @add(Cell(:call, @expression(heap, argument), u32(Int(function))))

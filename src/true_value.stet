@@ -65,7 +65,7 @@ fn settle(
 
   loop {
     is_last = effort.bits() == most and effort.exact_bits == value.max_exact_bits
-    found: Value? = value_at(steps, point, effort) catch e {
+    found: Value? = value_at(steps, point, effort, is_last) catch e {
       if e is not :unsettled or is_last { fail e }
       none
     }
@@ -84,16 +84,20 @@ fn settle(
 // A digit takes just under 3.322 bits.
 fn bits_for(digits: Int) -> Int { (digits * 3322).ceil_div(1000) + spare_bits }
 
-fn value_at(steps: Steps, point: Steps?, effort: Effort) -> Value {
-  x: Value? = if point is some(of_point) { value_at(of_point, none, effort) } else { none }
+fn value_at(steps: Steps, point: Steps?, effort: Effort, is_last: Bool) -> Value {
+  x: Value? = if point is some(of_point) { value_at(of_point, none, effort, is_last) } else { none }
   last_users = last_users(steps)
-  var values = List.filled(steps.formula.cells.size, Value.unbounded), refusal: Refusal? = none
+  var values = List.filled(steps.formula.cells.size, Value.unbounded), refusals = List<Refusal>()
   for id, cell in steps.formula.cells {
     // A later step may be plainly undefined, which is the better thing to say.
     values[id] = step(steps, u32(id), x, values, effort) catch e {
       if e is :undefined { fail e }
-      if refusal != :out_of_range { refusal = e }
+      refusals.push_unique(e)
       Value.unbounded
+    }
+
+    if steps.kinks.has(u32(id)) and values[id].refusal_as_kink() is some(refusal) {
+      refusals.push_unique(refusal)
     }
 
     // Millions of long values wouldn't fit in memory, but few are needed at once.
@@ -106,8 +110,17 @@ fn value_at(steps: Steps, point: Steps?, effort: Effort) -> Value {
     }
   }
 
-  if refusal is some(reason) { fail reason }
+  if not refusals.is_empty() { fail chief_of(refusals, is_last) }
   values[steps.formula.root]
+}
+
+// A corner waits for an unsettled step, which another attempt may find undefined.
+fn chief_of(refusals: [Refusal], is_last: Bool) -> Refusal {
+  if refusals.has(:corner) {
+    return if refusals.has(:unsettled) and not is_last { :unsettled } else { :corner }
+  }
+
+  if refusals.has(:out_of_range) { :out_of_range } else { :unsettled }
 }
 
 // For each cell, the last that has it as an operand. The root's is past the end.

@@ -12,6 +12,7 @@ pub type Value = exact(Fraction) | near(Frozen<Interval>) | unbounded
 
 pub table Refusal | message: Str {
   undefined       | "a step of the calculation is undefined"
+  corner          | "the argument of abs or sign is 0, so this program cannot tell whether the derivative exists"
   out_of_range    | "a step of the calculation is out of range"
   unsettled       | "cannot settle whether a step of the calculation is defined"
   unsettled_range | "cannot settle whether a step of the calculation is out of range"
@@ -101,6 +102,12 @@ pub fn Effort.product(self, u: Value, v: Value) -> Value {
   if u is :unbounded or v is :unbounded { return :unbounded }
   if u is :near(a) and v is :near(b) { return in_range(a.times(b.value, @bits())) }
   in_range(u.bounds(@bits()).times(v.bounds(@bits()), @bits()))
+}
+
+// Why there's no slope to give, where this is the argument of `abs` or `sign`.
+pub fn Value.refusal_as_kink(self) -> Refusal? {
+  if @sign().is_nonzero() { return none }
+  if @sign().is_zero() { Refusal.corner } else { Refusal.unsettled }
 }
 
 // 0^0 is 1, but 0 to any other power is 0 or undefined, so there's no slope if the exponent moves.

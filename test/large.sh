@@ -76,5 +76,5 @@ for option in '' --exact '--digits 1000'; do
   code=0
   timeout 60 "$PROGRAM" "$deep" -n 20 --at 17999 $option > out 2> err || code=$?
   check [ $code = 1 ]
-  check grep -q undefined err
+  check grep -q 'cannot tell whether the derivative exists' err
 done
