@@ -681,6 +681,56 @@ test "there's a true value only where each typed step has one" (seed: u64, order
   }
 }
 
+// Each of these is a fraction if # and @ are, and many have factors that cancel.
+const rational_steps: List<Text> = [
+  "# + @",
+  "# - @",
+  "(#)*(@)",
+  "(#)/(@)",
+  "(#)^2",
+  "1/(1 + (#)^2)",
+  "abs(#)",
+  "6*(#)/35 + 1/10",
+  "(# + 1)*(@) - (#)*(@)",
+]
+
+test "a long fraction is the one that reducing every step gives" (
+  seed: u64,
+  top: Int,
+  bottom: u64,
+) {
+  var rng = random.new(seed), parts: List<Text> = ["x", "x"]
+  for _ in 0..1 + rng.below(4) {
+    step = rational_steps[rng.below(rational_steps.size)]
+    (latest, other) = (parts[parts.size - 1], parts[rng.below(parts.size)])
+    parts.push("({step.replace("#", latest).replace("@", other)})")
+  }
+
+  // With the point in place of x, the simplifier works it out, unless a power is very long.
+  (text, at) = (parts[parts.size - 1], "{top}/({bottom} + 1)")
+  var heap = Heap(100_000)
+  root = parser.parse(edit heap, with_x_as(text, at)) catch DivisionByZero(_) { return }
+  simplified = formula.read(heap, root)
+  expected = simplified.number(simplified.root) else return
+  expect true_value_in(Heap(100_000), text, 0, at, :exact) == "{expected}"
+  expect true_value_in(Heap(100_000), text, 0, at, :digits(30))
+    == rounding.of_fraction(expected, 30)
+}
+
+test "it's a step's length in lowest terms that decides whether it's exact" {
+  // At this point, x has 6,000 digits on each side of its bar.
+  at = "(1e3000 + 1)^2/1e6000"
+  for (text, expected) in [
+    ("(x + 1)*(x + 2)", "not_a_fraction"),
+    ("(x + 1)/(1 + x)", "1"),
+    ("(x + 1 - x)*(x + 2 - x)*(x + 3 - x)", "6"),
+    ("(-1)^(x + 1 - x)", "-1"),
+    ("sqrt(x + 3 + x - 2*x + 1)", "2"),
+  ] {
+    expect true_value_in(Heap(100_000), text, 0, at, :exact) == expected
+  }
+}
+
 test "whatever surrounds a pole, there's no true value there" (seed: u64, order: Order) {
   set_time_limit(120s)
   var rng = random.new(seed)
