@@ -34,11 +34,13 @@ pub inline fn in_lowest_terms(take numerator: Whole, take denominator: Whole) ->
 }
 
 // Whether this fraction's value is top / bottom.
-spec fn Fraction.equals(self, top: Int, bottom: Int) -> Bool { @top() * bottom == top * @bottom() }
+pub spec fn Fraction.equals(self, top: Int, bottom: Int) -> Bool {
+  @top() * bottom == top * @bottom()
+}
 
 spec fn Fraction.top(self) -> Int { @numerator.exact() }
 spec fn Fraction.bottom(self) -> Int { @denominator.exact() }
-spec fn Fraction.is_reduced(self) -> Bool { euclid.is_coprime(@top(), @bottom()) }
+pub spec fn Fraction.is_reduced(self) -> Bool { euclid.is_coprime(@top(), @bottom()) }
 
 // This is what makes equal numbers one cell.
 pub proof fn equal_by_value(a: Fraction, b: Fraction) {

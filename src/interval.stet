@@ -2,7 +2,7 @@
 // operation could have, since its bounds are only ever rounded outward.
 import big { Integer }
 import ./fraction { Fraction }
-import ./whole
+import ./whole { Whole }
 
 // From low * 2^shift to high * 2^shift.
 pub type Interval { low: Integer, high: Integer, shift: Int }
@@ -16,9 +16,13 @@ pub fn between(low: Int, high: Int) -> Interval {
 }
 
 pub fn of_fraction(number: Fraction, bits: Int) -> Interval {
-  top = point(number.numerator.to_integer(), 0)
-  if number.is_whole() { return top.trimmed(bits) }
-  top.over(point(number.denominator.to_integer(), 0), bits)
+  of_quotient(number.numerator, number.denominator, bits)
+}
+
+pub fn of_quotient(numerator: Whole, denominator: Whole, bits: Int) -> Interval {
+  top = point(numerator.to_integer(), 0)
+  if denominator.is_one() { return top.trimmed(bits) }
+  top.over(point(denominator.to_integer(), 0), bits)
 }
 
 fn point(take n: Integer, shift: Int) -> Interval { Interval { low: n, high: n, shift } }

@@ -23,7 +23,7 @@ pub fn judge(typed: Steps, point: Steps?, form: Form) {
 
 pub fn exactly(derivative: Steps, point: Steps) -> Text {
   settle(derivative, point, :exact, needs_fraction: true, (found, _, _) => {
-    :exact(number) = found else fail Refusal.not_a_fraction
+    number = found.fraction() else fail Refusal.not_a_fraction
     "{number}"
   })
 }
@@ -31,7 +31,7 @@ pub fn exactly(derivative: Steps, point: Steps) -> Text {
 pub fn to_digits(derivative: Steps, point: Steps, digits: Digits) -> Text {
   settle(derivative, point, :digits(digits), needs_fraction: false, (found, bits, is_last) => {
     match found {
-      :exact(number) => rounding.of_fraction(number, digits)
+      :exact(number) => rounding.of_fraction(number.reduced(), digits)
       :near(bounds) => {
         text = rounding.of_interval(bounds.value, digits, bits)
         if text is none and is_last {
@@ -138,7 +138,7 @@ fn last_users(steps: Steps) -> List<u32> {
 fn step(steps: Steps, id: u32, x: Value?, values: [Value], effort: Effort) -> Value {
   cell = steps.formula.cells[id]
   match cell.tag() {
-    :small | :fraction => :exact(numbers.decode(steps.formula.cells, cell))
+    :small | :fraction => value.exact(numbers.decode(steps.formula.cells, cell))
     :x => x else panic("a point has no x")
     :pi => effort.pi()
     :sum => effort.sum(values[cell.left()], values[cell.right()])

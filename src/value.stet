@@ -5,10 +5,11 @@ import ./elementary { Precision }
 import ./formula { Function }
 import ./fraction { Fraction }
 import ./interval { Interval }
+import ./lazy_fraction { LazyFraction }
 import ./whole { Whole }
 
 // An `unbounded` step has a value, but this precision can't show that it's in range.
-pub type Value = exact(Fraction) | near(Frozen<Interval>) | unbounded
+pub type Value = exact(LazyFraction) | near(Frozen<Interval>) | unbounded
 
 pub table Refusal | message: Str {
   undefined       | "a step of the calculation is undefined"
@@ -34,11 +35,17 @@ pub data Effort { precision: Precision, exact_bits: Int, has_exact_signs: Bool =
 
 pub fn Effort.bits(self) -> Int { @precision.bits }
 
-fn exactly(n: Int) -> Value { :exact(fraction.whole(n)) }
+pub fn exact(take number: Fraction) -> Value { :exact(lazy_fraction.of(number)) }
+fn exactly(n: Int) -> Value { exact(fraction.whole(n)) }
 
 // What's certain of a value
 
 fn Value.is_exactly_zero(self) -> Bool { self is :exact(number) and number.is_zero() }
+
+// In lowest terms, which is slow for a long one.
+pub fn Value.fraction(self) -> Fraction? {
+  if self is :exact(number) { number.reduced() } else { none }
+}
 
 // An interval with the value's sign, if that's known.
 fn Value.sign(self) -> Interval {
@@ -51,7 +58,7 @@ fn Value.sign(self) -> Interval {
 
 fn Value.bounds(self, bits: Int) -> Interval {
   match self {
-    :exact(number) => interval.of_fraction(number, bits)
+    :exact(number) => interval.of_quotient(number.numerator, number.denominator, bits)
     :near(bounds) => bounds.value
     :unbounded => panic("the step looked for this first")
   }
@@ -59,16 +66,20 @@ fn Value.bounds(self, bits: Int) -> Interval {
 
 // A function may need all of a fraction's digits, as in ln(1 + 1e-5000) or sin(1e5000).
 fn Value.argument(self, bits: Int) -> Interval {
-  @bounds(
-    if self is :exact(number) { bits + min(number.bit_length(), max_exact_bits) } else { bits }
-  )
+  number = @fraction() else return @bounds(bits)
+  interval.of_fraction(number, bits + min(number.bit_length(), max_exact_bits))
 }
 
 // Results
 
 fn Effort.of_fraction(self, take number: Fraction) -> Value {
-  if number.bit_length() <= @exact_bits { return :exact(number) }
+  if number.bit_length() <= @exact_bits { return exact(number) }
   in_range(interval.of_fraction(number, @bits()))
+}
+
+// Only its length in lowest terms can make a step too long to stay exact.
+fn Effort.of_lazy_fraction(self, take number: LazyFraction) -> Value {
+  if number.bit_length() <= @exact_bits { :exact(number) } else { @of_fraction(number.reduced()) }
 }
 
 fn in_range(take bounds: Interval) -> Value {
@@ -90,7 +101,7 @@ fn in_range(take bounds: Interval) -> Value {
 pub fn Effort.pi(self) -> Value { :near(Frozen.of(@precision.pi)) }
 
 pub fn Effort.sum(self, u: Value, v: Value) -> Value {
-  if u is :exact(a) and v is :exact(b) { return @of_fraction(a.plus(b)) }
+  if u is :exact(a) and v is :exact(b) { return @of_lazy_fraction(a.plus(b)) }
   if u is :unbounded or v is :unbounded { return :unbounded }
   if u is :near(a) and v is :near(b) { return in_range(a.plus(b.value, @bits())) }
   in_range(u.bounds(@bits()).plus(v.bounds(@bits()), @bits()))
@@ -98,7 +109,12 @@ pub fn Effort.sum(self, u: Value, v: Value) -> Value {
 
 pub fn Effort.product(self, u: Value, v: Value) -> Value {
   if u.is_exactly_zero() or v.is_exactly_zero() { return exactly(0) }
-  if u is :exact(a) and v is :exact(b) { return @of_fraction(a.times(b)) }
+  if u is :exact(a) and v is :exact(b) {
+    // If it has to be reduced, that's quicker before multiplying.
+    if a.bit_length() + b.bit_length() <= @exact_bits { return :exact(a.times(b)) }
+    return @of_fraction(a.reduced().times(b.reduced()))
+  }
+
   if u is :unbounded or v is :unbounded { return :unbounded }
   if u is :near(a) and v is :near(b) { return in_range(a.times(b.value, @bits())) }
   in_range(u.bounds(@bits()).times(v.bounds(@bits()), @bits()))
@@ -123,7 +139,7 @@ pub fn Effort.power(self, base: Value, exponent: Value) -> Value {
   if base is :unbounded or exponent is :unbounded { return :unbounded }
 
   u = base.argument(@bits())
-  if exponent is :exact(number)
+  if exponent.fraction() is some(number)
       and number.plus(number).to_int() is some(halves)
       and -max_multiplied_power <= halves <= max_multiplied_power {
     if number.is_whole() { return in_range(u.power(halves / 2, @bits())) }
@@ -131,7 +147,7 @@ pub fn Effort.power(self, base: Value, exponent: Value) -> Value {
   }
 
   size = @power_by_logarithm(u.abs(), exponent.bounds(@bits())) else return :unbounded
-  is_odd = exponent is :exact(number) and not number.times(fraction.half()).is_whole()
+  is_odd = exponent.fraction() is some(number) and not number.times(fraction.half()).is_whole()
   if u.is_nonnegative() or not is_odd { return in_range(size) }
   in_range(if u.is_negative() { size.negated() } else { size.either_way() })
 }
@@ -139,7 +155,7 @@ pub fn Effort.power(self, base: Value, exponent: Value) -> Value {
 // A negative number has only whole powers, and 0 has no negative ones.
 fn refuse_undefined_power(base: Value, exponent: Value) {
   (u, v) = (base.sign(), exponent.sign())
-  is_whole = exponent is :exact(number) and number.is_whole()
+  is_whole = exponent.fraction() is some(number) and number.is_whole()
   if u.is_positive() or u.is_nonnegative() and v.is_positive() { return }
   if is_whole and (u.is_negative() or v.is_nonnegative()) { return }
 
@@ -157,10 +173,10 @@ fn refuse_undefined_power(base: Value, exponent: Value) {
 fn Effort.exact_power(self, base: Value, exponent: Value) -> Fraction? {
   if exponent.is_exactly_zero() { return fraction.whole(1) }
 
-  :exact(u) = base else return none
+  u = try base.fraction()
   if u.is_one() or u.is_zero() { return u }
 
-  :exact(v) = exponent else return none
+  v = try exponent.fraction()
   if u.negated().is_one() {
     return if v.times(fraction.half()).is_whole() { fraction.whole(1) } else { u }
   }
@@ -222,8 +238,8 @@ fn refuse_huge_exponent(u: Interval) {
 }
 
 pub fn Effort.call(self, function: Function, argument: Value) -> Value {
-  if argument is :exact(number) and exact_call(function, number) is some(found) {
-    return :exact(found)
+  if argument.fraction() is some(number) and exact_call(function, number) is some(found) {
+    return exact(found)
   }
 
   if function is :sign and @has_exact_signs and argument.sign().is_nonzero() {

@@ -4,7 +4,7 @@ fn effort() -> Effort {
   Effort { precision: Precision(200), exact_bits: max_exact_bits }
 }
 
-fn ratio(top: Int, bottom: Int = 1) -> Value { :exact(Fraction(whole.of(top), whole.of(bottom))) }
+fn ratio(top: Int, bottom: Int = 1) -> Value { exact(Fraction(whole.of(top), whole.of(bottom))) }
 
 // It's 0, but no precision shows that.
 fn blurred_zero() -> Value { effort().call(:sin, effort().pi()) }
@@ -12,7 +12,7 @@ fn blurred_zero() -> Value { effort().call(:sin, effort().pi()) }
 fn described(step: fn() -> Value fails Refusal) -> Text {
   value = step() catch e { return e.name }
   match value {
-    :exact(number) => "{number}"
+    :exact(number) => "{number.reduced()}"
     :near(bounds) => "about {rounding.of_interval(bounds.value, 5, 200) else "0"}"
     :unbounded => "unbounded"
   }
