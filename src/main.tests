@@ -927,6 +927,19 @@ test "a sign that's settled also settles a tie, a 0 or a whole exponent" with sc
   })
 }
 
+test "--exact doesn't doubt a step that a settled sign shows to be defined" with scenarios {
+  with_tool(() => {
+    for at in ["sign(pi)", "(-1)^sign(pi)", "sqrt(sign(pi)/3-1/3)"] {
+      expect run_command("x --at {at} --exact") == printed("1")
+    }
+
+    expect run_command("x^sign(x) --at -pi --digits 5") == printed("-0.10132")
+    expect run_command("x^sign(x) --at -pi --exact") == refused(1, Refusal.not_a_fraction.message)
+    expect run_command("x --at (-1)^sign(sin(pi)) --exact")
+      == refused(2, "--at: {Refusal.unsettled.message}")
+  })
+}
+
 test "a negative number's power needs its exponent's derivative to simplify to 0" {
   expect value_at("(-2)^sign(x)", 1, "-0.81") == "0"
   expect value_at("(-1)^(0.5*(x + abs(x))*x)", 1, "-0.81") == "undefined"
