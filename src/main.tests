@@ -940,6 +940,69 @@ test "--exact doesn't doubt a step that a settled sign shows to be defined" with
   })
 }
 
+// Each is a fraction, though it only comes to one by the sign of an inexact value.
+const settled_by_sign: List<Text> = [
+  "sign(pi)",
+  "2*sign(-e)",
+  "(sign(pi) - 1)",
+  "(sign(sqrt(2))/3 - 1/3)",
+  "(sign(ln(3))/3 + 2/3)",
+  "(sign(pi)/3^50 + 1 - 1/3^50)",
+]
+
+// Whether these are defined, or exact, can turn on just which fraction # is.
+const delicate_steps: List<Text> = [
+  "(-1)^(#)", "(-pi)^(#)", "0^(#)", "1^(#)", "(#)^0", "(#)^x", "sqrt(#)", "asin(#)", "ln(#)",
+  "1/(#)", "x*(#)", "x + #", "(#)/3 - 1/3", "sign(#)", "tan(pi*(#)/2)",
+]
+
+// As `true_value_in`, with any mistake in the point.
+fn true_answer(text: Str, order: Size, at: Str, form: Form) -> Text {
+  true_value_in(Heap(100_000), text, order, at, form) catch BadPoint(e) { "--at: {e.reason}" }
+}
+
+test "--exact settles what --digits does, and gives the same value or none" (
+  seed: u64,
+  order: Order,
+  is_in_point: Bool,
+) {
+  set_time_limit(120s)
+  var rng = random.new(seed), part = settled_by_sign[rng.below(settled_by_sign.size)]
+  for _ in 0..=rng.below(3) {
+    part = delicate_steps[rng.below(delicate_steps.size)].replace("#", part)
+  }
+
+  at = ["0", "1", "-2", "1/3", "-pi"][rng.below(5)]
+  (text, point) = if is_in_point { ("x^2", with_x_as(part, at)) } else { ("x^2*({part})", at) }
+  exact = true_answer(text, order, point, :exact) catch DivisionByZero(_) { return }
+  rounded = true_answer(text, order, point, :digits(30))
+  if Refusal.from_name(rounded) is not none or rounded.starts_with("--at") {
+    expect exact == rounded
+  } else if exact != "not_a_fraction" {
+    expect Refusal.from_name(exact) is none and true_answer("x", 0, exact, :digits(30)) == rounded
+  }
+}
+
+test "what follows from the sign of an inexact value is only exact where any value would be" {
+  sign = settled_by_sign[each(0..settled_by_sign.size)]
+  for (text, expected) in [
+    ("#", "not_a_fraction"),
+    ("# + x", "not_a_fraction"),
+    ("cos(#)", "not_a_fraction"),
+    ("(-1)^(#)", "not_a_fraction"),
+    ("2^(#)", "not_a_fraction"),
+    ("x*(-1)^(#)", "0"),
+    ("((-1)^(#))^x", "1"),
+    ("(x + 1)^((-1)^(#))", "1"),
+    ("x^(2 + (-1)^(#))", "0"),
+    ("x^(1 - abs((-1)^(#)))", "not_a_fraction"),
+  ] {
+    expect true_answer(text.replace("#", sign), 0, "0", :exact) == expected
+  }
+
+  expect true_answer("x", 0, sign, :exact) == "not_a_fraction"
+}
+
 test "a negative number's power needs its exponent's derivative to simplify to 0" {
   expect value_at("(-2)^sign(x)", 1, "-0.81") == "0"
   expect value_at("(-1)^(0.5*(x + abs(x))*x)", 1, "-0.81") == "undefined"
