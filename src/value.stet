@@ -1,5 +1,5 @@
 // The true value of one step, from those of its operands. It's a fraction while the steps are
-// exact, and an interval after that.
+// exact, and an interval after that. The `sign` of an interval without 0 is a fraction again.
 import big { Nat }
 import ./elementary { Precision }
 import ./formula { Function }
@@ -30,8 +30,7 @@ const max_magnitude = 1 << 22
 const max_multiplied_power = 1 << 20
 
 // How hard one attempt tries. A fraction of more than `exact_bits` becomes an interval.
-// With `has_exact_signs`, the `sign` of an interval without 0 is a fraction again.
-pub data Effort { precision: Precision, exact_bits: Int, has_exact_signs: Bool = false }
+pub data Effort { precision: Precision, exact_bits: Int }
 
 pub fn Effort.bits(self) -> Int { @precision.bits }
 
@@ -40,7 +39,8 @@ fn exactly(n: Int) -> Value { exact(fraction.whole(n)) }
 
 // What's certain of a value
 
-fn Value.is_exactly_zero(self) -> Bool { self is :exact(number) and number.is_zero() }
+pub fn Value.is_exactly_zero(self) -> Bool { self is :exact(number) and number.is_zero() }
+pub fn Value.is_exactly_one(self) -> Bool { @fraction()?.is_one() else false }
 
 // In lowest terms, which is slow for a long one.
 pub fn Value.fraction(self) -> Fraction? {
@@ -242,7 +242,7 @@ pub fn Effort.call(self, function: Function, argument: Value) -> Value {
     return exact(found)
   }
 
-  if function is :sign and @has_exact_signs and argument.sign().is_nonzero() {
+  if function is :sign and argument.sign().is_nonzero() {
     return exactly(if argument.sign().is_negative() { -1 } else { 1 })
   }
 

@@ -71,13 +71,13 @@ test "so is a function" {
   expect called(:acos, effort().sum(ratio(1), effort().product(ratio(-2), tiny))) == "about 2e-4500"
 }
 
-test "abs and sign are exact where their argument is, and hold any other" {
+test "abs is a fraction where its argument is, and sign wherever it's settled" {
   expect called(:abs, ratio(each(-3, 3), 4)) == "3/4"
     and called(each(Function.abs, :sign), ratio(0)) == "0"
   expect called(:sign, ratio(-3, 4)) == "-1" and called(:sign, ratio(3, 4)) == "1"
 
   minus_pi = effort().product(ratio(-1), effort().pi())
-  expect called(:abs, minus_pi) == "about 3.1416" and called(:sign, minus_pi) == "about -1"
+  expect called(:abs, minus_pi) == "about 3.1416" and called(:sign, minus_pi) == "-1"
   expect called(:abs, :unbounded) == "unbounded"
   expect effort().call(:sign, each(blurred_zero(), Value.unbounded)) is :near(bounds)
     and bounds.ends() == interval.between(-1, 1).ends()
