@@ -34,6 +34,16 @@ test "a summary counts a long number's digits" with scenarios {
   })
 }
 
+test "a summary counts equal parts once, after like terms are gathered" with scenarios {
+  with_tool(() => {
+    expect run_command("x^2*(sin(x)+cos(x)+pi)-pi*x^2 -n 0") == printed("x^2*sin(x) + x^2*cos(x)")
+    expect run_command("x^2*(sin(x)+cos(x)+pi)-pi*x^2 -n 0 --max-length 5")
+      == printed("x^2*s...\n[cut short: 8 distinct parts, and about 10^1 symbols in all]")
+    expect run_command("exp(sin(x)) -n 14 --max-length 0")
+      == printed("...\n[cut short: 163 distinct parts, and about 10^3 symbols in all]")
+  })
+}
+
 test "a derivative is evaluated at a point" with scenarios {
   with_tool(() => {
     expect run_command("sin(x) --at pi/3") == printed("0.5")
