@@ -10,7 +10,6 @@ import ./parser
 import ./plain/calculus
 import ./plain/nodes
 import ./plain/summary as plain_summary
-import ./plain/tidy as plain_tidy
 import ./plain/values
 import ./real
 import ./summary
@@ -28,8 +27,7 @@ fn expect_same(text: Str, order: Size, max_length: Size, take heap: Heap) {
   x = Estimate { value: 0.5, error: 0.0 }
   value = "{evaluate(found, x).exactly()}" catch e { e.message }
   expect value == ("{values.value_at(expected, x).exactly()}" catch e { e.message })
-  expect summary.show(found, max_length)
-    == plain_summary.show(plain_tidy.tidy(expected), max_length)
+  expect summary.show(found, max_length) == plain_summary.show(expected, max_length)
 }
 
 fn Estimate.exactly(self) -> (u64, u64) { (@value.bits(), @error.bits()) }

@@ -1,6 +1,11 @@
 import random
+import ./algebra { DivisionByZero }
 import ./cell { Cell }
+import ./derivative
 import ./fraction { Fraction }
+import ./heap { Heap }
+import ./model
+import ./parser
 import ./whole { Whole }
 
 fn untidied(formula: Formula, max_length: Size) -> Text {
@@ -73,4 +78,59 @@ test "each digit is a symbol wherever its number occurs" (seed: u64, is_vast: Bo
   expected = F64(symbols + Int(is_vast)).log10() + F64(doublings) * F64(2).log10()
   extent = measure(formula)
   expect extent.parts == parts + doublings and (extent.magnitude - expected).abs() < 1e-8
+}
+
+fn derived(text: Str, order: Size) -> Formula {
+  var heap = Heap(100_000)
+  root = derivative.repeatedly(edit heap, parser.parse(edit heap, text), order)
+  formula.read(heap, root)
+}
+
+// Returns whether there was anything to compare. Equal cells of a heap are one cell, so a text
+// that's typed back in has each part once, unless simplifying changes it.
+fn expect_counted_as_typed(text: Str, order: Size) -> Bool {
+  result = derived(text, order) catch DivisionByZero(_) { return false }
+  full = printer.write(tidy.tidy(result) else return false, Int.max_value())
+  typed_back = derived(full, 0) catch DivisionByZero(_) { return false }
+  if printer.write(typed_back, Int.max_value()) != full { return false }
+
+  expect show(result, 0) == untidied(typed_back, 0)
+  true
+}
+
+type Order = Int where 0 <= it <= 5
+
+test "a gathered result is summarised as its own text is" (seed: u64, order: Order) {
+  _ = expect_counted_as_typed(model.random_tree(seed).written(), order)
+}
+
+test "many drawn results are gathered, and can be typed back in unchanged" {
+  set_time_limit(120s)
+  compared = List.filled_by(400, k => {
+    expect_counted_as_typed(model.random_tree(u64(k)).written(), 1 + k % 4)
+  })
+
+  expect compared.count(was => was) >= 60
+}
+
+test "so it is where a part comes again inside a factor, or gathering leaves a number among them" {
+  text = each(
+    "2*x*sin(x) + exp(2*x*sin(x))",
+    "1 + x + ln(1 + x)",
+    "x/sin(x)*cos(x) + exp(x*cos(x)/sin(x))",
+    "x/sin(x)/cos(x) + exp(x/(sin(x)*cos(x)))",
+    "123456789012345678901*x + 123456789012345678901*sin(x)",
+    "sqrt(2)*x*sqrt(2)/2 + exp(x)",
+    "3*sqrt(2*x)*sin(x)*sqrt(2*x)",
+    "x/sqrt(2)*sin(x)/sqrt(2) + exp(x*sin(x)/2)",
+    "1/sqrt(2*x)*sin(x)/sqrt(2*x) + sin(x)/x^2",
+  )
+
+  expect expect_counted_as_typed("{text} + e - pi + (pi - e)", 0)
+}
+
+test "a sum that gathering leaves in parentheses keeps them, and has no factor of 1" {
+  gathered = derived("sqrt(x + 1)*pi*sqrt(x + 1)/pi", 0)
+  expect show(gathered, 100) == "(x + 1)"
+  expect show(gathered, 0) == "...\n[cut short: 3 distinct parts, and about 10^0 symbols in all]"
 }

@@ -9,10 +9,10 @@ type Piece =
   | following(Id)  // Terms that begin with " + " or " - ".
   | operand(Id)    // One name, number or call, or else something in parentheses.
 
-type Factor { base: Id, exponent: Fraction }
+pub data Factor { base: Id, exponent: Fraction }
 
 // A product, as coefficient * above / below. Every exponent here is positive.
-type Term { coefficient: Fraction, above: List<Factor> = [], below: List<Factor> = [] }
+pub data Term { coefficient: Fraction, above: List<Factor> = [], below: List<Factor> = [] }
 
 // Stops early once the text is longer than `max_size`, so that it's safe on a formula of any size.
 pub fn write(formula: Formula, max_size: Int) -> Text {
@@ -52,7 +52,7 @@ table sign(is_negative: Bool, is_first: Bool) -> Str {
   true  | false => " - "
 }
 
-fn split(formula: Formula, product: Id) -> Term {
+pub fn split(formula: Formula, product: Id) -> Term {
   var term = Term { coefficient: fraction.whole(1) }, pending: List<Id> = [product]
   while pending.pop() is some(id) {
     match formula.nodes[id] {

@@ -1,16 +1,20 @@
 // The plain version of src/summary.stet.
 import ./nodes { Formula }
 import ./printer
+import ./tidy
+import ./written
 
-pub fn show(formula: Formula, max_length: Size) -> Text {
-  text = printer.write(formula, max_length)
+pub fn show(untidy: Formula, max_length: Size) -> Text {
+  tidied = tidy.tidy(untidy)
+  text = printer.write(tidied, max_length)
   if text.size <= max_length { return text }
 
+  formula = if tidied.root == untidy.root { untidy } else { written.as_written(tidied) }
   parts = part_count(formula).with_noun("distinct part", "distinct parts")
   "{text[..max_length]}...\n[cut short: {parts}, and about 10^{log_size(formula).round()} symbols in all]"
 }
 
-// Tidying leaves nodes that the root doesn't reach.
+// There may be nodes that the root doesn't reach.
 fn part_count(formula: Formula) -> Int {
   var is_reached = List.filled(formula.nodes.size, false)
   is_reached[formula.root] = true
