@@ -73,6 +73,9 @@
   if it has at most 10,000 distinct parts and no step makes more than 128 terms.
 - A summary counts each digit of a number as a symbol, above or below a fraction's bar, wherever the
   number occurs. The number is one distinct part.
+- In a summary, equal parts count once, and a factor of 1 that isn't written is neither a part nor a
+  symbol. A gathered result's parts are grouped as if its text were typed in: sums and products from
+  the left, with a term's coefficient outside the rest. So `2*x*sin(x)` has the part `x*sin(x)`.
 - The live cells of a pass are its input, the derivatives that it still needs, and the rule that
   it's working on. A pass normally keeps more, and reuses what earlier passes worked out. If that
   leaves no cells to spare, it's given up for a new pass that does neither. That happens at most once

@@ -40,6 +40,19 @@ fn of_snapshot(take cells: List<Cell>) -> Formula {
 // Without its debris, a formula's cells are in an order that depends on nothing but its expression.
 pub fn Formula.without_debris(self) -> Formula { of_snapshot(cell.reached(@cells, @root)) }
 
+// In a heap they already are, but not after `add`.
+pub fn Formula.with_equal_cells_merged(self) -> Formula {
+  var cells = List<Cell>(), ids = Map<u64, Id>(), moved = List<Id>()
+  for cell in @cells {
+    relinked = cell.relinked(link => moved[link])
+    id = ids.get_or_insert(relinked.word, u32(cells.size))
+    if id == cells.size { cells.push(relinked) }
+    moved.push(id)
+  }
+
+  Formula { cells, root: moved[@root] }
+}
+
 pub fn Formula.add(edit self, tag: Tag, left: u32 = 0, right: u32 = 0) -> Id {
   @cells.push(Cell(tag, left, right))
   u32(@cells.size - 1)

@@ -24,7 +24,10 @@ table Symbol | spelling: Str {
 }
 
 // An exponent is the number's cell, whose sign doesn't count.
-type Factor { base: Id, exponent: Id? }
+pub data Factor { base: Id, exponent: Id? }
+
+// A product as it's written, which is coefficient * above / below.
+pub data Term { coefficient: Fraction, above: List<Factor>, below: List<Factor> }
 
 // Pieces are pushed last first. The other lists are scratch space for one term.
 type Printer {
@@ -78,6 +81,12 @@ table sign(is_negative: Bool, is_first: Bool) -> Str {
   true  | true  => "-"
   false | false => " + "
   true  | false => " - "
+}
+
+pub fn split_term(formula: Formula, product: Id) -> Term {
+  var printer = Printer { pending: [] }
+  coefficient = printer.split(formula, product)
+  Term { coefficient, above: take printer.above, below: take printer.below }
 }
 
 // Takes a product apart, as coefficient * above / below, and returns the coefficient.
@@ -134,7 +143,7 @@ fn push_factor(edit pending: List<Piece>, formula: Formula, factor: Factor) {
   }
 }
 
-fn unsigned(formula: Formula, exponent: Id) -> Fraction {
+pub fn unsigned(formula: Formula, exponent: Id) -> Fraction {
   value = formula.number(exponent) else panic("a factor's exponent is a number")
   if value.is_negative() { value.negated() } else { value }
 }

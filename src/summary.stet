@@ -3,6 +3,7 @@ import ./formula { Formula }
 import ./paths
 import ./printer
 import ./tidy
+import ./written
 
 // `magnitude` is the base 10 logarithm of the number of symbols that it's written with, where each
 // digit is one. The number itself can be too large even for a float.
@@ -10,16 +11,19 @@ type Extent { parts: Int, magnitude: F64 }
 
 pub fn show(formula: Formula, max_length: Size) -> Text {
   extent = measure(formula)
-  if extent.parts > tidy.max_parts { return cut_short(formula, extent, max_length) }
+  if extent.parts <= tidy.max_parts and tidy.tidy(formula) is some(gathered) {
+    // Its own cells repeat parts, and have factors that aren't written.
+    return cut_short(gathered, max_length, () => measure(written.as_written(gathered)))
+  }
 
-  tidied = tidy.tidy(formula) else return cut_short(formula, extent, max_length)
-  cut_short(tidied, measure(tidied), max_length)
+  cut_short(formula, max_length, () => extent)
 }
 
-fn cut_short(formula: Formula, extent: Extent, max_length: Size) -> Text {
+fn cut_short(formula: Formula, max_length: Size, find_extent: fn() -> Extent) -> Text {
   text = printer.write(formula, max_length)
   if text.size <= max_length { return text }
 
+  extent = find_extent()
   parts = extent.parts.with_noun("distinct part", "distinct parts")
   "{text[..max_length]}...\n[cut short: {parts}, and about 10^{extent.magnitude.round()} symbols in all]"
 }

@@ -9,7 +9,7 @@ import ./parser
 import ./whole { Whole }
 
 fn untidied(formula: Formula, max_length: Size) -> Text {
-  cut_short(formula, measure(formula), max_length)
+  cut_short(formula, max_length, () => measure(formula))
 }
 
 test "a formula is cut short only if it's longer than the limit" {

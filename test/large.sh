@@ -78,3 +78,9 @@ for option in '' --exact '--digits 1000'; do
   check [ $code = 1 ]
   check grep -q 'cannot tell whether the derivative exists' err
 done
+
+# Like terms are gathered in this, which has nearly as many parts as that allows. Its summary counts
+# x, pi, the 9,990 calls, 2, two products and their sum.
+deep=$(awk 'BEGIN { n = 9990; for (i = 0; i < n; i++) printf "sin("; printf "x"; for (i = 0; i < n; i++) printf ")" }')
+timeout 60 "$PROGRAM" "$deep*(1+pi)+$deep" -n 0 > out 2> err
+check grep -q 'cut short: 9,996 distinct parts' out
