@@ -31,7 +31,7 @@
 =Cell_has_one_link#60fc16f1 d6b5071e 512 10dd80f26a0196c08000028010dd01f26a0196c001000101000080
 =Cell_has_two_links#5a02461b 4ba856ac 262144 ea7480b78280000001
 =Cell_is_number#d58c9c5c a2deaf9f 65536 d4d680
-=reached#5c1cd99f 493b7eeb 64 0001801b7498024d98cdcb9800018700029810dd8af26a0196c08a00028a10dd8af26a8a96c00100018a00028a165e9866a493ea7498cdcb9800018700029891ed98039c95ea7496cdcb960001870002969ea49610dd89f26a0196c08900028910dd89f26a8996c0010001890002896a6186000187ca1496f08096000101000196000198000198000080
+=reached#5c1cd99f 493b7eeb 128 0001801b7498024d98cdcb9800018900029810dd8df26a0196c08d00028d10dd8df26a8d96c00100018d00028d165e9866a492ea7497cdcb9700018900029791ed97039c95ea7496cdcb960001890002969ea49610dd8cf26a0196c08c00028c10dd8cf26a8c96c00100018c00028c6a618a00018bca1496f08096000101000196000197000198000080
 @./src/cell_index
 =CellIndex_find#80e789b5 b9218677 1024 75738010dd7f490b7d10dd7fc93b7e00017c10dd8015a37f1b7483cb10821b74823e80803f5275bb3482b56080d5818178a57e4bc67a02ba7d10dd8000008072347a
 =CellIndex_find_or_add_by_hash#6595a7b5 e354910c 2097152 988a80585b66b56080d5818278a5814bc67802ba8110dd80777680cdcb80000001723480
@@ -58,7 +58,7 @@
 =Judge_settle#3f0ad20e e57e315e 256 abc380000180000101abc38000018000010110dd800e7580000180a3b80100010100010100010110dd8000018000010100010110dd0110dd0100010100010110dd8010dd013e8001585b0110dd800001800001012a3280
 =Judge_settle#ca73b9bd 52d7a712 64 abc380000180000101abc380abc380585b8000010100010110dd800e7580000180a3b80100010100010100010110dd8000018000010100010110dd0110dd0100010100010110dd8010dd013e8001585b0110dd800001800001012a3280
 =Judge_settle#d1f54a36 52d7a712 64 abc380000180000101abc380abc380585b8000010100010110dd800e7580000180a3b80100010100010100010110dd8000018000010100010110dd0110dd0100010100010110dd8010dd013e8001585b0110dd800001800001012a3280
-=Judge_step#24afcf4f c4073a31 128 10dd8000020100000110dd8000017c10dd7f000101ba8a7c10dd7fba8a7710dd7f10dd7e10dd7eabc3013e800100010100010143af7e10dd7a75c27a000277585b771cf37af48e0100000143af7a00017f00017f000080000001
+=Judge_step#24afcf4f 4ea5ca9e 128 00068000020143af01000001ba8a7cba8a7710dd7e10dd7eabc3013e800100010100010143af7e75c27a000277585b771cf37af48e0100000143af7a000080000001
 =Judge_top_cell#80887dd4 f3de6926 512 389f8030fd7d2a327a30fd0108877b2a320100007b1a2a7df26a0196c07d00027d30fd7acad97cf26a0196c07c00027c2a327a2a327a000001000001
 =Judge_unknown_operand#21d7d0df efb35deb 1024 f48e80cdcb7f00017c00028010dd7ef26a0196c07e00027e2ab87f00007aea7480cdcb7f00017c00028090fd7d00007b00007f
 =Known_estimate#84a2bae0 59304aae 512 10dd80000080000001
@@ -83,10 +83,11 @@
 =spread#66cfedc1 2f044477 4096 865980000080f7f978
 =spread#829f684d 2f044477 4096 865980000080f7f978
 @./src/formula
-=Formula_add#b7767ad2 fdd702f3 8192 a88f80253e01238680
-=Formula_add_number#063c4836 4f99c18e 4096 2a3280
+=Formula_add#b7767ad2 fdd702f3 16384 a88f80253e01238680
+=Formula_add_number#063c4836 4f99c18e 8192 2a3280
+=Formula_with_equal_cells_merged#494c146b a508485a 16 585b801b7493ea7493cdcb9200018f000293e02c9010dd91f26a0196c09100029110dd91f26a9196c001000191000291b8ad8f0001900c8593000191bb3493321180
 @./src/fraction
-=Fraction_digit_count#045318f2 9a209933 8192 75c280585b7ab2a980
+=Fraction_digit_count#045318f2 9a209933 8192 75c280585b7bb2a980
 =Fraction_is_negative#6aa539a1 4f99c18e 65536 2a3280
 =Fraction_is_one#13ceaf79 098d381b 131072 10dd80253e800002802a327b00007f
 =Fraction_is_whole#1b654b4a 35fa07e5 131072 10dd80253e80000080
@@ -130,14 +131,14 @@
 =Monomials_factors#d43df92e 81c69aff 1024 000180a3b884403982dbd3801b7482227380000080
 =Monomials_times#28c45b19 f33120e3 131072 10dd8000007c10dd7f0000782b007f30fd781b747f30fd7d04ab7d
 @./src/numbers
-=append#a8e07a99 1e08b7cb 4096 abc38000017fb5447d253e0132277de21680
-=append_digits#471788a1 7e4c60e3 2048 43af801b74834b2f82253e7f82dc82e21680
+=append#a8e07a99 1e08b7cb 8192 abc38000017fb5447c253e0132277ce21680
+=append_digits#471788a1 7e4c60e3 4096 43af801b74834b2f82253e7f82dc82e21680
 =decode#3c344ec1 590ad4b9 131072 10dd80f26a0196c080000280e5458000018043af01a9498000018043af013e80800000019daa80c15e770000019daa77
 =decode_integer#00be12fe 2d8ae90b 8192 40398010dd8df26a8d96c00100028de8fb8d79708b087c8b32018d10dd80f26a0196c08010dd80d90580d90580d019800318803eb08030fd80000001000001
 =digits#0712e600 101bdba1 8192 7c3280cb1080cb1080baff801b7401a0d001dbd3010001801b748e2f118e000080
 =load#4aef1d46 4f99c18e 65536 2a3280
 =sign_cell#51db5eba 17f05e5d 8192 3e808000017c00017fc5b880
-=small_cell#f805dc0a 213e30b0 131072 10dd8000018000017410dd8010dd8000018000016c10dd80cb10801b74801b74801b748013c88000017000008000006c000074
+=small_cell#f805dc0a 213e30b0 131072 10dd8000018000017410dd8010dd8000018000016e10dd80cb10801b74801b74801b748013c88000017200008000006e000074
 =store#5d1e60da 96031341 32768 abc380abc380000080000001abc378abc378954b78000278a88f60253e014b7260000160000101a88f78253e0140707810dd78490b0110dd78c93b0100017810dd78d0a101043c01000101000101000278cf15783450012acb01bbe501bb34011b740110dd0146350100010190e801909d015f7b015b8e0100010110dd0121bc01b84701bb34010001011aff785f7b78000101b20378f0807810dd7800017800010110dd782a3278000001000001000001
 =store_digits#65c4a767 76e539b7 4096 825180585b801b748f87458f00028fa88f79253e784b72790001790001014f778f253e8e40708f10dd8f490b0110dd8fc93b8f00010110dd8fd0a18f043c8f00018000018f00028fcf15803450802acb80bbe569bb34801b74829e658146357900010190e879909d795f7b795b8e7900010110dd8168df81b8477ebb348000017d1aff7d5f7b8000017eb2038ff0808f10dd8f00018f00010110dd8fc6418f000001000080000001
 @./src/parser
@@ -165,8 +166,8 @@
 =walk_under#83b97a66 bdcca900 16384 000180abc383abc3827dba82000064000080
 @./src/paths
 =Sweep_credit#037a6318 96f5b5d8 524288 1b74802bd580000080
-=Sweep_through#9dc96f77 4ac6f606 2048 f08080cb109210dd92f0808b1b749abfb29a6830993dc59610dd97bb3497585b8b0001970001996f8796165e93895a7ed5569310dd94f26a0196c094000294cd34932952933dc59310dd88bb347d585b88000188000193000195729f9a7f9092bb349210dd92f26a0196c092000292165e91895a82599e913dc59010dd8cbb3489585b8b00018c000191ea748fcdcb8f00018400028f68308f3dc58c10dd8ebb3484585b8e00018e29528f3dc58e10dd8cbb3401585b8c00018c00018f10dd84f26a0196c08400028468307a3dc57a10dd6abb3401585b6a00016a00017aea7484de8d84895a83d5568400018400018400018ff080920001922a3280
-=count#5e76cd12 18e79d28 128 cb1080cb1080cb1080baff801b7401a0d001dbd301ae39801b7488173887f0808700010110dd870001871b7498d96c98fd0e877e5287000001000001000080
+=Sweep_through#9dc96f77 4ac6f606 2048 f08080cb109210dd92f080881b749abfb29a6830993dc59710dd97bb3497585b8b0001970001996f8796165e93895a7ed5569310dd95f26a0196c095000295cd34932952933dc59310dd88bb347d585b88000188000193000195729f9a7f9092bb349210dd92f26a0196c092000292165e91895a83599e913dc59010dd8cbb3489585b8b00018c000191ea748fcdcb8f00018300028f68308f3dc58c10dd8ebb3484585b8e00018e29528f3dc58e10dd8cbb3401585b8c00018c00018f10dd83f26a0196c08300028368307a3dc57a10dd6abb3401585b6a00016a00017aea7483de8d83895a7fd5568300018300018300018ff080920001922a3280
+=count#5e76cd12 18e79d28 128 cb1080cb1080cb1080baff801b7401a0d001dbd301ae39801b7488173888f0808800010110dd880001881b7498d96c98fd0e887e5288000001000001000080
 @./src/plan
 =Plan_base#c53cb563 ce8711c3 16384 6bc780
 =Plan_begin_level#01decff1 4f99c18e 4096 2a3280
@@ -194,7 +195,7 @@
 =of#c7f07f7f 8de94ba1 8192 0001801b748610dd8600018600017810dd86bb3486000078000080
 =reduced#eb155b53 b1420b24 8192 3e80802a32800001011b7401c641010001011b7401c6410104ab01
 @./src/printer
-=Printer_split#1e87c896 66aa0d97 32768 585b801b7483f0808200018010dd836e5782f26a0196c08200028210dd82f26a0196c08200028255f87fe04c819e0e7e00018010dd81585b7e10dd80f26a0196c080000280e9e07c9e0e7c00017310dd7c3e807c2fe17c00017b00017900017c000173000180000180000181000182000080
+=Printer_split#1e87c896 66aa0d97 32768 585b801b7483f0808200018010dd836e5782f26a0196c08200028210dd82f26a0196c08200028255f87fe04c819e0e7e00018010dd81585b7e10dd80f26a0196c080000280e9e07d9e0e7c00017310dd7d3e807c2fe17c00017b00017a00017c00017300017f000180000181000182000080
 =Printer_write_exponent#61b3e18c 6dc0a73a 8192 3e8080585b80585b78000080
 =Printer_write_in_parentheses#58c7360e 00000000 16384 000080
 =Printer_write_operand#6ce6539f b0be7e90 32768 6e5780f26a0196c08000028000007e10dd7ef26a0196c07e00027e00000110dd7ef26a0196c07e00027e87a07d3b597a0000015c707de04c7c9e0e0100017c10dd7c3e80013e80012a320100010100017c2a327c
@@ -202,6 +203,7 @@
 =push_factor#eab7fa5d 6d17ae93 32768 10dd8055f57c2a326c3e807c2a327c6e577ff26a0196c07f00027f0a2b7300017f00007f
 =push_product#23b0dec8 f5b48e09 65536 0001801b7481af4a7e10dd7e253e7e00027e00017b00017e10dd80253e8000028000017a000080
 =sign#fd239772 c6567a8c 32768 10dd8000027f00007e00027e00027c00007a10dd7d10dd7b00007b00027a10dd7a00007a000001
+=split_term#93eed6f3 4f99c18e 2048 2a3280
 =unsigned#16be8876 eaad064d 16384 b9a0809e0e8000010110dd803e80802a327f00007d000001
 =write#b68383f4 0a4ed22c 128 000180cb10931b7493f0809300017d10dd9300079300018f585b8b43af8b585b8d585b8c585b8f00019300000100017d000080
 @./src/runs
@@ -227,39 +229,46 @@
 @./src/whole
 =Whole_abs#21f0108b 9053e837 32768 3e80802a327c00007f
 =Whole_bit_length#09b81366 fcbed21b 16384 0003801b747ff0807c00017fda457f2a327b000001
-=Whole_digit_count#f63a79ec 24ea3fe5 8192 10dd8010dd8000000110dd801b7480f0807e00017d97cd8010dd7764d677dd0077c8837751e5017ef0771b7401186101cb10771b7477186177cb1077cb1077000177000101585b0110dd77ea8d77df1f77d15a01e40601000001000001000001000001
+=Whole_digit_count#f63a79ec 24ea3fe5 8192 10dd8010dd8000000110dd801b7480f0807f00017d97cd8010dd7764d677dd0077c8837751e5017ef0771b7401186101cb10771b7477186177cb1077cb1077000177000101585b0110dd77ea8d77df1f77d15a01e40601000001000001000001000001
 =Whole_divided#5b27179f 87823a98 524288 10dd80253e8000028000008010dd7910dd791b7479da0c790b6f7900017943af01000079fd096e3e806e2a326e000001000001
-=Whole_gcd#6665f566 d05835f3 262144 10dd80253e8000028010dd7f253e7f00027f00008010dd7a10dd7a2a327a10dd7010dd6e10dd012a320110dd7010dd6f10dd012a320110dd7010dd6e00010110dd7010dd6f00016f1b746ff0806d00016b30fd6f10dd6e10dd6e04ab6e000001
+=Whole_gcd#6665f566 d05835f3 262144 10dd80253e8000028010dd7f253e7f00027f00008010dd7a10dd7a2a327a10dd7010dd6e10dd012a320110dd7010dd6e10dd012a320110dd7010dd6e00010110dd7010dd6e00016e1b746ef0806d00016b30fd6e10dd6e10dd6e04ab6e000001
 =Whole_is_negative#8b5d49bc 262a1418 262144 000380c7c680000074000001
 =Whole_is_zero#56952c49 35fa07e5 262144 10dd80253e80000080
 =Whole_negated#a3ab3d17 4b837c8f 16384 00038042c98030fd72000001
 =Whole_text_for_Shown#6e60f61c 88e450cd 16384 0003802a32802a3277000001
 =Whole_to_integer#9f7ec9f3 b4fb756f 8192 0003802a327e00007e000001
-=leading_bits#b83c652a d4b6aca8 512 825180b11e80000001
 =long_gcd#77b2917e 810a21b2 512 000180abc382121680585b01000180000080
-=long_product#f2449417 6e5e2f0f 8192 10dd80253e7b00028000007910dd80253e8000028000007e10dd7d10dd7d585b0110dd7d10dd7d00017d10dd7810dd78000176585b7d10dd7610dd7643af7600017d2a327d000001
+=long_product#f2449417 6e5e2f0f 8192 10dd80253e7b00028000007a10dd80253e8000028000007e10dd7d10dd7c585b0110dd7d10dd7c00017c10dd7810dd78000176585b7d10dd7610dd7643af7600017d2a327d000001
 =long_sum#d12e36ec 1f96b3c5 4096 10dd8010dd7c585b7c10dd7f10dd0100010110dd7f10dd7f00017f585b7f10dd7510dd7543af7500017f2a3280000001
 =of_integer#22dd1ae1 7bc0c4e8 16384 abc3801b747e00007e00007e
 =remainder#41c71809 8808435e 512 0001801b748354c882f0808100017f9e0e823f5280
+@./src/written
+=Builder_plain_factor#70955805 a1310f3b 1024 6e5780f26a0196c080000280321101e04c80cdcb80000101000280e02c0110dd80f26a0196c08000028010dd7cf26a7c96c00100017c000280b8ad7f00017ca49d80
+=Builder_power_of#1834867b 8b1e8d8b 2048 10dd8030207f30fd7d
+=Builder_product#802dc3ee 61d08302 4096 0001801b74813e807e43af7d10dd7e585b7c00017cbb347e000080
+=Builder_sum#cc11865a e7e15281 2048 0001801b7483f0808200018010dd836e5782f26a0196c08200028255f87eabc381585b7e00018000018100018210dd80000080000001
+=Builder_term#3a8a9798 46ba1983 2048 585b801b7482c6417f0001801b748175c27cabc37179ad0100010100010100010100017100017cbb347c10dd80585b7aabc380585b78000180abc3803e807d00007530fd7d2a327f
+=as_written#d6d675b4 e2eb685d 16 43af801b749200029227148cbb3492302080
+=stands_alone#4b9b42a1 163f47e8 16 4039801b749210dd92f26a0196c0920002928b0581ea7492cdcb9100018e00029210dd90f26a0196c090000290752f8f1b74926e5791f26a0196c091000291cad98ff26a0196c08f00018fe04091bb3492000080
 @big/big
 =Integer_add#a155e8e3 4f99c18e 1024 2a3280
 =Integer_add_int#7d6bf0c4 27f7c0fb 2048 1ed980fbb37ec93b7e2a3280
 =Integer_add_word#39125208 2cdeb853 2048 1b74800001801b748010dd8004ab80cb1001cb100131ab0104ab01
 =Integer_decimal#b345838c 34071050 512 0002802a32012a3280
 =Integer_div_rem_truncated#d8ec9da2 79258b11 1024 abc380ea4080000001
-=Integer_from_int#5f167da3 bfe9c54f 4096 1ed980fbb379c93b8030fd80
+=Integer_from_int#5f167da3 bfe9c54f 8192 1ed980fbb37ac93b8030fd80
 =Integer_from_sign_and_magnitude#73a900a8 59304aae 32768 10dd80000077000080
 =Integer_is_zero#db37079d 4f99c18e 1024 2a3280
 =Integer_mul_int#0be96f2f 0baad166 4096 1b7480fbb37fc93b7c614080
 =Integer_parse_decimal#6042b627 962aeb62 256 cb10800001800002803e80011b7401cb10012e1601253e0100020100010100018010dd80000101cb10800001800002803e80011b7401cb10012e1601253e0100020100010100018010dd80000101000180000180abc3802a3280000001
 =Integer_plus#32536046 519a27b8 1024 10dd8030fd80abc3012a3201abc301000101585b012a3201
-=Integer_to_int#9f2ee3f6 e2bc64d0 16384 abc38000027e1b7478000075a44777cb107d909d7dc93b7d00017310dd7d00017d00017300007d00007e
+=Integer_to_int#9f2ee3f6 e2bc64d0 16384 abc38000027e1b7479000075a44778cb107d909d7dc93b7d00017310dd7d00017d00017300007d00007e
 =Nat_add#1a89134a 784e4a2d 1024 1b7480585b7f585b7c2a3280
 =Nat_bit_length#9ef50042 483cd1e6 4096 10dd80000079fe9d80
 =Nat_compare#74c1e591 932ed54d 2048 a3b8801b747e00007e00007900017e1b74815cbb801b740100000100000100007e
 =Nat_decimal#701ead58 88741d46 512 abc3802a3201a94a80000180000101000080
 =Nat_div_rem#fb686ff0 836a01e4 2048 3e808000007c2a327f
-=Nat_from_u#cc23defc 59304aae 8192 10dd80000076000080
+=Nat_from_u#cc23defc 59304aae 8192 10dd80000075000080
 =Nat_is_zero#397e1531 8af4d7c1 4096 fcdf80
 =Nat_parse_decimal#f21c76a1 714f0571 256 10dd801b74800000013e8080cb10802a32804f5e01000001
 =Nat_pow#427d55bc dc5ce2cf 256 10dd802a327ebd677e1b7480abc37e57667e7f5a7ea3b87ef0807e585b7e1b747e857376585b0100017600007e
@@ -274,7 +283,7 @@
 =multiply_recursively#dc81efb5 83658b94 128 1be88093a201cdcb010001010001800002802a32010002801b74805eb47c10dd7c00027f10dd7b585b7b585b7e00007fcb107c200d011b7401210c0100000153dc7c585b7c00027c00017800017c0b0c7c
 =parse_groups#4e88ccbe dc05d8dc 256 18628054c880b56d010001801b7483d30d813a2f801b7480e9610154c801b56d010001011b7401d30d01cd4901000101bb34012a3280
 =powers_of_ten_for#56c94633 380fa5c8 512 cb10800000801b7475d84174b4a27054c874e7bd74000070
-=shift_right#95784f10 0b86cb4c 512 10dd80000001f080801b7482e2ca7f782d80
+=shift_right#95784f10 0b86cb4c 256 10dd80000001f080801b7481e2ca7e782d80
 =shifted_left#3046b590 994af2af 64 4cfb801b748ce02a8c000080
 =short_div#900a68eb edfc91c4 2048 0001801b7485eae0841b748400018499976c000184000080
 =subtract_from#0ae06afc 9c5c03d6 32 0001801b74893fc5890001801b748010dd800000803fc501000078
@@ -365,25 +374,29 @@
 =F64_pow#55c7ee40 2f67757f 8192 10dd805c5176cb1080cb1080f19c800e75801f387e67617e000280000280081f801b7480e93780cb1080f63b806d9001121601dbd30195b80100008030fd71
 =F64_pow_unusual#88f0d5f2 f4d9ab39 64 cb1080cb1080f19c80000280c1800110dd01000001a3b801a3b80199fa012562011b7401c97a0199fa011b740110dd010b6f011f3801f29a0110dd0100000110dd015466013d3a01861101dbd3015c51011b74011b74011b7401c12701cc038010dd80cc0380d82f801b7482d7e680bb3480cb1080cb10800b6f801b7480dbd3805c5180081f011b7401e93701cb1001f63b016d9001121601dbd30195b801000001
 =F64_sin#1d267d0f fa6cbc72 128 000280a9e480000280000180000201a9e40100020172ef01565001852001746401d94080a2e8805b5701035a8000018051e501000080
-=F64_trunc#08b90c58 c06aa799 512 d98480000001000080
 =Int_gcd#5d9d3d9b 2b2a47ee 32768 1b748000017d00017f1b74800001790001801b7480f0807d00017f1b7480f080790001800001801b7483d02982000080
 =Int_ilog#9ca84a9e b5b46cba 8192 9fb080
 =List_extend#1b411c04 4f99c18e 8192 2a3280
-=List_filled_with_copies#b1c61559 320fb825 128 0001801b7488bb3487000080
+=List_filled_with_copies#b1c61559 320fb825 128 0001801b7488bb3488000080
 =Map_clear#3841c7a6 5c146f1a 4096 1b74801b7475645275000175000280000075000080
+=Map_find#4c5e031b eb2b450b 16384 1b74800001751b747a10dd7a000173bb347900017400007578a58010dd80585b8043af01000180abc301585b0143af0178a501abc30100010100010100000124e780cad97ec93b7e000101a3b87e00016f00017e00048000007e00007e82516f00016600016f00006f000001
 =Map_find#5fc5ad70 d5a099e4 32768 1b74800001701b74743e807400016ebb347300016e00007078a58010dd80585b8043af01000180abc301585b0143af0178a501abc30100010100010100000124e780599b7ec93b7e000101a3b87e00016d00017e00048000007e00007e82516d00016b00016b00006d000001
-=Map_find#79dcfd1e d5a099e4 131072 1b74800001711b74763e8075000168bb347500017100007178a58010dd80585b8043af01000180abc301585b0143af0178a501abc30100010100010100000124e780599b80c93b80000101a3b87a00016d00017a00048000008000007a82516d00016b00016b00006d000001
-=Map_find#ae6784f2 eb2b450b 65536 1b74800001761b747a10dd7a00016cbb347a00017600007678a58010dd80585b8043af01000180abc301585b0143af0178a501abc30100010100010100000124e780cad97ec93b7e000101a3b87e00017100017e00048000007e00007e82517100016c000170000071000001
+=Map_find#79dcfd1e d5a099e4 131072 1b74800001711b74763e8075000168bb347500017100007178a58010dd80585b8043af01000180abc301585b0143af0178a501abc30100010100010100000124e780599b80c93b80000101a3b87a00016e00017a00048000008000007a82516e00016d00016b00006e000001
+=Map_find#ae6784f2 eb2b450b 65536 1b74800001761b747a10dd7a00016cbb347a00017600007678a58010dd80585b8043af01000180abc301585b0143af0178a501abc30100010100010100000124e780cad97ec93b7e000101a3b87e00017000017e00048000007e00007e82517000016d00016f000070000001
+=Map_find_room_by_probing#36ecfdb6 83fbf4f0 128 0f7880585b7f78a580585b8043af014a6d8078a57a46ba7a00007aabc380abc301585b0143af01585b010004800000010000802a3201000001
 =Map_find_room_by_probing#c8b92b62 83fbf4f0 1024 0f7880585b7f78a580585b8043af014a6d8078a57b46ba7b00007babc37fabc301585b0143af01585b0100047f00000100007f2a3201000001
 =Map_find_room_by_probing#e73969ce 83fbf4f0 512 0f7880585b7f78a580585b8043af014a6d8078a57b46ba7b00007babc37fabc301585b0143af01585b0100047f00000100007f2a3201000001
 =Map_position_or_insert#9552471a 3e30ce52 131072 abc380000080733c7a
 =Map_position_or_insert#a01a4164 3e30ce52 65536 abc38000007e733c7e
-=Map_probe#d43b090d 0bb2b497 1024 43af801b7480aad68078a5800001011030801b7480000080000001cad9773f52773f7e01000001
-=Map_probe#efb85e8e ecea4d65 512 43af801b7480aad68078a57f00010110307f1b747f00007f000001599b7b3f527b3f7e01000001
-=Map_put#2bc1cd58 cbac47ef 32768 cb10802a32011b74800001771b747c10dd7b000101bb347b00017710dd770001011b747700017778a58010dd80585b8043af0124e780cad901c93b01000101a3b88000017200018010dd8000010110dd801b7480000201c45380645201000280000180a38f760001010001760005800001018cf58000bd76000180000080000001000001
+=Map_position_or_insert#dd321cf3 3e30ce52 16384 abc38000007e733c7e
+=Map_probe#d43b090d 0bb2b497 1024 43af801b7480aad68078a5800001011030801b7480000080000001cad9793f52793f7e01000001
+=Map_probe#e92bafcc 0bb2b497 128 43af801b7480aad68078a5800001011030801b7480000080000001cad9723f52723f7e01000001
+=Map_probe#efb85e8e ecea4d65 512 43af801b7480aad68078a57f00010110307f1b747f00007f000001599b7c3f527c3f7e01000001
+=Map_put#2bc1cd58 cbac47ef 32768 cb10802a32011b74800001771b747c10dd7b000101bb347b00017710dd770001011b747700017778a58010dd80585b8043af0124e780cad901c93b01000101a3b88000017100018010dd8000010110dd801b7480000201c45380645201000280000180a38f760001010001760005800001018cf58000bd76000180000080000001000001
+=Map_put#59628ed3 cbac47ef 8192 cb10802a32011b74800001761b747a10dd7a000101bb347a00017610dd760001011b747600017578a58010dd80585b8043af0124e780cad901c93b01000101a3b88000017100018010dd8000010110dd801b7480000201c45380645201000280000180a38f750001010001750005800001018cf58000bd75000180000080000001000001
 =Map_put#8147ab9b abdf936e 16384 cb10802a32011b74800001771b747b3e807b000101bb347b00017710dd770001011b747700017678a58010dd80585b8043af0124e780599b01c93b01000101a3b88000017100018010dd8000010110dd801b7480000201c45380645201000280000180a38f760001010001760005800001018cf58000bd76000180000080000001000001
 =Map_set#b8e13ae8 cbac47ef 128 cb10802a32011b74800001711b747110dd01000101bb340100017110dd710001011b747100017178a58010dd80585b8043af0124e780cad901c93b01000101a3b88000010100018010dd8000010110dd801b7480000201c45380645201000280000180a38f010001010001010005800001018cf58000bd01000180000080000001000001
-=Map_set#d654f79a abdf936e 16384 cb10802a32011b74800001701b74743e8073000101bb347300017010dd700001011b747000017078a58010dd80585b8043af0124e780599b01c93b01000101a3b88000016d00018010dd8000010110dd801b7480000201c45380645201000280000180a38f6d00010100016d0005800001018cf58000bd6d000180000080000001000001
+=Map_set#d654f79a abdf936e 16384 cb10802a32011b74800001701b74743e8073000101bb347300017010dd700001011b747000017078a58010dd80585b8043af0124e780599b01c93b01000101a3b88000016d00018010dd8000010110dd801b7480000201c45380645201000280000180a38f6e00010100016e0005800001018cf58000bd6e000180000080000001000001
 =Slice_any#00a295c3 b0687c11 64 0001801b7485000284000001bb3484000080
 =Slice_any#96a62722 bbc53896 4096 0001801b748010dd80000080bb3401000001
 =Slice_any#e4718d98 8e672b92 128 0001801b74873e8086000001bb3486000080
@@ -406,10 +419,12 @@
 =Text_add_figures#06934368 7f545237 16 4179805e4e801b7480cb108070f67e4e1d01696a7e07210107217e4e1d7e00017eb2697ec78a014e1d01696a010721010721014e1d011b7401f080010001015e8c012f4d01f11f8000017e1b74844e1484bb347e00017e1b74884e1488bb347e000080
 =Text_add_int#b94fedba f617a545 16384 cb10801b7480271f80585b7a000080
 =WordParts_list#fbe7c2b9 1abea02a 4096 0001800001821b748210dd8110dd8010dd8010dd80253e80000281bb347b10dd8200018054c880bb347f1b748510dd8410dd8410dd8410dd84253e84000284000101bb348400017fbb347d86447f5a647dbb347c9def7b10dd0110dd0110dd01253e0100027b00017bbb340100017cabc37cbb340100017c00018010dd82000180000080
-=add_cell#e222fd5b f94887c0 65536 00bd8046ba801886808251672a3267000001
+=add_cell#e222fd5b f94887c0 65536 00bd8046ba801886808251692a3269000001
 =ascii_prefix_size#0c0b6378 aeaa3175 1024 cb108030fd6e1b74801b747e10dd7d000101ee007d7fbb7a00017e1b7486cb108638b901e04086cad97e00017ea8bc0171fc01ae920100017ebb34811b7489cb108938b901e040895f7b81310501f5788100017ebc7f7f70270100010100010110dd80000101000180000080
 =build_table#0b2ad01d 59939b62 512 43af801b748010dd8010dd8000010110dd801b747f585b7c1b748210dd82585b8243af01bb3482585b801b748c12e38c3f7e8c10dd80f43580bb34012a3201
 =build_table#4a4ce63a 59939b62 256 43af801b748010dd8010dd8000010110dd801b747f585b7c1b748210dd82585b8243af01bb3482585b801b748c12e38c3f7e8c10dd80f43580bb34012a3201
+=build_table#6a286b38 59939b62 128 43af801b748010dd8010dd8000010110dd801b747f585b7b1b748110dd81585b8143af01bb3481585b801b748c12e38c3f7e8c10dd80f43580bb34012a3201
+=cell_of_entry#2c7c7fca 3885f9b4 16 3e80803bab0120c1800002800001011030800001801b74856a558500008000028499c701fc4784bb3483345080bb34803c80010001800001847a0284000001
 =cells_for#2e12c130 18dfdc31 1024 585b801b74831b7483000201c45383645201000283bc9382000080
 =choose_index#ecc84296 f7564351 1024 277280
 =digits_to_ascii#dd655fda 268d4c75 4096 e8a1801b7486719c86000080
@@ -428,6 +443,7 @@
 =quick_hash_native#2ff74346 575533f1 32768 a0c58055c50165e501000101331480779b80779b011c3a8055c50165e501000101331480779b80779b01aeb080cb1080c99c807c990165e5011cd301000080
 =quick_hash_native#75e93db0 5c928fbc 131072 9a598055c50165e501000101331480779b80779b010fce808a940155c50165e501000101331401779b01779b01bbe401000380ee438055c50165e501000101331480779b80779b011c3a8055c50165e501000101331480779b01779b801c3a8055c58065e580000180331480779b80779b01bbe480ee430155c50165e501000101331401779b01779b011c3a0155c50165e501000101331401779b01779b01e99b0165e501320d01ee00011b7401a47c0165e501bb34016d3f0165e501000101cb1001d2e80165e5010001011b7401d5ee0165e50100010155c50165e501000101000101000101000101df6680cb1080c99c807c990165e5011cd301000080000001
 =quick_hash_native#942c3ba1 dfc4f138 65536 a0c58055c50165e501000101331480779b80779b01aeb080cb1080c99c807c990165e5011cd301000080
+=quick_hash_native#ba528546 dfc4f138 16384 a0c58055c50165e501000101331480779b80779b01aeb080cb1080c99c807c990165e5011cd301000080
 =u64_div_wide#9065de7e 2c9f43ee 2048 cb1080000001858a80
 =u64_mul_high#98b4209f 942dc7f2 1048576 b97480
 =up_to_four_digits#4bbf96c5 61969e46 16384 aa5280
