@@ -41,7 +41,7 @@
   typed with an `x`, even as `x - x`. If rounding may hide that they're 0, the error is `infinity`.
 - At order 1 or more, `abs(u)` and `sign(u)` are refused as a corner where u is 0, if u was typed with
   an `x` and doesn't simplify to a number. If rounding may hide that it's 0, the error is `infinity`.
-  A corner is reported before a step that's in doubt or out of range, and before any of the derivative's.
+  A corner is reported before a step that's in doubt or out of range, or that's only in the derivative.
 - If rounding may have changed a `sign`, the error covers each value that it could have. It's `infinity`
   if that `sign` is in the point, or under a division, root or other step that isn't always defined,
   unless signs alone show that the step is.

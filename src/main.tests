@@ -404,7 +404,7 @@ test "asin and acos have no value at a number just past 1" {
   expect value_at(each("x+asin(1+1e-20)", "x+acos(-1-1e-20)"), 1, "0") == "undefined"
 }
 
-test "any other step that rounds onto the edge of its domain is trusted" {
+test "any other step that rounding leaves within 1e-6 of its domain is trusted" {
   expect value_at("sqrt(1-x^2)", 0, "1") == "0 +/- 2.2e-8"
   expect value_at("asin(x)", 0, "1+1e-20") == "1.570796327 +/- 2.2e-8"
 }
