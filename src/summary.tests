@@ -129,6 +129,11 @@ test "so it is where a part comes again inside a factor, or gathering leaves a n
   expect expect_counted_as_typed("{text} + e - pi + (pi - e)", 0)
 }
 
+test "so it is where gathering leaves 1 over a power" {
+  expect expect_counted_as_typed("sqrt(cos(x)*cos(x))^x", 1)
+  expect expect_counted_as_typed("1/sqrt(2*x^2)*pi/sqrt(2*x^2) + exp(1/x^2) + e - x + (x - e)", 0)
+}
+
 test "a sum that gathering leaves in parentheses keeps them, and has no factor of 1" {
   gathered = derived("sqrt(x + 1)*pi*sqrt(x + 1)/pi", 0)
   expect show(gathered, 100) == "(x + 1)"

@@ -71,15 +71,19 @@ fn Builder.term(edit self, id: Id) -> Id {
     }
   }
 
-  if below is [only] {
-    above.push(Power { base: only.base, exponent: only.exponent.negated() })
-  } else if @product(below) is some(base) {
-    above.push(Power { base, exponent: fraction.whole(-1) })
-  }
-
+  if @product(below) is some(divisor) { above.push(@reciprocal(divisor)) }
   rest = @product(above) else return @built.add_number(coefficient)
   if coefficient.is_one() { return rest }
   @built.add(:scaled, @built.add_number(coefficient), rest)
+}
+
+fn Builder.reciprocal(self, id: Id) -> Power {
+  cell = @built.cells[id]
+  if cell.is_a(:power) and @built.number(cell.right()) is some(exponent) {
+    return Power { base: cell.left(), exponent: exponent.negated() }
+  }
+
+  Power { base: id, exponent: fraction.whole(-1) }
 }
 
 // A built cell's coefficient, if it has one, and whatever that multiplies.

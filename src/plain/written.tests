@@ -58,7 +58,12 @@ fn term(edit written: Formula, source: Formula, id: Id) -> Id {
     }
   }
 
-  if below is [only] {
+  if below is [only]
+      and only.exponent.is_one()
+      and written.nodes[only.base] is :power(base, raised)
+      and written.number(raised) is some(exponent) {
+    above.push(power(edit written, base, exponent.negated()))
+  } else if below is [only] {
     above.push(power(edit written, only.base, only.exponent.negated()))
   } else if not below.is_empty() {
     divisors = below.map(factor => power(edit written, factor.base, factor.exponent))
