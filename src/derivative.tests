@@ -2,6 +2,7 @@ import ./cell { Cell }
 import ./evaluate { Estimate, evaluate }
 import ./formula { Formula }
 import ./heap { Limit }
+import ./helpers { worked_out }
 import ./model
 import ./parser
 import ./printer
@@ -10,10 +11,7 @@ import ./taylor
 import ./tidy { tidy }
 
 fn derived(text: Str, order: Size) -> Text {
-  var heap = Heap(1000, collects_always: true)
-  result = repeatedly(edit heap, parser.parse(edit heap, text), order)
-  expect heap.mark() == Handle(1)  // Nothing else is kept alive.
-  printer.write(formula.read(heap, result), 1000)
+  printer.write(worked_out(text, order, Heap(1000, collects_always: true)), 1000)
 }
 
 test derived {
@@ -64,7 +62,11 @@ test "a pass differentiates each distinct subexpression at most once" {
   }
 }
 
-test "so does a pass in a heap that keeps filling" (seed: u64, gap: Gap, is_frugal: Bool) {
+test "a pass differentiates each subexpression at most once, in a heap that keeps filling" (
+  seed: u64,
+  gap: Gap,
+  is_frugal: Bool,
+) {
   var heap = Heap(100_000, collects_every: gap)
   text = model.random_tree(seed).written()
   var latest = parser.parse(edit heap, text) catch algebra.DivisionByZero(_) { return }
@@ -166,11 +168,6 @@ test "passes take over if a leap doesn't fit" {
 }
 
 type Order = Int where 0 <= it <= 3
-
-fn worked_out(text: Str, order: Size, take heap: Heap) -> Formula {
-  root = repeatedly(edit heap, parser.parse(edit heap, text), order)
-  formula.read(heap, root)
-}
 
 fn expect_model_value(seed: u64, order: Order, x: F64) {
   tree = model.random_tree(seed)
@@ -307,6 +304,12 @@ test "what fits in one heap fits in every larger one, whenever it collects" (
   expect smallest_heap(text, order, (smallest else 0) + 3, collects_always: true) == smallest
 }
 
+test "what fits in one heap fits in every larger one, at an order that takes a trial leap" {
+  set_time_limit(120s)
+  expect smallest_heap(each("1/x", "sin(x - 1)", "x^2*exp(x)", "sin(x) + x^70"), 66, 250)
+    is not none
+}
+
 test "ln(abs(u)) has the very derivatives that ln(u) has, in any heap" (
   seed: u64,
   order: LeapOrder,
@@ -322,12 +325,6 @@ test "ln(abs(u)) has the very derivatives that ln(u) has, in any heap" (
   smallest = smallest_heap("ln(abs({u}))", order + 1, 60)
   expect smallest_heap("ln(abs({u}))", order + 1, (smallest else 0) + 3, collects_always: true)
     == smallest
-}
-
-test "so it is at an order that takes a trial leap" {
-  set_time_limit(120s)
-  expect smallest_heap(each("1/x", "sin(x - 1)", "x^2*exp(x)", "sin(x) + x^70"), 66, 250)
-    is not none
 }
 
 // Whether a leap pays is decided by this, and that decides what fits.

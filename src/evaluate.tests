@@ -1,16 +1,12 @@
 import random
 import ./algebra { DivisionByZero }
 import ./cell { Cell }
-import ./derivative
-import ./heap { Heap }
+import ./helpers { worked_out }
 import ./model
-import ./parser
 import ./real { Real }
 
 fn derivative_at(text: Str, order: Size, x: F64) -> Estimate {
-  var heap = Heap(100_000)
-  root = derivative.repeatedly(edit heap, parser.parse(edit heap, text), order)
-  evaluate(formula.read(heap, root), Estimate { value: x, error: 0.0 })
+  evaluate(worked_out(text, order), Estimate { value: x, error: 0.0 })
 }
 
 fn shown(text: Str, order: Size, x: F64) -> Text { "{derivative_at(text, order, x)}" }
@@ -47,7 +43,7 @@ test "a value that cancellation has spoiled says so" {
 }
 
 fn shown_at(text: Str, at: Str) -> Text {
-  "{evaluate(parsed(text, 0), evaluate(parsed(at, 0), none))}"
+  "{evaluate(worked_out(text), evaluate(worked_out(at), none))}"
 }
 
 // Each of these once showed an error that was too small.
@@ -77,12 +73,6 @@ test "debris needs no value" {
   expect evaluate(formula, none).value == 1.0
 }
 
-fn parsed(text: Str, order: Size) -> Formula {
-  var heap = Heap(100_000)
-  root = derivative.repeatedly(edit heap, parser.parse(edit heap, text), order)
-  formula.read(heap, root)
-}
-
 fn true_value(formula: Formula, point: Formula, bits: Size) -> Real {
   real.value_of(formula, real.value_of(point, real.ratio(0, 1, bits)))
 }
@@ -90,7 +80,10 @@ fn true_value(formula: Formula, point: Formula, bits: Size) -> Real {
 // Returns what's shown, or none if there's no value to compare. The true value is worked out twice,
 // and the difference is how far that itself can be trusted.
 fn expect_honest(text: Str, order: Size, at: Str) -> Text? {
-  (result, point) = (parsed(text, order), parsed(at, 0)) catch DivisionByZero(_) { return none }
+  (result, point) = (worked_out(text, order), worked_out(at)) catch DivisionByZero(_) {
+    return none
+  }
+
   estimate = evaluate(result, evaluate(point, none)) catch NoValue(_) { return none }
   (rough, truth) = (
     true_value(result, point, 1200),
@@ -140,7 +133,7 @@ test "the digits shown are right, or else the error shown covers the true one" (
   _ = expect_honest(text, order, points[random.new(~seed).below(points.size)])
 }
 
-test "so it is for each function, at each hard point" {
+test "the error shown covers the true one for each function, at each hard point" {
   set_time_limit(120s)
   others: List<Text> = [
     "1/x", "1/x^2", "x^2", "x^3", "sqrt(x)", "x^(1/9)", "x^(-1/2)", "2^x", "x^x",

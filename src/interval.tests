@@ -36,7 +36,7 @@ test "an operation's result holds every value that it could have" (a: Drawn, b: 
   }
 }
 
-test "so does a power or a root" (a: Drawn, bits: Bits) {
+test "a power or a root holds every value that it could have" (a: Drawn, bits: Bits) {
   u = a.interval()
   for x in u.samples() {
     var power = fraction.whole(1)

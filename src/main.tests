@@ -1,6 +1,7 @@
 // These tests run the real main on a simulated machine.
 import random
 import server/scenarios { CommandResult, run_command }
+import ./helpers { worked_out }
 import ./model
 import ./real
 import ./taylor
@@ -92,19 +93,25 @@ test "--stats reports the forced collections" with scenarios {
   })
 }
 
-// What `--at` shows, or else the name of its refusal.
-fn value_at(text: Str, order: Size, at: Str) -> Text { value_in(Heap(100_000), text, order, at) }
-
-fn value_in(take heap: Heap, text: Str, order: Size, at: Str) -> Text {
+// What `--at` shows, with any `form` of true value, or else the name of its refusal.
+fn value_at(
+  text: Str,
+  order: Size,
+  at: Str,
+  form: Form? = none,
+  take heap: Heap = Heap(100_000),
+) -> Text {
   options = Options {
     formula: cli.AnyText(text),
     order,
     at: cli.AnyText(at),
+    digits: if form is some(:digits(count)) { count } else { none },
+    exact: form is some(:exact),
     collect_always: false,
     stats: false,
   }
 
-  answer(edit heap, options) catch NoValue(e) { e.name }
+  (answer(edit heap, options) catch NoValue(e) { e.name }) catch Refusal(e) { e.name }
 }
 
 test "a pole that rounding hid still shows, after a bounded function or in a derivative" {
@@ -203,11 +210,7 @@ test "the logarithm of a part that overflows is trusted only if that part is pos
   expect not is_sign_plain and (shown == "1 +/- infinity" or shown == "undefined" and has_underflow)
 }
 
-fn precise_value(text: Str) -> real.Real {
-  var heap = Heap(100_000)
-  root = parser.parse(edit heap, text)
-  real.value_of(formula.read(heap, root), real.ratio(0, 1, 2048))
-}
+fn precise_value(text: Str) -> real.Real { real.value_of(worked_out(text), real.ratio(0, 1, 2048)) }
 
 test "whatever overflows beside an undefined step, the formula is refused" (seed: u64) {
   var rng = random.new(seed)
@@ -230,7 +233,7 @@ test "a step that simplifying removes is still judged" with scenarios {
   })
 }
 
-test "such a step goes by its sign if it has to, and its numbers stay exact" {
+test "a step that simplifying removes goes by its sign if it has to, and keeps exact numbers" {
   expect value_at("ln(exp(x))+x^(6/3)/(1e30+1-1e30)", 1, "-1000") == "-1999"
   expect value_at("x*exp(x)/exp(x)", 0, "2") == "2"
   expect value_at("x + 0*ln(x^201)", 1, "100") == "1"
@@ -263,7 +266,7 @@ test "a mistake that comes after an undefined step is still reported" with scena
 
 test "steps that were simplified away take no room in the heap" {
   text = List.filled_by(200, k => "0*ln(x + {k})").join(" + ")
-  expect value_in(Heap(8), "x + {text}", 1, "0.5") == "1"
+  expect value_at("x + {text}", 1, "0.5", heap: Heap(8)) == "1"
 }
 
 const exact_points = [-3.0, -1.0, 0.0, 0.5, 1.0, 2.0]
@@ -298,11 +301,9 @@ fn expect_judged_as_typed(seed: u64, order: Order, x: F64) -> model.Outcome {
 
 // The derivative's value, whether or not the formula has one.
 fn unjudged_value(text: Str, order: Size, at: Str) -> Text {
-  var heap = Heap(100_000)
-  point = parser.parse(edit heap, at)
-  x = evaluate(formula.read(heap, point), none)
-  root = derivative.repeatedly(edit heap, parser.parse(edit heap, text), order)
-  "{evaluate(formula.read(heap, root), x)}" catch e { e.name }
+  x = evaluate(worked_out(at), none)
+  result = worked_out(text, order)
+  "{evaluate(result, x)}" catch e { e.name }
 }
 
 test "there's a value only where each typed step has one" (seed: u64, order: Order) {
@@ -341,10 +342,10 @@ test "steps are judged alike in any heap, whenever it collects" (seed: u64, orde
   text = "{model.random_tree(seed).written()} + 0*{model.random_tree(~seed).written()}"
   at = "{exact_points[gap % 6]}"
   expected = value_at(text, order, at) catch DivisionByZero(_) { return }
-  expect value_in(Heap(100_000, collects_always: true), text, order, at) == expected
-  expect value_in(Heap(100_000, collects_every: 1 + gap % 7), text, order, at) == expected
+  expect value_at(text, order, at, heap: Heap(100_000, collects_always: true)) == expected
+  expect value_at(text, order, at, heap: Heap(100_000, collects_every: 1 + gap % 7)) == expected
   for limit in 1..=40 {
-    shown = value_in(Heap(limit), text, order, at) catch HeapFull(_) { continue }
+    shown = value_at(text, order, at, heap: Heap(limit)) catch HeapFull(_) { continue }
     expect shown == expected
   }
 }
@@ -379,7 +380,7 @@ test "0^0 has a slope only if its exponent was typed with no x" (
   (bases, exponents) = (spellings(base), spellings(exponent))
   (u, v) = (bases[rng.below(bases.size)], exponents[rng.below(exponents.size)])
   text = "exp(x - 1) + {vanishing[rng.below(vanishing.size)].replace("#", "(({u})^({v}))")}"
-  shown = value_in(Heap(1000, collects_always: rng.below(2) == 0), text, order, "1")
+  shown = value_at(text, order, "1", heap: Heap(1000, collects_always: rng.below(2) == 0))
 
   may_jump = order > 0 and v.replace("exp", "").contains("x")
   if base is :zero and exponent is :zero and may_jump {
@@ -404,7 +405,7 @@ test "asin and acos have no value at a number just past 1" {
   expect value_at(each("x+asin(1+1e-20)", "x+acos(-1-1e-20)"), 1, "0") == "undefined"
 }
 
-test "any other step that rounding leaves within 1e-6 of its domain is trusted" {
+test "a rounded argument is trusted if it stays within 1e-6 of its domain" {
   expect value_at("sqrt(1-x^2)", 0, "1") == "0 +/- 2.2e-8"
   expect value_at("asin(x)", 0, "1+1e-20") == "1.570796327 +/- 2.2e-8"
 }
@@ -469,7 +470,7 @@ test "however its argument is rounded, no step that's over 1e-6 outside its doma
   }
 }
 
-test "a step is still trusted if it can't be that far outside" {
+test "a step is trusted if it can't be over 1e-6 outside its domain" {
   // With 1e8, the base's error is about 2e-8, and with 1e11 it's 2e-5.
   step = steps_with_an_edge[each(0..steps_with_an_edge.size)]
   expect value_at("x + 0*{step.replace("#", "x + 1e8 - 1e8 - 1")}", 1, "1") == "1"
@@ -623,19 +624,6 @@ test "--digits gives a bound or refuses, where it can't settle a value" with sce
   })
 }
 
-// What's printed with one of the two options, or else the name of its refusal.
-fn true_value_in(take heap: Heap, text: Str, order: Size, at: Str, form: Form) -> Text {
-  options = Options {
-    formula: cli.AnyText(text),
-    order,
-    at: none,
-    collect_always: false,
-    stats: false,
-  }
-
-  true_value_at(edit heap, options, at, form) catch Refusal(e) { e.name }
-}
-
 fn read_number(text: Str) -> real.Real {
   (top, bottom) = text.cut('/')
   real.parse(top, 800).over(real.parse(bottom else "1", 800))
@@ -654,9 +642,7 @@ test "true values agree with a formula's Taylor series" (
   truth = taylor.derivative(tree, real.parse(at, 800), order) catch real.NoValue(_) { return }
   noise = real.parse("1e-120", 800)
   for form in [Form.exact, :digits(digits)] {
-    shown = true_value_in(Heap(100_000), tree.written(), order, at, form) catch DivisionByZero(_) {
-      return
-    }
+    shown = value_at(tree.written(), order, at, form) catch DivisionByZero(_) { return }
 
     // The model takes a step that rounds onto an edge to be on it.
     if shown == "unsettled" or shown == "not_a_fraction" and form is :exact { continue }
@@ -679,13 +665,11 @@ test "there's a true value only where each typed step has one" (seed: u64, order
   (tree, x) = (model.random_tree(seed), exact_points[pick % 6])
   hidden = "x^3 + {vanishing[pick / 6 % 4].replace("#", tree.written())}"
   for form in [Form.exact, :digits(5)] {
-    shown = true_value_in(Heap(100_000), hidden, order, "{x}", form) catch DivisionByZero(_) {
-      return
-    }
+    shown = value_at(hidden, order, "{x}", form) catch DivisionByZero(_) { return }
 
     match tree.outcome(x, order) {
       :undefined => expect tree.refusals(x, order).has(shown)
-      :exact(_) | :rounded(_) => expect shown == true_value_in(Heap(100), "x^3", order, "{x}", form)
+      :exact(_) | :rounded(_) => expect shown == value_at("x^3", order, "{x}", form, Heap(100))
       :unsure => {}
     }
   }
@@ -718,13 +702,10 @@ test "a long fraction is the one that reducing every step gives" (
 
   // With the point in place of x, the simplifier works it out, unless a power is very long.
   (text, at) = (parts[parts.size - 1], "{top}/({bottom} + 1)")
-  var heap = Heap(100_000)
-  root = parser.parse(edit heap, with_x_as(text, at)) catch DivisionByZero(_) { return }
-  simplified = formula.read(heap, root)
+  simplified = worked_out(with_x_as(text, at)) catch DivisionByZero(_) { return }
   expected = simplified.number(simplified.root) else return
-  expect true_value_in(Heap(100_000), text, 0, at, :exact) == "{expected}"
-  expect true_value_in(Heap(100_000), text, 0, at, :digits(30))
-    == rounding.of_fraction(expected, 30)
+  expect value_at(text, 0, at, :exact) == "{expected}"
+  expect value_at(text, 0, at, :digits(30)) == rounding.of_fraction(expected, 30)
 }
 
 test "it's a step's length in lowest terms that decides whether it's exact" {
@@ -737,7 +718,7 @@ test "it's a step's length in lowest terms that decides whether it's exact" {
     ("(-1)^(x + 1 - x)", "-1"),
     ("sqrt(x + 3 + x - 2*x + 1)", "2"),
   ] {
-    expect true_value_in(Heap(100_000), text, 0, at, :exact) == expected
+    expect value_at(text, 0, at, :exact) == expected
   }
 }
 
@@ -746,7 +727,7 @@ test "whatever surrounds a pole, there's no true value there" (seed: u64, order:
   var rng = random.new(seed)
   (pole, point) = poles[rng.below(poles.size)]
   text = "x + 0*({surrounded(edit rng, pole.replace("#", "x"))})"
-  expect true_value_in(Heap(100_000), text, order, point, :digits(5)) is "unsettled" | "undefined"
+  expect value_at(text, order, point, :digits(5)) is "unsettled" | "undefined"
 }
 
 test "a true value is the same in any heap, and fits wherever --at does" (
@@ -758,17 +739,16 @@ test "a true value is the same in any heap, and fits wherever --at does" (
   text = "{model.random_tree(seed).written()} + 0*{model.random_tree(~seed).written()}"
   at = ["1/3", "sqrt(2)", "1e10 + 0*ln(3)", "-1", "0"][gap % 5]
   form: Form = if gap % 2 == 0 { :exact } else { :digits(20) }
-  expected = true_value_in(Heap(100_000), text, order, at, form) catch DivisionByZero(_) { return }
-  expect true_value_in(Heap(100_000, collects_always: true), text, order, at, form) == expected
-  expect true_value_in(Heap(100_000, collects_every: 1 + gap % 7), text, order, at, form)
-    == expected
+  expected = value_at(text, order, at, form) catch DivisionByZero(_) { return }
+  expect value_at(text, order, at, form, Heap(100_000, collects_always: true)) == expected
+  expect value_at(text, order, at, form, Heap(100_000, collects_every: 1 + gap % 7)) == expected
 
   for limit in 1..=200 {
-    plain = value_in(Heap(limit), text, order, at) catch HeapFull(_) { continue }
+    plain = value_at(text, order, at, heap: Heap(limit)) catch HeapFull(_) { continue }
 
     // Plain --at doesn't differentiate a formula that it refuses as typed.
     if plain is "undefined" | "corner" { return }
-    expect true_value_in(Heap(limit), text, order, at, form) == expected
+    expect value_at(text, order, at, form, Heap(limit)) == expected
     return
   }
 }
@@ -880,15 +860,16 @@ test "a corner is named as the reason, unless another typed step is undefined" (
   rng.shuffle(edit parts)
 
   (text, expected) = (parts.join(" + "), if is_undefined { "undefined" } else { "corner" })
-  expect value_in(Heap(1000, collects_always: rng.below(2) == 0), text, order + 1, "1") == expected
+  expect value_at(text, order + 1, "1", heap: Heap(1000, collects_always: rng.below(2) == 0))
+    == expected
   for form in [Form.exact, :digits(5)] {
-    expect true_value_in(Heap(1000), text, order + 1, "1", form) == expected
+    expect value_at(text, order + 1, "1", form, Heap(1000)) == expected
   }
 }
 
 test "a corner doesn't hide a step that takes more precision to find undefined" {
   text = "abs(x) + ln(sin(pi + 1e-500)){each("", " + exp(1e7)")}"
-  expect true_value_in(Heap(1000), text, 1, "0", each(Form.exact, :digits(5))) == "undefined"
+  expect value_at(text, 1, "0", each(Form.exact, :digits(5)), Heap(1000)) == "undefined"
 }
 
 // Each is 0 at this point, and changes its sign there.
@@ -910,8 +891,7 @@ test "whatever surrounds a corner or a jump, no slope there is trusted" (seed: u
   expect is_refused_or_doubted(value_at(text, order + 1, point))
 
   form: Form = if rng.below(2) == 0 { :exact } else { :digits(5) }
-  expect true_value_in(Heap(100_000), text, order + 1, point, form) is "unsettled" | "undefined"
-    | "corner"
+  expect value_at(text, order + 1, point, form) is "unsettled" | "undefined" | "corner"
 }
 
 test "a sign that rounding may have changed can't make a later step look defined" {
@@ -966,11 +946,6 @@ const delicate_steps: List<Text> = [
   "1/(#)", "x*(#)", "x + #", "(#)/3 - 1/3", "sign(#)", "tan(pi*(#)/2)",
 ]
 
-// As `true_value_in`, with any mistake in the point.
-fn true_answer(text: Str, order: Size, at: Str, form: Form) -> Text {
-  true_value_in(Heap(100_000), text, order, at, form) catch BadPoint(e) { "--at: {e.reason}" }
-}
-
 test "--exact settles what --digits does, and gives the same value or none" (
   seed: u64,
   order: Order,
@@ -984,12 +959,17 @@ test "--exact settles what --digits does, and gives the same value or none" (
 
   at = ["0", "1", "-2", "1/3", "-pi"][rng.below(5)]
   (text, point) = if is_in_point { ("x^2", with_x_as(part, at)) } else { ("x^2*({part})", at) }
-  exact = true_answer(text, order, point, :exact) catch DivisionByZero(_) { return }
-  rounded = true_answer(text, order, point, :digits(30))
+  exact = (value_at(text, order, point, :exact) catch DivisionByZero(_) {
+    return
+  }) catch BadPoint(e) {
+    "--at: {e.reason}"
+  }
+
+  rounded = value_at(text, order, point, :digits(30)) catch BadPoint(e) { "--at: {e.reason}" }
   if Refusal.from_name(rounded) is not none or rounded.starts_with("--at") {
     expect exact == rounded
   } else if exact != "not_a_fraction" {
-    expect Refusal.from_name(exact) is none and true_answer("x", 0, exact, :digits(30)) == rounded
+    expect Refusal.from_name(exact) is none and value_at("x", 0, exact, :digits(30)) == rounded
   }
 }
 
@@ -1007,14 +987,14 @@ test "what follows from the sign of an inexact value is only exact where any val
     ("x^(2 + (-1)^(#))", "0"),
     ("x^(1 - abs((-1)^(#)))", "not_a_fraction"),
   ] {
-    expect true_answer(text.replace("#", sign), 0, "0", :exact) == expected
+    expect value_at(text.replace("#", sign), 0, "0", :exact) == expected
   }
 
-  expect true_answer("x", 0, sign, :exact) == "not_a_fraction"
+  expect value_at("x", 0, sign, :exact) == "not_a_fraction"
 }
 
 test "a negative number's power needs its exponent's derivative to simplify to 0" {
   expect value_at("(-2)^sign(x)", 1, "-0.81") == "0"
   expect value_at("(-1)^(0.5*(x + abs(x))*x)", 1, "-0.81") == "undefined"
-  expect true_value_in(Heap(100), "(-1)^(x + abs(x))", 1, "-0.81", :exact) == "undefined"
+  expect value_at("(-1)^(x + abs(x))", 1, "-0.81", :exact, Heap(100)) == "undefined"
 }

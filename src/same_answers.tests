@@ -5,6 +5,7 @@ import ./derivative
 import ./evaluate { Estimate, evaluate }
 import ./formula
 import ./heap { Heap, HeapFull, Limit }
+import ./helpers { worked_out }
 import ./model
 import ./parser
 import ./plain/calculus
@@ -109,11 +110,7 @@ test "drawn formulas, in heaps that only just hold them" (seed: u64, order: Orde
 }
 
 fn fits(text: Str, order: Size, limit: Limit) -> Bool {
-  var heap = Heap(limit)
-  _ = derivative.repeatedly(edit heap, parser.parse(edit heap, text), order) catch e {
-    return e is not HeapFull(_)
-  }
-
+  _ = worked_out(text, order, Heap(limit)) catch e { return e is not HeapFull(_) }
   true
 }
 
@@ -137,9 +134,7 @@ test "drawn sums and products, on both sides of the cap of 128 terms" (seed: u64
 
   expect_same(text, 0, 100_000, Heap(100_000))
 
-  var heap = Heap(100_000)
-  root = parser.parse(edit heap, text)
-  untidy = formula.read(heap, root)
+  untidy = worked_out(text)
   gathered = tidy.tidy(untidy) else return
   x = real.ratio(9, 10, 384)
   expect real.value_of(gathered.without_debris(), x).minus(real.value_of(untidy, x)).log2() < -200

@@ -1,11 +1,9 @@
 import random
 import ./algebra { DivisionByZero }
 import ./cell { Cell }
-import ./derivative
 import ./fraction { Fraction }
-import ./heap { Heap }
+import ./helpers { worked_out }
 import ./model
-import ./parser
 import ./whole { Whole }
 
 fn untidied(formula: Formula, max_length: Size) -> Text {
@@ -80,18 +78,12 @@ test "each digit is a symbol wherever its number occurs" (seed: u64, is_vast: Bo
   expect extent.parts == parts + doublings and (extent.magnitude - expected).abs() < 1e-8
 }
 
-fn derived(text: Str, order: Size) -> Formula {
-  var heap = Heap(100_000)
-  root = derivative.repeatedly(edit heap, parser.parse(edit heap, text), order)
-  formula.read(heap, root)
-}
-
 // Returns whether there was anything to compare. Equal cells of a heap are one cell, so a text
 // that's typed back in has each part once, unless simplifying changes it.
 fn expect_counted_as_typed(text: Str, order: Size) -> Bool {
-  result = derived(text, order) catch DivisionByZero(_) { return false }
+  result = worked_out(text, order) catch DivisionByZero(_) { return false }
   full = printer.write(tidy.tidy(result) else return false, Int.max_value())
-  typed_back = derived(full, 0) catch DivisionByZero(_) { return false }
+  typed_back = worked_out(full) catch DivisionByZero(_) { return false }
   if printer.write(typed_back, Int.max_value()) != full { return false }
 
   expect show(result, 0) == untidied(typed_back, 0)
@@ -113,7 +105,7 @@ test "many drawn results are gathered, and can be typed back in unchanged" {
   expect compared.count(was => was) >= 60
 }
 
-test "so it is where a part comes again inside a factor, or gathering leaves a number among them" {
+test "a summary matches the text where a factor repeats a part, or gathering leaves a number" {
   text = each(
     "2*x*sin(x) + exp(2*x*sin(x))",
     "1 + x + ln(1 + x)",
@@ -129,13 +121,13 @@ test "so it is where a part comes again inside a factor, or gathering leaves a n
   expect expect_counted_as_typed("{text} + e - pi + (pi - e)", 0)
 }
 
-test "so it is where gathering leaves 1 over a power" {
+test "a summary matches the text where gathering leaves 1 over a power" {
   expect expect_counted_as_typed("sqrt(cos(x)*cos(x))^x", 1)
   expect expect_counted_as_typed("1/sqrt(2*x^2)*pi/sqrt(2*x^2) + exp(1/x^2) + e - x + (x - e)", 0)
 }
 
 test "a sum that gathering leaves in parentheses keeps them, and has no factor of 1" {
-  gathered = derived("sqrt(x + 1)*pi*sqrt(x + 1)/pi", 0)
+  gathered = worked_out("sqrt(x + 1)*pi*sqrt(x + 1)/pi")
   expect show(gathered, 100) == "(x + 1)"
   expect show(gathered, 0) == "...\n[cut short: 3 distinct parts, and about 10^0 symbols in all]"
 }

@@ -1,13 +1,9 @@
 import random
 import ./cell { Cell }
-import ./derivative
-import ./heap { Heap }
-import ./parser
+import ./helpers { worked_out }
 
 fn tidied(text: Str, order: Size) -> Text {
-  var heap = Heap(100_000)
-  root = derivative.repeatedly(edit heap, parser.parse(edit heap, text), order)
-  result = formula.read(heap, root)
+  result = worked_out(text, order)
   printer.write(tidy(result) else result, 1000)
 }
 
@@ -37,20 +33,13 @@ test "a power of an enormous part doesn't have to be written out" {
 }
 
 test "a formula with too many terms is left as it is" {
-  var heap = Heap(100_000)
-  root = derivative.repeatedly(edit heap, parser.parse(edit heap, "sin(sin(sin(x)))"), 20)
-  large = formula.read(heap, root)
-  expect tidy(large) is none
+  expect tidy(worked_out("sin(sin(sin(x)))", 20)) is none
 }
 
 // x + x^2 + ... + x^count, in parentheses.
 fn powers(count: Int) -> Text { "({List.filled_by(count, k => "x^{k + 1}").join(" + ")})" }
 
-fn gathered(text: Str) -> Text? {
-  var heap = Heap(100_000)
-  root = parser.parse(edit heap, text)
-  printer.write(try tidy(formula.read(heap, root)), 1000)
-}
+fn gathered(text: Str) -> Text? { printer.write(try tidy(worked_out(text)), 1000) }
 
 test "a step may make 128 terms, and no more" {
   // The second of these makes every count too long for an Int.
@@ -65,11 +54,9 @@ test "a step may make 128 terms, and no more" {
 }
 
 test "the 128th term of a sum or a product is gathered like the first" {
-  var heap = Heap(100_000), expander = Expander()
+  var expander = Expander()
   text = each("{powers(127)} + pi", "{powers(16)}*{powers(8).replace("x", "pi")}")
-  root = parser.parse(edit heap, text)
-  terms =
-    (multiply_out(formula.read(heap, root), edit expander) else panic("it's at the cap")).list()
+  terms = (multiply_out(worked_out(text), edit expander) else panic("it's at the cap")).list()
   expect terms.size == 128 and terms.all(term => term.0.is_one())
   expect Set.of(terms.map(term => term.1)).size == 128
 }
@@ -106,9 +93,8 @@ test "however powers are nested, gathering terms keeps its numbers short" (seed:
     text = "({layers[rng.below(layers.size)].replace("#", text)})^{2 + rng.below(7)}"
   }
 
-  var heap = Heap(100_000), expander = Expander()
-  root = parser.parse(edit heap, text)
-  expanded = multiply_out(formula.read(heap, root), edit expander) else return
+  var expander = Expander()
+  expanded = multiply_out(worked_out(text), edit expander) else return
 
   // A power may have 4,096 bits, and the simplifier may have put a few of those in front.
   for (coefficient, _) in expanded.list() {

@@ -59,7 +59,7 @@ test "a power is refused unless it's surely defined" {
   expect refuse_jump(blurred_zero(), ratio(1)) succeeds
 }
 
-test "so is a function" {
+test "a function is refused unless it's surely defined" {
   expect called(:ln, ratio(each(0, -1))) == "undefined" and called(:ln, ratio(1)) == "0"
   expect called(:ln, blurred_zero()) == "unsettled"
   expect called(:asin, ratio(-1)) == "about -1.5708" and called(:acos, ratio(1)) == "0"
