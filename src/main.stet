@@ -40,7 +40,7 @@ Options is cli.Cli {
 }
 
 // Something that's wrong with --at, and not with the formula.
-data BadPoint { reason: Text }
+pub data BadPoint { reason: Text }
 
 fn answer(edit heap: Heap, options: Options) -> Text {
   if options.at is some(at) {
