@@ -40,6 +40,8 @@ test "a derivative is printed, or summarised" with scenarios {
     expect run_command("x*sin(x)") == printed("sin(x) + x*cos(x)")
     expect run_command("-x^3 -n 2") == printed("-6*x")
     expect run_command("x*exp(x) -n 20") == printed("20*exp(x) + x*exp(x)")
+    expect run_command("x^2*exp(x) -n 20 --collect-always")
+      == printed("380*exp(x) + 40*x*exp(x) + x^2*exp(x)")
     expect run_command("x+x -n 0") == printed("2*x")
     expect run_command("sin(sin(sin(x))) -n 20 --max-length 0")
       == printed("...\n[cut short: 4,001 distinct parts, and about 10^16 symbols in all]")
@@ -61,6 +63,8 @@ test "a summary counts equal parts once, after like terms are gathered" with sce
     expect run_command("x^2*(sin(x)+cos(x)+pi)-pi*x^2 -n 0") == printed("x^2*sin(x) + x^2*cos(x)")
     expect run_command("x^2*(sin(x)+cos(x)+pi)-pi*x^2 -n 0 --max-length 5")
       == printed("x^2*s...\n[cut short: 8 distinct parts, and about 10^1 symbols in all]")
+    expect run_command("x/sqrt(2)*sin(x)/sqrt(2)+exp(x*sin(x)/2) -n 0 --max-length 10")
+      == printed("x*sin(x)/2...\n[cut short: 7 distinct parts, and about 10^1 symbols in all]")
     expect run_command("exp(sin(x)) -n 14 --max-length 0")
       == printed("...\n[cut short: 163 distinct parts, and about 10^3 symbols in all]")
   })

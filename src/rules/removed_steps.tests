@@ -64,6 +64,12 @@ test "--exact judges each step by its true value" with scenarios {
   })
 }
 
+test "steps are judged at the point alone, and not beside it" {
+  form: Form? = each(none, Form.exact, Form.digits(5))
+  expect value_at("x+0*sqrt(-x^2)", 1, "0", form) == "1"
+  expect value_at("(-2)^x/(-2)^x", 1, "2", form) == "0"
+}
+
 test "a mistake that comes after an undefined step is still reported" with scenarios {
   with_tool(() => {
     expect run_command("sqrt(x)^2+(x --at -1") == refused(2, "character 13: expected )")

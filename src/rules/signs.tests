@@ -43,6 +43,12 @@ test "a sign that rounding may have changed can't make a later step look defined
   expect value_at("2 + 0*sqrt(x - 1/2)", 0, "sign(sin({at}))") == "2 +/- infinity"
 }
 
+test "a rounded sign leaves a point in doubt, if the point or one of its steps uses it" {
+  expect value_at("2+0*sqrt(x-1/2)", 0, "sign(sin(pi))") == "2 +/- infinity"
+  expect value_at("2", 0, each("sign(sin(pi))", "0*cos(sign(sin(pi)))")) == "2 +/- infinity"
+  expect value_at("2", 0, "0*sign(sin(pi))") == "2"
+}
+
 test "the sign of a number is certain, however small it is" {
   expect value_at("sqrt(sign(1e-400))*x^2", 1, "sign(-1e-400)") == "-2"
 }
@@ -130,4 +136,8 @@ test "what follows from the sign of an inexact value is only exact where any val
   }
 
   expect value_at("x", 0, sign, :exact) == "not_a_fraction"
+}
+
+test "1 to the power of an inexact sign is exact, and so is a sum with it" {
+  expect value_at("(x+1)^((-1)^sign(pi))+x*sin(1)+1/3", 0, "0", :exact) == "4/3"
 }

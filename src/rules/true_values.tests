@@ -145,6 +145,14 @@ test "--digits gives a bound or refuses, where it can't settle a value" with sce
   })
 }
 
+test "a point that may or may not be in range isn't a mistake" with scenarios {
+  with_tool(() => {
+    expect run_command("x^2 --at exp(1e3000*sin(pi)) --digits 5")
+      == refused(1, "cannot settle whether a step of the calculation is out of range")
+    expect run_command("x --at exp(1e3000*sin(pi)) --digits 5") == printed("1")
+  })
+}
+
 type FewDigits = Int where 1 <= it <= 60
 
 test "true values agree with a formula's Taylor series" (
