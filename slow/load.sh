@@ -1,5 +1,6 @@
 #!/bin/sh
-# Times the three shapes of TICKET.md. Run it as: sh slow/load.sh PROGRAM
+# Times three kinds of work: high orders that would leave much debris, high orders of nested formulas,
+# and a student's 20th derivatives. Run it as: sh slow/load.sh PROGRAM
 set -eu
 program=$1
 

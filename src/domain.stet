@@ -91,7 +91,7 @@ fn Judge.look_for_jump(edit self, base: Known, exponent: Known) {
 
 // Whether it's outside -1 to 1.
 fn is_beyond_one(number: Fraction) -> Bool {
-  number.denominator.plus(number.numerator.abs().negated()).is_negative()
+  number.denominator.minus(number.numerator.abs()).is_negative()
 }
 
 fn exact_value(heap: Heap, expression: Handle) -> Fraction? {

@@ -1,9 +1,10 @@
 // The two-space heap that holds the expressions, and its shadow stack.
 //
-// Any allocation may move every cell, so the heap's users never follow an address. They get a
-// Handle, which is a slot of the shadow stack, and so they can't forget to register a cell that
-// they hold. The loops that do work by address (walk, runs and shortcuts) never collect, and stop
-// when the space is full.
+// Any allocation may move every cell, so code that allocates never follows an address. It gets a
+// Handle, which is a slot of the shadow stack, and so it can't forget to register a cell that it
+// holds. Code that only reads may follow addresses inside `inspect`, and may keep one until the
+// next collection. The loops that add cells by address (walk, runs and shortcuts) never collect,
+// and stop when the space is full.
 import ./cell { Address, Cell, Tag }
 import ./meaning
 import ./memory

@@ -144,8 +144,7 @@ fn push_factor(edit pending: List<Piece>, formula: Formula, factor: Factor) {
 }
 
 pub fn unsigned(formula: Formula, exponent: Id) -> Fraction {
-  value = formula.number(exponent) else panic("a factor's exponent is a number")
-  if value.is_negative() { value.negated() } else { value }
+  formula.number(exponent)?.abs() else panic("a factor's exponent is a number")
 }
 
 fn Printer.write_exponent(edit self, exponent: Fraction) {

@@ -111,7 +111,7 @@ fn add_sum(edit formula: Formula, sum: Polynomial, all: Monomials) -> Id {
     Written { coefficient, factors, degree }
   })
 
-  terms.sort_with((a, b) => a.degree.plus(b.degree.negated()).is_negative())
+  terms.sort_with((a, b) => a.degree.minus(b.degree).is_negative())
   first = terms.first() else return formula.add_number(fraction.whole(0))
   var total = add_term(edit formula, first)
   for term in terms[1..] {

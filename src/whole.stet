@@ -99,6 +99,8 @@ pub inline fn Whole.plus(self, other: Whole) -> Whole {
   long_sum(self, other)
 }
 
+pub fn Whole.minus(self, other: Whole) -> Whole { @plus(other.negated()) }
+
 fn long_sum(a: Whole, b: Whole) -> Whole {
   of_integer(match (a, b) {
     (:large(m), :large(n)) => m.add(n.value)

@@ -2,7 +2,7 @@ fn expect_integer_answers(m: Integer, n: Integer) {
   (a, b) = (of_integer(m), of_integer(n))
   expect a.to_integer() == m and "{a}" == "{m}" and a.bit_length() == m.magnitude.bit_length()
   expect a.negated() == of_integer(m.neg()) and a.abs() == of_integer(m.abs())
-  expect a.plus(b) == of_integer(m.add(n))
+  expect a.plus(b) == of_integer(m.add(n)) and a.minus(b) == of_integer(m.sub(n))
   expect a.times(b) == of_integer(m.mul(n))
   expect a.gcd(b) == of_integer(m.magnitude.gcd(n.magnitude).to_integer())
   if not b.is_zero() { expect a.times(b).divided(b) == a }
