@@ -92,6 +92,16 @@ pub inline fn Cell.has_one_link(self) -> Bool {
   @is_a(:call) or @is_a(:digit)
 }
 
+// Left first. A call's only operand is its argument.
+pub inline fn Cell.for_each_operand(self, visit: fn(Address)) {
+  if @has_two_operands() {
+    visit(@left())
+    visit(@right())
+  } else if @is_a(:call) {
+    visit(@left())
+  }
+}
+
 // Returns the cell with each of its links replaced.
 pub inline fn Cell.relinked(self, new_address: fn(Address) -> Address) -> Cell {
   if @has_two_links() {
@@ -194,4 +204,17 @@ test "a cell gives back its tag and its fields" (tag: Tag, left: u32, right: u32
   expect cell.has_one_link() == (tag.links == 1) and cell.has_two_links() == (tag.links == 2)
   expect cell.has_two_operands() == (tag is :sum | :scaled | :product | :power)
   expect cell.is_number() == (tag is :small | :fraction)
+}
+
+test "a number's digits aren't operands, and nor is a call's function" {
+  tag = each(Tag.all)
+  var operands = List<Address>()
+  Cell(tag, 5, 7).for_each_operand(operand => operands.push(operand))
+  expected: List<Address> = match tag {
+    :sum | :scaled | :product | :power => [5, 7]
+    :call => [5]
+    else => []
+  }
+
+  expect operands == expected
 }

@@ -40,6 +40,19 @@ fn of_snapshot(take cells: List<Cell>) -> Formula {
 // Without its debris, a formula's cells are in an order that depends on nothing but its expression.
 pub fn Formula.without_debris(self) -> Formula { of_snapshot(cell.reached(@cells, @root)) }
 
+// For each cell, the last that has it as an operand, or 0 if none does. The root's is past the end.
+// With `skips_debris`, a cell that the root doesn't reach uses nothing, so all debris gets 0.
+pub fn Formula.last_users(self, skips_debris: Bool) -> List<Id> {
+  var users = List.filled(@cells.size, u32(0))
+  users[@root] = u32(@cells.size)
+  for id, cell in reverse @cells {
+    if skips_debris and users[id] == 0 { continue }
+    cell.for_each_operand(operand => { users[operand] = max(users[operand], u32(id)) })
+  }
+
+  users
+}
+
 // In a heap they already are, but not after `add`.
 pub fn Formula.with_equal_cells_merged(self) -> Formula {
   var cells = List<Cell>(), ids = Map<u64, Id>(), moved = List<Id>()

@@ -19,3 +19,10 @@ test "a number of any size can be added to a formula" (top: Int, bottom: u32) {
   id = formula.add_number(value)
   expect formula.number(id) == value
 }
+
+test "a cell's last user may be debris, unless that's skipped" {
+  cells: List<Cell> = [Cell(:x), Cell(:pi), Cell(:call, 0), Cell(:sum, 2, 0), Cell(:power, 1, 2)]
+  formula = Formula { cells, root: 3 }
+  expect formula.last_users(skips_debris: false) == [3, 4, 4, 5, 0]
+  expect formula.last_users(skips_debris: true) == [3, 0, 3, 5, 0]
+}

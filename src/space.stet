@@ -131,9 +131,7 @@ pub fn Space.forget_used_derivatives(edit self, root: Address) {
   while waiting.pop() is some(address) {
     if replace(edit is_needed[address], true) or @derivative(address) is not none { continue }
 
-    source = @cells[address]
-    if source.has_two_operands() or source.is_a(:call) { waiting.push(source.left()) }
-    if source.has_two_operands() { waiting.push(source.right()) }
+    @cells[address].for_each_operand(operand => waiting.push(operand))
   }
 
   for address, needed in is_needed {

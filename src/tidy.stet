@@ -36,7 +36,7 @@ fn tidy_cells(untidy: Formula) -> Formula? {
 // The cells are usually in the order that they were made, with the low derivatives first. So if
 // some part has too many terms, that's found early.
 fn multiply_out(formula: Formula, edit expander: Expander) -> Polynomial? {
-  last_users = last_users(formula)
+  last_users = formula.last_users(skips_debris: true)
   zero = Frozen.of(polynomial.zero())
   var parts = List<Frozen<Polynomial>>()
   for id, part in formula.cells[..=formula.root] {
@@ -62,29 +62,15 @@ fn multiply_out(formula: Formula, edit expander: Expander) -> Polynomial? {
     }))
 
     // Using the same memory again saves more time than all of the arithmetic takes.
-    if part.has_two_operands() {
-      if last_users[a] == id { parts[a] = zero }
-      if last_users[b] == id { parts[b] = zero }
-    }
+    part.for_each_operand(operand => {
+      if last_users[operand] == id { parts[operand] = zero }
+    })
   }
 
   parts[formula.root].value
 }
 
 fn number(formula: Formula, id: Id) -> Fraction { formula.number(id) else panic("it's a number") }
-
-// For each cell, the last that has it as an operand, or 0 for debris. The root's is past the end.
-fn last_users(formula: Formula) -> List<Id> {
-  var users = List.filled(formula.root + 1, u32(0))
-  users[formula.root] = formula.root + 1
-  for id, part in reverse formula.cells[..=formula.root] {
-    if users[id] == 0 or not (part.has_two_operands() or part.is_a(:call)) { continue }
-    users[part.left()] = max(users[part.left()], u32(id))
-    if part.has_two_operands() { users[part.right()] = max(users[part.right()], u32(id)) }
-  }
-
-  users
-}
 
 fn raise(edit expander: Expander, base: Polynomial, exponent: Fraction) -> Polynomial? {
   count = try exponent.to_int()

@@ -91,7 +91,7 @@ fn bits_for(digits: Int) -> Int { (digits * 3322).ceil_div(1000) + spare_bits }
 fn value_at(steps: Steps, point: Steps?, attempt: Attempt) -> Found {
   x: Found? = if point is some(of_point) { value_at(of_point, none, attempt) } else { none }
   in_full = Effort { precision: copy attempt.effort.precision, exact_bits: value.max_exact_bits }
-  last_users = last_users(steps)
+  last_users = steps.formula.last_users(skips_debris: false)
   var values = List.filled(steps.formula.cells.size, Value.unbounded), refusals = List<Refusal>()
   var accepted = List.filled(values.size, false)
   for id, cell in steps.formula.cells {
@@ -111,13 +111,9 @@ fn value_at(steps: Steps, point: Steps?, attempt: Attempt) -> Found {
     }
 
     // Millions of long values wouldn't fit in memory, but few are needed at once.
-    if cell.has_two_operands() or cell.is_a(:call) {
-      if last_users[cell.left()] == id { values[cell.left()] = :unbounded }
-    }
-
-    if cell.has_two_operands() and last_users[cell.right()] == id {
-      values[cell.right()] = :unbounded
-    }
+    cell.for_each_operand(operand => {
+      if last_users[operand] == id { values[operand] = :unbounded }
+    })
   }
 
   if not refusals.is_empty() { fail chief_of(refusals, attempt.is_last) }
@@ -149,18 +145,6 @@ fn chief_of(refusals: [Refusal], is_last: Bool) -> Refusal {
   }
 
   if refusals.has(:out_of_range) { :out_of_range } else { :unsettled }
-}
-
-// For each cell, the last that has it as an operand. The root's is past the end.
-fn last_users(steps: Steps) -> List<u32> {
-  var users = List.filled(steps.formula.cells.size, u32(0))
-  for id, cell in steps.formula.cells {
-    if cell.has_two_operands() or cell.is_a(:call) { users[cell.left()] = u32(id) }
-    if cell.has_two_operands() { users[cell.right()] = u32(id) }
-  }
-
-  users[steps.formula.root] = u32(users.size)
-  users
 }
 
 fn step(steps: Steps, id: u32, x: Found?, values: [Value], effort: Effort) -> Value {
