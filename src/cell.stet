@@ -102,6 +102,12 @@ pub inline fn Cell.for_each_operand(self, visit: fn(Address)) {
   }
 }
 
+// Unlike the operands, these include a number's digits.
+pub inline fn Cell.first_link_where(self, is_wanted: fn(Address) -> Bool) -> Address? {
+  if (@has_two_links() or @has_one_link()) and is_wanted(@left()) { return @left() }
+  if @has_two_links() and is_wanted(@right()) { @right() } else { none }
+}
+
 // Returns the cell with each of its links replaced.
 pub inline fn Cell.relinked(self, new_address: fn(Address) -> Address) -> Cell {
   if @has_two_links() {
@@ -145,10 +151,8 @@ pub inline fn visit_reached(cells: [Cell], root: Address, visit: fn(Cell, [u32])
   var path: List<Address> = [root]
   while path.last() is some(address) {
     cell = cells[address]
-    if (cell.has_two_links() or cell.has_one_link()) and positions[cell.left()] == 0 {
-      path.push(cell.left())
-    } else if cell.has_two_links() and positions[cell.right()] == 0 {
-      path.push(cell.right())
+    if cell.first_link_where(link => positions[link] == 0) is some(link) {
+      path.push(link)
     } else {
       visit(cell, positions)
       count += 1

@@ -7,8 +7,8 @@
 // defined at 100, and isn't at -100.
 //
 // Nothing here allocates a cell or keeps one alive, so it never changes what fits in a heap.
-import ./algebra
-import ./cell
+import ./cell { Cell }
+import ./cell_cache { CellCache }
 import ./evaluate { Estimate, NoValue }
 import ./formula { Function }
 import ./fraction { Fraction }
@@ -32,44 +32,40 @@ type Judge {
   x: Estimate?,
   needs_slope: Bool,
   verdict: Verdict = :defined,  // The worst of any step so far.
-
-  // A collection empties this. Filling it again takes time in proportion to the live cells.
-  by_identity: List<Known?> = [],
-  collections: Int = 0,
 }
 
 // `x` is none if the text is itself a point.
 pub fn parse_at(edit heap: Heap, text: Str, x: Estimate?, order: Size) -> (Handle, Verdict) {
-  var judge = Judge { x, needs_slope: order > 0 }
-  root = parser.parse_with(edit heap, text, (edit held, step) => judge.step(edit held, step))
-  _ = judge.expression(edit heap, root)
+  var judge = Judge { x, needs_slope: order > 0 }, cache = CellCache<Known>()
+  root = parser.parse_with(edit heap, text, (held, step) => judge.step(held, edit cache, step))
+  _ = judge.expression(heap, edit cache, root)
   (root, judge.verdict)
 }
 
-fn Judge.step(edit self, edit heap: Heap, step: Step) {
+fn Judge.step(edit self, heap: Heap, edit cache: CellCache<Known>, step: Step) {
   _ = match step {
     :kink(u) => {
-      if @needs_slope { @look_for_corner(@expression(edit heap, u)) }
+      if @needs_slope { @look_for_corner(@expression(heap, edit cache, u)) }
       return
     }
-    :divide_by(u) => @raise(@expression(edit heap, u), fraction.whole(-1))
-    :sqrt(base) => @raise(@expression(edit heap, base), fraction.half())
+    :divide_by(u) => @raise(@expression(heap, edit cache, u), fraction.whole(-1))
+    :sqrt(base) => @raise(@expression(heap, edit cache, base), fraction.half())
     :call(function, argument) => {
       if function is :asin | :acos
-          and exact_value(heap, argument) is some(number)
+          and heap.inspect(argument, exact_value) is some(number)
           and is_beyond_one(number) {
         @verdict = :undefined
       }
 
-      @call(function, @expression(edit heap, argument))
+      @call(function, @expression(heap, edit cache, argument))
     }
     :power(base, Operand { handle: exponent, has_x }) => {
-      (u, v) = (@expression(edit heap, base), @expression(edit heap, exponent))
+      (u, v) = (@expression(heap, edit cache, base), @expression(heap, edit cache, exponent))
       if has_x and @needs_slope { @look_for_jump(u, v) }
 
       // Simplifying settles this one exactly, even for an exponent that no float holds.
       if heap.cell(base) == cell.zero and numbers.is_number(heap, exponent) { return }
-      @power(u, v, exact_value(heap, exponent))
+      @power(u, v, heap.inspect(exponent, exact_value))
     }
   }
 }
@@ -94,76 +90,34 @@ fn is_beyond_one(number: Fraction) -> Bool {
   number.denominator.minus(number.numerator.abs()).is_negative()
 }
 
-fn exact_value(heap: Heap, expression: Handle) -> Fraction? {
-  if numbers.is_number(heap, expression) { numbers.load(heap, expression) } else { none }
+fn exact_value(cells: [Cell], part: Cell) -> Fraction? {
+  if part.is_number() { numbers.decode(cells, part) } else { none }
 }
 
 // Going through the cells
 
 // Judges each cell under `root` that isn't known yet, after its operands.
-fn Judge.expression(edit self, edit heap: Heap, root: Handle) -> Known {
-  if replace(edit @collections, heap.collections()) != heap.collections() { @by_identity.clear() }
-  if @known(heap, root) is some(known) { return known }
-
-  var path: List<Handle> = [heap.hold_again(root)]
-  while path.last() is some(part) {
-    if @unknown_operand(edit heap, part) is some(operand) {
-      path.push(operand)
-      continue
-    }
-
-    known = @top_cell(edit heap, part)
-    @by_identity.grow_to(heap.identity(part) + 1, none)
-    @by_identity[heap.identity(part)] = known
-    heap.release(part)
-    path.pop()
-  }
-
-  @judged(heap, root)
+fn Judge.expression(edit self, heap: Heap, edit cache: CellCache<Known>, root: Handle) -> Known {
+  cache.result_for(heap, root, (part, cells, known) => @one_cell(part, cells, known))
 }
 
-fn Judge.known(self, heap: Heap, part: Handle) -> Known? {
-  try @by_identity.get(heap.identity(part))
-}
-
-fn Judge.judged(self, heap: Heap, part: Handle) -> Known {
-  @known(heap, part) else panic("it was judged")
-}
-
-fn Judge.unknown_operand(self, edit heap: Heap, part: Handle) -> Handle? {
-  top = heap.cell(part)
-  if top.has_two_operands() or top.is_a(:call) {
-    left = heap.left(part)
-    if @known(heap, left) is none { return left }
-  }
-
-  if top.has_two_operands() {
-    right = heap.right(part)
-    if @known(heap, right) is none { return right }
-  }
-
-  none
-}
-
-// Its operands have to be known.
-fn Judge.top_cell(edit self, edit heap: Heap, part: Handle) -> Known {
-  match heap.cell(part).tag() {
-    :small | :fraction => @number(numbers.load(heap, part))
+fn Judge.one_cell(edit self, part: Cell, cells: [Cell], known: CellCache<Known>) -> Known {
+  (u, v) = (part.left(), part.right())
+  match part.tag() {
+    :small | :fraction => @number(numbers.decode(cells, part))
     :x => known_from(@x, :unknown)
     :pi => known_from(evaluate.pi(), :positive)
+    :sum => @sum(known.at(u), known.at(v))
+    :scaled | :product => @product(known.at(u), known.at(v))
+    :power => @power(known.at(u), known.at(v), exact_value(cells, cells[v]))
     :call => {
-      argument = heap.left(part)
-      function = algebra.function_of(heap, part)
-      known = @call(function, @judged(heap, argument))
-      if function is :sign { @distrust_if_rounded(known) } else { known }
+      function = Function.all[v]
+      called = @call(function, known.at(u))
+      if function is :sign { @distrust_if_rounded(called) } else { called }
     }
-    :sum | :scaled | :product | :power => {
-      (left, right) = (heap.left(part), heap.right(part))
-      (u, v) = (@judged(heap, left), @judged(heap, right))
-      if heap.cell(part).is_a(:power) { return @power(u, v, exact_value(heap, right)) }
-      if heap.cell(part).is_a(:sum) { @sum(u, v) } else { @product(u, v) }
-    }
-    :digit | :positive | :negative | :forwarded => panic("the cell isn't an expression")
+    // These are parts of a number, and aren't operands.
+    :digit | :positive | :negative => Known { value: none, sign: :unknown }
+    :forwarded => panic("this kind of cell can't be here")
   }
 }
 

@@ -42,11 +42,11 @@ pub type Step =
   | kink(Handle)
 
 pub fn parse(edit heap: Heap, text: Str) -> Handle {
-  parse_with(edit heap, text, (edit _, _) => {})
+  parse_with(edit heap, text, (_, _) => {})
 }
 
 // Passes each step to `on_step` before it's simplified, which may leave no trace of it.
-pub fn parse_with(edit heap: Heap, text: Str, on_step: fn(edit Heap, Step)) -> Handle {
+pub fn parse_with(edit heap: Heap, text: Str, on_step: fn(Heap, Step)) -> Handle {
   var parser = Parser { input: scan.new(text) }
   loop {
     parser.read_operand(edit heap)
@@ -137,14 +137,14 @@ fn integer(text: Str) -> Whole? {
 }
 
 // Applies the waiting operators that bind at least this tightly, back to the last "(".
-fn Parser.reduce(edit self, edit heap: Heap, min_precedence: Int, on_step: fn(edit Heap, Step)) {
+fn Parser.reduce(edit self, edit heap: Heap, min_precedence: Int, on_step: fn(Heap, Step)) {
   loop {
     match @pending.last() {
       some(:binary(operator)) if operator.precedence >= min_precedence => {
         right = @pop_operand()
         left = @last_operand()
-        if operator is :divide { on_step(edit heap, :divide_by(right.handle)) }
-        if operator is :power { on_step(edit heap, :power(left, right)) }
+        if operator is :divide { on_step(heap, :divide_by(right.handle)) }
+        if operator is :power { on_step(heap, :power(left, right)) }
         @replace_operand(edit heap, apply(edit heap, operator, left, right.handle))
         @operands[@operands.size - 1].has_x |= right.has_x
       }
@@ -168,14 +168,14 @@ fn apply(edit heap: Heap, operator: Operator, left: Handle, right: Handle) -> Ha
   }
 }
 
-fn Parser.close_group(edit self, edit heap: Heap, on_step: fn(edit Heap, Step)) {
+fn Parser.close_group(edit self, edit heap: Heap, on_step: fn(Heap, Step)) {
   @reduce(edit heap, 0, on_step)
   opened = @pending.pop() else fail @input.error("this ) closes nothing")
   @input.expect_token(")")
   inside = @last_operand()
-  if opened is :call(function) { on_step(edit heap, :call(function, inside)) }
-  if opened is :call(:abs | :sign) and @may_move(heap) { on_step(edit heap, :kink(inside)) }
-  if opened is :sqrt { on_step(edit heap, :sqrt(inside)) }
+  if opened is :call(function) { on_step(heap, :call(function, inside)) }
+  if opened is :call(:abs | :sign) and @may_move(heap) { on_step(heap, :kink(inside)) }
+  if opened is :sqrt { on_step(heap, :sqrt(inside)) }
   @replace_operand(edit heap, match opened {
     :group => inside
     :call(function) => algebra.call(edit heap, function, inside)

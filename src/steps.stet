@@ -1,6 +1,7 @@
 // The steps that true values are worked out from. They're kept outside the heap, so they can be
 // gone through again at a higher precision, and they never change what fits in it.
 import ./cell { Cell }
+import ./cell_cache { CellCache }
 import ./formula { Formula, Id }
 import ./fraction
 import ./heap { Handle, Heap }
@@ -18,30 +19,27 @@ type Recorder {
   needs_slope: Bool,
   // By a cell's word, so that one that's copied again isn't added again.
   ids: Map<u64, Id> = Map(),
-
-  // A collection empties this. Filling it again takes time in proportion to the live cells.
-  by_address: List<Id?> = [],
-  collections: Int = 0,
 }
 
 // Returns the simplified formula, and with it each division, power and function that was typed.
 pub fn parse(edit heap: Heap, text: Str, order: Size) -> (Handle, Steps) {
-  var recorder = Recorder { needs_slope: order > 0 }
-  root = parser.parse_with(edit heap, text, (edit held, step) => recorder.step(held, step))
-  recorder.steps.formula.root = recorder.expression(heap, root)
+  var recorder = Recorder { needs_slope: order > 0 }, copies = CellCache<Id>()
+  root = parser.parse_with(edit heap, text, (held, step) => recorder.step(held, edit copies, step))
+  recorder.steps.formula.root = recorder.expression(heap, edit copies, root)
   (root, take recorder.steps)
 }
 
-fn Recorder.step(edit self, heap: Heap, step: Step) {
+fn Recorder.step(edit self, heap: Heap, edit copies: CellCache<Id>, step: Step) {
   match step {
-    :kink(u) => if @needs_slope { @steps.kinks.add(@expression(heap, u)) }
-    :divide_by(u) => @raise(@expression(heap, u), fraction.whole(-1))
-    :sqrt(base) => @raise(@expression(heap, base), fraction.half())
+    :kink(u) => if @needs_slope { @steps.kinks.add(@expression(heap, edit copies, u)) }
+    :divide_by(u) => @raise(@expression(heap, edit copies, u), fraction.whole(-1))
+    :sqrt(base) => @raise(@expression(heap, edit copies, base), fraction.half())
     :call(function, argument) => {
-      _ = @add(Cell(:call, @expression(heap, argument), u32(Int(function))))
+      _ = @add(Cell(:call, @expression(heap, edit copies, argument), u32(Int(function))))
     }
     :power(base, exponent) => {
-      (u, v) = (@expression(heap, base), @expression(heap, exponent.handle))
+      (u, v) =
+        (@expression(heap, edit copies, base), @expression(heap, edit copies, exponent.handle))
       power = @add(Cell(:power, u, v))
       if exponent.has_x and @needs_slope { @steps.moving_powers.add(power) }
     }
@@ -63,27 +61,6 @@ fn Recorder.add(edit self, cell: Cell) -> Id {
 }
 
 // Copies each cell under `root` that hasn't been copied yet, after those that it links to.
-fn Recorder.expression(edit self, heap: Heap, root: Handle) -> Id {
-  if replace(edit @collections, heap.collections()) != heap.collections() { @by_address.clear() }
-
-  heap.inspect(root, (cells, _) => {
-    var path: List<u32> = [heap.identity(root)]
-    while path.last() is some(address) {
-      part = cells[address]
-      if (part.has_two_links() or part.has_one_link()) and @id_of(part.left()) is none {
-        path.push(part.left())
-      } else if part.has_two_links() and @id_of(part.right()) is none {
-        path.push(part.right())
-      } else {
-        id = @add(part.relinked(link => @id_of(link) else panic("it was copied")))
-        @by_address.grow_to(address + 1, none)
-        @by_address[address] = id
-        path.pop()
-      }
-    }
-
-    @id_of(heap.identity(root)) else panic("it was copied")
-  })
+fn Recorder.expression(edit self, heap: Heap, edit copies: CellCache<Id>, root: Handle) -> Id {
+  copies.result_for(heap, root, (part, _, copied) => @add(part.relinked(link => copied.at(link))))
 }
-
-fn Recorder.id_of(self, address: u32) -> Id? { try @by_address.get(address) }
