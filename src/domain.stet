@@ -28,15 +28,25 @@ type Sign = positive | negative | unknown
 // What's known of an expression at the point.
 type Known { value: Estimate?, sign: Sign }
 
+// What's being judged. A point has no x of its own.
+type Subject = point | formula(x: Estimate)
+
 type Judge {
-  x: Estimate?,
+  subject: Subject,
   needs_slope: Bool,
-  verdict: Verdict = :defined,  // The worst of any step so far.
+  verdict: Verdict = :defined,  // The worst of any step so far. Only `worsen` changes it.
 }
 
-// `x` is none if the text is itself a point.
-pub fn parse_at(edit heap: Heap, text: Str, x: Estimate?, order: Size) -> (Handle, Verdict) {
-  var judge = Judge { x, needs_slope: order > 0 }, cache = CellCache<Known>()
+pub fn parse_point(edit heap: Heap, text: Str) -> (Handle, Verdict) {
+  parse(edit heap, text, :point, needs_slope: false)
+}
+
+pub fn parse_formula(edit heap: Heap, text: Str, x: Estimate, order: Size) -> (Handle, Verdict) {
+  parse(edit heap, text, :formula(x), needs_slope: order > 0)
+}
+
+fn parse(edit heap: Heap, text: Str, subject: Subject, needs_slope: Bool) -> (Handle, Verdict) {
+  var judge = Judge { subject, needs_slope }, cache = CellCache<Known>()
   root = parser.parse_with(edit heap, text, (held, step) => judge.step(held, edit cache, step))
   _ = judge.expression(heap, edit cache, root)
   (root, judge.verdict)
@@ -44,7 +54,7 @@ pub fn parse_at(edit heap: Heap, text: Str, x: Estimate?, order: Size) -> (Handl
 
 fn Judge.step(edit self, heap: Heap, edit cache: CellCache<Known>, step: Step) {
   _ = match step {
-    :kink(u) => {
+    :corner(u) => {
       if @needs_slope { @look_for_corner(@expression(heap, edit cache, u)) }
       return
     }
@@ -54,7 +64,7 @@ fn Judge.step(edit self, heap: Heap, edit cache: CellCache<Known>, step: Step) {
       if function is :asin | :acos
           and heap.inspect(argument, exact_value) is some(number)
           and is_beyond_one(number) {
-        @verdict = :undefined
+        @worsen(:undefined)
       }
 
       @call(function, @expression(heap, edit cache, argument))
@@ -78,11 +88,8 @@ fn Judge.look_for_corner(edit self, argument: Known) {
 // 0^0 is 1, but 0 to any other power is 0 or undefined, so there's no slope if the exponent moves.
 fn Judge.look_for_jump(edit self, base: Known, exponent: Known) {
   if base.sign is not :unknown or exponent.sign is not :unknown { return }
-  if base.value?.value == 0.0 and exponent.value?.value == 0.0 {
-    @verdict = :undefined
-  } else {
-    @doubt()
-  }
+  is_jump = base.value?.value == 0.0 and exponent.value?.value == 0.0
+  @worsen(if is_jump { :undefined } else { :in_doubt })
 }
 
 // Whether it's outside -1 to 1.
@@ -105,15 +112,17 @@ fn Judge.one_cell(edit self, part: Cell, cells: [Cell], known: CellCache<Known>)
   (u, v) = (part.left(), part.right())
   match part.tag() {
     :small | :fraction => @number(numbers.decode(cells, part))
-    :x => known_from(@x, :unknown)
+    :x => {
+      :formula(x) = @subject else panic("a point has no x")
+      known_from(x, :unknown)
+    }
     :pi => known_from(evaluate.pi(), :positive)
     :sum => @sum(known.at(u), known.at(v))
     :scaled | :product => @product(known.at(u), known.at(v))
     :power => @power(known.at(u), known.at(v), exact_value(cells, cells[v]))
-    :call => {
-      function = Function.all[v]
-      called = @call(function, known.at(u))
-      if function is :sign { @distrust_if_rounded(called) } else { called }
+    :call => match Function.all[v] {
+      :sign => @sign(known.at(u))
+      function => @call(function, known.at(u))
     }
     // These are parts of a number, and aren't operands.
     :digit | :positive | :negative => Known { value: none, sign: :unknown }
@@ -144,8 +153,10 @@ fn Judge.raise(edit self, base: Known, exponent: Fraction) -> Known {
 
 fn Judge.power(edit self, base: Known, exponent: Known, exact: Fraction?) -> Known {
   is_whole = exact?.is_whole() else exponent.is_surely_whole()
+
+  // A negative number has only whole powers, so the domain of any other ends at 0.
   if not is_whole and base.sign is not :positive and base.value is some(u) {
-    @doubt_if_outside(u.error - u.value)
+    @doubt_if_outside(distance_below_zero(u))
   }
 
   @settle(
@@ -156,25 +167,35 @@ fn Judge.power(edit self, base: Known, exponent: Known, exact: Fraction?) -> Kno
 
 fn Judge.call(edit self, function: Function, u: Known) -> Known {
   if function is :asin | :acos and u.value is some(argument) {
-    @doubt_if_outside(argument.value.abs() - 1.0 + argument.error)
+    @doubt_if_outside(distance_beyond_one(argument))
   }
 
   @settle(() => sign_of_call(function, u.sign), () => evaluate.call(function, u.estimate()))
 }
 
-// The step keeps its own estimate, so that later ones can still be found undefined by their signs.
-fn Judge.doubt_if_outside(edit self, distance: F64) {
-  if distance > edge_tolerance { @doubt() }
+// If rounding may have changed a `sign`, it's off by a whole unit. `doubt_if_outside` would only
+// catch that near the edge of a domain. With no bound on its error, every later step that isn't
+// always defined is in doubt, unless signs alone settle it.
+fn Judge.sign(edit self, u: Known) -> Known {
+  known = @call(:sign, u)
+  estimate = known.value else return known
+  if estimate.error == 0.0 { return known }
+
+  // A point's later steps are in the formula, whose x won't show that its error came from a `sign`.
+  if @subject is :point { @worsen(:in_doubt) }
+  Known { ..known, value: evaluate.in_doubt(estimate.value) }
 }
 
-// A `sign` that rounding may have changed is off by a whole unit, so it can put a later step far
-// outside its domain. A point's later steps are in the formula, which sees only a float.
-fn Judge.distrust_if_rounded(edit self, sign: Known) -> Known {
-  estimate = sign.value else return sign
-  if estimate.error == 0.0 { return sign }
-  if @x is none { @doubt() }
-  Known { ..sign, value: evaluate.in_doubt(estimate.value) }
+// The step keeps its own estimate, so that later ones can still be found undefined by their signs.
+fn Judge.doubt_if_outside(edit self, distance: F64) {
+  if distance > edge_tolerance { @worsen(:in_doubt) }
 }
+
+// How far below 0 the low end of its error is.
+fn distance_below_zero(u: Estimate) -> F64 { u.error - u.value }
+
+// How far outside -1 to 1 the outer end of its error is.
+fn distance_beyond_one(u: Estimate) -> F64 { u.value.abs() - 1.0 + u.error }
 
 fn Known.estimate(self) -> Estimate { @value else fail NoValue.too_large }
 
@@ -189,20 +210,18 @@ fn Judge.settle(
   work_out: fn() -> Estimate fails NoValue,
 ) -> Known {
   by_rule = sign_by_rule() catch _ {
-    @verdict = :undefined
+    @worsen(:undefined)
     none
   }
 
   value: Estimate? = evaluate.finite(work_out()) catch e {
-    if e is :undefined and by_rule is none { @verdict = :undefined }
+    if e is :undefined and by_rule is none { @worsen(:undefined) }
     none
   }
 
-  if by_rule is none and (value?.is_in_doubt() else true) { @doubt() }
+  if by_rule is none and (value?.is_in_doubt() else true) { @worsen(:in_doubt) }
   known_from(value, by_rule else :unknown)
 }
-
-fn Judge.doubt(edit self) { @worsen(:in_doubt) }
 
 fn Judge.worsen(edit self, verdict: Verdict) {
   if Int(verdict) > Int(@verdict) { @verdict = verdict }

@@ -58,7 +58,7 @@ fn answer(edit heap: Heap, options: Options) -> Text {
 
 fn value_at_point(edit heap: Heap, options: Options, at: Str) -> Estimate {
   (x, point_verdict) = read_point(edit heap, at)
-  (parsed, verdict) = domain.parse_at(edit heap, options.formula.text(), x, options.order)
+  (parsed, verdict) = domain.parse_formula(edit heap, options.formula.text(), x, options.order)
   if verdict is :undefined { fail NoValue.undefined }
   if verdict is :corner { fail NoValue.corner }
 
@@ -89,7 +89,7 @@ fn differentiate(edit heap: Heap, parsed: Handle, order: Size) -> Formula {
 
 fn read_point(edit heap: Heap, text: Str) -> (Estimate, Verdict) {
   as_point(text, () => {
-    (root, verdict) = domain.parse_at(edit heap, text, none, order: 0)
+    (root, verdict) = domain.parse_point(edit heap, text)
     if verdict is :undefined { fail NoValue.undefined }
 
     point = formula.read(heap, root)

@@ -38,8 +38,8 @@ pub type Step =
   | power(base: Handle, exponent: Operand)
   | sqrt(Handle)
   | call(Function, Handle)
-  // The argument of `abs` or `sign`. If a slope is needed, it mustn't be 0.
-  | kink(Handle)
+  // `abs` or `sign` of this, which has a corner where it's 0. So there's no slope to give there.
+  | corner(argument: Handle)
 
 pub fn parse(edit heap: Heap, text: Str) -> Handle {
   parse_with(edit heap, text, (_, _) => {})
@@ -174,7 +174,7 @@ fn Parser.close_group(edit self, edit heap: Heap, on_step: fn(Heap, Step)) {
   @input.expect_token(")")
   inside = @last_operand()
   if opened is :call(function) { on_step(heap, :call(function, inside)) }
-  if opened is :call(:abs | :sign) and @may_move(heap) { on_step(heap, :kink(inside)) }
+  if opened is :call(:abs | :sign) and @may_move(heap) { on_step(heap, :corner(inside)) }
   if opened is :sqrt { on_step(heap, :sqrt(inside)) }
   @replace_operand(edit heap, match opened {
     :group => inside

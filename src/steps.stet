@@ -9,8 +9,12 @@ import ./numbers
 import ./parser { Step }
 
 // Each cell has to have a value, whether or not the root reaches it. `moving_powers` are those that
-// mustn't be 0^0, and `kinks` are the arguments of `abs` and `sign` that mustn't be 0.
-pub data Steps { formula: Formula, moving_powers: Set<Id> = Set(), kinks: Set<Id> = Set() }
+// mustn't be 0^0, and `corner_arguments` are those of `abs` and `sign` that mustn't be 0.
+pub data Steps {
+  formula: Formula,
+  moving_powers: Set<Id> = Set(),
+  corner_arguments: Set<Id> = Set(),
+}
 
 pub fn of_formula(formula: Formula) -> Steps { Steps { formula: formula.without_debris() } }
 
@@ -31,7 +35,9 @@ pub fn parse(edit heap: Heap, text: Str, order: Size) -> (Handle, Steps) {
 
 fn Recorder.step(edit self, heap: Heap, edit copies: CellCache<Id>, step: Step) {
   match step {
-    :kink(u) => if @needs_slope { @steps.kinks.add(@expression(heap, edit copies, u)) }
+    :corner(u) => if @needs_slope {
+      @steps.corner_arguments.add(@expression(heap, edit copies, u))
+    }
     :divide_by(u) => @raise(@expression(heap, edit copies, u), fraction.whole(-1))
     :sqrt(base) => @raise(@expression(heap, edit copies, base), fraction.half())
     :call(function, argument) => {

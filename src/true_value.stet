@@ -106,7 +106,7 @@ fn value_at(steps: Steps, point: Steps?, attempt: Attempt) -> Found {
     }
 
     accepted[id] = may_accept and values[id] is :exact(_)
-    if steps.kinks.has(u32(id)) and values[id].refusal_as_kink() is some(refusal) {
+    if steps.corner_arguments.has(u32(id)) and values[id].refusal_at_corner() is some(refusal) {
       refusals.push_unique(refusal)
     }
 

@@ -121,7 +121,7 @@ pub fn Effort.product(self, u: Value, v: Value) -> Value {
 }
 
 // Why there's no slope to give, where this is the argument of `abs` or `sign`.
-pub fn Value.refusal_as_kink(self) -> Refusal? {
+pub fn Value.refusal_at_corner(self) -> Refusal? {
   if @sign().is_nonzero() { return none }
   if @sign().is_zero() { Refusal.corner } else { Refusal.unsettled }
 }
