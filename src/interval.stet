@@ -47,6 +47,7 @@ pub fn Interval.is_nonnegative(self) -> Bool { not @low.negative }
 pub fn Interval.is_nonzero(self) -> Bool { @is_positive() or @is_negative() }
 pub fn Interval.is_zero(self) -> Bool { @low.is_zero() and @high.is_zero() }
 
+pub fn Interval.signs_of_ends(self) -> (Int, Int) { (@low.sign(), @high.sign()) }
 pub fn Interval.is_point(self) -> Bool { @low == @high }
 
 // Every value's size is below 2 to this power, and the largest is at least half of that.

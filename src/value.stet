@@ -1,12 +1,11 @@
 // The true value of one step, from those of its operands. It's a fraction while the steps are
 // exact, and an interval after that. The `sign` of an interval without 0 is a fraction again.
-import big { Nat }
 import ./elementary { Precision }
 import ./formula { Function }
 import ./fraction { Fraction }
 import ./interval { Interval }
 import ./lazy_fraction { LazyFraction }
-import ./whole { Whole }
+import ./roots { whole_root }
 
 // An `unbounded` step has a value, but this precision can't show that it's in range.
 pub type Value = exact(LazyFraction) | near(Frozen<Interval>) | unbounded
@@ -47,13 +46,24 @@ pub fn Value.fraction(self) -> Fraction? {
   if self is :exact(number) { number.reduced() } else { none }
 }
 
-// An interval with the value's sign, if that's known.
-fn Value.sign(self) -> Interval {
-  match self {
-    :exact(number) => interval.of(number.sign())
-    :near(bounds) => bounds.value
-    :unbounded => interval.between(-1, 1)
+// The least and the greatest sign that a value may have. Each is -1, 0 or 1.
+type Sign { least: Int, greatest: Int }
+
+// Each of these is true only if it's certain.
+fn Sign.is_positive(self) -> Bool { @least > 0 }
+fn Sign.is_negative(self) -> Bool { @greatest < 0 }
+fn Sign.is_nonnegative(self) -> Bool { @least >= 0 }
+fn Sign.is_nonzero(self) -> Bool { @is_positive() or @is_negative() }
+fn Sign.is_zero(self) -> Bool { @least == 0 and @greatest == 0 }
+
+fn Value.sign(self) -> Sign {
+  (least, greatest) = match self {
+    :exact(number) => (number.sign(), number.sign())
+    :near(bounds) => bounds.signs_of_ends()
+    :unbounded => (-1, 1)
   }
+
+  Sign { least, greatest }
 }
 
 fn Value.bounds(self, bits: Int) -> Interval {
@@ -96,9 +106,9 @@ fn in_range(take bounds: Interval) -> Value {
   :near(Frozen.of(bounds))
 }
 
-// Steps
-
 pub fn Effort.pi(self) -> Value { :near(Frozen.of(@precision.pi)) }
+
+// Sums and products
 
 pub fn Effort.sum(self, u: Value, v: Value) -> Value {
   if u is :exact(a) and v is :exact(b) { return @of_lazy_fraction(a.plus(b)) }
@@ -120,17 +130,7 @@ pub fn Effort.product(self, u: Value, v: Value) -> Value {
   in_range(u.bounds(@bits()).times(v.bounds(@bits()), @bits()))
 }
 
-// Why there's no slope to give, where this is the argument of `abs` or `sign`.
-pub fn Value.refusal_at_corner(self) -> Refusal? {
-  if @sign().is_nonzero() { return none }
-  if @sign().is_zero() { Refusal.corner } else { Refusal.unsettled }
-}
-
-// 0^0 is 1, but 0 to any other power is 0 or undefined, so there's no slope if the exponent moves.
-pub fn refuse_jump(base: Value, exponent: Value) {
-  if base.sign().is_zero() and exponent.sign().is_zero() { fail Refusal.undefined }
-  if not base.sign().is_nonzero() and not exponent.sign().is_nonzero() { fail Refusal.unsettled }
-}
+// Powers
 
 pub fn Effort.power(self, base: Value, exponent: Value) -> Value {
   refuse_undefined_power(base, exponent)
@@ -182,44 +182,20 @@ fn Effort.exact_power(self, base: Value, exponent: Value) -> Fraction? {
   }
 
   (count, degree) = ((try v.numerator.to_int()).abs(), try v.denominator.to_int())
-  (top, bottom) = (try root(u.numerator, degree), try root(u.denominator, degree))
+  (top, bottom) = (try whole_root(u.numerator, degree), try whole_root(u.denominator, degree))
   if count > @exact_bits / (max(top.bit_length(), bottom.bit_length()) - 1) { return none }
 
   raised = fraction.in_lowest_terms(top.pow(count), bottom.pow(count))
   if v.is_negative() { raised.reciprocal() } else { raised }
 }
 
-// Returns none unless it's whole. Only a positive number may have a degree other than 1.
-fn root(n: Whole, degree: Int) -> Whole? {
-  if degree == 1 or n.is_one() { return n }
-  if degree >= n.bit_length() { return none }
-
-  found = whole.of_integer(floor_root(n.to_integer().magnitude, degree).to_integer())
-  if found.pow(degree) == n { found } else { none }
-}
-
-// Newton's method, which comes down from a guess that has the leading half of the bits.
-fn floor_root(n: Nat, degree: Int) -> Nat {
-  unknown_bits = n.bit_length().ceil_div(degree) / 2
-  if unknown_bits == 0 { return Nat.from_u64(1) }
-
-  var guess =
-    floor_root(n.shr(unknown_bits * degree), degree).add(Nat.from_u64(1)).shl(unknown_bits)
-  loop {
-    total = quotient(n, guess.pow(degree - 1)).add(guess.mul(Nat.from_u64(u64(degree - 1))))
-    next = quotient(total, Nat.from_u64(u64(degree)))
-    if next.compare(guess) >= 0 { return guess }
-    guess = next
-  }
-}
-
-fn quotient(n: Nat, divisor: Nat) -> Nat { n.div_rem(divisor)?.quotient else panic("it isn't 0") }
-
-// The base can't be negative, and may only be 0 if the exponent is positive.
+// The base can't be negative, and may only be 0 if the exponent is positive. Returns none if the
+// power may be out of range.
 fn Effort.power_by_logarithm(self, base: Interval, exponent: Interval) -> Interval? {
   if base.is_zero() { return base }
   if base.is_positive() {
-    return @exp(exponent.times(elementary.ln(base, @bits()), @bits()))
+    logarithm = exponent.times(elementary.ln(base, @bits()), @bits())
+    return if may_overflow(:exp, logarithm) { none } else { elementary.exp(logarithm, @bits()) }
   }
 
   logarithm = exponent.times(elementary.ln(base.upper(), @bits()), @bits())
@@ -227,71 +203,75 @@ fn Effort.power_by_logarithm(self, base: Interval, exponent: Interval) -> Interv
   elementary.exp(logarithm, @bits()).joined(interval.of(0), @bits())
 }
 
-// Returns none if it may be out of range.
-fn Effort.exp(self, u: Interval) -> Interval? {
-  refuse_huge_exponent(u)
-  if elementary.is_below_max_exponent(u) { elementary.exp(u, @bits()) } else { none }
-}
-
-fn refuse_huge_exponent(u: Interval) {
-  if not elementary.is_below_max_exponent(u.abs().lower()) { fail Refusal.out_of_range }
-}
+// Functions
 
 pub fn Effort.call(self, function: Function, argument: Value) -> Value {
   if argument.fraction() is some(number) and exact_call(function, number) is some(found) {
     return exact(found)
   }
 
-  if function is :sign and argument.sign().is_nonzero() {
-    return exactly(if argument.sign().is_negative() { -1 } else { 1 })
+  if function is :sign and argument.sign().is_nonzero() { return exactly(argument.sign().least) }
+  if argument is :unbounded { return call_on_unbounded(function) }
+
+  u = argument.argument(@bits())
+  refuse_outside_domain(function, u, @bits())
+  if may_overflow(function, u) { return :unbounded }
+  in_range(@call_on_interval(function, u))
+}
+
+// The argument may be any number.
+fn call_on_unbounded(function: Function) -> Value {
+  match function {
+    :ln | :tan | :asin | :acos => fail Refusal.unsettled
+    :exp | :sinh | :cosh | :abs => :unbounded
+    :sign => in_range(interval.between(-1, 1))
+    :sin | :cos | :atan | :tanh => in_range(interval.between(-2, 2))
+  }
+}
+
+// The poles of `tan` are left to `Effort.tan`, since they only show in the cosine that it needs.
+fn refuse_outside_domain(function: Function, u: Interval, bits: Int) {
+  if function is :ln and not u.is_positive() {
+    fail if u.negated().is_nonnegative() { Refusal.undefined } else { Refusal.unsettled }
   }
 
-  if function is :ln and not argument.sign().is_positive() {
-    fail if argument.sign().negated().is_nonnegative() {
-      Refusal.undefined
-    } else {
-      Refusal.unsettled
-    }
-  }
-
-  if argument is :unbounded {
-    if function is :tan | :asin | :acos { fail Refusal.unsettled }
-    if function is :exp | :sinh | :cosh | :abs { return :unbounded }
-    if function is :sign { return in_range(interval.between(-1, 1)) }
-    return in_range(interval.between(-2, 2))
-  }
-
-  (u, bits) = (argument.argument(@bits()), @bits())
   if function is :asin | :acos {
     margin = interval.of(1).minus(u.abs(), bits)
     if margin.is_negative() { fail Refusal.undefined }
     if not margin.is_nonnegative() { fail Refusal.unsettled }
   }
+}
 
-  if function is :sinh | :cosh {
-    refuse_huge_exponent(u)
-    if not elementary.is_below_max_exponent(u.abs()) { return :unbounded }
-  }
+// Whether the result may be too large to work out. This fails if it's surely out of range.
+fn may_overflow(function: Function, u: Interval) -> Bool {
+  if function is not :exp | :sinh | :cosh { return false }
+  if not elementary.is_below_max_exponent(u.abs().lower()) { fail Refusal.out_of_range }
+  if function is :exp { return not elementary.is_below_max_exponent(u) }
+  not elementary.is_below_max_exponent(u.abs())
+}
 
-  in_range(match function {
+fn Effort.call_on_interval(self, function: Function, u: Interval) -> Interval {
+  match function {
     :sin => elementary.sin(u, @precision)
     :cos => elementary.cos(u, @precision)
-    :tan => {
-      cosine = elementary.cos(u, @precision)
-      if not cosine.is_nonzero() { fail Refusal.unsettled }
-      elementary.sin(u, @precision).over(cosine, bits)
-    }
-    :asin => elementary.asin(u, bits)
+    :tan => @tan(u)
+    :asin => elementary.asin(u, @bits())
     :acos => elementary.acos(u, @precision)
-    :atan => elementary.atan(u, bits)
-    :sinh => elementary.sinh(u, bits)
-    :cosh => elementary.cosh(u, bits)
-    :tanh => elementary.tanh(u, bits)
-    :exp => @exp(u) else return :unbounded
-    :ln => elementary.ln(u, bits)
+    :atan => elementary.atan(u, @bits())
+    :sinh => elementary.sinh(u, @bits())
+    :cosh => elementary.cosh(u, @bits())
+    :tanh => elementary.tanh(u, @bits())
+    :exp => elementary.exp(u, @bits())
+    :ln => elementary.ln(u, @bits())
     :abs => u.abs()
     :sign => u.sign()
-  })
+  }
+}
+
+fn Effort.tan(self, u: Interval) -> Interval {
+  cosine = elementary.cos(u, @precision)
+  if not cosine.is_nonzero() { fail Refusal.unsettled }
+  elementary.sin(u, @precision).over(cosine, @bits())
 }
 
 // By the Lindemann-Weierstrass theorem, these are the only fractions that a function gives for one.
@@ -304,4 +284,18 @@ fn exact_call(function: Function, argument: Fraction) -> Fraction? {
     :sign => fraction.whole(argument.sign())
     else => none
   }
+}
+
+// Where there's a value, but no slope
+
+// Why there's no slope to give, where this is the argument of `abs` or `sign`.
+pub fn Value.refusal_at_corner(self) -> Refusal? {
+  if @sign().is_nonzero() { return none }
+  if @sign().is_zero() { Refusal.corner } else { Refusal.unsettled }
+}
+
+// 0^0 is 1, but 0 to any other power is 0 or undefined, so there's no slope if the exponent moves.
+pub fn refuse_jump(base: Value, exponent: Value) {
+  if base.sign().is_zero() and exponent.sign().is_zero() { fail Refusal.undefined }
+  if not base.sign().is_nonzero() and not exponent.sign().is_nonzero() { fail Refusal.unsettled }
 }

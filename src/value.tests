@@ -1,4 +1,5 @@
 import ./rounding
+import ./whole
 
 fn effort() -> Effort {
   Effort { precision: Precision(200), exact_bits: max_exact_bits }
@@ -37,14 +38,6 @@ test "a step of 10,000 digits is exact" {
   expect raised(ratio(10), ratio(9999)).size == 10_000
   expect raised(ratio(2), ratio(-33_219)).size == 10_002
   expect raised(ratio(-2), ratio(3_000_001)) == "about -1.941e903090"
-}
-
-type Degree = Int where 2 <= it <= 70
-
-test "a whole root is always found, and no other" (n: u64, degree: Degree) {
-  base = whole.of(Int(n >> 1)).plus(whole.of(2))
-  expect root(base.pow(degree), degree) == base
-  expect root(base.pow(degree).plus(whole.of(each(-1, 1))), degree) is none
 }
 
 test "a power is refused unless it's surely defined" {
