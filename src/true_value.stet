@@ -1,5 +1,4 @@
 // Works out true values, with more and more precision until the question is settled.
-import ./cell { Cell }
 import ./elementary { Precision }
 import ./numbers
 import ./rounding { Digits }
@@ -17,30 +16,25 @@ const spare_bits = 128
 // Long fractions are slower than intervals, so any that can wait are left to the last attempt.
 const short_fraction_bits = 62
 
-// One go through the steps. With `needs_fraction`, those that --exact accepts are worked out in
-// full, whatever the effort, so that its answer doesn't depend on which attempt settles the rest.
-type Attempt { effort: read Effort, needs_fraction: Bool, is_last: Bool }
-
-// A root's value, and whether --exact accepts it. That's only asked if a fraction is needed.
-type Found { value: Value, is_accepted: Bool }
+// One go through the steps.
+type Attempt { effort: read Effort, is_last: Bool }
 
 // Fails unless each step has a value. `point` is none if the steps are themselves a point's.
 pub fn judge(typed: Steps, point: Steps?, form: Form) {
-  _ = settle(typed, point, form, needs_fraction: false, (_, _, _) => "")
+  _ = settle(typed, point, form, keeps_exact: false, (_, _, _) => "")
 }
 
 pub fn exactly(derivative: Steps, point: Steps) -> Text {
-  settle(derivative, point, :exact, needs_fraction: true, (found, _, _) => {
-    (true, some(number)) =
-      (found.is_accepted, found.value.fraction()) else fail Refusal.not_a_fraction
+  settle(derivative, point, :exact, keeps_exact: true, (found, _, _) => {
+    (true, some(number)) = (found.is_exact(), found.fraction()) else fail Refusal.not_a_fraction
     "{number}"
   })
 }
 
 pub fn to_digits(derivative: Steps, point: Steps, digits: Digits) -> Text {
-  settle(derivative, point, :digits(digits), needs_fraction: false, (found, bits, is_last) => {
-    match found.value {
-      :exact(number) => rounding.of_fraction(number.reduced(), digits)
+  settle(derivative, point, :digits(digits), keeps_exact: false, (found, bits, is_last) => {
+    match found {
+      :rational(number, _) => rounding.of_fraction(number.reduced(), digits)
       :near(bounds) => {
         text = rounding.of_interval(bounds.value, digits, bits)
         if text is none and is_last {
@@ -60,16 +54,20 @@ fn settle(
   steps: Steps,
   point: Steps?,
   form: Form,
-  needs_fraction: Bool,
-  answer: fn(Found, Int, Bool) -> Text? fails Refusal,
+  keeps_exact: Bool,
+  answer: fn(Value, Int, Bool) -> Text? fails Refusal,
 ) -> Text {
   digits = if form is :digits(count) { count } else { 0 }
   most = bits_for(digits + extra_digits)
-  var effort = Effort { precision: Precision(bits_for(digits)), exact_bits: short_fraction_bits }
+  var effort = Effort {
+    precision: Precision(bits_for(digits)),
+    fraction_bits: short_fraction_bits,
+    keeps_exact,
+  }
 
   loop {
-    is_last = effort.bits() == most and effort.exact_bits == value.max_exact_bits
-    found: Found? = value_at(steps, point, Attempt { effort, needs_fraction, is_last }) catch e {
+    is_last = effort.bits() == most and effort.fraction_bits == value.max_exact_bits
+    found: Value? = value_at(steps, point, Attempt { effort, is_last }) catch e {
       if e is not :unsettled or is_last { fail e }
       none
     }
@@ -80,7 +78,7 @@ fn settle(
     if effort.bits() < most {
       effort.precision = Precision(if 3 * effort.bits() < most { 2 * effort.bits() } else { most })
     } else {
-      effort.exact_bits = value.max_exact_bits
+      effort.fraction_bits = value.max_exact_bits
     }
   }
 }
@@ -88,24 +86,18 @@ fn settle(
 // A digit takes just under 3.322 bits.
 fn bits_for(digits: Int) -> Int { (digits * 3322).ceil_div(1000) + spare_bits }
 
-fn value_at(steps: Steps, point: Steps?, attempt: Attempt) -> Found {
-  x: Found? = if point is some(of_point) { value_at(of_point, none, attempt) } else { none }
-  in_full = Effort { precision: copy attempt.effort.precision, exact_bits: value.max_exact_bits }
+fn value_at(steps: Steps, point: Steps?, attempt: Attempt) -> Value {
+  x: Value? = if point is some(of_point) { value_at(of_point, none, attempt) } else { none }
   last_users = steps.formula.last_users(skips_debris: false)
   var values = List.filled(steps.formula.cells.size, Value.unbounded), refusals = List<Refusal>()
-  var accepted = List.filled(values.size, false)
   for id, cell in steps.formula.cells {
-    may_accept = attempt.needs_fraction and has_exact_operands(cell, x, values, accepted)
-    effort = if may_accept { in_full } else { attempt.effort }
-
     // A later step may be plainly undefined, which is the better thing to say.
-    values[id] = step(steps, u32(id), x, values, effort) catch e {
+    values[id] = step(steps, u32(id), x, values, attempt.effort) catch e {
       if e is :undefined { fail e }
       refusals.push_unique(e)
       Value.unbounded
     }
 
-    accepted[id] = may_accept and values[id] is :exact(_)
     if steps.corner_arguments.has(u32(id)) and values[id].refusal_at_corner() is some(refusal) {
       refusals.push_unique(refusal)
     }
@@ -117,25 +109,7 @@ fn value_at(steps: Steps, point: Steps?, attempt: Attempt) -> Found {
   }
 
   if not refusals.is_empty() { fail chief_of(refusals, attempt.is_last) }
-  Found { value: values[steps.formula.root], is_accepted: accepted[steps.formula.root] }
-}
-
-// Whether the operands that --exact accepts are enough to give a cell's value. The sign of any
-// other may be a fraction, and may show that a later step is defined, but it isn't accepted.
-fn has_exact_operands(cell: Cell, x: Found?, values: [Value], accepted: [Bool]) -> Bool {
-  if cell.is_a(:x) { return x is some(point) and point.is_accepted }
-  if cell.is_a(:call) { return accepted[cell.left()] }
-  if not cell.has_two_operands() { return cell.is_number() }
-
-  (u, v) = (values[cell.left()], values[cell.right()])
-  match (accepted[cell.left()], accepted[cell.right()]) {
-    (true, true) => true
-    (true, false) if cell.is_a(:power) =>
-      u.is_exactly_one() or u.is_exactly_zero() and not v.is_exactly_zero()
-    (true, false) => not cell.is_a(:sum) and u.is_exactly_zero()
-    (false, true) => not cell.is_a(:sum) and v.is_exactly_zero()
-    (false, false) => false
-  }
+  values[steps.formula.root]
 }
 
 // A corner waits for an unsettled step, which another attempt may find undefined.
@@ -147,11 +121,11 @@ fn chief_of(refusals: [Refusal], is_last: Bool) -> Refusal {
   if refusals.has(:out_of_range) { :out_of_range } else { :unsettled }
 }
 
-fn step(steps: Steps, id: u32, x: Found?, values: [Value], effort: Effort) -> Value {
+fn step(steps: Steps, id: u32, x: Value?, values: [Value], effort: Effort) -> Value {
   cell = steps.formula.cells[id]
   match cell.tag() {
     :small | :fraction => value.exact(numbers.decode(steps.formula.cells, cell))
-    :x => x?.value else panic("a point has no x")
+    :x => x else panic("a point has no x")
     :pi => effort.pi()
     :sum => effort.sum(values[cell.left()], values[cell.right()])
     :scaled | :product => effort.product(values[cell.left()], values[cell.right()])

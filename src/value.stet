@@ -1,5 +1,5 @@
 // The true value of one step, from those of its operands. It's a fraction while the steps are
-// exact, and an interval after that. The `sign` of an interval without 0 is a fraction again.
+// exact, and an interval after that.
 import ./elementary { Precision }
 import ./formula { Function }
 import ./fraction { Fraction }
@@ -7,8 +7,12 @@ import ./interval { Interval }
 import ./lazy_fraction { LazyFraction }
 import ./roots { whole_root }
 
-// An `unbounded` step has a value, but this precision can't show that it's in range.
-pub type Value = exact(LazyFraction) | near(Frozen<Interval>) | unbounded
+pub type Value =
+  // The `sign` of an interval without 0 is a fraction again, and so is much that follows from it.
+  // Those aren't exact, so --exact won't print them, but they can show that a step is defined.
+  | rational(LazyFraction, is_exact: Bool)
+  | near(Frozen<Interval>)
+  | unbounded  // It has a value, but this precision can't show that it's in range.
 
 pub table Refusal | message: Str {
   undefined       | "a step of the calculation is undefined"
@@ -28,22 +32,32 @@ const max_magnitude = 1 << 22
 // A larger power goes by logarithms.
 const max_multiplied_power = 1 << 20
 
-// How hard one attempt tries. A fraction of more than `exact_bits` becomes an interval.
-pub data Effort { precision: Precision, exact_bits: Int }
+// How hard one attempt tries. A fraction of more than `fraction_bits` becomes an interval. With
+// `keeps_exact`, one that's exact may have `max_exact_bits`, however few those are.
+pub data Effort { precision: Precision, fraction_bits: Int, keeps_exact: Bool }
 
 pub fn Effort.bits(self) -> Int { @precision.bits }
 
-pub fn exact(take number: Fraction) -> Value { :exact(lazy_fraction.of(number)) }
-fn exactly(n: Int) -> Value { exact(fraction.whole(n)) }
+fn Effort.longest_fraction(self, is_exact: Bool) -> Int {
+  if is_exact and @keeps_exact { max_exact_bits } else { @fraction_bits }
+}
+
+pub fn exact(take number: Fraction) -> Value { of(number, is_exact: true) }
+
+fn of(take number: Fraction, is_exact: Bool) -> Value {
+  :rational(lazy_fraction.of(number), is_exact)
+}
 
 // What's certain of a value
 
-pub fn Value.is_exactly_zero(self) -> Bool { self is :exact(number) and number.is_zero() }
-pub fn Value.is_exactly_one(self) -> Bool { @fraction()?.is_one() else false }
+pub fn Value.is_exact(self) -> Bool { self is :rational(_, true) }
+fn Value.is_fraction_zero(self) -> Bool { self is :rational(number, _) and number.is_zero() }
+fn Value.is_exactly_zero(self) -> Bool { @is_exact() and @is_fraction_zero() }
+fn Value.is_exactly_one(self) -> Bool { @is_exact() and (@fraction()?.is_one() else false) }
 
 // In lowest terms, which is slow for a long one.
 pub fn Value.fraction(self) -> Fraction? {
-  if self is :exact(number) { number.reduced() } else { none }
+  if self is :rational(number, _) { number.reduced() } else { none }
 }
 
 // The least and the greatest sign that a value may have. Each is -1, 0 or 1.
@@ -58,7 +72,7 @@ fn Sign.is_zero(self) -> Bool { @least == 0 and @greatest == 0 }
 
 fn Value.sign(self) -> Sign {
   (least, greatest) = match self {
-    :exact(number) => (number.sign(), number.sign())
+    :rational(number, _) => (number.sign(), number.sign())
     :near(bounds) => bounds.signs_of_ends()
     :unbounded => (-1, 1)
   }
@@ -68,7 +82,7 @@ fn Value.sign(self) -> Sign {
 
 fn Value.bounds(self, bits: Int) -> Interval {
   match self {
-    :exact(number) => interval.of_quotient(number.numerator, number.denominator, bits)
+    :rational(number, _) => interval.of_quotient(number.numerator, number.denominator, bits)
     :near(bounds) => bounds.value
     :unbounded => panic("the step looked for this first")
   }
@@ -82,14 +96,15 @@ fn Value.argument(self, bits: Int) -> Interval {
 
 // Results
 
-fn Effort.of_fraction(self, take number: Fraction) -> Value {
-  if number.bit_length() <= @exact_bits { return exact(number) }
+fn Effort.of_fraction(self, take number: Fraction, is_exact: Bool) -> Value {
+  if number.bit_length() <= @longest_fraction(is_exact) { return of(number, is_exact) }
   in_range(interval.of_fraction(number, @bits()))
 }
 
-// Only its length in lowest terms can make a step too long to stay exact.
-fn Effort.of_lazy_fraction(self, take number: LazyFraction) -> Value {
-  if number.bit_length() <= @exact_bits { :exact(number) } else { @of_fraction(number.reduced()) }
+// Only its length in lowest terms can make a step too long to stay a fraction.
+fn Effort.of_lazy_fraction(self, take number: LazyFraction, is_exact: Bool) -> Value {
+  if number.bit_length() <= @longest_fraction(is_exact) { return :rational(number, is_exact) }
+  @of_fraction(number.reduced(), is_exact)
 }
 
 fn in_range(take bounds: Interval) -> Value {
@@ -111,18 +126,29 @@ pub fn Effort.pi(self) -> Value { :near(Frozen.of(@precision.pi)) }
 // Sums and products
 
 pub fn Effort.sum(self, u: Value, v: Value) -> Value {
-  if u is :exact(a) and v is :exact(b) { return @of_lazy_fraction(a.plus(b)) }
+  if u is :rational(a, _) and v is :rational(b, _) {
+    return @of_lazy_fraction(a.plus(b), is_exact: u.is_exact() and v.is_exact())
+  }
+
   if u is :unbounded or v is :unbounded { return :unbounded }
   if u is :near(a) and v is :near(b) { return in_range(a.plus(b.value, @bits())) }
   in_range(u.bounds(@bits()).plus(v.bounds(@bits()), @bits()))
 }
 
 pub fn Effort.product(self, u: Value, v: Value) -> Value {
-  if u.is_exactly_zero() or v.is_exactly_zero() { return exactly(0) }
-  if u is :exact(a) and v is :exact(b) {
+  if u.is_fraction_zero() or v.is_fraction_zero() {
+    return of(fraction.whole(0), is_exact: u.is_exactly_zero() or v.is_exactly_zero())
+  }
+
+  if u is :rational(a, _) and v is :rational(b, _) {
+    is_exact = u.is_exact() and v.is_exact()
+
     // If it has to be reduced, that's quicker before multiplying.
-    if a.bit_length() + b.bit_length() <= @exact_bits { return :exact(a.times(b)) }
-    return @of_fraction(a.reduced().times(b.reduced()))
+    if a.bit_length() + b.bit_length() > @longest_fraction(is_exact) {
+      return @of_fraction(a.reduced().times(b.reduced()), is_exact)
+    }
+
+    return :rational(a.times(b), is_exact)
   }
 
   if u is :unbounded or v is :unbounded { return :unbounded }
@@ -134,7 +160,7 @@ pub fn Effort.product(self, u: Value, v: Value) -> Value {
 
 pub fn Effort.power(self, base: Value, exponent: Value) -> Value {
   refuse_undefined_power(base, exponent)
-  if @exact_power(base, exponent) is some(number) { return @of_fraction(number) }
+  if @power_from_fractions(base, exponent) is some(power) { return power }
   if exponent.sign().is_zero() { return in_range(interval.of(1)) }
   if base is :unbounded or exponent is :unbounded { return :unbounded }
 
@@ -160,7 +186,7 @@ fn refuse_undefined_power(base: Value, exponent: Value) {
   if is_whole and (u.is_negative() or v.is_nonnegative()) { return }
 
   may_be_whole = match exponent {
-    :exact(_) => is_whole
+    :rational(_, _) => is_whole
     :near(bounds) => bounds.has_whole_number()
     :unbounded => true
   }
@@ -169,21 +195,30 @@ fn refuse_undefined_power(base: Value, exponent: Value) {
   fail if is_undefined { Refusal.undefined } else { Refusal.unsettled }
 }
 
-// The power has to be defined. Returns none if it isn't exact, or is far too long.
-fn Effort.exact_power(self, base: Value, exponent: Value) -> Fraction? {
-  if exponent.is_exactly_zero() { return fraction.whole(1) }
+// The power has to be defined. Returns none if it isn't a fraction, or is far too long.
+fn Effort.power_from_fractions(self, base: Value, exponent: Value) -> Value? {
+  // In these two cases, one operand is enough to make the power exact.
+  if exponent.is_fraction_zero() {
+    return of(fraction.whole(1), is_exact: exponent.is_exact() or base.is_exactly_one())
+  }
 
   u = try base.fraction()
-  if u.is_one() or u.is_zero() { return u }
+  if u.is_one() or u.is_zero() { return of(u, base.is_exact()) }
 
-  v = try exponent.fraction()
+  is_exact = base.is_exact() and exponent.is_exact()
+  power = try raised_fraction(u, try exponent.fraction(), @longest_fraction(is_exact))
+  @of_fraction(power, is_exact)
+}
+
+// Returns u^v, unless that's no fraction, or has far more than `max_bits`. u mustn't be 0 or 1.
+fn raised_fraction(u: Fraction, v: Fraction, max_bits: Int) -> Fraction? {
   if u.negated().is_one() {
     return if v.times(fraction.half()).is_whole() { fraction.whole(1) } else { u }
   }
 
   (count, degree) = ((try v.numerator.to_int()).abs(), try v.denominator.to_int())
   (top, bottom) = (try whole_root(u.numerator, degree), try whole_root(u.denominator, degree))
-  if count > @exact_bits / (max(top.bit_length(), bottom.bit_length()) - 1) { return none }
+  if count > max_bits / (max(top.bit_length(), bottom.bit_length()) - 1) { return none }
 
   raised = fraction.in_lowest_terms(top.pow(count), bottom.pow(count))
   if v.is_negative() { raised.reciprocal() } else { raised }
@@ -206,11 +241,14 @@ fn Effort.power_by_logarithm(self, base: Interval, exponent: Interval) -> Interv
 // Functions
 
 pub fn Effort.call(self, function: Function, argument: Value) -> Value {
-  if argument.fraction() is some(number) and exact_call(function, number) is some(found) {
-    return exact(found)
+  if argument.fraction() is some(number) and call_on_fraction(function, number) is some(found) {
+    return of(found, argument.is_exact())
   }
 
-  if function is :sign and argument.sign().is_nonzero() { return exactly(argument.sign().least) }
+  if function is :sign and argument.sign().is_nonzero() {
+    return of(fraction.whole(argument.sign().least), is_exact: false)
+  }
+
   if argument is :unbounded { return call_on_unbounded(function) }
 
   u = argument.argument(@bits())
@@ -275,7 +313,7 @@ fn Effort.tan(self, u: Interval) -> Interval {
 }
 
 // By the Lindemann-Weierstrass theorem, these are the only fractions that a function gives for one.
-fn exact_call(function: Function, argument: Fraction) -> Fraction? {
+fn call_on_fraction(function: Function, argument: Fraction) -> Fraction? {
   match function {
     :sin | :tan | :asin | :atan | :sinh | :tanh if argument.is_zero() => fraction.whole(0)
     :cos | :cosh | :exp if argument.is_zero() => fraction.whole(1)

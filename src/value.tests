@@ -2,7 +2,7 @@ import ./rounding
 import ./whole
 
 fn effort() -> Effort {
-  Effort { precision: Precision(200), exact_bits: max_exact_bits }
+  Effort { precision: Precision(200), fraction_bits: max_exact_bits, keeps_exact: false }
 }
 
 fn ratio(top: Int, bottom: Int = 1) -> Value { exact(Fraction(whole.of(top), whole.of(bottom))) }
@@ -13,7 +13,8 @@ fn blurred_zero() -> Value { effort().call(:sin, effort().pi()) }
 fn described(step: fn() -> Value fails Refusal) -> Text {
   value = step() catch e { return e.name }
   match value {
-    :exact(number) => "{number.reduced()}"
+    :rational(number, true) => "{number.reduced()}"
+    :rational(number, false) => "inexact {number.reduced()}"
     :near(bounds) => "about {rounding.of_interval(bounds.value, 5, 200) else "0"}"
     :unbounded => "unbounded"
   }
@@ -31,7 +32,28 @@ test "a power is exact if its operands are, and it's a fraction" {
   expect raised(ratio(9), ratio(1, 3)) == "about 2.0801"
   expect raised(each(effort().pi(), blurred_zero(), Value.unbounded), ratio(0)) == "1"
   expect raised(effort().pi(), blurred_zero()) == "about 1"
-  expect effort().product(ratio(0), effort().pi()) is :exact(_)
+  expect effort().product(ratio(0), effort().pi()).is_exact()
+}
+
+// A whole number that's only known by the sign of an inexact value.
+fn by_sign(n: Int) -> Value {
+  effort().sum(effort().call(:sign, effort().pi()), ratio(n - 1))
+}
+
+test "what follows from an inexact fraction is exact only if any other value would give it too" {
+  expect described(() => effort().product(by_sign(2), ratio(3))) == "inexact 6"
+  expect described(() => effort().product(by_sign(0), each(ratio(3), effort().pi()))) == "inexact 0"
+  expect described(() => effort().product(by_sign(each(0, 2)), ratio(0))) == "0"
+  expect raised(ratio(1), by_sign(each(0, 2))) == "1" and raised(by_sign(2), ratio(0)) == "1"
+  expect raised(ratio(0), by_sign(2)) == "0" and raised(ratio(0), by_sign(0)) == "inexact 1"
+  expect raised(by_sign(1), ratio(2)) == "inexact 1" and raised(ratio(3), by_sign(2)) == "inexact 9"
+  expect called(:cos, by_sign(0)) == "inexact 1"
+}
+
+test "a small effort can keep long fractions that are exact, and no others" {
+  small = Effort { precision: Precision(200), fraction_bits: 62, keeps_exact: each(false, true) }
+  expect small.power(ratio(3), ratio(100)).is_exact() == small.keeps_exact
+  expect small.power(by_sign(3), ratio(100)) is :near(_)
 }
 
 test "a step of 10,000 digits is exact" {
@@ -70,7 +92,7 @@ test "abs is a fraction where its argument is, and sign wherever it's settled" {
   expect called(:sign, ratio(-3, 4)) == "-1" and called(:sign, ratio(3, 4)) == "1"
 
   minus_pi = effort().product(ratio(-1), effort().pi())
-  expect called(:abs, minus_pi) == "about 3.1416" and called(:sign, minus_pi) == "-1"
+  expect called(:abs, minus_pi) == "about 3.1416" and called(:sign, minus_pi) == "inexact -1"
   expect called(:abs, :unbounded) == "unbounded"
   expect effort().call(:sign, each(blurred_zero(), Value.unbounded)) is :near(bounds)
     and bounds.ends() == interval.between(-1, 1).ends()
