@@ -1,5 +1,7 @@
 // Works out true values, with more and more precision until the question is settled.
 import ./elementary { Precision }
+import ./formula { Id }
+import ./live_values { LiveValues }
 import ./numbers
 import ./rounding { Digits }
 import ./steps { Steps }
@@ -16,127 +18,144 @@ const spare_bits = 128
 // Long fractions are slower than intervals, so any that can wait are left to the last attempt.
 const short_fraction_bits = 62
 
-// One go through the steps.
-type Attempt { effort: read Effort, is_last: Bool }
-
 // Fails unless each step has a value. `point` is none if the steps are themselves a point's.
 pub fn judge(typed: Steps, point: Steps?, form: Form) {
-  _ = settle(typed, point, form, keeps_exact: false, (_, _, _) => "")
+  var attempt = first_attempt(form)
+  _ = settle(typed, point, edit attempt)
 }
 
 pub fn exactly(derivative: Steps, point: Steps) -> Text {
-  settle(derivative, point, :exact, keeps_exact: true, (found, _, _) => {
-    (true, some(number)) = (found.is_exact(), found.fraction()) else fail Refusal.not_a_fraction
-    "{number}"
-  })
+  // Exact steps are worked out in full, so the answer is the same whichever attempt settles the
+  // rest.
+  var attempt = first_attempt(:exact, keeps_exact: true)
+  :rational(number, true) = settle(derivative, point, edit attempt) else fail Refusal.not_a_fraction
+  "{number.reduced()}"
 }
 
 pub fn to_digits(derivative: Steps, point: Steps, digits: Digits) -> Text {
-  settle(derivative, point, :digits(digits), keeps_exact: false, (found, bits, is_last) => {
-    match found {
-      :rational(number, _) => rounding.of_fraction(number.reduced(), digits)
-      :near(bounds) => {
-        text = rounding.of_interval(bounds.value, digits, bits)
-        if text is none and is_last {
-          rounding.with_bound(bounds.value, digits, bits)
-        } else {
-          text
-        }
-      }
-      :unbounded => none
-    }
-  })
+  var attempt = first_attempt(:digits(digits))
+  loop {
+    found = settle(derivative, point, edit attempt)
+    if rounded(found, digits, attempt) is some(text) { return text }
+    if attempt.is_last() { fail Refusal.unsettled_range }
+    attempt.try_harder()
+  }
 }
 
-// `answer` gets the root's value, the bits that were used, and whether that was the last attempt.
-// It returns none to ask for another.
-fn settle(
-  steps: Steps,
-  point: Steps?,
-  form: Form,
-  keeps_exact: Bool,
-  answer: fn(Value, Int, Bool) -> Text? fails Refusal,
-) -> Text {
-  digits = if form is :digits(count) { count } else { 0 }
-  most = bits_for(digits + extra_digits)
-  var effort = Effort {
-    precision: Precision(bits_for(digits)),
-    fraction_bits: short_fraction_bits,
-    keeps_exact,
+// Returns none if this attempt didn't settle the digits. The last one settles for a bound.
+fn rounded(found: Value, digits: Digits, attempt: Attempt) -> Text? {
+  match found {
+    :rational(number, _) => rounding.of_fraction(number.reduced(), digits)
+    :near(bounds) => {
+      bits = attempt.effort.bits()
+      if rounding.of_interval(bounds.value, digits, bits) is some(text) { return text }
+      if attempt.is_last() { rounding.with_bound(bounds.value, digits, bits) } else { none }
+    }
+    :unbounded => none
   }
+}
 
-  loop {
-    is_last = effort.bits() == most and effort.fraction_bits == value.max_exact_bits
-    found: Value? = value_at(steps, point, Attempt { effort, is_last }) catch e {
-      if e is not :unsettled or is_last { fail e }
-      none
-    }
+// Raising the effort
 
-    if found is some(root) and answer(root, effort.bits(), is_last) is some(text) { return text }
-    if is_last { fail Refusal.unsettled_range }
+// One go through the steps. The precision is raised to `max_bits`, and then fractions may be long.
+type Attempt { effort: Effort, max_bits: Int }
 
-    if effort.bits() < most {
-      effort.precision = Precision(if 3 * effort.bits() < most { 2 * effort.bits() } else { most })
-    } else {
-      effort.fraction_bits = value.max_exact_bits
-    }
+fn first_attempt(form: Form, keeps_exact: Bool = false) -> Attempt {
+  digits = if form is :digits(count) { count } else { 0 }
+  precision = Precision(bits_for(digits))
+  Attempt {
+    effort: Effort { precision, fraction_bits: short_fraction_bits, keeps_exact },
+    max_bits: bits_for(digits + extra_digits),
   }
 }
 
 // A digit takes just under 3.322 bits.
 fn bits_for(digits: Int) -> Int { (digits * 3322).ceil_div(1000) + spare_bits }
 
+fn Attempt.is_last(self) -> Bool { @effort.fraction_bits == value.max_exact_bits }
+
+fn Attempt.try_harder(edit self) {
+  bits = @effort.bits()
+  if bits < @max_bits {
+    @effort.precision = Precision(if 3 * bits < @max_bits { 2 * bits } else { @max_bits })
+  } else {
+    @effort.fraction_bits = value.max_exact_bits
+  }
+}
+
+// Returns the root's value, from the first attempt that shows each step to be defined.
+fn settle(steps: Steps, point: Steps?, edit attempt: Attempt) -> Value {
+  loop {
+    return value_at(steps, point, attempt) catch e {
+      if e is not :unsettled or attempt.is_last() { fail e }
+      attempt.try_harder()
+      continue
+    }
+  }
+}
+
+// Going through the steps
+
 fn value_at(steps: Steps, point: Steps?, attempt: Attempt) -> Value {
   x: Value? = if point is some(of_point) { value_at(of_point, none, attempt) } else { none }
-  last_users = steps.formula.last_users(skips_debris: false)
-  var values = List.filled(steps.formula.cells.size, Value.unbounded), refusals = List<Refusal>()
-  for id, cell in steps.formula.cells {
-    // A later step may be plainly undefined, which is the better thing to say.
-    values[id] = step(steps, u32(id), x, values, attempt.effort) catch e {
-      if e is :undefined { fail e }
-      refusals.push_unique(e)
+  var values = LiveValues(steps.formula), refusals = Refusals {}
+  for id in 0..u32(steps.formula.cells.size) {
+    found = step(steps, id, x, values, attempt.effort) catch e {
+      refusals.note(e)
       Value.unbounded
     }
 
-    if steps.corner_arguments.has(u32(id)) and values[id].refusal_at_corner() is some(refusal) {
-      refusals.push_unique(refusal)
-    }
-
-    // Millions of long values wouldn't fit in memory, but few are needed at once.
-    cell.for_each_operand(operand => {
-      if last_users[operand] == id { values[operand] = :unbounded }
-    })
+    if corner_refusal(steps, id, found) is some(refusal) { refusals.note(refusal) }
+    values.set(id, found)
   }
 
-  if not refusals.is_empty() { fail chief_of(refusals, attempt.is_last) }
-  values[steps.formula.root]
+  if refusals.chief(attempt.is_last()) is some(refusal) { fail refusal }
+  values.at(steps.formula.root)
 }
 
-// A corner waits for an unsettled step, which another attempt may find undefined.
-fn chief_of(refusals: [Refusal], is_last: Bool) -> Refusal {
-  if refusals.has(:corner) {
-    return if refusals.has(:unsettled) and not is_last { :unsettled } else { :corner }
-  }
-
-  if refusals.has(:out_of_range) { :out_of_range } else { :unsettled }
-}
-
-fn step(steps: Steps, id: u32, x: Value?, values: [Value], effort: Effort) -> Value {
+fn step(steps: Steps, id: Id, x: Value?, values: LiveValues, effort: Effort) -> Value {
   cell = steps.formula.cells[id]
   match cell.tag() {
     :small | :fraction => value.exact(numbers.decode(steps.formula.cells, cell))
     :x => x else panic("a point has no x")
     :pi => effort.pi()
-    :sum => effort.sum(values[cell.left()], values[cell.right()])
-    :scaled | :product => effort.product(values[cell.left()], values[cell.right()])
+    :sum => effort.sum(values.at(cell.left()), values.at(cell.right()))
+    :scaled | :product => effort.product(values.at(cell.left()), values.at(cell.right()))
     :power => {
-      (base, exponent) = (values[cell.left()], values[cell.right()])
+      (base, exponent) = (values.at(cell.left()), values.at(cell.right()))
       if steps.moving_powers.has(id) { value.refuse_jump(base, exponent) }
       effort.power(base, exponent)
     }
-    :call => effort.call(steps.formula.function(id), values[cell.left()])
+    :call => effort.call(steps.formula.function(id), values.at(cell.left()))
     // These are parts of a number, and aren't operands.
     :digit | :positive | :negative => :unbounded
     :forwarded => panic("this kind of cell can't be here")
   }
+}
+
+// Why there's no slope to give, if this is the argument of `abs` or `sign` and may be 0.
+fn corner_refusal(steps: Steps, id: Id, found: Value) -> Refusal? {
+  if steps.corner_arguments.has(id) { found.refusal_at_corner() } else { none }
+}
+
+// Choosing which refusal to report
+
+type Refusals { noted: List<Refusal> = [] }
+
+// An undefined step is the best thing to report, so this fails with that at once. Any other waits,
+// since a later step may be plainly undefined.
+fn Refusals.note(edit self, refusal: Refusal) {
+  if refusal is :undefined { fail refusal }
+  @noted.push_unique(refusal)
+}
+
+fn Refusals.chief(self, is_last: Bool) -> Refusal? {
+  if @noted.is_empty() { return none }
+
+  // A corner waits for an unsettled step, which another attempt may find undefined.
+  if @noted.has(:corner) {
+    return if @noted.has(:unsettled) and not is_last { :unsettled } else { :corner }
+  }
+
+  if @noted.has(:out_of_range) { :out_of_range } else { :unsettled }
 }
