@@ -229,13 +229,18 @@ fn raised_fraction(u: Fraction, v: Fraction, max_bits: Int) -> Fraction? {
 fn Effort.power_by_logarithm(self, base: Interval, exponent: Interval) -> Interval? {
   if base.is_zero() { return base }
   if base.is_positive() {
-    logarithm = exponent.times(elementary.ln(base, @bits()), @bits())
-    return if may_overflow(:exp, logarithm) { none } else { elementary.exp(logarithm, @bits()) }
+    return @exp(exponent.times(elementary.ln(base, @bits()), @bits()))
   }
 
   logarithm = exponent.times(elementary.ln(base.upper(), @bits()), @bits())
   if not elementary.is_below_max_exponent(logarithm) { return none }
   elementary.exp(logarithm, @bits()).joined(interval.of(0), @bits())
+}
+
+// Returns none if it may be out of range.
+fn Effort.exp(self, u: Interval) -> Interval? {
+  if may_overflow(:exp, u) { return none }
+  elementary.exp(u, @bits())
 }
 
 // Functions
