@@ -2,13 +2,12 @@ import ./cell { Cell }
 import ./evaluate { Estimate, evaluate }
 import ./formula { Formula }
 import ./heap { Limit }
-import ./helpers { worked_out }
+import ./helpers { tidied_text, worked_out }
 import ./model
 import ./parser
 import ./printer
 import ./real { Real }
 import ./taylor
-import ./tidy { tidy }
 
 fn derived(text: Str, order: Size) -> Text {
   printer.write(worked_out(text, order, Heap(1000, collects_always: true)), 1000)
@@ -174,7 +173,7 @@ fn expect_model_value(seed: u64, order: Order, x: F64) {
   jet = tree.jet(x, 5) else return
   exact = worked_out(tree.written(), order, Heap(10_000))
   reread = worked_out(printer.write(exact, Int.max_value()), 0, Heap(10_000))
-  tidied = worked_out(printer.write(tidy(exact) else exact, Int.max_value()), 0, Heap(10_000))
+  tidied = worked_out(tidied_text(exact, Int.max_value()), 0, Heap(10_000))
   for result in [exact, reread, tidied] {
     found = evaluate(result, Estimate { value: x, error: 0.0 })
     expect found.value.is_near(jet[order], 1e-6)
@@ -193,8 +192,7 @@ fn expect_precise_value(tree: model.Tree, order: Size, x: Real) -> Bool {
   expected = taylor.derivative(tree, x, order) catch real.NoValue(_) { return false }
   exact = worked_out(tree.written(), order, Heap(1_000_000))
   var results: List<Formula> = [exact]
-  for shown in [exact, tidy(exact) else exact] {
-    text = printer.write(shown, 5000)
+  for text in [printer.write(exact, 5000), tidied_text(exact, 5000)] {
     if text.size <= 5000 { results.push(worked_out(text, 0, Heap(100_000))) }
   }
 

@@ -1,16 +1,15 @@
 // Products of powers, such as x^2*sin(x), each of which is given a number when it's first made. So
 // finding like terms only takes comparing numbers.
 import ./formula { Id }
-import ./fraction { Fraction }
+import ./fraction
 import ./numbers
+import ./terms { Factor }
 
 // A position in a Monomials' links.
 pub type Monomial = u32
 
 // The product of no factors.
 pub const unit: Monomial = 0
-
-pub data Factor { base: Id, exponent: Fraction }
 
 // The factor with the highest base, and the product of the others.
 type Link { factor: Factor, rest: Monomial }

@@ -1,6 +1,7 @@
 // Sums of monomials, for multiplying a formula out. Terms stay in the order that they first appear.
 import ./fraction { Fraction }
-import ./monomials { Factor, Monomial, Monomials }
+import ./monomials { Monomial, Monomials }
+import ./terms { Factor }
 import ./whole { Whole }
 
 // This bounds the effort. A step that would make more terms than this gives none.

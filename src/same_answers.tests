@@ -15,6 +15,7 @@ import ./plain/values
 import ./real
 import ./summary
 import ./tidy
+import ./written
 import ./algebra { DivisionByZero }
 
 fn expect_same(text: Str, order: Size, max_length: Size, take heap: Heap) {
@@ -135,7 +136,7 @@ test "drawn sums and products, on both sides of the cap of 128 terms" (seed: u64
   expect_same(text, 0, 100_000, Heap(100_000))
 
   untidy = worked_out(text)
-  gathered = tidy.tidy(untidy) else return
+  gathered = written.as_written(tidy.tidy(untidy) else return)
   x = real.ratio(9, 10, 384)
   expect real.value_of(gathered.without_debris(), x).minus(real.value_of(untidy, x)).log2() < -200
 }

@@ -12,15 +12,14 @@ type Extent { parts: Int, magnitude: F64 }
 pub fn show(formula: Formula, max_length: Size) -> Text {
   extent = measure(formula)
   if extent.parts <= tidy.max_parts and tidy.tidy(formula) is some(gathered) {
-    // Its own cells repeat parts, and have factors that aren't written.
-    return cut_short(gathered, max_length, () => measure(written.as_written(gathered)))
+    text = printer.write_sum(gathered, max_length)
+    return cut_short(text, max_length, () => measure(written.as_written(gathered)))
   }
 
-  cut_short(formula, max_length, () => extent)
+  cut_short(printer.write(formula, max_length), max_length, () => extent)
 }
 
-fn cut_short(formula: Formula, max_length: Size, find_extent: fn() -> Extent) -> Text {
-  text = printer.write(formula, max_length)
+fn cut_short(take text: Text, max_length: Size, find_extent: fn() -> Extent) -> Text {
   if text.size <= max_length { return text }
 
   extent = find_extent()

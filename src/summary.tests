@@ -7,7 +7,7 @@ import ./model
 import ./whole { Whole }
 
 fn untidied(formula: Formula, max_length: Size) -> Text {
-  cut_short(formula, max_length, () => measure(formula))
+  cut_short(printer.write(formula, max_length), max_length, () => measure(formula))
 }
 
 test "a formula is cut short only if it's longer than the limit" {
@@ -82,7 +82,7 @@ test "each digit is a symbol wherever its number occurs" (seed: u64, is_vast: Bo
 // that's typed back in has each part once, unless simplifying changes it.
 fn expect_counted_as_typed(text: Str, order: Size) -> Bool {
   result = worked_out(text, order) catch DivisionByZero(_) { return false }
-  full = printer.write(tidy.tidy(result) else return false, Int.max_value())
+  full = printer.write_sum(tidy.tidy(result) else return false, Int.max_value())
   typed_back = worked_out(full) catch DivisionByZero(_) { return false }
   if printer.write(typed_back, Int.max_value()) != full { return false }
 

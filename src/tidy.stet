@@ -3,9 +3,10 @@
 import ./cell
 import ./formula { Formula, Id }
 import ./fraction { Fraction }
-import ./monomials { Factor, Monomials }
+import ./monomials { Monomials }
 import ./polynomial { Expander, Polynomial }
 import ./printer
+import ./terms { Factor, Splitter, Sum, Term }
 
 // These bound the effort, as does a limit on terms. A formula that's beyond them is left as it is.
 pub const max_parts = 10_000
@@ -13,7 +14,7 @@ const max_multiplied_power = 8
 const max_length = 1_000_000
 
 // Returns none if the formula is best left as it is. Don't pass one with more than `max_parts`.
-pub fn tidy(untidy: Formula) -> Formula? {
+pub fn tidy(untidy: Formula) -> Sum? {
   if untidy.cells.size > 2 * max_parts {
     tidy_cells(untidy.without_debris())
   } else {
@@ -21,16 +22,15 @@ pub fn tidy(untidy: Formula) -> Formula? {
   }
 }
 
-fn tidy_cells(untidy: Formula) -> Formula? {
+fn tidy_cells(untidy: Formula) -> Sum? {
   var expander = Expander()
   expanded = try multiply_out(untidy, edit expander)
-  var formula = untidy
-  formula.root = add_sum(edit formula, expanded, expander.monomials)
+  sum = Sum { formula: untidy, terms: in_written_order(untidy, expanded, expander.monomials) }
 
   // Few terms can still be enormous, since a factor's base may be a derivative's unexpanded part.
-  length = printer.write(formula, max_length).size
+  length = printer.write_sum(sum, max_length).size
   if length > max_length or printer.write(untidy, length).size <= length { return none }
-  formula
+  sum
 }
 
 // The cells are usually in the order that they were made, with the low derivatives first. So if
@@ -84,40 +84,23 @@ fn raise(edit expander: Expander, base: Polynomial, exponent: Fraction) -> Polyn
   product
 }
 
-// A term as it's written.
-type Written { coefficient: Fraction, factors: List<Factor>, degree: Fraction }
-
-fn add_sum(edit formula: Formula, sum: Polynomial, all: Monomials) -> Id {
-  // Factors are in the order that a reader first meets them, wherever their cells may be.
+// Terms go by their degree. Factors are in the order that a reader first meets them, wherever their
+// cells may be.
+fn in_written_order(formula: Formula, expanded: Polynomial, all: Monomials) -> List<Term> {
   positions = cell.visit_reached(formula.cells, formula.root, (_, _) => {})
-  var terms = sum.list().map(((coefficient, monomial)) => {
+  var splitter = Splitter(), by_degree = List<(Fraction, Term)>()
+  for (coefficient, monomial) in expanded.list() {
     factors = all.factors(monomial).sorted_by(factor => positions[factor.base])
-    var degree = fraction.whole(0)
-    for factor in factors { degree = degree.plus(factor.exponent) }
-    Written { coefficient, factors, degree }
-  })
-
-  terms.sort_with((a, b) => a.degree.minus(b.degree).is_negative())
-  first = terms.first() else return formula.add_number(fraction.whole(0))
-  var total = add_term(edit formula, first)
-  for term in terms[1..] {
-    total = formula.add(:sum, total, add_term(edit formula, term))
+    by_degree.push((degree(factors), splitter.term_of_factors(formula, coefficient, factors)))
   }
 
-  total
+  if by_degree.is_empty() { return [Term { coefficient: fraction.whole(0) }] }
+  by_degree.sort_with(((a, _), (b, _)) => a.minus(b).is_negative())
+  by_degree.map(((_, term)) => term)
 }
 
-fn add_term(edit formula: Formula, term: Written) -> Id {
-  var product = formula.add_number(term.coefficient)
-  for factor in term.factors {
-    power = if factor.exponent.is_one() {
-      factor.base
-    } else {
-      formula.add(:power, factor.base, formula.add_number(factor.exponent))
-    }
-
-    product = formula.add(:product, product, power)
-  }
-
-  product
+fn degree(factors: [Factor]) -> Fraction {
+  var total = fraction.whole(0)
+  for factor in factors { total = total.plus(factor.exponent) }
+  total
 }

@@ -1,11 +1,8 @@
 import random
 import ./cell { Cell }
-import ./helpers { worked_out }
+import ./helpers { tidied_text, worked_out }
 
-fn tidied(text: Str, order: Size) -> Text {
-  result = worked_out(text, order)
-  printer.write(tidy(result) else result, 1000)
-}
+fn tidied(text: Str, order: Size) -> Text { tidied_text(worked_out(text, order), 1000) }
 
 test tidied {
   "x^2*exp(x)", 20                 => "380*exp(x) + 40*x*exp(x) + x^2*exp(x)"
@@ -16,6 +13,11 @@ test tidied {
   "(x + 1)^2 - (x^2 + 1) - 2*x", 0 => "0"
   "x*sqrt(2)*sqrt(2)", 0           => "2*x"
   "(x + 1)^8", 1                   => "8*(x + 1)^7"
+}
+
+test "a number that gathering leaves above the bar joins the coefficient, and one below it doesn't" {
+  expect tidied("3*sqrt(2*x)*pi*sqrt(2*x)", 0) == "6*x*pi"
+  expect tidied("x/3/sqrt(2)*pi/sqrt(2)", 0) == "x*pi/(3*2)"
 }
 
 test "counts that overflow an Int are still gathered exactly" {
@@ -39,7 +41,7 @@ test "a formula with too many terms is left as it is" {
 // x + x^2 + ... + x^count, in parentheses.
 fn powers(count: Int) -> Text { "({List.filled_by(count, k => "x^{k + 1}").join(" + ")})" }
 
-fn gathered(text: Str) -> Text? { printer.write(try tidy(worked_out(text)), 1000) }
+fn gathered(text: Str) -> Text? { printer.write_sum(try tidy(worked_out(text)), 1000) }
 
 test "a step may make 128 terms, and no more" {
   // The second of these makes every count too long for an Int.

@@ -1,126 +1,120 @@
-// Rebuilds a formula from the terms and factors that it's printed with, as the parser would group
-// them. Parts that are written alike are then one cell, and a factor of 1 is none.
+// Builds the cells of a gathered sum, grouped as the parser would group its text. Parts that are
+// written alike are then one cell, and a factor of 1 is none.
 import ./formula { Formula, Id }
 import ./fraction { Fraction }
-import ./printer
+import ./terms { Factor, Splitter, Sum, Term }
 
 type Builder {
-  source: read Formula,
   built: Formula = Formula { cells: [], root: 0 },
-  copies: List<Id>,  // For each of the source's cells that stands alone.
+  copies: List<Id>,  // For each of the source's cells that's written as a whole.
 }
 
-// This takes time in proportion to the formula's text, so don't pass an enormous one.
-pub fn as_written(formula: Formula) -> Formula {
-  source = formula.without_debris()
-  var builder = Builder { source, copies: List.filled(source.cells.size, u32(0)) }
-  for id, is_alone in stands_alone(source) {
-    if is_alone { builder.copies[id] = builder.sum(u32(id)) }
+// This takes time in proportion to the sum's text, so don't pass an enormous one.
+pub fn as_written(sum: Sum) -> Formula {
+  source = sum.formula
+  var builder = Builder { copies: List.filled(source.cells.size, u32(0)) }
+  for (id, part) in reverse parts_under(sum) {
+    builder.copies[id] = match part {
+      :sum(terms) => builder.sum(terms)
+      :indivisible => {
+        cell = source.cells[id].relinked(link => builder.copies[link])
+        builder.built.add(cell.tag(), cell.left(), cell.right())
+      }
+    }
   }
 
-  builder.built.root = builder.copies[source.root]
+  builder.built.root = builder.sum(sum.terms)
   builder.built.with_equal_cells_merged()
 }
 
-// Whether each cell is written as a whole somewhere, and not only run together with other terms or
-// factors.
-fn stands_alone(formula: Formula) -> List<Bool> {
-  var is_alone = List.filled(formula.cells.size, false)
-  is_alone[formula.root] = true
-  for cell in formula.cells {
-    if cell.is_a(:call) { is_alone[cell.left()] = true }
-    if not cell.has_two_operands() or cell.is_a(:sum) { continue }
-    for operand in [cell.left(), cell.right()] {
-      is_alone[operand] |= cell.is_a(:power) or formula.cells[operand].is_a(:sum)
-    }
-  }
+// How a cell is written. A name, a call, or a power whose exponent isn't a number is indivisible.
+type Part = sum(List<Term>) | indivisible
 
-  is_alone
-}
-
-fn Builder.sum(edit self, terms: Id) -> Id {
-  var total: Id? = none, pending: List<Id> = [terms]
-  while pending.pop() is some(id) {
-    cell = @source.cells[id]
-    if cell.is_a(:sum) {
-      pending.extend([cell.right(), cell.left()])
+// The cells that are written as a whole somewhere, and not only run together with other terms or
+// factors. Each comes before the parts that it's written with.
+fn parts_under(sum: Sum) -> List<(Id, Part)> {
+  var parts = List<(Id, Part)>(), splitter = Splitter()
+  var is_part = List.filled(sum.formula.cells.size, false)
+  mark_bases(edit is_part, sum.terms)
+  for id, cell in reverse sum.formula.cells {
+    if not is_part[id] { continue }
+    if is_indivisible(sum.formula, u32(id)) {
+      cell.for_each_operand(operand => { is_part[operand] = true })
+      parts.push((u32(id), :indivisible))
     } else {
-      term = @term(id)
-      total = if total is some(before) { @built.add(:sum, before, term) } else { term }
+      terms = splitter.terms_of_cell(sum.formula, u32(id))
+      mark_bases(edit is_part, terms)
+      parts.push((u32(id), :sum(terms)))
     }
   }
 
-  total else panic("a sum has a term")
+  parts
 }
 
-// A cell that's been built, to a power.
-type Power { base: Id, exponent: Fraction }
+fn is_indivisible(formula: Formula, id: Id) -> Bool {
+  cell = formula.cells[id]
+  if cell.is_a(:power) { return not formula.cells[cell.right()].is_number() }
+  cell.tag() is :x | :pi | :call
+}
 
-fn Builder.term(edit self, id: Id) -> Id {
-  written = printer.split_term(@source, id)
-  var coefficient = written.coefficient, below = List<Power>()
-  var above = written.above.map(factor => @power_of(factor))
-  for factor in written.below {
-    divisor = @power_of(factor)
-    if divisor.exponent.is_one() and @as_multiple(divisor.base) is some((number, rest)) {
-      // Gathering may leave a coefficient under the bar, as in x/sqrt(2)/sqrt(2).
-      coefficient = coefficient.times(number.reciprocal())
-      if rest is some(base) { below.push(Power { ..divisor, base }) }
-    } else {
-      below.push(divisor)
-    }
+fn mark_bases(edit is_part: [Bool], terms: [Term]) {
+  for term in terms {
+    for factor in term.above { is_part[factor.base] = true }
+    for factor in term.below { is_part[factor.base] = true }
   }
-
-  if @product(below) is some(divisor) { above.push(@reciprocal(divisor)) }
-  rest = @product(above) else return @built.add_number(coefficient)
-  if coefficient.is_one() { return rest }
-  @built.add(:scaled, @built.add_number(coefficient), rest)
 }
 
-fn Builder.reciprocal(self, id: Id) -> Power {
-  cell = @built.cells[id]
-  if cell.is_a(:power) and @built.number(cell.right()) is some(exponent) {
-    return Power { base: cell.left(), exponent: exponent.negated() }
-  }
+// Building, once each base has been copied
 
-  Power { base: id, exponent: fraction.whole(-1) }
-}
-
-// A built cell's coefficient, if it has one, and whatever that multiplies.
-fn Builder.as_multiple(self, id: Id) -> (Fraction, Id?)? {
-  cell = @built.cells[id]
-  if cell.is_a(:scaled) { return (try @built.number(cell.left()), cell.right()) }
-  (try @built.number(id), none)
-}
-
-// Its exponent is without its sign.
-fn Builder.power_of(edit self, factor: printer.Factor) -> Power {
-  if factor.exponent is some(id) {
-    return Power { base: @copies[factor.base], exponent: printer.unsigned(@source, id) }
-  }
-
-  Power { base: @plain_factor(factor.base), exponent: fraction.whole(1) }
-}
-
-// A name, a call, a sum in parentheses, or a power whose exponent isn't a number.
-fn Builder.plain_factor(edit self, id: Id) -> Id {
-  if @source.cells[id].is_a(:sum) { return @copies[id] }
-
-  cell = @source.cells[id].relinked(link => @copies[link])
-  @built.add(cell.tag(), cell.left(), cell.right())
-}
-
-fn Builder.product(edit self, factors: [Power]) -> Id? {
-  var total: Id? = none
-  for Power { base, exponent } in factors {
-    factor = if exponent.is_one() {
-      base
-    } else {
-      @built.add(:power, base, @built.add_number(exponent))
-    }
-
-    total = if total is some(before) { @built.add(:product, before, factor) } else { factor }
-  }
-
+fn Builder.sum(edit self, terms: [Term]) -> Id {
+  var total = @term(terms[0])
+  for term in terms[1..] { total = @built.add(:sum, total, @term(term)) }
   total
 }
+
+fn Builder.term(edit self, term: Term) -> Id {
+  ((top, above), (bottom, below)) = (@product(term.above), @product(term.below))
+  coefficient = term.coefficient.times(top).times(bottom.reciprocal())
+  rest = if below is some(divisor) { @times(above, @reciprocal(divisor)) } else { above }
+  factors = rest else return @built.add_number(coefficient)
+  if coefficient.is_one() { return factors }
+  @built.add(:scaled, @built.add_number(coefficient), factors)
+}
+
+// A product's numbers come to its front, so this returns them, and whatever they multiply.
+fn Builder.product(edit self, factors: [Factor]) -> (Fraction, Id?) {
+  var coefficient = fraction.whole(1), rest: Id? = none
+  for Factor { base, exponent } in factors {
+    factor = @power(@copies[base], exponent)
+    cell = @built.cells[factor]
+    if cell.is_number() {
+      coefficient = coefficient.times(@number(factor))
+    } else if cell.is_a(:scaled) {
+      coefficient = coefficient.times(@number(cell.left()))
+      rest = @times(rest, cell.right())
+    } else {
+      rest = @times(rest, factor)
+    }
+  }
+
+  (coefficient, rest)
+}
+
+fn Builder.times(edit self, product: Id?, factor: Id) -> Id {
+  if product is some(before) { @built.add(:product, before, factor) } else { factor }
+}
+
+fn Builder.reciprocal(edit self, id: Id) -> Id {
+  cell = @built.cells[id]
+  if cell.is_a(:power) and @built.number(cell.right()) is some(exponent) {
+    return @power(cell.left(), exponent.negated())
+  }
+
+  @power(id, fraction.whole(-1))
+}
+
+fn Builder.power(edit self, base: Id, exponent: Fraction) -> Id {
+  if exponent.is_one() { base } else { @built.add(:power, base, @built.add_number(exponent)) }
+}
+
+fn Builder.number(self, id: Id) -> Fraction { @built.number(id) else panic("it's a number") }
