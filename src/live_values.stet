@@ -20,7 +20,7 @@ pub fn LiveValues.new(formula: Formula) -> LiveValues {
 pub inline fn LiveValues.at(self, id: Id) -> read Value { @values[@slots[id]] }
 
 // Cells have to be set in their order.
-pub fn LiveValues.set(edit self, id: Id, take value: Value) {
+pub inline fn LiveValues.set(edit self, id: Id, take value: Value) {
   @formula.cells[id].for_each_operand(operand => {
     if @last_users[operand] == id { @drop_value(operand) }
   })
@@ -34,7 +34,7 @@ pub fn LiveValues.set(edit self, id: Id, take value: Value) {
   }
 }
 
-fn LiveValues.drop_value(edit self, id: Id) {
+inline fn LiveValues.drop_value(edit self, id: Id) {
   @last_users[id] = 0  // It may be both operands of its last user.
   @values[@slots[id]] = :unbounded
   @free_slots.push(@slots[id])

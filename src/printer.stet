@@ -49,7 +49,7 @@ fn Printer.write_pending(edit self, formula: Formula, edit splitter: Splitter, m
   while @text.size <= max_size and @pending.pop() is some(piece) {
     match piece {
       :symbol(symbol) => @text.add(symbol.spelling)
-      :number(number) => @text.add("{number}")
+      :number(number) => @write_number(number)
       :leading(id) => @write_terms(formula, edit splitter, id, is_first: true)
       :following(id) => @write_terms(formula, edit splitter, id, is_first: false)
       :operand(id) => @write_operand(formula, id)
@@ -122,14 +122,21 @@ fn push_power(edit pending: List<Piece>, factor: Factor) {
     return pending.extend([:symbol(:close), :leading(base), :symbol(:root)])
   }
 
-  if exponent.is_whole() {
-    pending.push(:number(exponent.numerator))
-  } else {
-    pending.extend([:symbol(:close), :number(exponent.denominator), :symbol(:over)])
-    pending.extend([:number(exponent.numerator), :symbol(:open)])
+  if not exponent.is_whole() {
+    pending.push(:symbol(:close))
+    pending.push(:number(exponent.denominator))
+    pending.push(:symbol(:over))
   }
 
-  pending.extend([:symbol(:power), :operand(base)])
+  pending.push(:number(exponent.numerator))
+  if not exponent.is_whole() { pending.push(:symbol(:open)) }
+  pending.push(:symbol(:power))
+  pending.push(:operand(base))
+}
+
+// Most numbers are short, and those need no text of their own.
+fn Printer.write_number(edit self, number: Whole) {
+  if number.to_int() is some(short) { @text.add_int(short) } else { @text.add("{number}") }
 }
 
 fn Printer.write_operand(edit self, formula: Formula, id: Id) {
@@ -144,7 +151,7 @@ fn Printer.write_operand(edit self, formula: Formula, id: Id) {
   }
 
   if formula.number(id) is some(number) and number.is_whole() and not number.is_negative() {
-    return @text.add("{number}")
+    return @write_number(number.numerator)
   }
 
   @write_in_parentheses(id)

@@ -72,7 +72,11 @@ inline fn Splitter.multiply_by_cell(edit self, formula: Formula, product: Id) {
       @unsplit.push(part.right())
       @unsplit.push(part.left())
     } else if formula.number(id) is some(number) {
-      @term.coefficient = @term.coefficient.times(number)
+      @term.coefficient = if @term.coefficient.is_one() {
+        number
+      } else {
+        @term.coefficient.times(number)
+      }
     } else if part.is_a(:power) and formula.number(part.right()) is some(exponent) {
       @multiply_by_power(part.left(), exponent)
     } else {
