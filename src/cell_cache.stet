@@ -5,10 +5,15 @@
 import ./cell { Address, Cell }
 import ./heap { Handle, Heap }
 
-// A collection empties it. Filling it again takes time in proportion to the live cells.
-pub type CellCache<T: Copy + Owned> { by_address: List<T?> = [], collections: Int = 0 }
+pub type CellCache<T: Copy + Owned> {
+  needs_digits: Bool,  // Otherwise the cells of a long number's digits get no results.
 
-pub fn CellCache.new() -> CellCache<T> { CellCache {} }
+  // A collection empties this. Filling it again takes time in proportion to the live cells.
+  by_address: List<T?> = [],
+  collections: Int = 0,
+}
+
+pub fn CellCache.new(needs_digits: Bool) -> CellCache<T> { CellCache { needs_digits } }
 
 // Returns the root's result. Each cell under it that has none yet is passed to `work_out`, left
 // first and after its links, along with the space's cells and the results so far.
@@ -24,7 +29,7 @@ pub fn CellCache.result_for(
   heap.inspect(root, (cells, _) => {
     var path: List<Address> = [heap.identity(root)]
     while path.last() is some(address) {
-      if cells[address].first_link_where(link => not @has(link)) is some(link) {
+      if @missing_link(cells[address]) is some(link) {
         path.push(link)
       } else {
         result = work_out(cells[address], cells, self)
@@ -41,6 +46,11 @@ pub fn CellCache.result_for(
 // The result for a link of the cell that's being worked out.
 pub fn CellCache.at(self, link: Address) -> T {
   @by_address[link] else panic("a cell's links are done before it")
+}
+
+inline fn CellCache.missing_link(self, part: Cell) -> Address? {
+  if part.is_number() and not @needs_digits { return none }
+  part.first_link_where(link => not @has(link))
 }
 
 fn CellCache.has(self, address: Address) -> Bool {

@@ -46,7 +46,7 @@ pub fn parse_formula(edit heap: Heap, text: Str, x: Estimate, order: Size) -> (H
 }
 
 fn parse(edit heap: Heap, text: Str, subject: Subject, needs_slope: Bool) -> (Handle, Verdict) {
-  var judge = Judge { subject, needs_slope }, cache = CellCache<Known>()
+  var judge = Judge { subject, needs_slope }, cache = CellCache<Known>(needs_digits: false)
   root = parser.parse_with(edit heap, text, (held, step) => judge.step(held, edit cache, step))
   _ = judge.expression(heap, edit cache, root)
   (root, judge.verdict)
@@ -124,9 +124,7 @@ fn Judge.one_cell(edit self, part: Cell, cells: [Cell], known: CellCache<Known>)
       :sign => @sign(known.at(u))
       function => @call(function, known.at(u))
     }
-    // These are parts of a number, and aren't operands.
-    :digit | :positive | :negative => Known { value: none, sign: :unknown }
-    :forwarded => panic("this kind of cell can't be here")
+    :digit | :positive | :negative | :forwarded => panic("the cell isn't an expression")
   }
 }
 

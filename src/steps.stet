@@ -27,7 +27,7 @@ type Recorder {
 
 // Returns the simplified formula, and with it each division, power and function that was typed.
 pub fn parse(edit heap: Heap, text: Str, order: Size) -> (Handle, Steps) {
-  var recorder = Recorder { needs_slope: order > 0 }, copies = CellCache<Id>()
+  var recorder = Recorder { needs_slope: order > 0 }, copies = CellCache<Id>(needs_digits: true)
   root = parser.parse_with(edit heap, text, (held, step) => recorder.step(held, edit copies, step))
   recorder.steps.formula.root = recorder.expression(heap, edit copies, root)
   (root, take recorder.steps)
