@@ -33,7 +33,7 @@ const max_magnitude = 1 << 22
 const max_multiplied_power = 1 << 20
 
 // How hard one attempt tries. A fraction of more than `fraction_bits` becomes an interval. With
-// `keeps_exact`, one that's exact may have `max_exact_bits`, however few those are.
+// `keeps_exact`, an exact one only does past `max_exact_bits`.
 pub data Effort { precision: Precision, fraction_bits: Int, keeps_exact: Bool }
 
 pub fn Effort.bits(self) -> Int { @precision.bits }
