@@ -46,13 +46,11 @@
 - At order 1 or more, `abs(u)` and `sign(u)` are refused as a corner where u is 0, if u was typed with
   an `x` and doesn't simplify to a number. A corner is reported before a step that's in doubt or out
   of range, or that's only in the derivative.
-- A step of the derivative that's undefined is refused too, even where the true derivative exists, as
-  for `sqrt(x^4)` at 0, or `(-1)^(x + abs(x))` at -1.
 - A point that's typed with an `x` is a mistake, even `x/x`. That's reported before any other in it.
 
 ### Plain `--at`
 - A typed step that's too large or too small for a float is judged by its sign, so `ln(x^201)` has a
-  derivative at 100 and none at -100. A step of the derivative that overflows is refused.
+  derivative at 100 and none at -100.
 - A step counts as undefined if rounding has made it so, as for `ln(sin(x))` at `1e-400`. Once the point
   is judged, `x` is just a float, so `x/x` is refused at `1e-400`, as `1/x` is.
 - A negative base that's too small for a float goes by its sign only if the exponent is a number. So
@@ -89,4 +87,3 @@
 - `--stats` counts the work of a pass or a leap that was given up, too.
 - `--heap` counts the cells of one space. The other space, the index, a leap's plan, and printing or
   evaluating the result take memory besides.
-- Each pass takes time, even once the derivatives repeat or are 0, so an order of 10^12 takes hours.
